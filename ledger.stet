@@ -1,0 +1,123 @@
+// The mailing list, and what has become of each letter on it.
+
+// One line of the mailing list. Each page is one sheet of paper.
+pub data Letter { id: u64, pages: u16, has_leaflet: Bool }
+
+// One printing of one letter. The first printing is number 1.
+pub data Piece { job: u64, letter: u64, printing: Int }
+
+pub type Stage =
+  // Its current printing is expected at the reader.
+  | awaited
+  // Its current printing is in the gatherer or on the track.
+  | on_line
+  // A reprint has been ordered, and the caller hasn't yet taken the order.
+  | to_reprint
+  // The gate was told to mail it, and nobody has yet said whether it reached the tray.
+  | sent
+  | mailed
+  | withdrawn
+
+// A letter, the only printing of it that may still be mailed, and how far that has got.
+pub data Entry { letter: Letter, printing: Int, stage: Stage }
+
+// What's wrong with a mailing list. Each case holds the letter's id.
+pub type BadList = listed_twice(u64) | no_pages(u64)
+
+// Why a request about a letter was refused. Nothing has changed.
+pub type Refusal = unknown_letter | wrong_stage(Stage)
+
+pub type Ledger {
+  pub readonly job: u64,
+  pub readonly entries: Map<u64, Entry>,
+  // The letters whose reprint orders haven't been taken. Some may since have been withdrawn.
+  reprints: List<u64> = [],
+}
+  claim every id, entry in @entries { entry.letter.id == id and entry.letter.pages >= 1 }
+  // No reprint order is lost.
+  claim every id, entry in @entries {
+    if entry.stage is :to_reprint { @reprints.has(id) }
+  }
+
+pub fn Ledger.new(job: u64, letters: [Letter]) -> Ledger fails BadList {
+  claim if succeeds { result.job == job and result.entries.size == letters.size }
+  claim if succeeds {
+    every letter in letters {
+      result.entries.get(letter.id) == Entry { letter, printing: 1, stage: :awaited }
+    }
+  }
+
+  var entries = Map<u64, Entry>()
+  for letter in letters {
+    if letter.pages == 0 { fail :no_pages(letter.id) }
+    if entries.has(letter.id) { fail :listed_twice(letter.id) }
+    entries[letter.id] = Entry { letter, printing: 1, stage: :awaited }
+  }
+
+  Ledger { job, entries }
+}
+
+// Orders a new printing, which makes every earlier one stale. If an order is already waiting to be
+// taken, that one will do.
+pub fn Ledger.reprint(edit self, id: u64) fails Refusal {
+  entry = @entries.get(id) else fail :unknown_letter
+  match entry.stage {
+    :awaited | :on_line => @supersede(entry)
+    :to_reprint => {}
+    :sent | :mailed | :withdrawn => fail :wrong_stage(entry.stage)
+  }
+}
+
+fn Ledger.supersede(edit self, entry: Entry) {
+  proved require @entries.get(entry.letter.id) == entry
+
+  @reprints.push(entry.letter.id)
+  @entries[entry.letter.id] = Entry { ..entry, printing: entry.printing + 1, stage: :to_reprint }
+}
+
+pub fn Ledger.withdraw(edit self, id: u64) fails Refusal {
+  edit entry = @entries.get(id) else fail :unknown_letter
+  match entry.stage {
+    :awaited | :on_line | :to_reprint | :withdrawn => entry.stage = :withdrawn
+    :sent | :mailed => fail :wrong_stage(entry.stage)
+  }
+}
+
+// Hands over the waiting reprint orders, oldest first. Their sheets are expected from now on.
+pub fn Ledger.take_reprints(edit self) -> List<Piece> {
+  claim every id: u64 {
+    @entries.get(id) == (old @entries).get(id).map(was => handed_over(was))
+  }
+
+  claim every id, was in old @entries {
+    if was.stage is :to_reprint {
+      result.has(Piece { job: @job, letter: id, printing: was.printing })
+    }
+  }
+
+  var orders = List<Piece>()
+  for at, id in @reprints {
+    invariant every other: u64 {
+      @entries.get(other) == (old @entries).get(other)
+        .map(was => if @reprints[..at].has(other) { handed_over(was) } else { was })
+    }
+
+    invariant every other, was in old @entries {
+      if was.stage is :to_reprint and @reprints[..at].has(other) {
+        orders.has(Piece { job: @job, letter: other, printing: was.printing })
+      }
+    }
+
+    if edit @entries.get(id) is some(entry) and entry.stage is :to_reprint {
+      entry.stage = :awaited
+      orders.push(Piece { job: @job, letter: id, printing: entry.printing })
+    }
+  }
+
+  @reprints.clear()
+  orders
+}
+
+spec fn handed_over(entry: Entry) -> Entry {
+  if entry.stage is :to_reprint { Entry { ..entry, stage: :awaited } } else { entry }
+}
