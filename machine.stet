@@ -1,0 +1,83 @@
+// Where a machine's stations are, and how thick its paper should measure.
+
+import ./ledger { Letter }
+
+// The gatherer is station 0, and the track's stations count up from 1 to the gate.
+pub data Layout {
+  leaflet_feeder: u16,
+  // It measures a stuffed envelope that's still open.
+  gauge: u16,
+  sealer: u16,
+  // It diverts whatever reaches it, unless it's told to mail an envelope.
+  gate: u16,
+  // How many stations to each side of a jam its paper may have been pushed.
+  jam_reach: u16,
+}
+
+// Thicknesses, all in one unit, such as micrometers.
+pub data Paper {
+  // One sheet, as it's measured at the reader.
+  flat_sheet: u32,
+  // What a sheet adds to an envelope at the gauge, once it's folded.
+  folded_sheet: u32,
+  leaflet: u32,
+  empty_envelope: u32,
+  // How far the gauge's reading of a good envelope may be out, either way.
+  tolerance: u32,
+}
+
+pub type BadMachine =
+  // The order has to be gatherer, leaflet feeder, gauge, sealer, gate.
+  | stations_out_of_order
+  | no_sheet_thickness
+  // The tolerance has to be under half of a folded sheet, and under half of a leaflet if the job
+  // has any. Otherwise one too many or too few could pass for the gauge's own error.
+  | tolerance_too_wide
+
+pub fn Layout.is_in_order(self) -> Bool { 0 < @leaflet_feeder < @gauge < @sealer < @gate }
+
+// Fails unless this machine could tell a good envelope from a bad one.
+pub fn check(layout: Layout, paper: Paper, uses_leaflets: Bool) fails BadMachine {
+  claim if succeeds {
+    layout.is_in_order() and paper.can_detect(paper.folded_sheet)
+  }
+
+  claim if succeeds and uses_leaflets { paper.can_detect(paper.leaflet) }
+
+  if not layout.is_in_order() { fail :stations_out_of_order }
+  if paper.flat_sheet == 0 or paper.folded_sheet == 0 { fail :no_sheet_thickness }
+  if not paper.can_detect(paper.folded_sheet) { fail :tolerance_too_wide }
+  if uses_leaflets and not paper.can_detect(paper.leaflet) { fail :tolerance_too_wide }
+}
+
+pub fn Paper.can_detect(self, thickness: u32) -> Bool { 2 * Int(@tolerance) < thickness }
+
+// Whether a reading at the reader is nearer to one sheet than to none or to two.
+pub fn Paper.is_one_sheet(self, reading: u32) -> Bool {
+  2 * (Int(reading) - @flat_sheet).abs() < @flat_sheet
+}
+
+// Whether a reading at the gauge is right for an envelope that holds all of this letter.
+pub fn Paper.fits(self, letter: Letter, reading: u32) -> Bool {
+  leaflet = if letter.has_leaflet { Int(@leaflet) } else { 0 }
+  expected = Int(@empty_envelope) + Int(letter.pages) * @folded_sheet + leaflet
+  (Int(reading) - expected).abs() <= @tolerance
+}
+
+// Whether a reading at the gauge shows paper in a pocket. The machine may feed envelopes to pockets
+// that have no letter, so an empty envelope doesn't count.
+pub fn Paper.shows_contents(self, reading: u32) -> Bool {
+  reading > Int(@empty_envelope) + @tolerance
+}
+
+// Suppose that the gauge is as accurate as the tolerance says, and that an envelope has the right
+// leaflet. It then passes if it has as many sheets as its letter, and never otherwise.
+pub proof fn gauge_counts_sheets(paper: Paper, letter: Letter, sheets: u32, reading: u32) {
+  spec leaflet = if letter.has_leaflet { paper.leaflet } else { 0 }
+  spec actual = paper.empty_envelope + sheets * paper.folded_sheet + leaflet
+
+  require paper.can_detect(paper.folded_sheet)
+  require actual - paper.tolerance <= reading <= actual + paper.tolerance
+
+  claim paper.fits(letter, reading) == (sheets == letter.pages)
+}

@@ -1,0 +1,49 @@
+const layout = Layout { leaflet_feeder: 2, gauge: 3, sealer: 4, gate: 5, jam_reach: 1 }
+
+const paper = Paper {
+  flat_sheet: 100,
+  folded_sheet: 300,
+  leaflet: 450,
+  empty_envelope: 200,
+  tolerance: 60,
+}
+
+test "the stations have to be in order" {
+  check(layout, paper, true)
+  bad = each(
+    Layout { ..layout, leaflet_feeder: 0 },
+    Layout { ..layout, leaflet_feeder: 3 },
+    Layout { ..layout, gauge: 4 },
+    Layout { ..layout, gate: 4 },
+  )
+  expect check(bad, paper, true) fails :stations_out_of_order
+}
+
+test "the gauge has to be able to notice one sheet or one leaflet" {
+  check(layout, Paper { ..paper, tolerance: 149 }, true)
+  expect check(layout, Paper { ..paper, tolerance: 150 }, true) fails :tolerance_too_wide
+  expect check(layout, Paper { ..paper, leaflet: 120 }, true) fails :tolerance_too_wide
+  expect check(layout, Paper { ..paper, flat_sheet: 0 }, true) fails :no_sheet_thickness
+  expect check(layout, Paper { ..paper, folded_sheet: 0 }, true) fails :no_sheet_thickness
+}
+
+test "a job without leaflets needs no thickness for them" {
+  check(layout, Paper { ..paper, leaflet: 0 }, false)
+}
+
+test "the reader tells one sheet from none and from two" {
+  expect paper.is_one_sheet(each(51, 100, 149))
+  expect not paper.is_one_sheet(each(0, 50, 150, 200, u32.max_value()))
+}
+
+test "an envelope has to be within the tolerance of its letter's thickness" {
+  letter = Letter { id: 1, pages: 2, has_leaflet: true }
+  expect paper.fits(letter, each(1190, 1250, 1310))
+  expect not paper.fits(letter, each(0, 800, 1189, 1311))
+  expect paper.fits(Letter { ..letter, has_leaflet: false }, 800)
+}
+
+test "an empty envelope isn't stray paper" {
+  expect not paper.shows_contents(each(0, 200, 260))
+  expect paper.shows_contents(261)
+}
