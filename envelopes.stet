@@ -1,2 +1,91 @@
 // Follows printed sheets through a folding and stuffing machine. The C program that runs the
 // machine reports what its sensors see, and does what the answers say.
+
+// A panic would lose the job's record of what has been mailed.
+must only panic explicitly
+
+import ./ledger { BadList, Entry, Ledger, Letter, Piece, Refusal }
+import ./machine { BadMachine, Layout, Paper }
+import ./pocket { Pocket, Sheet }
+import ./reasons { Reason }
+
+// What to do with the sheet that's at the reader.
+pub type SheetOrder =
+  | gather
+  // Hold it at the reader, and report it again after the track's next move.
+  | wait
+  // Send it to the reject bin, so that it never enters the gatherer.
+  | divert(Reason)
+
+// One run of a mailing list through one machine.
+pub type Job {
+  layout: Layout,
+  paper: Paper,
+  ledger: Ledger,
+  // What's at each station, from the gatherer to the gate.
+  pockets: List<Pocket>,
+}
+  claim @layout.is_in_order() and @pockets.size == @layout.gate + 1
+
+const gatherer = 0
+
+// Begins a job on an empty machine. Printing 1 of each letter is expected, in any order.
+export fn Job.new(id: u64, letters: [Letter], layout: Layout, paper: Paper) -> Job
+    fails BadList | BadMachine {
+  machine.check(layout, paper, letters.any(letter => letter.has_leaflet))
+  pockets = List.filled(Int(layout.gate) + 1, Pocket {})
+  Job { layout, paper, ledger: Ledger.new(id, letters), pockets }
+}
+
+// Reports the sheet at the reader, with its thickness. `code` is none if it couldn't be read.
+export fn Job.read_sheet(edit self, code: Sheet?, thickness: u32) -> SheetOrder {
+  if @is_ready_to_release() { return :wait }
+  sheet = code else return :divert(:unreadable)
+  entry = reasons.entry_for(@ledger, sheet) catch reason { return :divert(reason) }
+
+  gathered = @pockets[gatherer].count(sheet.piece)
+  is_on_track = entry.stage is :on_line and gathered == 0
+  if is_on_track or sheet.page <= gathered { return :divert(:duplicate) }
+
+  // The letter needs this sheet, so it can't do without a reprint if the sheet is diverted.
+  if not @paper.is_one_sheet(thickness) {
+    @ledger.spoil(sheet.piece)
+    return :divert(:wrong_thickness)
+  }
+
+  if sheet.page - 1 != gathered {
+    @ledger.spoil(sheet.piece)
+    return :divert(:missing_pages)
+  }
+
+  // Another letter has begun, so the rest of the one in the gatherer isn't coming.
+  if @pockets[gatherer].bundle is some(unfinished) and unfinished.piece != sheet.piece {
+    @ledger.spoil(unfinished.piece)
+    return :wait
+  }
+
+  @ledger.put_on_line(sheet.piece)
+  @pockets[gatherer].add(sheet)
+  :gather
+}
+
+// Whether the gatherer holds something that's either complete or spoiled.
+fn Job.is_ready_to_release(self) -> Bool {
+  bundle = @pockets[gatherer].bundle else return false
+  letter = @ledger.on_line(bundle.piece) else return true
+  bundle.size == letter.pages
+}
+
+// Orders a reprint by hand. It's too late once the gate has been told to mail the letter.
+export fn Job.reprint(edit self, letter: u64) fails Refusal { @ledger.reprint(letter) }
+
+// Takes a letter out of the job for good, so that its paper is diverted. It's too late once the
+// gate has been told to mail it.
+export fn Job.withdraw(edit self, letter: u64) fails Refusal { @ledger.withdraw(letter) }
+
+// Hands over the reprint orders that are waiting, oldest first. Each is given once, and all of its
+// letter's pages have to be printed with the new printing's number.
+export fn Job.take_reprints(edit self) -> List<Piece> { @ledger.take_reprints() }
+
+// Returns how far a letter has got, or none if it isn't on the list.
+export fn Job.look_up(self, letter: u64) -> Entry? { @ledger.entries.get(letter) }

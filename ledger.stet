@@ -57,6 +57,30 @@ pub fn Ledger.new(job: u64, letters: [Letter]) -> Ledger fails BadList {
   Ledger { job, entries }
 }
 
+// Returns the letter's entry if `piece` is its current printing.
+pub fn Ledger.current(self, piece: Piece) -> Entry? {
+  entry = try @entries.get(piece.letter)
+  if piece.job == @job and piece.printing == entry.printing { entry } else { none }
+}
+
+// Returns the letter if `piece` is its current printing, and is on its way through the machine.
+pub fn Ledger.on_line(self, piece: Piece) -> Letter? {
+  entry = try @current(piece)
+  if entry.stage is :on_line { entry.letter } else { none }
+}
+
+// Records that a sheet of `piece` was gathered.
+pub fn Ledger.put_on_line(edit self, piece: Piece) {
+  proved require @current(piece) is some(entry) and entry.stage is :awaited | :on_line
+
+  @entries[piece.letter].stage = :on_line
+}
+
+// Orders a reprint because `piece` can't be used, unless its letter no longer depends on it.
+pub fn Ledger.spoil(edit self, piece: Piece) {
+  if @current(piece) is some(entry) and entry.stage is :awaited | :on_line { @supersede(entry) }
+}
+
 // Orders a new printing, which makes every earlier one stale. If an order is already waiting to be
 // taken, that one will do.
 pub fn Ledger.reprint(edit self, id: u64) fails Refusal {
@@ -71,8 +95,9 @@ pub fn Ledger.reprint(edit self, id: u64) fails Refusal {
 fn Ledger.supersede(edit self, entry: Entry) {
   proved require @entries.get(entry.letter.id) == entry
 
+  printing = entry.printing.checked_add(1) else panic("no letter is printed 2^63 times")
   @reprints.push(entry.letter.id)
-  @entries[entry.letter.id] = Entry { ..entry, printing: entry.printing + 1, stage: :to_reprint }
+  @entries[entry.letter.id] = Entry { ..entry, printing, stage: :to_reprint }
 }
 
 pub fn Ledger.withdraw(edit self, id: u64) fails Refusal {

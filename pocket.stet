@@ -1,0 +1,35 @@
+// What the gatherer, or one pocket of the track, holds.
+
+import ./ledger { Piece }
+
+// The code on a sheet, which says that it's page `page` of `pages`. Pages count from 1.
+pub data Sheet { piece: Piece, page: u16, pages: u16 }
+
+// The sheets that were gathered for one envelope.
+pub type Bundle {
+  pub readonly piece: Piece,
+  pub readonly size: u16,
+  // The code of each sheet that went in, which only the proofs keep.
+  pub readonly sheets: ProofOnly<List<Sheet>>,
+}
+  // They're the first pages of one printing of one letter, in order.
+  claim @sheets.size == @size
+  claim every at, sheet in @sheets { sheet.piece == @piece and sheet.page == at + 1 }
+
+pub data Pocket { bundle: Bundle? = none }
+
+// Returns how many sheets of `piece` are here.
+pub fn Pocket.count(self, piece: Piece) -> u16 {
+  if @bundle is some(bundle) and bundle.piece == piece { bundle.size } else { 0 }
+}
+
+pub spec fn Pocket.sheets(self) -> [Sheet] {
+  if @bundle is some(bundle) { bundle.sheets } else { [] }
+}
+
+pub fn Pocket.add(edit self, sheet: Sheet) {
+  proved require if @bundle is some(bundle) { bundle.piece == sheet.piece }
+  proved require sheet.page == @count(sheet.piece) + 1
+
+  @bundle = Bundle { piece: sheet.piece, size: sheet.page, sheets: proof_only(@sheets() + [sheet]) }
+}
