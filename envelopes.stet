@@ -17,6 +17,24 @@ pub type SheetOrder =
   // Send it to the reject bin, so that it never enters the gatherer.
   | divert(Reason)
 
+// What to do after a move of the track, and before the next.
+pub data Orders {
+  // Fold what's in the gatherer into the pocket at station 1.
+  release: Bool,
+  add_leaflet: Bool,
+  seal: Bool,
+  gate: GateOrder,
+}
+
+pub type GateOrder =
+  // Nothing should be there. The gate stays set to divert.
+  | idle
+  // Drop the envelope in the mail tray, and then set the gate back to divert.
+  | mail(Piece)
+  | divert(Diversion)
+
+pub data Diversion { piece: Piece, reason: Reason }
+
 // One run of a mailing list through one machine.
 pub type Job {
   layout: Layout,
@@ -71,9 +89,62 @@ export fn Job.read_sheet(edit self, code: Sheet?, thickness: u32) -> SheetOrder 
 
 // Whether the gatherer holds something that's either complete or spoiled.
 fn Job.is_ready_to_release(self) -> Bool {
-  bundle = @pockets[gatherer].bundle else return false
-  letter = @ledger.on_line(bundle.piece) else return true
-  bundle.size == letter.pages
+  pocket = @pockets[gatherer]
+  pocket.is_occupied() and (pocket.is_complete(@ledger) or pocket.live_letter(@ledger) is none)
+}
+
+// Reports that the track has moved on by one station, and says what each station has to do.
+export fn Job.advance(edit self) -> Orders {
+  release = @is_ready_to_release()
+  @shift(release)
+  add_leaflet = @pockets[@layout.leaflet_feeder].live_letter(@ledger)?.has_leaflet else false
+  Orders { release, add_leaflet, seal: @work_sealer(), gate: @work_gate() }
+}
+
+// Moves each pocket on. The one at station 1 is new, and stays empty unless it gets the gatherer's
+// sheets.
+fn Job.shift(edit self, release: Bool) {
+  _ = @pockets.pop()
+  @pockets.insert(if release { gatherer } else { gatherer + 1 }, Pocket {})
+}
+
+fn Job.work_sealer(edit self) -> Bool {
+  edit pocket = @pockets[@layout.sealer]
+  bundle = pocket.bundle else return false
+  if not pocket.is_complete(@ledger) { return false }
+  if pocket.progress is :right_thickness {
+    pocket.progress = :sealed
+    return true
+  }
+
+  @ledger.spoil(bundle.piece)
+  pocket.progress = :missed_gauge
+  false
+}
+
+fn Job.work_gate(edit self) -> GateOrder {
+  pocket = @pockets[@layout.gate]
+  bundle = pocket.bundle else return :idle
+  if pocket.is_complete(@ledger) and pocket.progress is :sealed {
+    @ledger.send(bundle.piece)
+    return :mail(bundle.piece)
+  }
+
+  :divert(Diversion { piece: bundle.piece, reason: reasons.why_diverted(@ledger, pocket) })
+}
+
+// Reports the gauge's reading of the pocket that's under it. An envelope is only sealed if it was
+// measured, and every reading of it was right.
+export fn Job.measure(edit self, thickness: u32) {
+  edit pocket = @pockets[@layout.gauge]
+  bundle = pocket.bundle else return
+  letter = pocket.live_letter(@ledger) else return
+  if @paper.fits(letter, thickness) {
+    pocket.progress = :right_thickness
+  } else {
+    pocket.progress = :wrong_thickness
+    @ledger.spoil(bundle.piece)
+  }
 }
 
 // Orders a reprint by hand. It's too late once the gate has been told to mail the letter.

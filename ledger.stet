@@ -76,6 +76,13 @@ pub fn Ledger.put_on_line(edit self, piece: Piece) {
   @entries[piece.letter].stage = :on_line
 }
 
+// Records that the gate has been told to mail `piece`.
+pub fn Ledger.send(edit self, piece: Piece) {
+  proved require @on_line(piece) is not none
+
+  @entries[piece.letter].stage = :sent
+}
+
 // Orders a reprint because `piece` can't be used, unless its letter no longer depends on it.
 pub fn Ledger.spoil(edit self, piece: Piece) {
   if @current(piece) is some(entry) and entry.stage is :awaited | :on_line { @supersede(entry) }

@@ -1,6 +1,6 @@
 // What the gatherer, or one pocket of the track, holds.
 
-import ./ledger { Piece }
+import ./ledger { Ledger, Letter, Piece }
 
 // The code on a sheet, which says that it's page `page` of `pages`. Pages count from 1.
 pub data Sheet { piece: Piece, page: u16, pages: u16 }
@@ -16,7 +16,24 @@ pub type Bundle {
   claim @sheets.size == @size
   claim every at, sheet in @sheets { sheet.piece == @piece and sheet.page == at + 1 }
 
-pub data Pocket { bundle: Bundle? = none }
+pub type Progress = open | right_thickness | wrong_thickness | missed_gauge | sealed
+
+pub data Pocket { bundle: Bundle? = none, progress: Progress = :open }
+
+// Returns the letter that's here, if this copy of it may still be mailed. The ledger is asked each
+// time, so that a reprint or a withdrawal takes effect wherever the paper is.
+pub fn Pocket.live_letter(self, ledger: Ledger) -> Letter? {
+  bundle = try @bundle
+  ledger.on_line(bundle.piece)
+}
+
+// Whether all of a letter that may still be mailed is here.
+pub fn Pocket.is_complete(self, ledger: Ledger) -> Bool {
+  @bundle is some(bundle) and @live_letter(ledger) is some(letter) and bundle.size == letter.pages
+}
+
+// Whether there's anything here that has to leave the machine.
+pub fn Pocket.is_occupied(self) -> Bool { @bundle is not none }
 
 // Returns how many sheets of `piece` are here.
 pub fn Pocket.count(self, piece: Piece) -> u16 {

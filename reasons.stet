@@ -1,7 +1,7 @@
 // Why paper is diverted.
 
 import ./ledger { Entry, Ledger, Piece }
-import ./pocket { Sheet }
+import ./pocket { Pocket, Sheet }
 
 pub type Reason =
   // The sheet's code couldn't be read.
@@ -17,6 +17,8 @@ pub type Reason =
   | duplicate
   | missing_pages
   | wrong_thickness
+  // The gauge never reported on the envelope.
+  | unmeasured
 
 // Returns the entry of the letter that's still in need of this sheet's printing.
 pub fn entry_for(ledger: Ledger, sheet: Sheet) -> Entry fails Reason {
@@ -39,5 +41,19 @@ fn why_not_current(ledger: Ledger, piece: Piece) -> Reason {
     :superseded
   } else {
     :unknown
+  }
+}
+
+// Explains why a pocket that has reached the gate isn't mailed. A fault in its paper comes before
+// the reprint that the fault led to.
+pub fn why_diverted(ledger: Ledger, pocket: Pocket) -> Reason {
+  bundle = pocket.bundle else panic("an empty pocket isn't diverted")
+  entry = ledger.entries.get(bundle.piece.letter) else panic("only listed letters are gathered")
+  if entry.stage is :withdrawn { return :withdrawn }
+  if bundle.size < entry.letter.pages { return :missing_pages }
+  match pocket.progress {
+    :missed_gauge => :unmeasured
+    :wrong_thickness => :wrong_thickness
+    :open | :right_thickness | :sealed => :superseded
   }
 }

@@ -1,9 +1,10 @@
 // A small job that the tests share. Letter n has n pages, and only letter 2 has a leaflet.
 
-import ../envelopes { Job, SheetOrder }
+import ../envelopes { GateOrder, Diversion, Job, Orders, SheetOrder }
 import ../ledger { Letter, Piece }
 import ../machine { Layout, Paper }
 import ../pocket { Sheet }
+import ../reasons { Reason }
 
 pub const job_id: u64 = 7
 
@@ -34,4 +35,38 @@ pub fn sheet(letter: u64, page: u16, printing: Int = 1) -> Sheet {
 // Reports a sheet of the right thickness.
 pub fn feed(edit job: Job, letter: u64, page: u16, printing: Int = 1) -> SheetOrder {
   job.read_sheet(sheet(letter, page, printing), paper.flat_sheet)
+}
+
+// What the gauge should read for a letter.
+pub fn thickness_of(letter: u64) -> u32 {
+  u32(200 + 300 * letter + if letter == 2 { 450 } else { 0 })
+}
+
+// Feeds all of a letter, and moves it to a station. The gauge reads right if it gets that far.
+pub fn bring_to(edit job: Job, letter: u64, station: Int, printing: Int = 1) -> List<Orders> {
+  for page in 1..=letter { _ = feed(edit job, letter, u16(page), printing) }
+  var orders = List<Orders>()
+  for reached in 1..=station {
+    orders.append(move(edit job))
+    if reached == layout.gauge { job.measure(thickness_of(letter)) }
+  }
+
+  orders
+}
+
+pub fn move(edit job: Job, times: Int = 1) -> List<Orders> {
+  var orders = List<Orders>()
+  for _ in 0..times { orders.push(job.advance()) }
+  orders
+}
+
+pub const idle = Orders { release: false, add_leaflet: false, seal: false, gate: :idle }
+
+// Leaves out the moves at which the gate had nothing to do.
+pub fn gate_orders(orders: [Orders]) -> List<GateOrder> {
+  orders.map(each => each.gate).filter(gate => gate is not :idle)
+}
+
+pub fn diverted(letter: u64, reason: Reason) -> GateOrder {
+  :divert(Diversion { piece: piece(letter), reason })
 }
