@@ -4,7 +4,7 @@
 // A panic would lose the job's record of what has been mailed.
 must only panic explicitly
 
-import ./ledger { BadList, Entry, Ledger, Letter, Piece, Refusal }
+import ./ledger { BadList, Entry, Ledger, Letter, Piece, Reconciliation, Refusal }
 import ./machine { BadMachine, Layout, Paper }
 import ./pocket { Pocket, Sheet }
 import ./reasons { Reason }
@@ -29,11 +29,18 @@ pub data Orders {
 pub type GateOrder =
   // Nothing should be there. The gate stays set to divert.
   | idle
-  // Drop the envelope in the mail tray, and then set the gate back to divert.
+  // Drop the envelope in the mail tray, and set the gate back to divert. Then say what became of
+  // it, by `confirm_mailed` or `report_not_mailed`.
   | mail(Piece)
   | divert(Diversion)
 
 pub data Diversion { piece: Piece, reason: Reason }
+
+pub type CantClose =
+  // This many letters are neither mailed nor withdrawn.
+  | letters_outstanding(Int)
+  // There may be paper in the machine, which could get into the next job's envelopes.
+  | line_not_clear
 
 // One run of a mailing list through one machine.
 pub type Job {
@@ -42,6 +49,7 @@ pub type Job {
   ledger: Ledger,
   // What's at each station, from the gatherer to the gate.
   pockets: List<Pocket>,
+  was_closed: Bool = false,
 }
   claim @layout.is_in_order() and @pockets.size == @layout.gate + 1
 
@@ -147,6 +155,17 @@ export fn Job.measure(edit self, thickness: u32) {
   }
 }
 
+// Reports that an envelope which the gate was told to mail has been seen in the tray.
+export fn Job.confirm_mailed(edit self, piece: Piece) fails Refusal {
+  @ledger.confirm_mailed(piece)
+}
+
+// Reports that an envelope which the gate was told to mail isn't in the tray, and orders a reprint.
+// Have someone look first, since the letter goes out twice if it's there after all.
+export fn Job.report_not_mailed(edit self, piece: Piece) fails Refusal {
+  @ledger.report_not_mailed(piece)
+}
+
 // Orders a reprint by hand. It's too late once the gate has been told to mail the letter.
 export fn Job.reprint(edit self, letter: u64) fails Refusal { @ledger.reprint(letter) }
 
@@ -160,3 +179,30 @@ export fn Job.take_reprints(edit self) -> List<Piece> { @ledger.take_reprints() 
 
 // Returns how far a letter has got, or none if it isn't on the list.
 export fn Job.look_up(self, letter: u64) -> Entry? { @ledger.entries.get(letter) }
+
+// Reports that all that was printed has been fed, and orders a reprint of each letter that's still
+// short of sheets. That includes any reprint that was taken and hasn't arrived.
+export fn Job.end_of_feed(edit self) {
+  for piece in @ledger.awaited() { @ledger.spoil(piece) }
+  pocket = @pockets[gatherer]
+  if pocket.bundle is some(bundle) and not pocket.is_complete(@ledger) {
+    @ledger.spoil(bundle.piece)
+  }
+}
+
+// Whether the gatherer and the track are empty. If they aren't, keep the track moving.
+export fn Job.is_line_clear(self) -> Bool { not @pockets.any(pocket => pocket.is_occupied()) }
+
+// Sets the job against its mailing list, at any time.
+export fn Job.reconcile(self) -> Reconciliation { @ledger.reconcile() }
+
+// Closes the job, and gives its final account. Any sheet that turns up afterward is diverted.
+export fn Job.close(edit self) -> Reconciliation fails CantClose {
+  account = @ledger.reconcile()
+  if not account.outstanding.is_empty() { fail :letters_outstanding(account.outstanding.size) }
+  if not @is_line_clear() { fail :line_not_clear }
+  @was_closed = true
+  account
+}
+
+export fn Job.is_closed(self) -> Bool { @was_closed }

@@ -25,7 +25,19 @@ pub data Entry { letter: Letter, printing: Int, stage: Stage }
 pub type BadList = listed_twice(u64) | no_pages(u64)
 
 // Why a request about a letter was refused. Nothing has changed.
-pub type Refusal = unknown_letter | wrong_stage(Stage)
+pub type Refusal =
+  | unknown_letter
+  // The piece is from another job, or isn't the letter's current printing.
+  | wrong_printing
+  | wrong_stage(Stage)
+
+// The job set against its mailing list. Each letter is counted in one of the three.
+pub data Reconciliation {
+  mailed: Int,
+  withdrawn: Int,
+  // The letters that keep the job open, in the list's order.
+  outstanding: List<Entry>,
+}
 
 pub type Ledger {
   pub readonly job: u64,
@@ -81,6 +93,23 @@ pub fn Ledger.send(edit self, piece: Piece) {
   proved require @on_line(piece) is not none
 
   @entries[piece.letter].stage = :sent
+}
+
+pub fn Ledger.confirm_mailed(edit self, piece: Piece) fails Refusal {
+  _ = @sent_entry(piece)
+  @entries[piece.letter].stage = :mailed
+}
+
+pub fn Ledger.report_not_mailed(edit self, piece: Piece) fails Refusal {
+  @supersede(@sent_entry(piece))
+}
+
+// The printing has to match, or a late report about one envelope could settle the next.
+fn Ledger.sent_entry(self, piece: Piece) -> Entry fails Refusal {
+  if not @entries.has(piece.letter) { fail :unknown_letter }
+  entry = @current(piece) else fail :wrong_printing
+  if entry.stage is not :sent { fail :wrong_stage(entry.stage) }
+  entry
 }
 
 // Orders a reprint because `piece` can't be used, unless its letter no longer depends on it.
@@ -152,4 +181,24 @@ pub fn Ledger.take_reprints(edit self) -> List<Piece> {
 
 spec fn handed_over(entry: Entry) -> Entry {
   if entry.stage is :to_reprint { Entry { ..entry, stage: :awaited } } else { entry }
+}
+
+// Returns the printings that are expected at the reader, in the list's order.
+pub fn Ledger.awaited(self) -> List<Piece> {
+  @entries.filter_map((id, entry) => {
+    if entry.stage is :awaited {
+      Piece { job: @job, letter: id, printing: entry.printing }
+    } else {
+      none
+    }
+  })
+}
+
+pub fn Ledger.reconcile(self) -> Reconciliation {
+  entries = @entries.values()
+  Reconciliation {
+    mailed: entries.count(entry => entry.stage is :mailed),
+    withdrawn: entries.count(entry => entry.stage is :withdrawn),
+    outstanding: entries.filter(entry => entry.stage is not :mailed | :withdrawn),
+  }
 }
