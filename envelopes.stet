@@ -24,6 +24,8 @@ pub data Orders {
   add_leaflet: Bool,
   seal: Bool,
   gate: GateOrder,
+  // Stop the machine, and go on as after a jam of the whole line.
+  stop: Bool,
 }
 
 pub type GateOrder =
@@ -34,7 +36,24 @@ pub type GateOrder =
   | mail(Piece)
   | divert(Diversion)
 
-pub data Diversion { piece: Piece, reason: Reason }
+// There's no piece if the pocket should be empty, but may have caught loose paper in a jam.
+pub data Diversion { piece: Piece?, reason: Reason }
+
+pub type GaugeOrder =
+  | carry_on
+  // Stop the machine, and go on as after a jam of the whole line.
+  | stop
+
+// An envelope, or sheets on their way to one, that a jam may have disturbed.
+pub data Doubtful { station: Int, piece: Piece, condition: Condition }
+
+pub type Condition =
+  // These two won't be mailed. They may be taken out, or left for the gate to divert.
+  | unsealed
+  | sealed
+  // The gate had already been told to mail it, so no reprint was ordered. Someone has to find it,
+  // and then call for `confirm_mailed` or `report_not_mailed`.
+  | maybe_in_tray
 
 pub type CantClose =
   // This many letters are neither mailed nor withdrawn.
@@ -49,6 +68,9 @@ pub type Job {
   ledger: Ledger,
   // What's at each station, from the gatherer to the gate.
   pockets: List<Pocket>,
+  // The number of the track's last move, once one has been reported.
+  pub readonly last_move: u32? = none,
+  is_jammed: Bool = false,
   was_closed: Bool = false,
 }
   claim @layout.is_in_order() and @pockets.size == @layout.gate + 1
@@ -65,7 +87,7 @@ export fn Job.new(id: u64, letters: [Letter], layout: Layout, paper: Paper) -> J
 
 // Reports the sheet at the reader, with its thickness. `code` is none if it couldn't be read.
 export fn Job.read_sheet(edit self, code: Sheet?, thickness: u32) -> SheetOrder {
-  if @is_ready_to_release() { return :wait }
+  if @is_jammed or @is_ready_to_release() { return :wait }
   sheet = code else return :divert(:unreadable)
   entry = reasons.entry_for(@ledger, sheet) catch reason { return :divert(reason) }
 
@@ -102,11 +124,17 @@ fn Job.is_ready_to_release(self) -> Bool {
 }
 
 // Reports that the track has moved on by one station, and says what each station has to do.
-export fn Job.advance(edit self) -> Orders {
-  release = @is_ready_to_release()
+// `move` is the machine's own count of its moves, which may start anywhere and wrap around. If it
+// skips or repeats, or the track moves during a jam, the whole line is in doubt.
+export fn Job.advance(edit self, move: u32) -> Orders {
+  is_in_step = not @is_jammed and (@last_move is none or @last_move == move -% 1)
+  @last_move = move
+  release = is_in_step and @is_ready_to_release()
   @shift(release)
+  if not is_in_step { @jam(whole_line) }
+
   add_leaflet = @pockets[@layout.leaflet_feeder].live_letter(@ledger)?.has_leaflet else false
-  Orders { release, add_leaflet, seal: @work_sealer(), gate: @work_gate() }
+  Orders { release, add_leaflet, seal: @work_sealer(), gate: @work_gate(), stop: not is_in_step }
 }
 
 // Moves each pocket on. The one at station 1 is new, and stays empty unless it gets the gatherer's
@@ -132,18 +160,29 @@ fn Job.work_sealer(edit self) -> Bool {
 
 fn Job.work_gate(edit self) -> GateOrder {
   pocket = @pockets[@layout.gate]
-  bundle = pocket.bundle else return :idle
-  if pocket.is_complete(@ledger) and pocket.progress is :sealed {
+  if not pocket.is_occupied() { return :idle }
+  if pocket.bundle is some(bundle) and pocket.is_complete(@ledger) and pocket.progress is :sealed {
     @ledger.send(bundle.piece)
     return :mail(bundle.piece)
   }
 
-  :divert(Diversion { piece: bundle.piece, reason: reasons.why_diverted(@ledger, pocket) })
+  :divert(Diversion { piece: pocket.bundle?.piece, reason: reasons.why_diverted(@ledger, pocket) })
 }
 
 // Reports the gauge's reading of the pocket that's under it. An envelope is only sealed if it was
-// measured, and every reading of it was right.
-export fn Job.measure(edit self, thickness: u32) {
+// measured, and every reading of it was right. Paper in a pocket that should be empty means that
+// the track isn't as the library believes, and puts the whole line in doubt.
+export fn Job.measure(edit self, thickness: u32) -> GaugeOrder {
+  if not @pockets[@layout.gauge].is_occupied() and @paper.shows_contents(thickness) {
+    @jam(whole_line)
+    return :stop
+  }
+
+  @judge_thickness(thickness)
+  :carry_on
+}
+
+fn Job.judge_thickness(edit self, thickness: u32) {
   edit pocket = @pockets[@layout.gauge]
   bundle = pocket.bundle else return
   letter = pocket.live_letter(@ledger) else return
@@ -154,6 +193,41 @@ export fn Job.measure(edit self, thickness: u32) {
     @ledger.spoil(bundle.piece)
   }
 }
+
+// Stands for the station of a jam that could be anywhere.
+export const whole_line = -1
+
+// Reports a jam at a station, and orders reprints of the letters within its reach. Call it for each
+// sensor that has tripped. A station that the machine doesn't have is taken as `whole_line`.
+export fn Job.jam(edit self, station: Int) {
+  @is_jammed = true
+  for at in 0..=Int(@layout.gate) {
+    if not @layout.is_in_reach(station, at) { continue }
+    @pockets[at].is_doubtful = true
+    if @pockets[at].bundle is some(bundle) { @ledger.spoil(bundle.piece) }
+  }
+}
+
+// Lists the envelopes on the line that a jam may have disturbed, from the gatherer to the gate.
+export fn Job.doubtful(self) -> List<Doubtful> {
+  var found = List<Doubtful>()
+  for station, pocket in @pockets {
+    if not pocket.is_doubtful { continue }
+    bundle = pocket.bundle else continue
+    condition: Condition = match @ledger.current(bundle.piece)?.stage {
+      some(:mailed) => continue
+      some(:sent) => :maybe_in_tray
+      else => if pocket.progress is :sealed { :sealed } else { :unsealed }
+    }
+
+    found.push(Doubtful { station, piece: bundle.piece, condition })
+  }
+
+  found
+}
+
+// Reports that the jam has been cleared, and that nothing was put back in the machine.
+export fn Job.resume(edit self) { @is_jammed = false }
 
 // Reports that an envelope which the gate was told to mail has been seen in the tray.
 export fn Job.confirm_mailed(edit self, piece: Piece) fails Refusal {

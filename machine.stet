@@ -36,6 +36,11 @@ pub type BadMachine =
 
 pub fn Layout.is_in_order(self) -> Bool { 0 < @leaflet_feeder < @gauge < @sealer < @gate }
 
+// Whether a jam may have disturbed a station. One at an unknown place may have disturbed any.
+pub fn Layout.is_in_reach(self, jam: Int, station: Int) -> Bool {
+  not 0 <= jam <= @gate or jam - @jam_reach <= station <= jam + @jam_reach
+}
+
 // Fails unless this machine could tell a good envelope from a bad one.
 pub fn check(layout: Layout, paper: Paper, uses_leaflets: Bool) fails BadMachine {
   claim if succeeds {

@@ -18,11 +18,17 @@ pub type Bundle {
 
 pub type Progress = open | right_thickness | wrong_thickness | missed_gauge | sealed
 
-pub data Pocket { bundle: Bundle? = none, progress: Progress = :open }
+pub data Pocket {
+  bundle: Bundle? = none,
+  progress: Progress = :open,
+  // A jam may have changed what's here. Even without a bundle, there may be loose paper.
+  is_doubtful: Bool = false,
+}
 
 // Returns the letter that's here, if this copy of it may still be mailed. The ledger is asked each
 // time, so that a reprint or a withdrawal takes effect wherever the paper is.
 pub fn Pocket.live_letter(self, ledger: Ledger) -> Letter? {
+  if @is_doubtful { return none }
   bundle = try @bundle
   ledger.on_line(bundle.piece)
 }
@@ -32,8 +38,8 @@ pub fn Pocket.is_complete(self, ledger: Ledger) -> Bool {
   @bundle is some(bundle) and @live_letter(ledger) is some(letter) and bundle.size == letter.pages
 }
 
-// Whether there's anything here that has to leave the machine.
-pub fn Pocket.is_occupied(self) -> Bool { @bundle is not none }
+// Whether there may be anything here that has to leave the machine.
+pub fn Pocket.is_occupied(self) -> Bool { @bundle is not none or @is_doubtful }
 
 // Returns how many sheets of `piece` are here.
 pub fn Pocket.count(self, piece: Piece) -> u16 {

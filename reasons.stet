@@ -19,6 +19,7 @@ pub type Reason =
   | wrong_thickness
   // The gauge never reported on the envelope.
   | unmeasured
+  | jam
 
 // Returns the entry of the letter that's still in need of this sheet's printing.
 pub fn entry_for(ledger: Ledger, sheet: Sheet) -> Entry fails Reason {
@@ -47,6 +48,7 @@ fn why_not_current(ledger: Ledger, piece: Piece) -> Reason {
 // Explains why a pocket that has reached the gate isn't mailed. A fault in its paper comes before
 // the reprint that the fault led to.
 pub fn why_diverted(ledger: Ledger, pocket: Pocket) -> Reason {
+  if pocket.is_doubtful { return :jam }
   bundle = pocket.bundle else panic("an empty pocket isn't diverted")
   entry = ledger.entries.get(bundle.piece.letter) else panic("only listed letters are gathered")
   if entry.stage is :withdrawn { return :withdrawn }

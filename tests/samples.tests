@@ -48,7 +48,7 @@ pub fn bring_to(edit job: Job, letter: u64, station: Int, printing: Int = 1) -> 
   var orders = List<Orders>()
   for reached in 1..=station {
     orders.append(move(edit job))
-    if reached == layout.gauge { job.measure(thickness_of(letter)) }
+    if reached == layout.gauge { expect job.measure(thickness_of(letter)) == :carry_on }
   }
 
   orders
@@ -56,11 +56,17 @@ pub fn bring_to(edit job: Job, letter: u64, station: Int, printing: Int = 1) -> 
 
 pub fn move(edit job: Job, times: Int = 1) -> List<Orders> {
   var orders = List<Orders>()
-  for _ in 0..times { orders.push(job.advance()) }
+  for _ in 0..times { orders.push(job.advance((job.last_move else 0) +% 1)) }
   orders
 }
 
-pub const idle = Orders { release: false, add_leaflet: false, seal: false, gate: :idle }
+pub const idle = Orders {
+  release: false,
+  add_leaflet: false,
+  seal: false,
+  gate: :idle,
+  stop: false,
+}
 
 // Leaves out the moves at which the gate had nothing to do.
 pub fn gate_orders(orders: [Orders]) -> List<GateOrder> {

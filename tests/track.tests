@@ -46,7 +46,7 @@ test "one wrong reading spoils an envelope, whatever the others say" {
   _ = bring_to(edit job, 2, 2)
   _ = move(edit job)
   for reading in each<List<u32>>([right + 300], [right - 450], [0, right], [right, 0]) {
-    job.measure(reading)
+    expect job.measure(reading) == :carry_on
   }
 
   expect move(edit job, 3) == [idle, idle, Orders { ..idle, gate: diverted(2, :wrong_thickness) }]

@@ -1,0 +1,110 @@
+import ../envelopes { Diversion, Doubtful, GateOrder, Job, Orders, whole_line }
+import ./samples { bring_to, diverted, feed, gate_orders, idle, move, new_job, piece, thickness_of }
+
+const loose_paper: GateOrder = :divert(Diversion { piece: none, reason: :jam })
+
+// Letter 1 is sealed at station 5, letter 2 is open at station 2, and letter 3 is being gathered.
+fn busy_job() -> Job {
+  var job = new_job()
+  _ = bring_to(edit job, 1, 3)
+  _ = bring_to(edit job, 2, 2)
+  _ = feed(edit job, 3, 1)
+  job
+}
+
+test "a jam spoils what's within its reach, and nothing else" {
+  var job = busy_job()
+  job.jam(4)
+  expect job.doubtful() == [Doubtful { station: 5, piece: piece(1), condition: :sealed }]
+  expect job.take_reprints() == [piece(1, 2)]
+
+  job.resume()
+  expect gate_orders(move(edit job)) == [diverted(1, :jam)]
+  expect job.measure(thickness_of(2)) == :carry_on
+  expect gate_orders(move(edit job, 9)) == [loose_paper, loose_paper, :mail(piece(2))]
+  expect job.doubtful() == [] and feed(edit job, 3, 2) == :gather
+}
+
+test "a jam in an unknown place spoils the whole line" {
+  var job = busy_job()
+  job.jam(each(whole_line, 7, Int.min_value(), Int.max_value()))
+  expect job.doubtful() == [
+    Doubtful { station: 0, piece: piece(3), condition: :unsealed },
+    Doubtful { station: 2, piece: piece(2), condition: :unsealed },
+    Doubtful { station: 5, piece: piece(1), condition: :sealed },
+  ]
+  expect job.take_reprints() == [piece(3, 2), piece(2, 2), piece(1, 2)]
+
+  job.resume()
+  expect not move(edit job, 7).any(orders => orders.seal or orders.gate is :mail(_))
+  expect job.is_line_clear()
+}
+
+test "a jam that's reported twice orders one reprint" {
+  var job = busy_job()
+  job.jam(5)
+  expect job.take_reprints() == [piece(1, 2)]
+  job.jam(6)
+  expect job.take_reprints() == []
+}
+
+test "sheets wait until a jam is cleared" {
+  var job = new_job()
+  job.jam(5)
+  expect feed(edit job, 1, 1) == :wait
+  job.resume()
+  expect feed(edit job, 1, 1) == :gather
+}
+
+test "a jam beside an empty gatherer has it emptied before the next letter" {
+  var job = new_job()
+  job.jam(1)
+  job.resume()
+  expect feed(edit job, 1, 1) == :wait
+  expect move(edit job) == [Orders { ..idle, release: true }]
+  expect feed(edit job, 1, 1) == :gather
+}
+
+test "an envelope that may have reached the tray isn't reprinted until someone has looked" {
+  var job = new_job()
+  _ = bring_to(edit job, 1, 6)
+  job.jam(6)
+  expect job.doubtful() == [Doubtful { station: 6, piece: piece(1), condition: :maybe_in_tray }]
+  expect job.take_reprints() == []
+
+  is_found = each(false, true)
+  if is_found { job.confirm_mailed(piece(1)) } else { job.report_not_mailed(piece(1)) }
+  expect job.take_reprints().is_empty() == is_found
+  expect job.doubtful().is_empty() == is_found
+}
+
+test "a skipped or repeated move puts the whole line in doubt" {
+  var job = busy_job()
+  expect job.advance(each(5, 7, 0)) == Orders { ..idle, gate: diverted(1, :jam), stop: true }
+  expect job.take_reprints().size == 3
+
+  job.resume()
+  expect not move(edit job)[0].stop
+}
+
+test "the count of moves may start anywhere, and wraps around" {
+  var job = new_job()
+  for count in [u32.max_value(), 0, 1] { expect job.advance(count) == idle }
+}
+
+test "moving the track during a jam puts the whole line in doubt" {
+  var job = busy_job()
+  job.jam(0)
+  expect move(edit job) == [Orders { ..idle, gate: diverted(1, :jam), stop: true }]
+  expect job.take_reprints().size == 3
+}
+
+test "paper in a pocket that should be empty puts the whole line in doubt" {
+  var job = busy_job()
+  expect job.measure(0) == :carry_on and job.doubtful() == []
+  expect job.measure(500) == :stop and job.doubtful().size == 3
+
+  // Loose paper is to be expected there now.
+  job.resume()
+  expect job.measure(500) == :carry_on
+}
