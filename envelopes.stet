@@ -8,6 +8,7 @@ import ./ledger { BadList, Entry, Ledger, Letter, Piece, Reconciliation, Refusal
 import ./machine { BadMachine, Layout, Paper }
 import ./pocket { Pocket, Sheet }
 import ./reasons { Reason }
+import ./rules { carries_on, is_at, is_near, is_sound }
 
 // What to do with the sheet that's at the reader.
 pub type SheetOrder =
@@ -74,12 +75,32 @@ pub type Job {
   was_closed: Bool = false,
 }
   claim @layout.is_in_order() and @pockets.size == @layout.gate + 1
+  claim every method { @layout == old @layout and @paper == old @paper }
+  // Paper only moves when a sheet is gathered or the track moves.
+  claim every pub method except [read_sheet, advance] {
+    every at, was in old @pockets { carries_on(was, @pockets[at]) }
+  }
+  // An envelope is only passed by the gauge, and only sealed at a move.
+  claim every pub method except [measure, advance] {
+    every at, was in old @pockets { @pockets[at].progress == was.progress }
+  }
 
 const gatherer = 0
 
 // Begins a job on an empty machine. Printing 1 of each letter is expected, in any order.
 export fn Job.new(id: u64, letters: [Letter], layout: Layout, paper: Paper) -> Job
     fails BadList | BadMachine {
+  claim if succeeds { result.pockets.all(pocket => identical(pocket, Pocket {})) }
+  claim if succeeds {
+    result.ledger.job == id and result.ledger.entries.size == letters.size
+  }
+
+  claim if succeeds {
+    every letter in letters {
+      result.ledger.entries.get(letter.id) == Entry { letter, printing: 1, stage: :awaited }
+    }
+  }
+
   machine.check(layout, paper, letters.any(letter => letter.has_leaflet))
   pockets = List.filled(Int(layout.gate) + 1, Pocket {})
   Job { layout, paper, ledger: Ledger.new(id, letters), pockets }
@@ -87,6 +108,20 @@ export fn Job.new(id: u64, letters: [Letter], layout: Layout, paper: Paper) -> J
 
 // Reports the sheet at the reader, with its thickness. `code` is none if it couldn't be read.
 export fn Job.read_sheet(edit self, code: Sheet?, thickness: u32) -> SheetOrder {
+  // The record of the gatherer has just the sheets that it was told to take.
+  spec held = (old @pockets)[gatherer].sheets()
+  claim @pockets[gatherer].sheets()
+    == if result is :gather and code is some(sheet) { held + [sheet] } else { held }
+  claim @pockets[gatherer].is_doubtful == (old @pockets)[gatherer].is_doubtful
+  claim every at in 1..@pockets.size { identical(@pockets[at], (old @pockets)[at]) }
+
+  // Only the latest printing of a letter that's still wanted is gathered.
+  claim if result is :gather {
+    code is some(sheet)
+      and (is_at(old @ledger, sheet.piece, :awaited) or is_at(old @ledger, sheet.piece, :on_line))
+      and sheet.pages == @ledger.entries[sheet.piece.letter].letter.pages
+  }
+
   if @is_jammed or @is_ready_to_release() { return :wait }
   sheet = code else return :divert(:unreadable)
   entry = reasons.entry_for(@ledger, sheet) catch reason { return :divert(reason) }
@@ -127,6 +162,45 @@ fn Job.is_ready_to_release(self) -> Bool {
 // `move` is the machine's own count of its moves, which may start anywhere and wrap around. If it
 // skips or repeats, or the track moves during a jam, the whole line is in doubt.
 export fn Job.advance(edit self, move: u32) -> Orders {
+  spec for_sealer = old @pockets[@layout.sealer - 1]
+  spec for_gate = old @pockets[@layout.gate - 1]
+
+  // The record of each pocket moves with it.
+  claim every at in 2..@pockets.size { carries_on((old @pockets)[at - 1], @pockets[at]) }
+  claim carries_on((old @pockets)[gatherer], @pockets[if result.release { 1 } else { gatherer }])
+  claim @pockets[if result.release { gatherer } else { 1 }].bundle is none
+
+  // Exactly the sound envelopes that the gauge has passed are sealed.
+  claim result.seal
+    == (not result.stop
+      and is_sound(old @ledger, for_sealer)
+      and for_sealer.progress is :right_thickness)
+  claim every at in 2..@pockets.size {
+    at == @layout.sealer or @pockets[at].progress == (old @pockets)[at - 1].progress
+  }
+
+  claim if @pockets[@layout.sealer].progress is :sealed {
+    result.seal or for_sealer.progress is :sealed
+  }
+
+  // Nothing is mailed unless it's sealed and still sound, and all other paper is diverted.
+  claim if result.gate is :mail(piece) {
+    for_gate.bundle?.piece == piece
+      and is_sound(old @ledger, for_gate)
+      and for_gate.progress is :sealed
+      and is_at(@ledger, piece, :sent)
+      and not result.stop
+  }
+
+  claim if result.gate is :idle { for_gate.bundle is none and not for_gate.is_doubtful }
+
+  // The line stops just when it was jammed, or the count isn't the next one.
+  claim result.stop
+    == (old @is_jammed or (old @last_move is some(last) and move != (last + 1) % (1 << 32)))
+  claim if result.stop {
+    every pocket in @pockets { pocket.is_doubtful }
+  }
+
   is_in_step = not @is_jammed and (@last_move is none or @last_move == move -% 1)
   @last_move = move
   release = is_in_step and @is_ready_to_release()
@@ -173,6 +247,21 @@ fn Job.work_gate(edit self) -> GateOrder {
 // measured, and every reading of it was right. Paper in a pocket that should be empty means that
 // the track isn't as the library believes, and puts the whole line in doubt.
 export fn Job.measure(edit self, thickness: u32) -> GaugeOrder {
+  claim every at, was in old @pockets {
+    @pockets[at].progress == was.progress
+      or at == @layout.gauge and @pockets[at].progress is not :sealed
+  }
+
+  // A sound envelope passes if its reading is right, and otherwise it's reprinted.
+  claim if (old @pockets)[@layout.gauge].bundle is some(bundle)
+      and is_sound(old @ledger, (old @pockets)[@layout.gauge]) {
+    if @paper.fits((old @ledger).entries[bundle.piece.letter].letter, thickness) {
+      @pockets[@layout.gauge].progress is :right_thickness and identical(@ledger, old @ledger)
+    } else {
+      @ledger.entries[bundle.piece.letter].stage is :to_reprint
+    }
+  }
+
   if not @pockets[@layout.gauge].is_occupied() and @paper.shows_contents(thickness) {
     @jam(whole_line)
     return :stop
@@ -200,6 +289,17 @@ export const whole_line = -1
 // Reports a jam at a station, and orders reprints of the letters within its reach. Call it for each
 // sensor that has tripped. A station that the machine doesn't have is taken as `whole_line`.
 export fn Job.jam(edit self, station: Int) {
+  // Just the pockets within its reach are put in doubt, and no letter is left depending on one.
+  claim every at, pocket in @pockets {
+    pocket.is_doubtful == ((old @pockets)[at].is_doubtful or is_near(@layout, station, at))
+  }
+
+  claim every at, pocket in @pockets {
+    if is_near(@layout, station, at) and pocket.bundle is some(bundle) {
+      not is_at(@ledger, bundle.piece, :on_line)
+    }
+  }
+
   @is_jammed = true
   for at in 0..=Int(@layout.gate) {
     if not @layout.is_in_reach(station, at) { continue }
