@@ -8,7 +8,10 @@ import ./ledger { BadList, Entry, Ledger, Letter, Piece, Reconciliation, Refusal
 import ./machine { BadMachine, Layout, Paper }
 import ./pocket { Pocket, Sheet }
 import ./reasons { Reason }
-import ./rules { carries_on, is_at, is_near, is_sound }
+import ./rules {
+  carries_on, follows, is_all_tracked, is_at, is_kept, is_near, is_only_change, is_settled,
+  is_sound, was_gathered,
+}
 
 // What to do with the sheet that's at the reader.
 pub type SheetOrder =
@@ -75,6 +78,7 @@ pub type Job {
   was_closed: Bool = false,
 }
   claim @layout.is_in_order() and @pockets.size == @layout.gate + 1
+  claim @paper.can_detect(@paper.folded_sheet)
   claim every method { @layout == old @layout and @paper == old @paper }
   // Paper only moves when a sheet is gathered or the track moves.
   claim every pub method except [read_sheet, advance] {
@@ -84,12 +88,42 @@ pub type Job {
   claim every pub method except [measure, advance] {
     every at, was in old @pockets { @pockets[at].progress == was.progress }
   }
+  claim every at in 0..@layout.gauge { @pockets[at].progress is :open }
+  // No printing is gathered twice.
+  claim every pocket in @pockets {
+    if pocket.bundle is some(bundle) { was_gathered(@ledger, bundle.piece) }
+  }
+  claim every at, pocket in @pockets {
+    every other in 0..at {
+      pocket.bundle is none or pocket.bundle?.piece != @pockets[other].bundle?.piece
+    }
+  }
+  claim every pub method { follows(old @ledger, @ledger) }
+  // There's one way to become mailed, and one to become withdrawn.
+  claim every pub method except [confirm_mailed] { is_kept(:mailed, @ledger, old @ledger) }
+  claim every pub method except [withdraw] { is_kept(:withdrawn, @ledger, old @ledger) }
+  // Only the gate sends a letter, and only the caller's word about the tray settles it.
+  claim every pub method except [advance] { is_kept(:sent, @ledger, old @ledger) }
+  claim every pub method except [confirm_mailed, report_not_mailed] {
+    is_kept(:sent, old @ledger, @ledger)
+  }
+  // No letter is left waiting for paper that has gone.
+  claim every pub method {
+    if is_all_tracked(old @ledger, old @pockets, @layout.gate) {
+      is_all_tracked(@ledger, @pockets, @layout.gate)
+    }
+  }
+  claim if @was_closed {
+    every _, entry in @ledger.entries { is_settled(entry) }
+  }
 
 const gatherer = 0
 
 // Begins a job on an empty machine. Printing 1 of each letter is expected, in any order.
 export fn Job.new(id: u64, letters: [Letter], layout: Layout, paper: Paper) -> Job
     fails BadList | BadMachine {
+  claim if succeeds { is_all_tracked(result.ledger, result.pockets, layout.gate) }
+  claim if succeeds { result.layout == layout and result.paper == paper }
   claim if succeeds { result.pockets.all(pocket => identical(pocket, Pocket {})) }
   claim if succeeds {
     result.ledger.job == id and result.ledger.entries.size == letters.size
@@ -192,11 +226,22 @@ export fn Job.advance(edit self, move: u32) -> Orders {
       and not result.stop
   }
 
+  claim if not result.stop and is_sound(old @ledger, for_gate) and for_gate.progress is :sealed {
+    result.gate is :mail(_)
+  }
+
+  claim every id, entry in @ledger.entries {
+    if entry.stage is :sent {
+      (old @ledger).entries.get(id) == entry or (result.gate is :mail(piece) and piece.letter == id)
+    }
+  }
+
   claim if result.gate is :idle { for_gate.bundle is none and not for_gate.is_doubtful }
 
   // The line stops just when it was jammed, or the count isn't the next one.
   claim result.stop
     == (old @is_jammed or (old @last_move is some(last) and move != (last + 1) % (1 << 32)))
+  claim @last_move == move and @is_jammed == result.stop
   claim if result.stop {
     every pocket in @pockets { pocket.is_doubtful }
   }
@@ -206,6 +251,9 @@ export fn Job.advance(edit self, move: u32) -> Orders {
   release = is_in_step and @is_ready_to_release()
   @shift(release)
   if not is_in_step { @jam(whole_line) }
+  prove if old is_all_tracked(@ledger, @pockets, @layout.gate) {
+    is_all_tracked(@ledger, @pockets, @pockets.size)
+  }
 
   add_leaflet = @pockets[@layout.leaflet_feeder].live_letter(@ledger)?.has_leaflet else false
   Orders { release, add_leaflet, seal: @work_sealer(), gate: @work_gate(), stop: not is_in_step }
@@ -214,11 +262,19 @@ export fn Job.advance(edit self, move: u32) -> Orders {
 // Moves each pocket on. The one at station 1 is new, and stays empty unless it gets the gatherer's
 // sheets.
 fn Job.shift(edit self, release: Bool) {
+  claim if is_all_tracked(@ledger, old @pockets, @layout.gate) {
+    is_all_tracked(@ledger, @pockets, @pockets.size)
+  }
+
   _ = @pockets.pop()
   @pockets.insert(if release { gatherer } else { gatherer + 1 }, Pocket {})
 }
 
 fn Job.work_sealer(edit self) -> Bool {
+  claim if old is_all_tracked(@ledger, @pockets, @pockets.size) {
+    is_all_tracked(@ledger, @pockets, @pockets.size)
+  }
+
   edit pocket = @pockets[@layout.sealer]
   bundle = pocket.bundle else return false
   if not pocket.is_complete(@ledger) { return false }
@@ -233,6 +289,10 @@ fn Job.work_sealer(edit self) -> Bool {
 }
 
 fn Job.work_gate(edit self) -> GateOrder {
+  claim if old is_all_tracked(@ledger, @pockets, @pockets.size) {
+    is_all_tracked(@ledger, @pockets, @layout.gate)
+  }
+
   pocket = @pockets[@layout.gate]
   if not pocket.is_occupied() { return :idle }
   if pocket.bundle is some(bundle) and pocket.is_complete(@ledger) and pocket.progress is :sealed {
@@ -240,6 +300,8 @@ fn Job.work_gate(edit self) -> GateOrder {
     return :mail(bundle.piece)
   }
 
+  // Whatever went wrong should have led to a reprint already, but this is the last chance.
+  if pocket.bundle is some(bundle) { @ledger.spoil(bundle.piece) }
   :divert(Diversion { piece: pocket.bundle?.piece, reason: reasons.why_diverted(@ledger, pocket) })
 }
 
@@ -300,6 +362,8 @@ export fn Job.jam(edit self, station: Int) {
     }
   }
 
+  claim @is_jammed
+
   @is_jammed = true
   for at in 0..=Int(@layout.gate) {
     if not @layout.is_in_reach(station, at) { continue }
@@ -331,25 +395,71 @@ export fn Job.resume(edit self) { @is_jammed = false }
 
 // Reports that an envelope which the gate was told to mail has been seen in the tray.
 export fn Job.confirm_mailed(edit self, piece: Piece) fails Refusal {
+  claim succeeds == is_at(old @ledger, piece, :sent)
+  claim if succeeds { is_at(@ledger, piece, :mailed) } else { identical(self, old self) }
+  claim is_only_change(old @ledger, @ledger, piece.letter)
+
   @ledger.confirm_mailed(piece)
 }
 
 // Reports that an envelope which the gate was told to mail isn't in the tray, and orders a reprint.
 // Have someone look first, since the letter goes out twice if it's there after all.
 export fn Job.report_not_mailed(edit self, piece: Piece) fails Refusal {
+  claim succeeds == is_at(old @ledger, piece, :sent)
+  claim if succeeds {
+    @ledger.entries[piece.letter].stage is :to_reprint
+  } else {
+    identical(self, old self)
+  }
+
+  claim is_only_change(old @ledger, @ledger, piece.letter)
+
   @ledger.report_not_mailed(piece)
 }
 
 // Orders a reprint by hand. It's too late once the gate has been told to mail the letter.
-export fn Job.reprint(edit self, letter: u64) fails Refusal { @ledger.reprint(letter) }
+export fn Job.reprint(edit self, letter: u64) fails Refusal {
+  claim succeeds
+    == ((old @ledger).entries.get(letter) is some(was)
+      and was.stage is :awaited | :on_line | :to_reprint)
+  claim if succeeds {
+    @ledger.entries[letter].stage is :to_reprint
+  } else {
+    identical(self, old self)
+  }
+
+  claim is_only_change(old @ledger, @ledger, letter)
+
+  @ledger.reprint(letter)
+}
 
 // Takes a letter out of the job for good, so that its paper is diverted. It's too late once the
 // gate has been told to mail it.
-export fn Job.withdraw(edit self, letter: u64) fails Refusal { @ledger.withdraw(letter) }
+export fn Job.withdraw(edit self, letter: u64) fails Refusal {
+  claim succeeds
+    == ((old @ledger).entries.get(letter) is some(was) and was.stage is not :sent | :mailed)
+  claim if succeeds {
+    @ledger.entries[letter].stage is :withdrawn
+  } else {
+    identical(self, old self)
+  }
+
+  claim is_only_change(old @ledger, @ledger, letter)
+
+  @ledger.withdraw(letter)
+}
 
 // Hands over the reprint orders that are waiting, oldest first. Each is given once, and all of its
 // letter's pages have to be printed with the new printing's number.
-export fn Job.take_reprints(edit self) -> List<Piece> { @ledger.take_reprints() }
+export fn Job.take_reprints(edit self) -> List<Piece> {
+  claim every id, was in old @ledger.entries {
+    if was.stage is :to_reprint {
+      result.has(Piece { job: @ledger.job, letter: id, printing: was.printing })
+    }
+  }
+
+  @ledger.take_reprints()
+}
 
 // Returns how far a letter has got, or none if it isn't on the list.
 export fn Job.look_up(self, letter: u64) -> Entry? { @ledger.entries.get(letter) }
@@ -372,6 +482,12 @@ export fn Job.reconcile(self) -> Reconciliation { @ledger.reconcile() }
 
 // Closes the job, and gives its final account. Any sheet that turns up afterward is diverted.
 export fn Job.close(edit self) -> Reconciliation fails CantClose {
+  spec is_all_settled = every _, entry in old @ledger.entries { is_settled(entry) }
+  spec is_empty = every pocket in old @pockets { pocket.bundle is none and not pocket.is_doubtful }
+
+  claim succeeds == (is_all_settled and is_empty)
+  claim if succeeds { @was_closed } else { identical(self, old self) }
+
   account = @ledger.reconcile()
   if not account.outstanding.is_empty() { fail :letters_outstanding(account.outstanding.size) }
   if not @is_line_clear() { fail :line_not_clear }

@@ -38,3 +38,59 @@ pub spec fn carries_on(was: Pocket, now: Pocket) -> Bool {
 pub spec fn is_near(layout: Layout, jam: Int, station: Int) -> Bool {
   jam < 0 or jam > layout.gate or (jam - station).abs() <= layout.jam_reach
 }
+
+pub spec fn is_settled(entry: Entry) -> Bool { entry.stage is :mailed | :withdrawn }
+
+// Whether a letter's entry may go from `was` to `now`. A printing is never used again once it has
+// been replaced, and a letter that was mailed or withdrawn stays so.
+pub spec fn may_become(was: Entry, now: Entry) -> Bool {
+  now.letter == was.letter
+    and now.printing >= was.printing
+    and (if now.stage is :to_reprint and was.stage is not :to_reprint {
+      now.printing > was.printing
+    })
+    and (if is_settled(was) { now == was })
+}
+
+// Whether the list has the same letters as before, and each entry has changed only as it may.
+pub spec fn follows(before: Ledger, after: Ledger) -> Bool {
+  after.job == before.job
+    and (every id, _ in after.entries { before.entries.has(id) })
+    and every id, was in before.entries {
+      after.entries.get(id) is some(now) and may_become(was, now)
+    }
+}
+
+// Whether each letter that's at `stage` in `a` has the same entry in `b`.
+pub spec fn is_kept(stage: Stage, a: Ledger, b: Ledger) -> Bool {
+  every id, entry in a.entries {
+    if entry.stage == stage { b.entries.get(id) == entry }
+  }
+}
+
+// Whether each letter that's thought to be on the line has its paper in one of the first `count`
+// pockets.
+pub spec fn is_all_tracked(ledger: Ledger, pockets: [Pocket], count: Int) -> Bool {
+  every id, entry in ledger.entries {
+    if entry.stage is :on_line {
+      any at in 0..min(count, pockets.size) {
+        pockets[at].bundle?.piece == Piece { job: ledger.job, letter: id, printing: entry.printing }
+      }
+    }
+  }
+}
+
+// Whether the ledger knows that `piece` has been in the gatherer, or is past being gathered.
+pub spec fn was_gathered(ledger: Ledger, piece: Piece) -> Bool {
+  piece.job == ledger.job
+    and ledger.entries.get(piece.letter) is some(entry)
+    and (piece.printing < entry.printing
+      or (piece.printing == entry.printing and entry.stage is not :awaited | :to_reprint))
+}
+
+// Whether every entry but one letter's is as it was.
+pub spec fn is_only_change(before: Ledger, after: Ledger, letter: u64) -> Bool {
+  every id: u64 {
+    id == letter or after.entries.get(id) == before.entries.get(id)
+  }
+}
