@@ -1,0 +1,160 @@
+// Runs the machine for one job. It reports what the sensors see, and does what the library says.
+#include "controller.h"
+
+#include <inttypes.h>
+#include <stdarg.h>
+#include <stdlib.h>
+#include "machine.h"
+
+// The library would go on reprinting forever, so a letter that fails this often is left to a person.
+enum { MAX_PRINTINGS = 8 };
+
+typedef struct {
+  envelopes_Job job;
+  FILE *log;
+  Totals totals;
+} Run;
+
+static const char *const reasons[] = {
+  [envelopes_Reason_unreadable] = "unreadable mark",
+  [envelopes_Reason_unknown] = "not of this job",
+  [envelopes_Reason_wrong_page_count] = "page count differs from the list",
+  [envelopes_Reason_superseded] = "earlier printing",
+  [envelopes_Reason_withdrawn] = "withdrawn",
+  [envelopes_Reason_duplicate] = "duplicate",
+  [envelopes_Reason_missing_pages] = "pages missing",
+  [envelopes_Reason_wrong_thickness] = "wrong thickness",
+  [envelopes_Reason_unmeasured] = "never measured",
+  [envelopes_Reason_jam] = "was in a jam",
+};
+
+__attribute__((format(printf, 2, 3))) static void say(const Run *run, const char *format, ...) {
+  if (!run->log) return;
+  va_list arguments;
+  va_start(arguments, format);
+  vfprintf(run->log, format, arguments);
+  va_end(arguments);
+}
+
+// The controller only asks for what the library has just made possible, so a refusal is its own bug.
+static void insist(envelopes_NothingOrRefusal answer) {
+  if (answer.kind == envelopes_NothingOrRefusal_ok) return;
+  fprintf(stderr, "The tracker refused a request, with code %d.\n", answer.failed.kind);
+  abort();
+}
+
+// Feeds sheets until one has to wait, or the feeder is empty.
+static void feed(Run *run) {
+  envelopes_SheetOrNone code;
+  uint32_t thickness;
+  while (machine_scan(&code, &thickness)) {
+    envelopes_SheetOrder order = envelopes_Job_read_sheet(&run->job, code, thickness);
+    if (order.kind == envelopes_SheetOrder_wait) return;
+    if (order.kind == envelopes_SheetOrder_gather) {
+      machine_gather_sheet();
+    } else {
+      say(run, "divert a sheet: %s\n", reasons[order.divert]);
+      machine_divert_sheet();
+    }
+  }
+
+  // This printer works at once. With a slower one, wait for its queue to empty too.
+  envelopes_Job_end_of_feed(&run->job);
+}
+
+static void recover(Run *run) {
+  envelopes_DoubtfulList doubtful = envelopes_Job_doubtful(&run->job);
+  for (size_t i = 0; i < doubtful.size; i++) {
+    say(run, "  letter %" PRIu64 " at station %" PRId64 " is doubtful\n",
+        doubtful.data[i].piece.letter, doubtful.data[i].station);
+  }
+  envelopes_drop_DoubtfulList(&doubtful);
+
+  operator_clear_line();
+  envelopes_Job_resume(&run->job);
+  run->totals.stops++;
+}
+
+static void mail(Run *run, envelopes_Piece piece) {
+  if (machine_mail() || operator_finds_in_tray(piece)) {
+    say(run, "mail letter %" PRIu64 ", printing %" PRId64 "\n", piece.letter, piece.printing);
+    insist(envelopes_Job_confirm_mailed(&run->job, &piece));
+  } else {
+    say(run, "letter %" PRIu64 " never reached the tray\n", piece.letter);
+    insist(envelopes_Job_report_not_mailed(&run->job, &piece));
+  }
+}
+
+static void move_track(Run *run) {
+  envelopes_Orders orders = envelopes_Job_advance(&run->job, machine_move());
+  if (orders.release) machine_release();
+  if (orders.add_leaflet) machine_add_leaflet();
+  if (orders.seal) machine_seal();
+  if (orders.gate.kind == envelopes_GateOrder_mail) mail(run, orders.gate.mail);
+  if (orders.gate.kind == envelopes_GateOrder_divert && orders.gate.divert.piece.is_some) {
+    say(run, "divert letter %" PRIu64 ": %s\n", orders.gate.divert.piece.value.letter,
+        reasons[orders.gate.divert.reason]);
+  }
+
+  if (orders.stop || envelopes_Job_measure(&run->job, machine_read_gauge()) == envelopes_GaugeOrder_stop) {
+    say(run, "stop: the track is out of step\n");
+    recover(run);
+  }
+}
+
+static void watch_for_jam(Run *run) {
+  int64_t station;
+  if (!machine_is_jammed(&station)) return;
+  say(run, "jam at station %" PRId64 "\n", station);
+  envelopes_Job_jam(&run->job, station);
+  recover(run);
+}
+
+static void print_reprints(Run *run) {
+  envelopes_PieceList orders = envelopes_Job_take_reprints(&run->job);
+  for (size_t i = 0; i < orders.size; i++) {
+    envelopes_Piece piece = orders.data[i];
+    if (piece.printing > MAX_PRINTINGS) {
+      say(run, "withdraw letter %" PRIu64 ", to be mailed by hand\n", piece.letter);
+      insist(envelopes_Job_withdraw(&run->job, piece.letter));
+    } else {
+      say(run, "reprint letter %" PRIu64 "\n", piece.letter);
+      machine_print(piece, envelopes_Job_look_up(&run->job, piece.letter).value.letter.pages);
+      run->totals.reprints++;
+    }
+  }
+  envelopes_drop_PieceList(&orders);
+}
+
+static bool try_to_close(Run *run) {
+  // Closing reads the whole list, so it's only tried when it might work.
+  if (!envelopes_Job_is_line_clear(&run->job)) return false;
+  envelopes_ReconciliationOrCantClose closed = envelopes_Job_close(&run->job);
+  if (closed.kind != envelopes_ReconciliationOrCantClose_ok) return false;
+
+  run->totals.mailed = closed.ok.mailed;
+  run->totals.withdrawn = closed.ok.withdrawn;
+  envelopes_drop_Reconciliation(&closed.ok);
+  return true;
+}
+
+bool run_job(uint64_t id, envelopes_LetterSlice letters, FILE *log, Totals *totals) {
+  envelopes_JobOrBadListOrBadMachine made = envelopes_Job_new(id, letters, &machine_layout, &machine_paper);
+  if (made.kind != envelopes_JobOrBadListOrBadMachine_ok) return false;
+
+  Run run = {.job = made.ok, .log = log};
+  for (size_t i = 0; i < letters.size; i++) {
+    machine_print((envelopes_Piece){.job = id, .letter = letters.data[i].id, .printing = 1}, letters.data[i].pages);
+  }
+
+  while (!try_to_close(&run)) {
+    feed(&run);
+    move_track(&run);
+    watch_for_jam(&run);
+    print_reprints(&run);
+  }
+
+  *totals = run.totals;
+  envelopes_drop_Job(&run.job);
+  return true;
+}

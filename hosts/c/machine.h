@@ -1,0 +1,37 @@
+// The machine, as the controller sees it. simulator.c stands in for the hardware and its operator.
+#ifndef MACHINE_H
+#define MACHINE_H
+
+#include "envelopes.h"
+
+extern const envelopes_Layout machine_layout;
+extern const envelopes_Paper machine_paper;
+
+// Prints all of a letter's pages, and puts them at the back of the feeder.
+void machine_print(envelopes_Piece piece, uint16_t pages);
+
+// Reads the sheet at the front of the feeder, which stays there. Returns false if there's none.
+bool machine_scan(envelopes_SheetOrNone *code, uint32_t *thickness);
+void machine_gather_sheet(void);
+void machine_divert_sheet(void);
+
+// Moves the track on by one station, and returns the count of its moves. Whatever was still at the
+// gate falls in the reject bin.
+uint32_t machine_move(void);
+void machine_release(void);
+void machine_add_leaflet(void);
+uint32_t machine_read_gauge(void);
+void machine_seal(void);
+
+// Opens the gate to the mail tray for one envelope. Returns whether the tray's sensor saw it.
+bool machine_mail(void);
+
+// Returns whether the machine has jammed, and where.
+bool machine_is_jammed(int64_t *station);
+
+// These two wait for the operator. One who looks in the tray takes the envelope out of the machine
+// if it's stuck on the way.
+void operator_clear_line(void);
+bool operator_finds_in_tray(envelopes_Piece piece);
+
+#endif

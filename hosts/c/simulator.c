@@ -1,0 +1,174 @@
+#include "simulator.h"
+
+#include <stdio.h>
+#include <stdlib.h>
+#include <string.h>
+#include "machine.h"
+
+enum { LEAFLET_FEEDER = 2, GAUGE = 4, SEALER = 5, GATE = 7, MAX_PAGES = 5, POCKET_SIZE = 64 };
+
+const envelopes_Layout machine_layout = {
+  .leaflet_feeder = LEAFLET_FEEDER, .gauge = GAUGE, .sealer = SEALER, .gate = GATE, .jam_reach = 1,
+};
+
+const envelopes_Paper machine_paper = {
+  .flat_sheet = 100, .folded_sheet = 300, .leaflet = 450, .empty_envelope = 200, .tolerance = 60,
+};
+
+typedef struct {
+  envelopes_Sheet sheets[POCKET_SIZE];
+  int size, leaflets;
+  bool is_sealed;
+} Pocket;
+
+static struct {
+  uint64_t random;
+  unsigned odds;
+  envelopes_Letter *letters;
+  // The printing of each letter that's in the tray, or 0.
+  int64_t *tray, tray_size;
+  envelopes_Sheet *feeder;
+  size_t fed, printed, capacity;
+  // How many sheets the reader is holding, which is 2 if they're stuck together.
+  int held;
+  Pocket stations[GATE + 1];
+  uint32_t moves;
+} sim;
+
+static void require(bool is_true, const char *what) {
+  if (is_true) return;
+  fprintf(stderr, "Simulator: %s.\n", what);
+  abort();
+}
+
+static unsigned below(unsigned limit) {
+  sim.random = sim.random * 6364136223846793005u + 1442695040888963407u;
+  return (unsigned)(sim.random >> 33) % limit;
+}
+
+static bool goes_wrong(void) { return sim.odds && below(sim.odds) == 0; }
+
+envelopes_LetterSlice simulator_begin(size_t letter_count, uint64_t seed, unsigned odds) {
+  memset(&sim, 0, sizeof sim);
+  sim.random = seed;
+  sim.odds = odds;
+  sim.letters = calloc(letter_count + 1, sizeof *sim.letters);
+  sim.tray = calloc(letter_count + 1, sizeof *sim.tray);
+  require(sim.letters && sim.tray, "out of memory");
+  for (size_t id = 1; id <= letter_count; id++) {
+    sim.letters[id].id = id;
+    sim.letters[id].pages = 1 + below(MAX_PAGES);
+    sim.letters[id].has_leaflet = below(3) == 0;
+  }
+  return (envelopes_LetterSlice){sim.letters + 1, letter_count};
+}
+
+int64_t simulator_end(void) {
+  free(sim.letters);
+  free(sim.tray);
+  free(sim.feeder);
+  return sim.tray_size;
+}
+
+void machine_print(envelopes_Piece piece, uint16_t pages) {
+  if (sim.printed + pages > sim.capacity) {
+    sim.capacity = 2 * (sim.printed + pages);
+    sim.feeder = realloc(sim.feeder, sim.capacity * sizeof *sim.feeder);
+    require(sim.feeder, "out of memory");
+  }
+  for (int page = 1; page <= pages; page++) {
+    sim.feeder[sim.printed++] = (envelopes_Sheet){.piece = piece, .page = page, .pages = pages};
+  }
+}
+
+bool machine_scan(envelopes_SheetOrNone *code, uint32_t *thickness) {
+  if (sim.fed == sim.printed) return false;
+  sim.held = sim.fed + 1 < sim.printed && goes_wrong() ? 2 : 1;
+  *code = (envelopes_SheetOrNone){.is_some = !goes_wrong(), .value = sim.feeder[sim.fed]};
+  *thickness = sim.held * machine_paper.flat_sheet - 10 + below(21);
+  return true;
+}
+
+static void put(Pocket *pocket, envelopes_Sheet sheet) {
+  require(pocket->size < POCKET_SIZE, "a pocket overflowed");
+  pocket->sheets[pocket->size++] = sheet;
+}
+
+static void empty(Pocket *pocket) { pocket->size = pocket->leaflets = pocket->is_sealed = 0; }
+
+void machine_gather_sheet(void) {
+  for (int i = 0; i < sim.held; i++) put(&sim.stations[0], sim.feeder[sim.fed++]);
+}
+
+void machine_divert_sheet(void) { sim.fed += sim.held; }
+
+uint32_t machine_move(void) {
+  memmove(&sim.stations[2], &sim.stations[1], (GATE - 1) * sizeof(Pocket));
+  empty(&sim.stations[1]);
+  return ++sim.moves;
+}
+
+void machine_release(void) {
+  sim.stations[1] = sim.stations[0];
+  empty(&sim.stations[0]);
+}
+
+void machine_add_leaflet(void) { sim.stations[LEAFLET_FEEDER].leaflets += !goes_wrong(); }
+
+uint32_t machine_read_gauge(void) {
+  const Pocket *pocket = &sim.stations[GAUGE];
+  return machine_paper.empty_envelope + pocket->size * machine_paper.folded_sheet +
+         pocket->leaflets * machine_paper.leaflet - 40 + below(81);
+}
+
+static envelopes_Piece inspect(const Pocket *pocket) {
+  require(pocket->size > 0, "an envelope is empty");
+  envelopes_Piece piece = pocket->sheets[0].piece;
+  envelopes_Letter letter = sim.letters[piece.letter];
+  require(pocket->size == letter.pages, "an envelope has the wrong number of sheets");
+  require(pocket->leaflets == letter.has_leaflet, "an envelope has the wrong number of leaflets");
+  for (int i = 0; i < pocket->size; i++) {
+    envelopes_Sheet sheet = pocket->sheets[i];
+    require(sheet.piece.letter == piece.letter && sheet.piece.printing == piece.printing && sheet.page == i + 1,
+            "an envelope has a stray sheet");
+  }
+  require(!sim.tray[piece.letter], "a letter is going out twice");
+  return piece;
+}
+
+void machine_seal(void) {
+  inspect(&sim.stations[SEALER]);
+  sim.stations[SEALER].is_sealed = true;
+}
+
+// The envelope may stick in the gate, or the tray's sensor may miss it.
+bool machine_mail(void) {
+  envelopes_Piece piece = inspect(&sim.stations[GATE]);
+  require(sim.stations[GATE].is_sealed, "an open envelope is going out");
+  if (goes_wrong()) return false;
+  sim.tray[piece.letter] = piece.printing;
+  sim.tray_size++;
+  empty(&sim.stations[GATE]);
+  return !goes_wrong();
+}
+
+// A jam trades a sheet with the next station, which leaves both pockets as thick as they were.
+bool machine_is_jammed(int64_t *station) {
+  if (!goes_wrong()) return false;
+  *station = below(GATE);
+  Pocket *here = &sim.stations[*station], *next = here + 1;
+  if (here->size && next->size) {
+    envelopes_Sheet traded = here->sheets[0];
+    here->sheets[0] = next->sheets[0];
+    next->sheets[0] = traded;
+  }
+  return true;
+}
+
+// This operator frees the track, and leaves the doubtful envelopes for the gate to divert.
+void operator_clear_line(void) {}
+
+bool operator_finds_in_tray(envelopes_Piece piece) {
+  empty(&sim.stations[GATE]);
+  return sim.tray[piece.letter] == piece.printing;
+}

@@ -1,0 +1,15 @@
+// A machine with simulated paper. It opens each envelope that it seals or mails, and aborts if that
+// holds anything but one whole letter, or if the letter is already in the tray.
+#ifndef SIMULATOR_H
+#define SIMULATOR_H
+
+#include "envelopes.h"
+
+// Makes up a mailing list, whose ids count from 1, and empties the machine. Each fault happens at
+// one chance in `odds`, or never if that's 0. The list lasts until simulator_end.
+envelopes_LetterSlice simulator_begin(size_t letter_count, uint64_t seed, unsigned odds);
+
+// Frees the simulation, and returns how many envelopes were in the tray.
+int64_t simulator_end(void);
+
+#endif
