@@ -1,5 +1,5 @@
 #!/bin/sh
-# Builds the library for C, and runs the demo. It runs in the package's folder.
+# Builds the library for C, and runs the demo and the C tests. It runs in the package's folder.
 set -eu
 
 stet build --lib c envelopes.stet -o dist/c
@@ -12,3 +12,6 @@ build() {
 build demo
 dist/demo > dist/demo.log
 grep '^closed: 12 mailed, 0 withdrawn' dist/demo.log
+
+build test
+dist/test

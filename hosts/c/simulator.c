@@ -25,6 +25,7 @@ static struct {
   uint64_t random;
   unsigned odds;
   envelopes_Letter *letters;
+  uint64_t smudged_letter;
   // The printing of each letter that's in the tray, or 0.
   int64_t *tray, tray_size;
   envelopes_Sheet *feeder;
@@ -63,6 +64,8 @@ envelopes_LetterSlice simulator_begin(size_t letter_count, uint64_t seed, unsign
   return (envelopes_LetterSlice){sim.letters + 1, letter_count};
 }
 
+void simulator_smudge(uint64_t letter) { sim.smudged_letter = letter; }
+
 int64_t simulator_end(void) {
   free(sim.letters);
   free(sim.tray);
@@ -84,7 +87,8 @@ void machine_print(envelopes_Piece piece, uint16_t pages) {
 bool machine_scan(envelopes_SheetOrNone *code, uint32_t *thickness) {
   if (sim.fed == sim.printed) return false;
   sim.held = sim.fed + 1 < sim.printed && goes_wrong() ? 2 : 1;
-  *code = (envelopes_SheetOrNone){.is_some = !goes_wrong(), .value = sim.feeder[sim.fed]};
+  code->value = sim.feeder[sim.fed];
+  code->is_some = !goes_wrong() && code->value.piece.letter != sim.smudged_letter;
   *thickness = sim.held * machine_paper.flat_sheet - 10 + below(21);
   return true;
 }

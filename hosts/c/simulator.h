@@ -9,6 +9,9 @@
 // one chance in `odds`, or never if that's 0. The list lasts until simulator_end.
 envelopes_LetterSlice simulator_begin(size_t letter_count, uint64_t seed, unsigned odds);
 
+// Makes every printing of one letter unreadable.
+void simulator_smudge(uint64_t letter);
+
 // Frees the simulation, and returns how many envelopes were in the tray.
 int64_t simulator_end(void);
 
