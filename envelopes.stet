@@ -56,7 +56,7 @@ pub type Condition =
   | unsealed
   | sealed
   // The gate had already been told to mail it, so no reprint was ordered. Someone has to find it,
-  // and then call for `confirm_mailed` or `report_not_mailed`.
+  // so that the caller can settle it by `confirm_mailed` or `report_not_mailed`.
   | maybe_in_tray
 
 pub type CantClose =
@@ -98,7 +98,7 @@ pub type Job {
       pocket.bundle is none or pocket.bundle?.piece != @pockets[other].bundle?.piece
     }
   }
-  claim every pub method { follows(old @ledger, @ledger) }
+  claim every method { follows(old @ledger, @ledger) }
   // There's one way to become mailed, and one to become withdrawn.
   claim every pub method except [confirm_mailed] { is_kept(:mailed, @ledger, old @ledger) }
   claim every pub method except [withdraw] { is_kept(:withdrawn, @ledger, old @ledger) }
@@ -107,6 +107,8 @@ pub type Job {
   claim every pub method except [confirm_mailed, report_not_mailed] {
     is_kept(:sent, old @ledger, @ledger)
   }
+  // A letter is only expected again once the caller has been given the order to reprint it.
+  claim every pub method except [take_reprints] { is_kept(:awaited, @ledger, old @ledger) }
   // No letter is left waiting for paper that has gone.
   claim every pub method {
     if is_all_tracked(old @ledger, old @pockets, @layout.gate) {
@@ -251,6 +253,7 @@ export fn Job.advance(edit self, move: u32) -> Orders {
   release = is_in_step and @is_ready_to_release()
   @shift(release)
   if not is_in_step { @jam(whole_line) }
+  prove follows(old @ledger, @ledger)
   prove if old is_all_tracked(@ledger, @pockets, @layout.gate) {
     is_all_tracked(@ledger, @pockets, @pockets.size)
   }
@@ -314,6 +317,12 @@ export fn Job.measure(edit self, thickness: u32) -> GaugeOrder {
       or at == @layout.gauge and @pockets[at].progress is not :sealed
   }
 
+  claim if (old @pockets)[@layout.gauge].progress is not :right_thickness
+      and @pockets[@layout.gauge].progress is :right_thickness {
+    @pockets[@layout.gauge].bundle is some(bundle)
+      and @paper.fits(@ledger.entries[bundle.piece.letter].letter, thickness)
+  }
+
   // A sound envelope passes if its reading is right, and otherwise it's reprinted.
   claim if (old @pockets)[@layout.gauge].bundle is some(bundle)
       and is_sound(old @ledger, (old @pockets)[@layout.gauge]) {
@@ -362,10 +371,12 @@ export fn Job.jam(edit self, station: Int) {
     }
   }
 
-  claim @is_jammed
+  claim @is_jammed and is_kept(:awaited, @ledger, old @ledger)
 
   @is_jammed = true
-  for at in 0..=Int(@layout.gate) {
+  for at in 0..@pockets.size {
+    invariant is_kept(:awaited, @ledger, old @ledger)
+
     if not @layout.is_in_reach(station, at) { continue }
     @pockets[at].is_doubtful = true
     if @pockets[at].bundle is some(bundle) { @ledger.spoil(bundle.piece) }
