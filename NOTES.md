@@ -24,3 +24,20 @@ SPEC.md is a brief, so each of these was decided without the owner.
 4. Nobody is sent the same letter twice, or a letter that was withdrawn.
 5. An envelope that a jam may have disturbed is never sent on to the mail.
 6. No letter is forgotten: one that's spoiled is reprinted, and one that's sound goes out.
+
+## Other rules
+- A letter's pages have to arrive in rising order. Letters may arrive in any order.
+- A sheet that's unreadable, foreign, stale or a duplicate is diverted alone, and the letter in the
+  gatherer carries on. That letter is reprinted once a later page or another letter shows a gap.
+- A sheet whose page count differs from the list's is diverted, and its letter stays outstanding.
+- A sheet is taken as single if it measures nearer to one sheet than to none or to two.
+- A spoiled letter in the gatherer goes down the track unsealed, without a leaflet, to be diverted.
+- An envelope that the gauge didn't report on, or had any wrong reading of, is reprinted.
+- Paper in a pocket that should be empty, or any move before `resume`, counts as a jam of the whole line.
+- An empty pocket or gatherer near a jam may hold loose paper, so it's emptied at the gate too.
+- An envelope that the gate was told to mail is never reprinted by itself, even after a jam. Until
+  the caller says whether it's in the tray, it can't be withdrawn or reprinted, and the job stays open.
+- Asking for a reprint while the letter's last order is still untaken orders nothing more.
+- A list that repeats an id or has a letter of no pages is refused. An empty list is accepted.
+- A machine is refused unless its tolerance is under half of a folded sheet, and under half of a
+  leaflet if the job has any.

@@ -1,4 +1,99 @@
 # Envelope Line Tracker
 
-A library for the C program that runs a folding and stuffing machine. SPEC.md says what it's for,
-and NOTES.md has the rules that it must keep.
+A library for the C program that runs a folding and stuffing machine. The program reports sheet
+codes, thickness readings, moves of the track and jams. The library says when to gather, add a
+leaflet, seal or divert, orders reprints, and reconciles the job against its mailing list.
+
+    reader -> gatherer -> leaflet feeder -> gauge -> sealer -> gate -> mail tray
+      |       station 0                                         |
+      +-> reject bin                                            +-> reject bin
+
+## Try it
+This builds the library, and mails a dozen letters on a simulated machine that often goes wrong.
+
+```sh
+stet build --lib c envelopes.stet -o dist/c
+cc -O2 -iquote dist/c hosts/c/demo.c hosts/c/controller.c hosts/c/simulator.c \
+  dist/c/libenvelopes.a -pthread -o dist/demo
+dist/demo
+```
+
+Part of what it prints:
+
+    jam at station 5
+      letter 9 at station 4 is doubtful
+      letter 8 at station 5 is doubtful
+      letter 7 at station 6 is doubtful
+    reprint letter 9
+
+## Call it from C
+Start from [hosts/c/controller.c](hosts/c/controller.c), and put your hardware behind
+[machine.h](hosts/c/machine.h). The generated dist/c/envelopes.h documents each call. Their names
+begin with `envelopes_Job_`.
+
+| When | Call | What it gives |
+|-|-|-|
+| A job begins | `new` | A job, from the mailing list, the stations and the paper's thicknesses |
+| A sheet is at the reader | `read_sheet` | Gather it, divert it, or hold it until the next move |
+| The track has moved | `advance` | Whether to release the gatherer, add a leaflet, seal, mail, divert or stop |
+| The gauge has a reading | `measure` | Whether to carry on |
+| An envelope was sent to the tray | `confirm_mailed` or `report_not_mailed` | |
+| The machine jams | `jam`, `doubtful`, and then `resume` | The doubtful envelopes, with their stations |
+| The printer can take work | `take_reprints` | The letters to print again, with their new printing numbers |
+| An operator steps in | `reprint`, `withdraw`, `look_up` | |
+| Nothing more is coming from the printer | `end_of_feed` | Reprint orders for the letters that never arrived |
+| The job may be over | `is_line_clear`, `reconcile`, `close`, `is_closed` | The counts, and each letter that's outstanding |
+
+Use a job from one thread at a time. Free it, and each list or reconciliation that you're given,
+with the matching `envelopes_drop_` function. `end_of_feed`, `reconcile` and `close` read the whole
+mailing list, so don't call them at every move of a large job.
+
+A job lives in memory, and doesn't survive a restart. [NOTES.md](NOTES.md) has that and the other
+open questions.
+
+## What's proved
+These hold for any order of calls, with any codes and readings.
+
+- An envelope is sealed only if the sheets gathered for it were all of one letter's pages, from one
+  printing, and no others, and the gauge has passed it. Only a sealed envelope is sent to the tray.
+- Once a reprint is ordered or a letter is withdrawn, the earlier paper is never gathered, sealed or
+  sent to the tray. Any of it that reaches the gate is diverted, even if it was already sealed.
+- A job closes just when every letter is mailed or withdrawn, and the line is empty.
+- A letter is sent to the tray a second time only after the caller has reported that the first
+  envelope isn't there. One that's mailed or withdrawn stays so.
+- Whatever was within reach of a jam, or on the line when the count of moves went wrong, is never
+  sealed or sent to the tray from then on.
+- No letter is left waiting for paper that has passed the gate, and the next `take_reprints` gives
+  each reprint order that's still wanted. While the line runs, a sound envelope that the gauge has
+  passed is sealed, and a sound, sealed one is sent to the tray.
+- If the gauge is within its tolerance and the leaflet is right, an envelope with too many or too
+  few sheets fails it.
+
+The proofs are about what the library was told. They rely on the caller doing as it's ordered, and
+on codes being read correctly or not at all. No sensor here would notice two pockets trading a sheet
+without a jam, or paper that slips in after the gauge. A stray sheet could also hide a missing
+leaflet of about its thickness, if it got past the reader.
+
+## What's only tested
+That a good sheet is gathered and a finished letter released, so that a job gets done. Also when
+leaflets are added, double feeds at the reader, stray paper in an empty pocket, the reasons given for
+diverting, the list of doubtful envelopes, `end_of_feed`, the counts in a reconciliation, and the C code.
+
+tests/paper.tests runs whole jobs on a model with real sheets and many faults, and opens each
+envelope. test/hosts.sh runs the demo and the C tests. They include a job of a million letters,
+which took half a second and 230 MB with its simulator.
+
+No reading can make a call panic. Three assumptions are checked at run time: that no letter is
+printed 2^63 times, that an empty pocket isn't diverted, and that only listed letters are gathered.
+A call aborts the process if one of those fails or memory runs out, unless it's inside `envelopes_TRY`.
+
+## Files
+| File | What it has |
+|-|-|
+| envelopes.stet | The job, and every call that C can make |
+| ledger.stet | The mailing list, and each letter's printing and stage |
+| machine.stet | The stations, and how thickness is judged |
+| pocket.stet | What one station holds |
+| reasons.stet | Why paper is diverted |
+| rules.stet | The terms that the claims are stated in |
+| hosts/c/ | The controller, a simulated machine, the demo and the C tests |
