@@ -115,6 +115,19 @@ pub type Job {
       is_all_tracked(@ledger, @pockets, @layout.gate)
     }
   }
+  // Only `resume` ends a jam, and only three calls can begin one or put paper in doubt.
+  claim every pub method except [resume] {
+    if old @is_jammed { @is_jammed }
+  }
+  claim every pub method except [advance, measure, jam] {
+    if @is_jammed { old @is_jammed }
+  }
+  claim every pub method except [read_sheet, advance, measure, jam] {
+    identical(@pockets, old @pockets)
+  }
+  // No call forgets the count of moves, which would hide the loss of the next one.
+  claim every pub method except [advance] { @last_move == old @last_move }
+  claim every pub method except [close] { @was_closed == old @was_closed }
   claim if @was_closed {
     every _, entry in @ledger.entries { is_settled(entry) }
   }
@@ -127,6 +140,10 @@ export fn Job.new(id: u64, letters: [Letter], layout: Layout, paper: Paper) -> J
   claim if succeeds { is_all_tracked(result.ledger, result.pockets, layout.gate) }
   claim if succeeds { result.layout == layout and result.paper == paper }
   claim if succeeds { result.pockets.all(pocket => identical(pocket, Pocket {})) }
+  claim if succeeds {
+    result.last_move is none and not result.is_jammed and not result.was_closed
+  }
+
   claim if succeeds {
     result.ledger.job == id and result.ledger.entries.size == letters.size
   }
@@ -150,6 +167,7 @@ export fn Job.read_sheet(edit self, code: Sheet?, thickness: u32) -> SheetOrder 
     == if result is :gather and code is some(sheet) { held + [sheet] } else { held }
   claim @pockets[gatherer].is_doubtful == (old @pockets)[gatherer].is_doubtful
   claim every at in 1..@pockets.size { identical(@pockets[at], (old @pockets)[at]) }
+  claim if old @is_jammed { result is :wait and identical(self, old self) }
 
   // Only the latest printing of a letter that's still wanted is gathered.
   claim if result is :gather {
@@ -402,7 +420,11 @@ export fn Job.doubtful(self) -> List<Doubtful> {
 }
 
 // Reports that the jam has been cleared, and that nothing was put back in the machine.
-export fn Job.resume(edit self) { @is_jammed = false }
+export fn Job.resume(edit self) {
+  claim identical(self, Job { ..old self, is_jammed: false })
+
+  @is_jammed = false
+}
 
 // Reports that an envelope which the gate was told to mail has been seen in the tray.
 export fn Job.confirm_mailed(edit self, piece: Piece) fails Refusal {

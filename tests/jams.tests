@@ -99,6 +99,31 @@ test "moving the track during a jam puts the whole line in doubt" {
   expect job.take_reprints().size == 3
 }
 
+type Call = read_sheet | measure | take_reprints | reprint | withdraw | end_of_feed | close
+
+test "no call but resume ends a jam" {
+  var job = busy_job()
+  job.jam(0)
+  match each(Call.all) {
+    :read_sheet => _ = feed(edit job, 3, 2)
+    :measure => _ = job.measure(0)
+    :take_reprints => _ = job.take_reprints()
+    :reprint => job.reprint(2)
+    :withdraw => job.withdraw(2)
+    :end_of_feed => job.end_of_feed()
+    :close => expect job.close() fails :letters_outstanding(3)
+  }
+
+  expect move(edit job) == [Orders { ..idle, gate: diverted(1, :jam), stop: true }]
+}
+
+test "a move that's lost while a jam is cleared puts the whole line in doubt" {
+  var job = busy_job()
+  job.jam(0)
+  job.resume()
+  expect job.advance(7) == Orders { ..idle, gate: diverted(1, :jam), stop: true }
+}
+
 test "paper in a pocket that should be empty puts the whole line in doubt" {
   var job = busy_job()
   expect job.measure(0) == :carry_on and job.doubtful() == []
