@@ -9,8 +9,8 @@ import ./machine { BadMachine, Layout, Paper }
 import ./pocket { Pocket, Sheet }
 import ./reasons { Reason }
 import ./rules {
-  carries_on, follows, is_all_tracked, is_at, is_kept, is_near, is_only_change, is_settled,
-  is_sound, was_gathered,
+  carries_on, follows, is_all_tracked, is_at, is_kept, is_near, is_only_change, is_right,
+  is_settled, is_sound, was_gathered,
 }
 
 // What to do with the sheet that's at the reader.
@@ -338,13 +338,13 @@ export fn Job.measure(edit self, thickness: u32) -> GaugeOrder {
   claim if (old @pockets)[@layout.gauge].progress is not :right_thickness
       and @pockets[@layout.gauge].progress is :right_thickness {
     @pockets[@layout.gauge].bundle is some(bundle)
-      and @paper.fits(@ledger.entries[bundle.piece.letter].letter, thickness)
+      and is_right(@paper, @ledger.entries[bundle.piece.letter].letter, thickness)
   }
 
   // A sound envelope passes if its reading is right, and otherwise it's reprinted.
   claim if (old @pockets)[@layout.gauge].bundle is some(bundle)
       and is_sound(old @ledger, (old @pockets)[@layout.gauge]) {
-    if @paper.fits((old @ledger).entries[bundle.piece.letter].letter, thickness) {
+    if is_right(@paper, (old @ledger).entries[bundle.piece.letter].letter, thickness) {
       @pockets[@layout.gauge].progress is :right_thickness and identical(@ledger, old @ledger)
     } else {
       @ledger.entries[bundle.piece.letter].stage is :to_reprint

@@ -1,6 +1,7 @@
 // Where a machine's stations are, and how thick its paper should measure.
 
 import ./ledger { Letter }
+import ./rules { could_read, is_right, is_single, leaflets_of }
 
 // The gatherer is station 0, and the track's stations count up from 1 to the gate.
 pub data Layout {
@@ -59,11 +60,15 @@ pub fn Paper.can_detect(self, thickness: u32) -> Bool { 2 * Int(@tolerance) < th
 
 // Whether a reading at the reader is nearer to one sheet than to none or to two.
 pub fn Paper.is_one_sheet(self, reading: u32) -> Bool {
+  claim result == is_single(self, reading)
+
   2 * (Int(reading) - @flat_sheet).abs() < @flat_sheet
 }
 
 // Whether a reading at the gauge is right for an envelope that holds all of this letter.
 pub fn Paper.fits(self, letter: Letter, reading: u32) -> Bool {
+  claim result == is_right(self, letter, reading)
+
   leaflet = if letter.has_leaflet { Int(@leaflet) } else { 0 }
   expected = Int(@empty_envelope) + Int(letter.pages) * @folded_sheet + leaflet
   (Int(reading) - expected).abs() <= @tolerance
@@ -72,17 +77,30 @@ pub fn Paper.fits(self, letter: Letter, reading: u32) -> Bool {
 // Whether a reading at the gauge shows paper in a pocket. The machine may feed envelopes to pockets
 // that have no letter, so an empty envelope doesn't count.
 pub fn Paper.shows_contents(self, reading: u32) -> Bool {
+  // No empty envelope stops the line, and any thicker reading does.
+  claim result == (reading >= @empty_envelope and not could_read(self, 0, 0, reading))
+
+  // So a stray sheet in an envelope can't go unnoticed.
+  claim every sheets: u16 {
+    if sheets > 0 and @can_detect(@folded_sheet) and could_read(self, sheets, 0, reading) { result }
+  }
+
   reading > Int(@empty_envelope) + @tolerance
 }
 
 // Suppose that the gauge is as accurate as the tolerance says, and that an envelope has the right
 // leaflet. It then passes if it has as many sheets as its letter, and never otherwise.
 pub proof fn gauge_counts_sheets(paper: Paper, letter: Letter, sheets: u32, reading: u32) {
-  spec leaflet = if letter.has_leaflet { paper.leaflet } else { 0 }
-  spec actual = paper.empty_envelope + sheets * paper.folded_sheet + leaflet
-
   require paper.can_detect(paper.folded_sheet)
-  require actual - paper.tolerance <= reading <= actual + paper.tolerance
+  require could_read(paper, sheets, leaflets_of(letter), reading)
 
   claim paper.fits(letter, reading) == (sheets == letter.pages)
+}
+
+// In the same way, an envelope that has the right sheets passes just if it has the right leaflet.
+pub proof fn gauge_counts_leaflets(paper: Paper, letter: Letter, leaflets: u32, reading: u32) {
+  require paper.can_detect(paper.leaflet)
+  require could_read(paper, letter.pages, leaflets, reading)
+
+  claim paper.fits(letter, reading) == (leaflets == leaflets_of(letter))
 }

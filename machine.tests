@@ -47,3 +47,20 @@ test "an empty envelope isn't stray paper" {
   expect not paper.shows_contents(each(0, 200, 260))
   expect paper.shows_contents(261)
 }
+
+test "each reading is judged by the job's own paper" {
+  card = Paper {
+    flat_sheet: 251,
+    folded_sheet: 800,
+    leaflet: 90,
+    empty_envelope: 1000,
+    tolerance: 20,
+  }
+
+  expect card.is_one_sheet(each(126, 251, 376))
+  expect not card.is_one_sheet(each(100, 125, 377))
+  expect not card.shows_contents(each(261, 1020)) and card.shows_contents(1021)
+
+  letter = Letter { id: 1, pages: 2, has_leaflet: true }
+  expect card.fits(letter, each(2670, 2710)) and not card.fits(letter, each(2600, 2669, 2711))
+}

@@ -1,8 +1,8 @@
 // The terms that the claims in envelopes.stet are stated in. They're written from the rules in
 // NOTES.md, and call none of the functions that make the decisions.
 
-import ./ledger { Entry, Ledger, Piece, Stage }
-import ./machine { Layout }
+import ./ledger { Entry, Ledger, Letter, Piece, Stage }
+import ./machine { Layout, Paper }
 import ./pocket { Pocket }
 
 // Whether `piece` is the latest printing of one of this job's letters, which is at `stage`.
@@ -93,4 +93,25 @@ pub spec fn is_only_change(before: Ledger, after: Ledger, letter: u64) -> Bool {
   every id: u64 {
     id == letter or after.entries.get(id) == before.entries.get(id)
   }
+}
+
+// Whether a reading at the reader is nearer to one sheet than to none or to two.
+pub spec fn is_single(paper: Paper, reading: u32) -> Bool {
+  error = (Int(reading) - paper.flat_sheet).abs()
+  error < reading and error < (Int(reading) - 2 * paper.flat_sheet).abs()
+}
+
+// Whether the gauge could give this reading for an envelope with these contents.
+pub spec fn could_read(paper: Paper, sheets: Int, leaflets: Int, reading: u32) -> Bool {
+  actual = paper.empty_envelope + sheets * paper.folded_sheet + leaflets * paper.leaflet
+  actual - paper.tolerance <= reading <= actual + paper.tolerance
+}
+
+pub spec fn leaflets_of(letter: Letter) -> Int {
+  if letter.has_leaflet { 1 } else { 0 }
+}
+
+// Whether a reading at the gauge is right for an envelope that holds all of a letter.
+pub spec fn is_right(paper: Paper, letter: Letter, reading: u32) -> Bool {
+  could_read(paper, letter.pages, leaflets_of(letter), reading)
 }
