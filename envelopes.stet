@@ -9,8 +9,8 @@ import ./machine { BadMachine, Layout, Paper }
 import ./pocket { Pocket, Sheet }
 import ./reasons { Reason }
 import ./rules {
-  carries_on, follows, is_all_tracked, is_at, is_kept, is_near, is_only_change, is_right,
-  is_settled, is_sound, was_gathered,
+  carries_on, follows, is_all_tracked, is_at, is_good_list, is_kept, is_near, is_only_change,
+  is_right, is_settled, is_sound, is_usable, was_gathered,
 }
 
 // What to do with the sheet that's at the reader.
@@ -79,6 +79,9 @@ pub type Job {
 }
   claim @layout.is_in_order() and @pockets.size == @layout.gate + 1
   claim @paper.can_detect(@paper.folded_sheet)
+  claim every _, entry in @ledger.entries {
+    if entry.letter.has_leaflet { @paper.can_detect(@paper.leaflet) }
+  }
   claim every method { @layout == old @layout and @paper == old @paper }
   // Paper only moves when a sheet is gathered or the track moves.
   claim every pub method except [read_sheet, advance] {
@@ -137,6 +140,9 @@ const gatherer = 0
 // Begins a job on an empty machine. Printing 1 of each letter is expected, in any order.
 export fn Job.new(id: u64, letters: [Letter], layout: Layout, paper: Paper) -> Job
     fails BadList | BadMachine {
+  spec uses_leaflets = letters.any(letter => letter.has_leaflet)
+
+  claim succeeds == (is_good_list(letters) and is_usable(layout, paper, uses_leaflets))
   claim if succeeds { is_all_tracked(result.ledger, result.pockets, layout.gate) }
   claim if succeeds { result.layout == layout and result.paper == paper }
   claim if succeeds { result.pockets.all(pocket => identical(pocket, Pocket {})) }

@@ -1,5 +1,7 @@
 // The mailing list, and what has become of each letter on it.
 
+import ./rules { is_good_list }
+
 // One line of the mailing list. Each page is one sheet of paper.
 pub data Letter { id: u64, pages: u16, has_leaflet: Bool }
 
@@ -52,6 +54,7 @@ pub type Ledger {
   }
 
 pub fn Ledger.new(job: u64, letters: [Letter]) -> Ledger fails BadList {
+  claim succeeds == is_good_list(letters)
   claim if succeeds { result.job == job and result.entries.size == letters.size }
   claim if succeeds {
     every letter in letters {
@@ -60,7 +63,11 @@ pub fn Ledger.new(job: u64, letters: [Letter]) -> Ledger fails BadList {
   }
 
   var entries = Map<u64, Entry>()
-  for letter in letters {
+  for at, letter in letters {
+    invariant every id, _ in entries {
+      any other in 0..at { letters[other].id == id }
+    }
+
     if letter.pages == 0 { fail :no_pages(letter.id) }
     if entries.has(letter.id) { fail :listed_twice(letter.id) }
     entries[letter.id] = Entry { letter, printing: 1, stage: :awaited }

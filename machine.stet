@@ -1,7 +1,7 @@
 // Where a machine's stations are, and how thick its paper should measure.
 
 import ./ledger { Letter }
-import ./rules { could_read, is_right, is_single, leaflets_of }
+import ./rules { could_read, is_right, is_single, is_usable, leaflets_of }
 
 // The gatherer is station 0, and the track's stations count up from 1 to the gate.
 pub data Layout {
@@ -44,6 +44,7 @@ pub fn Layout.is_in_reach(self, jam: Int, station: Int) -> Bool {
 
 // Fails unless this machine could tell a good envelope from a bad one.
 pub fn check(layout: Layout, paper: Paper, uses_leaflets: Bool) fails BadMachine {
+  claim succeeds == is_usable(layout, paper, uses_leaflets)
   claim if succeeds {
     layout.is_in_order() and paper.can_detect(paper.folded_sheet)
   }

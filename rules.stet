@@ -115,3 +115,18 @@ pub spec fn leaflets_of(letter: Letter) -> Int {
 pub spec fn is_right(paper: Paper, letter: Letter, reading: u32) -> Bool {
   could_read(paper, letter.pages, leaflets_of(letter), reading)
 }
+
+// Whether a machine's stations are in order, and its sensors can count the paper of a job.
+pub spec fn is_usable(layout: Layout, paper: Paper, uses_leaflets: Bool) -> Bool {
+  0 < layout.leaflet_feeder < layout.gauge < layout.sealer < layout.gate
+    and paper.flat_sheet > 0
+    and 2 * paper.tolerance < paper.folded_sheet
+    and (if uses_leaflets { 2 * paper.tolerance < paper.leaflet })
+}
+
+// Whether each letter on a list has pages, and an id of its own.
+pub spec fn is_good_list(letters: [Letter]) -> Bool {
+  every at, letter in letters {
+    letter.pages > 0 and every other in 0..at { letters[other].id != letter.id }
+  }
+}

@@ -1,6 +1,6 @@
 import ../envelopes { Job }
 import ../ledger { Piece }
-import ../machine { Layout }
+import ../machine { Layout, Paper }
 import ../pocket { Sheet }
 import ../reasons { Reason }
 import ./samples { feed, layout, letters, new_job, paper, piece, sheet }
@@ -8,6 +8,12 @@ import ./samples { feed, layout, letters, new_job, paper, piece, sheet }
 test "a job needs a sound list and a sound machine" {
   expect Job.new(7, letters + letters, layout, paper) fails :listed_twice(1)
   expect Job.new(7, letters, Layout { ..layout, gate: 0 }, paper) fails :stations_out_of_order
+}
+
+test "a job needs a thickness for leaflets only if one of its letters has one" {
+  no_leaflets = Paper { ..paper, leaflet: 0 }
+  expect Job.new(7, letters, layout, no_leaflets) fails :tolerance_too_wide
+  expect Job.new(7, letters[..1], layout, no_leaflets) succeeds
 }
 
 test "a letter's pages are gathered, and then the next sheet waits" {
