@@ -9,8 +9,8 @@ import ./machine { BadMachine, Layout, Paper }
 import ./pocket { Pocket, Sheet }
 import ./reasons { Reason }
 import ./rules {
-  carries_on, follows, is_all_tracked, is_at, is_good_list, is_kept, is_near, is_only_change,
-  is_right, is_settled, is_sound, is_usable, was_gathered,
+  carries_on, follows, is_all_tracked, is_at, is_due_out, is_good_list, is_kept, is_live, is_near,
+  is_only_change, is_right, is_settled, is_sound, is_usable, was_gathered,
 }
 
 // What to do with the sheet that's at the reader.
@@ -92,6 +92,10 @@ pub type Job {
     every at, was in old @pockets { @pockets[at].progress == was.progress }
   }
   claim every at in 0..@layout.gauge { @pockets[at].progress is :open }
+  // A letter only leaves the gatherer unfinished once it has been given up.
+  claim every at in 1..@pockets.size {
+    if is_live(@ledger, @pockets[at]) { is_sound(@ledger, @pockets[at]) }
+  }
   // No printing is gathered twice.
   claim every pocket in @pockets {
     if pocket.bundle is some(bundle) { was_gathered(@ledger, bundle.piece) }
@@ -222,6 +226,7 @@ fn Job.is_ready_to_release(self) -> Bool {
 // `move` is the machine's own count of its moves, which may start anywhere and wrap around. If it
 // skips or repeats, or the track moves during a jam, the whole line is in doubt.
 export fn Job.advance(edit self, move: u32) -> Orders {
+  spec for_feeder = old @pockets[@layout.leaflet_feeder - 1]
   spec for_sealer = old @pockets[@layout.sealer - 1]
   spec for_gate = old @pockets[@layout.gate - 1]
 
@@ -229,6 +234,17 @@ export fn Job.advance(edit self, move: u32) -> Orders {
   claim every at in 2..@pockets.size { carries_on((old @pockets)[at - 1], @pockets[at]) }
   claim carries_on((old @pockets)[gatherer], @pockets[if result.release { 1 } else { gatherer }])
   claim @pockets[if result.release { gatherer } else { 1 }].bundle is none
+
+  // The gatherer is released as soon as it has a whole letter, or paper that's no longer wanted.
+  claim result.release == (not result.stop and is_due_out(old @ledger, (old @pockets)[gatherer]))
+
+  // Exactly the sound letters that are listed with a leaflet are given one, as they reach its
+  // feeder.
+  claim result.add_leaflet
+    == (not result.stop
+      and is_sound(old @ledger, for_feeder)
+      and for_feeder.bundle is some(bundle)
+      and (old @ledger).entries[bundle.piece.letter].letter.has_leaflet)
 
   // Exactly the sound envelopes that the gauge has passed are sealed.
   claim result.seal
@@ -289,6 +305,8 @@ export fn Job.advance(edit self, move: u32) -> Orders {
 // Moves each pocket on. The one at station 1 is new, and stays empty unless it gets the gatherer's
 // sheets.
 fn Job.shift(edit self, release: Bool) {
+  proved require if release { is_due_out(@ledger, @pockets[gatherer]) }
+
   claim if is_all_tracked(@ledger, old @pockets, @layout.gate) {
     is_all_tracked(@ledger, @pockets, @pockets.size)
   }

@@ -21,6 +21,11 @@ pub spec fn holds_exactly(ledger: Ledger, pocket: Pocket, piece: Piece) -> Bool 
     and every at, sheet in pocket.sheets() { sheet.piece == piece and sheet.page == at + 1 }
 }
 
+// Whether a pocket holds sheets of a letter that's still wanted, and has been clear of every jam.
+pub spec fn is_live(ledger: Ledger, pocket: Pocket) -> Bool {
+  pocket.bundle is some(bundle) and is_at(ledger, bundle.piece, :on_line) and not pocket.is_doubtful
+}
+
 // Whether a pocket holds a whole letter that's still wanted, and has been clear of every jam.
 pub spec fn is_sound(ledger: Ledger, pocket: Pocket) -> Bool {
   pocket.bundle is some(bundle)
@@ -28,6 +33,14 @@ pub spec fn is_sound(ledger: Ledger, pocket: Pocket) -> Bool {
     and is_at(ledger, bundle.piece, :on_line)
     and not pocket.is_doubtful
 }
+
+// Whether the gatherer has to be emptied before it can take another sheet.
+pub spec fn is_due_out(ledger: Ledger, pocket: Pocket) -> Bool {
+  is_sound(ledger, pocket) or not (is_empty(pocket) or is_live(ledger, pocket))
+}
+
+// Whether a pocket has no sheets, and can't have caught any in a jam.
+pub spec fn is_empty(pocket: Pocket) -> Bool { pocket.bundle is none and not pocket.is_doubtful }
 
 // Whether a pocket has the same sheets as before, and is still in doubt if it was.
 pub spec fn carries_on(was: Pocket, now: Pocket) -> Bool {

@@ -1,6 +1,8 @@
-import ../envelopes { Orders }
+import ../envelopes { Job, Orders }
+import ../machine { Layout }
 import ./samples {
-  bring_to, diverted, feed, gate_orders, idle, layout, move, new_job, piece, thickness_of,
+  bring_to, diverted, feed, gate_orders, idle, job_id, layout, letters, move, new_job, paper, piece,
+  thickness_of,
 }
 
 test "a sound letter is released, given its leaflet, sealed and mailed" {
@@ -16,6 +18,27 @@ test "a sound letter is released, given its leaflet, sealed and mailed" {
   ]
 
   expect job.look_up(2)?.stage == :sent and job.take_reprints() == []
+}
+
+test "each order is given at the station that the layout names" {
+  machine = each(
+    Layout { leaflet_feeder: 1, gauge: 2, sealer: 3, gate: 4, jam_reach: 0 },
+    Layout { leaflet_feeder: 4, gauge: 7, sealer: 9, gate: 12, jam_reach: 2 },
+  )
+
+  var job = Job.new(job_id, letters, machine, paper)
+  expect feed(edit job, 2, 1) == :gather and feed(edit job, 2, 2) == :gather
+  for station in 1..=machine.gate {
+    expect move(edit job)[0] == Orders {
+      release: station == 1,
+      add_leaflet: station == machine.leaflet_feeder,
+      seal: station == machine.sealer,
+      gate: if station == machine.gate { :mail(piece(2)) } else { :idle },
+      stop: false,
+    }
+
+    if station == machine.gauge { expect job.measure(thickness_of(2)) == :carry_on }
+  }
 }
 
 test "a letter without a leaflet isn't given one" {
