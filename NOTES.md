@@ -3,6 +3,12 @@
 ## Open questions
 SPEC.md is a brief, so each of these was decided without the owner.
 
+- **Should a job be refused if its leaflet is as thick as a whole number of sheets?** If the feeder
+  misses such a leaflet, and stray sheets get into the same envelope without the reader or a jam
+  showing it, the gauge reads right. Someone else's page is then mailed, against rule 1. It takes a
+  leaflet within twice the gauge's tolerance of one or more folded sheets. We accept those jobs,
+  since refusing would rule out any leaflet on the letters' own paper. A sensor on the leaflet feeder
+  would close the gap, by reporting each miss as a jam there.
 - **Must a job survive a restart of the C program?** It lives in memory, and the library saves
   nothing. The same calls always give the same answers, so a caller can log its calls, make them
   again, and then report a jam of the whole line. Starting the same list afresh would mail its

@@ -105,3 +105,15 @@ pub proof fn gauge_counts_leaflets(paper: Paper, letter: Letter, leaflets: u32, 
 
   claim paper.fits(letter, reading) == (leaflets == leaflets_of(letter))
 }
+
+// The gauge only sees their total. A missing leaflet passes only if stray sheets make up for its
+// thickness, to within twice the tolerance.
+pub proof fn only_sheets_hide_a_leaflet(paper: Paper, letter: Letter, sheets: u32, reading: u32) {
+  spec stray_thickness = (sheets - letter.pages) * Int(paper.folded_sheet)
+
+  require letter.has_leaflet and could_read(paper, sheets, 0, reading)
+
+  claim if paper.fits(letter, reading) {
+    (stray_thickness - paper.leaflet).abs() <= 2 * paper.tolerance
+  }
+}

@@ -4,18 +4,24 @@
 import random
 import ../envelopes { Job, Orders, whole_line }
 import ../ledger { Letter, Piece }
+import ../machine { Layout, Paper }
 import ../pocket { Sheet }
-import ./samples { job_id, layout, paper }
+import ./samples { job_id }
 
 type Envelope {
   sheets: List<Sheet> = [],
   leaflets: Int = 0,
+  missed_leaflet: Bool = false,
+  // How many of the sheets were dropped in, and never passed the reader.
+  strays: Int = 0,
   is_sealed: Bool = false,
   was_in_jam: Bool = false,
 }
 
 type Room {
   job: Job,
+  layout: Layout,
+  paper: Paper,
   // A letter's id is its position here.
   letters: List<Letter>,
   rng: random.Rng,
@@ -32,7 +38,13 @@ type Room {
   withdrawn: Set<u64> = Set(),
 }
 
-fn Room.new(seed: u64, count: Int, odds: Int) -> Room {
+fn Room.new(
+  seed: u64,
+  count: Int,
+  odds: Int,
+  layout: Layout = samples.layout,
+  paper: Paper = samples.paper,
+) -> Room {
   var rng = random.new(seed), letters = List<Letter>()
   for id in 0..count {
     letters.push(Letter {
@@ -44,7 +56,8 @@ fn Room.new(seed: u64, count: Int, odds: Int) -> Room {
 
   job = Job.new(job_id, letters, layout, paper)
   stations = List.filled(Int(layout.gate) + 1, Envelope {})
-  var room = Room { job, letters, rng, odds, stations, printings: List.filled(count, 1) }
+  printings = List.filled(count, 1)
+  var room = Room { job, layout, paper, letters, rng, odds, stations, printings }
   for letter in letters {
     room.print(Piece { job: job_id, letter: letter.id, printing: 1 })
   }
@@ -52,7 +65,33 @@ fn Room.new(seed: u64, count: Int, odds: Int) -> Room {
   room
 }
 
+// Makes a room whose stations and paper depend on the seed.
+fn Room.of_any_machine(seed: u64, count: Int, odds: Int) -> Room {
+  var rng = random.new(~seed)
+  leaflet_feeder = u16(1 + rng.below(4))
+  gauge = leaflet_feeder + u16(1 + rng.below(3))
+  sealer = gauge + u16(1 + rng.below(3))
+  gate = sealer + u16(1 + rng.below(3))
+  layout = Layout { leaflet_feeder, gauge, sealer, gate, jam_reach: u16(rng.below(4)) }
+
+  tolerance = u32(rng.below(100))
+  paper = Paper {
+    flat_sheet: u32(1 + rng.below(400)),
+    folded_sheet: 2 * tolerance + u32(1 + rng.below(600)),
+    leaflet: 2 * tolerance + u32(1 + rng.below(600)),
+    empty_envelope: u32(rng.below(1000)),
+    tolerance,
+  }
+
+  Room.new(seed, count, odds, layout, paper)
+}
+
 fn Room.goes_wrong(edit self) -> Bool { @odds > 0 and @rng.below(@odds) == 0 }
+
+// What a sensor that may be out by `error` reads.
+fn Room.reading(edit self, actual: Int, error: Int) -> u32 {
+  u32(max(actual - error + @rng.below(2 * error + 1), 0))
+}
 
 fn Room.sheets_of(self, piece: Piece) -> List<Sheet> {
   pages = @letters[Int(piece.letter)].pages
@@ -80,7 +119,7 @@ fn Room.feed(edit self) {
   if @feeder.is_empty() { return }
   count = if @feeder.size > 1 and @goes_wrong() { 2 } else { 1 }
   code = if @goes_wrong() { none } else { some(@feeder[0]) }
-  match @job.read_sheet(code, u32(count * 100 - 20 + @rng.below(41))) {
+  match @job.read_sheet(code, @reading(count * @paper.flat_sheet, @paper.flat_sheet / 5)) {
     :wait => return
     :gather => @stations[0].sheets.extend(@feeder[..count])
     :divert(_) => @reject_bin.extend(@feeder[..count])
@@ -91,7 +130,7 @@ fn Room.feed(edit self) {
 
 // The report of a move may be lost.
 fn Room.move(edit self) {
-  @reject_bin.extend(@stations.remove(layout.gate).sheets)
+  @reject_bin.extend(@stations.remove(@layout.gate).sheets)
   @stations.insert(1, Envelope {})
   @moves += 1
   if @goes_wrong() { return }
@@ -104,18 +143,23 @@ fn Room.move(edit self) {
 
 fn Room.obey(edit self, orders: Orders) {
   if orders.release { @stations.swap(0, 1) }
-  if orders.add_leaflet and not @goes_wrong() { @stations[layout.leaflet_feeder].leaflets += 1 }
+  if orders.add_leaflet {
+    is_missed = @goes_wrong()
+    edit envelope = @stations[@layout.leaflet_feeder]
+    if is_missed { envelope.missed_leaflet = true } else { envelope.leaflets += 1 }
+  }
+
   if orders.seal {
-    _ = @inspect(@stations[layout.sealer])
-    @stations[layout.sealer].is_sealed = true
+    _ = @inspect(@stations[@layout.sealer])
+    @stations[@layout.sealer].is_sealed = true
   }
 
   :mail(piece) = orders.gate else return
-  expect @inspect(@stations[layout.gate]) == piece and @stations[layout.gate].is_sealed
+  expect @inspect(@stations[@layout.gate]) == piece and @stations[@layout.gate].is_sealed
   if @goes_wrong() {
     @job.report_not_mailed(piece)
   } else {
-    @stations[layout.gate] = Envelope {}
+    @stations[@layout.gate] = Envelope {}
     @tray.push(piece)
     @job.confirm_mailed(piece)
   }
@@ -134,15 +178,24 @@ fn Room.inspect(self, envelope: Envelope) -> Piece {
 // The gauge is out by up to its tolerance, and may not report at all. Returns whether to stop.
 fn Room.measure(edit self) -> Bool {
   if @goes_wrong() { return false }
-  envelope = @stations[layout.gauge]
-  actual = 200 + 300 * envelope.sheets.size + 450 * envelope.leaflets
-  @job.measure(u32(actual - 60 + @rng.below(121))) is :stop
+  if @hides_missed_leaflet(@stations[@layout.gauge]) { @stations[@layout.gauge].leaflets += 1 }
+  envelope = @stations[@layout.gauge]
+  contents = envelope.sheets.size * @paper.folded_sheet + envelope.leaflets * @paper.leaflet
+  @job.measure(@reading(contents + @paper.empty_envelope, @paper.tolerance)) is :stop
+}
+
+// Whether stray sheets make up for a missed leaflet's thickness. No program could tell that from a
+// good envelope (NOTES.md), so the model leaves it out, by putting the leaflet in after all.
+fn Room.hides_missed_leaflet(self, envelope: Envelope) -> Bool {
+  difference = envelope.strays * @paper.folded_sheet - @paper.leaflet
+  envelope.missed_leaflet and difference.abs() <= 2 * @paper.tolerance
 }
 
 // Trades sheets between the pockets around a station, which the gauge couldn't notice.
 fn Room.jam(edit self) {
   station = @rng.below(@stations.size)
-  (first, last) = (max(station - 1, 0), min(station + 1, Int(layout.gate)))
+  first = max(station - @layout.jam_reach, 0)
+  last = min(station + @layout.jam_reach, Int(@layout.gate))
   for at in first..=last {
     @stations[at].was_in_jam = true
     if @stations[at].sheets.pop() is some(sheet) {
@@ -167,7 +220,9 @@ fn Room.meddle(edit self) {
     }
     2 => @feeder = replace(edit @reject_bin, []) + @feeder
     else => if @reject_bin.pop() is some(sheet) {
-      @stations[@rng.below(layout.gauge)].sheets.push(sheet)
+      station = @rng.below(@layout.gauge)
+      @stations[station].sheets.push(sheet)
+      @stations[station].strays += 1
     }
   }
 }
@@ -205,13 +260,13 @@ test "whatever goes wrong, each letter that's wanted is mailed once, whole and a
   count: LetterCount,
   odds: Odds,
 ) {
-  var room = Room.new(seed, count, odds)
+  var room = each(Room.new(seed, count, odds), Room.of_any_machine(seed, count, odds))
   room.run(80)
   room.finish()
 }
 
 test "nothing is reprinted or diverted if nothing goes wrong" (seed: u64, count: LetterCount) {
-  var room = Room.new(seed, count, 0)
+  var room = each(Room.new(seed, count, 0), Room.of_any_machine(seed, count, 0))
   room.finish()
   expect room.reject_bin == [] and room.printings.all(printing => printing == 1)
 }
