@@ -9,8 +9,9 @@ import ./machine { BadMachine, Layout, Paper }
 import ./pocket { Pocket, Sheet }
 import ./reasons { Reason }
 import ./rules {
-  carries_on, follows, is_all_tracked, is_at, is_due_out, is_good_list, is_kept, is_live, is_near,
-  is_only_change, is_right, is_settled, is_sound, is_usable, was_gathered,
+  carries_on, follows, is_all_tracked, is_at, is_current, is_due_out, is_empty, is_good_list,
+  is_kept, is_live, is_near, is_next, is_only_change, is_right, is_settled, is_single, is_sound,
+  is_usable, was_gathered,
 }
 
 // What to do with the sheet that's at the reader.
@@ -92,9 +93,18 @@ pub type Job {
     every at, was in old @pockets { @pockets[at].progress == was.progress }
   }
   claim every at in 0..@layout.gauge { @pockets[at].progress is :open }
+  claim if @pockets[gatherer].bundle is some(bundle) {
+    @ledger.entries.get(bundle.piece.letter) is some(entry) and bundle.size <= entry.letter.pages
+  }
   // A letter only leaves the gatherer unfinished once it has been given up.
   claim every at in 1..@pockets.size {
     if is_live(@ledger, @pockets[at]) { is_sound(@ledger, @pockets[at]) }
+  }
+  // No letter depends on paper that's in doubt.
+  claim every pocket in @pockets {
+    if pocket.is_doubtful and pocket.bundle is some(bundle) {
+      not is_at(@ledger, bundle.piece, :on_line)
+    }
   }
   // No printing is gathered twice.
   claim every pocket in @pockets {
@@ -171,19 +181,46 @@ export fn Job.new(id: u64, letters: [Letter], layout: Layout, paper: Paper) -> J
 
 // Reports the sheet at the reader, with its thickness. `code` is none if it couldn't be read.
 export fn Job.read_sheet(edit self, code: Sheet?, thickness: u32) -> SheetOrder {
-  // The record of the gatherer has just the sheets that it was told to take.
   spec held = (old @pockets)[gatherer].sheets()
+  spec is_ready = not old @is_jammed and not is_due_out(old @ledger, (old @pockets)[gatherer])
+
+  // The record of the gatherer has just the sheets that it was told to take.
   claim @pockets[gatherer].sheets()
     == if result is :gather and code is some(sheet) { held + [sheet] } else { held }
   claim @pockets[gatherer].is_doubtful == (old @pockets)[gatherer].is_doubtful
   claim every at in 1..@pockets.size { identical(@pockets[at], (old @pockets)[at]) }
-  claim if old @is_jammed { result is :wait and identical(self, old self) }
 
   // Only the latest printing of a letter that's still wanted is gathered.
   claim if result is :gather {
     code is some(sheet)
       and (is_at(old @ledger, sheet.piece, :awaited) or is_at(old @ledger, sheet.piece, :on_line))
       and sheet.pages == @ledger.entries[sheet.piece.letter].letter.pages
+  }
+
+  // Exactly the single sheets that the gatherer needs next are gathered.
+  claim (result is :gather)
+    == (is_ready
+      and code is some(sheet)
+      and is_next(old @ledger, (old @pockets)[gatherer], sheet)
+      and is_single(@paper, thickness))
+  claim if result is :gather { is_live(@ledger, @pockets[gatherer]) }
+
+  // A sheet only waits for a `resume`, or for a move that will empty the gatherer.
+  claim if not is_ready { result is :wait and identical(self, old self) }
+  claim if result is :wait { @is_jammed or is_due_out(@ledger, @pockets[gatherer]) }
+
+  // A sheet that's unreadable, foreign or stale is diverted alone.
+  claim if is_ready and not (code is some(sheet) and is_current(old @ledger, sheet)) {
+    result is :divert(_) and identical(self, old self)
+  }
+
+  // A sheet can cost a reprint of its own letter, or of the one that it has to wait behind.
+  claim if code is some(sheet) and result is not :wait {
+    is_only_change(old @ledger, @ledger, sheet.piece.letter)
+  }
+
+  claim if result is :wait and @pockets[gatherer].bundle is some(bundle) {
+    is_only_change(old @ledger, @ledger, bundle.piece.letter)
   }
 
   if @is_jammed or @is_ready_to_release() { return :wait }
@@ -375,6 +412,25 @@ export fn Job.measure(edit self, thickness: u32) -> GaugeOrder {
     }
   }
 
+  // The line stops just when a pocket that should be empty is thicker than an empty envelope.
+  claim (result is :stop)
+    == (is_empty((old @pockets)[@layout.gauge])
+      and thickness > @paper.empty_envelope + @paper.tolerance)
+  claim @is_jammed == (old @is_jammed or result is :stop)
+  claim every at, pocket in @pockets {
+    pocket.is_doubtful == ((old @pockets)[at].is_doubtful or result is :stop)
+  }
+
+  // Otherwise a reading only bears on the letter that's under the gauge, if that copy is wanted.
+  claim if result is :carry_on {
+    if is_live(old @ledger, (old @pockets)[@layout.gauge])
+        and @pockets[@layout.gauge].bundle is some(bundle) {
+      is_only_change(old @ledger, @ledger, bundle.piece.letter)
+    } else {
+      identical(self, old self)
+    }
+  }
+
   if not @pockets[@layout.gauge].is_occupied() and @paper.shows_contents(thickness) {
     @jam(whole_line)
     return :stop
@@ -540,9 +596,9 @@ export fn Job.reconcile(self) -> Reconciliation { @ledger.reconcile() }
 // Closes the job, and gives its final account. Any sheet that turns up afterward is diverted.
 export fn Job.close(edit self) -> Reconciliation fails CantClose {
   spec is_all_settled = every _, entry in old @ledger.entries { is_settled(entry) }
-  spec is_empty = every pocket in old @pockets { pocket.bundle is none and not pocket.is_doubtful }
+  spec is_all_empty = every pocket in old @pockets { is_empty(pocket) }
 
-  claim succeeds == (is_all_settled and is_empty)
+  claim succeeds == (is_all_settled and is_all_empty)
   claim if succeeds { @was_closed } else { identical(self, old self) }
 
   account = @ledger.reconcile()

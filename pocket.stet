@@ -13,7 +13,7 @@ pub type Bundle {
   pub readonly sheets: ProofOnly<List<Sheet>>,
 }
   // They're the first pages of one printing of one letter, in order.
-  claim @sheets.size == @size
+  claim @sheets.size == @size and @size >= 1
   claim every at, sheet in @sheets { sheet.piece == @piece and sheet.page == at + 1 }
 
 pub type Progress = open | right_thickness | wrong_thickness | missed_gauge | sealed

@@ -3,7 +3,7 @@
 
 import ./ledger { Entry, Ledger, Letter, Piece, Stage }
 import ./machine { Layout, Paper }
-import ./pocket { Pocket }
+import ./pocket { Pocket, Sheet }
 
 // Whether `piece` is the latest printing of one of this job's letters, which is at `stage`.
 pub spec fn is_at(ledger: Ledger, piece: Piece, stage: Stage) -> Bool {
@@ -37,6 +37,20 @@ pub spec fn is_sound(ledger: Ledger, pocket: Pocket) -> Bool {
 // Whether the gatherer has to be emptied before it can take another sheet.
 pub spec fn is_due_out(ledger: Ledger, pocket: Pocket) -> Bool {
   is_sound(ledger, pocket) or not (is_empty(pocket) or is_live(ledger, pocket))
+}
+
+// Whether a sheet is from the latest printing of a letter that's expected or on the line.
+pub spec fn is_current(ledger: Ledger, sheet: Sheet) -> Bool {
+  is_at(ledger, sheet.piece, :awaited) or is_at(ledger, sheet.piece, :on_line)
+}
+
+// Whether a sheet is the next page of the letter in the gatherer, or can begin one in an empty
+// gatherer.
+pub spec fn is_next(ledger: Ledger, gatherer: Pocket, sheet: Sheet) -> Bool {
+  is_at(ledger, sheet.piece, if is_empty(gatherer) { :awaited } else { :on_line })
+    and sheet.pages == ledger.entries[sheet.piece.letter].letter.pages
+    and sheet.page == gatherer.sheets().size + 1
+    and (if gatherer.bundle is some(bundle) { bundle.piece == sheet.piece })
 }
 
 // Whether a pocket has no sheets, and can't have caught any in a jam.
