@@ -483,6 +483,28 @@ export fn Job.jam(edit self, station: Int) {
 
 // Lists the envelopes on the line that a jam may have disturbed, from the gatherer to the gate.
 export fn Job.doubtful(self) -> List<Doubtful> {
+  // Each one is listed once, whatever has become of its letter, unless it was seen in the tray.
+  claim every at, pocket in @pockets {
+    result.any(listed => listed.station == at)
+      == (pocket.is_doubtful
+        and pocket.bundle is some(bundle)
+        and not is_at(@ledger, bundle.piece, :mailed))
+  }
+
+  claim every at in 1..result.size { result[at - 1].station < result[at].station }
+
+  // Each line of the list says truly what's at its station.
+  claim every listed in result {
+    @pockets.get(listed.station) is some(pocket)
+      and pocket.bundle?.piece == listed.piece
+      and (listed.condition is :maybe_in_tray) == is_at(@ledger, listed.piece, :sent)
+      and (if listed.condition is :sealed { pocket.progress is :sealed })
+      and (if listed.condition is :unsealed { pocket.progress is not :sealed })
+  }
+
+  // So an operator who takes one out leaves no letter waiting for it.
+  claim every listed in result { not is_at(@ledger, listed.piece, :on_line) }
+
   var found = List<Doubtful>()
   for station, pocket in @pockets {
     if not pocket.is_doubtful { continue }

@@ -40,6 +40,15 @@ test "a jam in an unknown place spoils the whole line" {
   expect job.is_line_clear()
 }
 
+test "an envelope in a jam is listed even if its letter was withdrawn" {
+  var job = busy_job()
+  if each(false, true) { job.withdraw(1) }
+  job.jam(5)
+  job.withdraw(1)
+  expect job.doubtful() == [Doubtful { station: 5, piece: piece(1), condition: :sealed }]
+  expect job.take_reprints() == []
+}
+
 test "a jam that's reported twice orders one reprint" {
   var job = busy_job()
   job.jam(5)
