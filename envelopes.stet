@@ -9,9 +9,9 @@ import ./machine { BadMachine, Layout, Paper }
 import ./pocket { Pocket, Sheet }
 import ./reasons { Reason }
 import ./rules {
-  carries_on, follows, is_all_tracked, is_at, is_current, is_due_out, is_empty, is_good_list,
-  is_kept, is_live, is_near, is_next, is_only_change, is_right, is_settled, is_single, is_sound,
-  is_usable, was_gathered,
+  carries_on, follows, is_account_of, is_all_tracked, is_at, is_current, is_due_out, is_empty,
+  is_good_list, is_kept, is_live, is_near, is_next, is_only_change, is_right, is_settled, is_single,
+  is_sound, is_usable, was_gathered,
 }
 
 // What to do with the sheet that's at the reader.
@@ -116,6 +116,7 @@ pub type Job {
     }
   }
   claim every method { follows(old @ledger, @ledger) }
+  claim every pub method { @ledger.entries.keys() == (old @ledger).entries.keys() }
   // There's one way to become mailed, and one to become withdrawn.
   claim every pub method except [confirm_mailed] { is_kept(:mailed, @ledger, old @ledger) }
   claim every pub method except [withdraw] { is_kept(:withdrawn, @ledger, old @ledger) }
@@ -166,6 +167,10 @@ export fn Job.new(id: u64, letters: [Letter], layout: Layout, paper: Paper) -> J
 
   claim if succeeds {
     result.ledger.job == id and result.ledger.entries.size == letters.size
+  }
+
+  claim if succeeds {
+    result.ledger.entries.keys() == letters.map(letter => letter.id)
   }
 
   claim if succeeds {
@@ -610,10 +615,22 @@ export fn Job.end_of_feed(edit self) {
 }
 
 // Whether the gatherer and the track are empty. If they aren't, keep the track moving.
-export fn Job.is_line_clear(self) -> Bool { not @pockets.any(pocket => pocket.is_occupied()) }
+export fn Job.is_line_clear(self) -> Bool {
+  claim result == every pocket in @pockets { is_empty(pocket) }
+
+  not @pockets.any(pocket => pocket.is_occupied())
+}
 
 // Sets the job against its mailing list, at any time.
-export fn Job.reconcile(self) -> Reconciliation { @ledger.reconcile() }
+export fn Job.reconcile(self) -> Reconciliation {
+  claim is_account_of(@ledger, result)
+
+  // No letter is missed or counted twice, and each that has yet to go out is named.
+  claim result.mailed + result.withdrawn + result.outstanding.size == @ledger.entries.size
+  claim every _, entry in @ledger.entries { result.outstanding.has(entry) != is_settled(entry) }
+
+  @ledger.reconcile()
+}
 
 // Closes the job, and gives its final account. Any sheet that turns up afterward is diverted.
 export fn Job.close(edit self) -> Reconciliation fails CantClose {
@@ -621,7 +638,8 @@ export fn Job.close(edit self) -> Reconciliation fails CantClose {
   spec is_all_empty = every pocket in old @pockets { is_empty(pocket) }
 
   claim succeeds == (is_all_settled and is_all_empty)
-  claim if succeeds { @was_closed } else { identical(self, old self) }
+  claim identical(self, if succeeds { Job { ..old self, was_closed: true } } else { old self })
+  claim if succeeds { is_account_of(@ledger, result) }
 
   account = @ledger.reconcile()
   if not account.outstanding.is_empty() { fail :letters_outstanding(account.outstanding.size) }
@@ -630,4 +648,10 @@ export fn Job.close(edit self) -> Reconciliation fails CantClose {
   account
 }
 
-export fn Job.is_closed(self) -> Bool { @was_closed }
+export fn Job.is_closed(self) -> Bool {
+  claim if result {
+    every _, entry in @ledger.entries { is_settled(entry) }
+  }
+
+  @was_closed
+}

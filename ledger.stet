@@ -56,6 +56,7 @@ pub type Ledger {
 pub fn Ledger.new(job: u64, letters: [Letter]) -> Ledger fails BadList {
   claim succeeds == is_good_list(letters)
   claim if succeeds { result.job == job and result.entries.size == letters.size }
+  claim if succeeds { result.entries.keys() == letters.map(letter => letter.id) }
   claim if succeeds {
     every letter in letters {
       result.entries.get(letter.id) == Entry { letter, printing: 1, stage: :awaited }

@@ -1,7 +1,7 @@
 // The terms that the claims in envelopes.stet are stated in. They're written from the rules in
 // NOTES.md, and call none of the functions that make the decisions.
 
-import ./ledger { Entry, Ledger, Letter, Piece, Stage }
+import ./ledger { Entry, Ledger, Letter, Piece, Reconciliation, Stage }
 import ./machine { Layout, Paper }
 import ./pocket { Pocket, Sheet }
 
@@ -67,6 +67,14 @@ pub spec fn is_near(layout: Layout, jam: Int, station: Int) -> Bool {
 }
 
 pub spec fn is_settled(entry: Entry) -> Bool { entry.stage is :mailed | :withdrawn }
+
+// Whether an account counts the letters that are mailed and withdrawn, and names the rest in order.
+pub spec fn is_account_of(ledger: Ledger, account: Reconciliation) -> Bool {
+  entries = ledger.entries.values()
+  account.mailed == entries.count(entry => entry.stage is :mailed)
+    and account.withdrawn == entries.count(entry => entry.stage is :withdrawn)
+    and account.outstanding == entries.filter(entry => not is_settled(entry))
+}
 
 // Whether a letter's entry may go from `was` to `now`. A printing is never used again once it has
 // been replaced, and a letter that was mailed or withdrawn stays so.

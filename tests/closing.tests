@@ -1,6 +1,6 @@
 import ../envelopes { Job }
 import ../ledger { Piece, Reconciliation }
-import ./samples { bring_to, feed, gate_orders, layout, move, new_job, paper, piece }
+import ./samples { bring_to, feed, gate_orders, layout, letters, move, new_job, paper, piece }
 
 fn mail(edit job: Job, letter: u64) {
   _ = bring_to(edit job, letter, 7)
@@ -43,6 +43,14 @@ test "a reconciliation says where each outstanding letter is" {
   expect account.mailed == 1 and account.withdrawn == 0
   expect account.outstanding.map(entry => (entry.letter.id, entry.stage))
     == [(1, :awaited), (3, :on_line)]
+}
+
+test "outstanding letters keep the list's order, whatever has happened to them" {
+  var job = Job.new(7, [letters[2], letters[0], letters[1]], layout, paper)
+  _ = bring_to(edit job, 2, 6)
+  job.reprint(3)
+  expect job.reconcile().outstanding.map(entry => (entry.letter.id, entry.stage))
+    == [(3, :to_reprint), (1, :awaited), (2, :sent)]
 }
 
 test "the end of the feed reprints letters that were never seen or never finished" {
