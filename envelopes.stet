@@ -127,6 +127,10 @@ pub type Job {
   }
   // A letter is only expected again once the caller has been given the order to reprint it.
   claim every pub method except [take_reprints] { is_kept(:awaited, @ledger, old @ledger) }
+  // Until then the order stays as it is, however often the letter is spoiled or asked for.
+  claim every pub method except [take_reprints, withdraw] {
+    is_kept(:to_reprint, old @ledger, @ledger)
+  }
   // No letter is left waiting for paper that has gone.
   claim every pub method {
     if is_all_tracked(old @ledger, old @pockets, @layout.gate) {
@@ -596,6 +600,18 @@ export fn Job.take_reprints(edit self) -> List<Piece> {
     if was.stage is :to_reprint {
       result.has(Piece { job: @ledger.job, letter: id, printing: was.printing })
     }
+  }
+
+  // No order is given twice, or unless it was waiting.
+  claim every piece in result {
+    is_at(old @ledger, piece, :to_reprint) and is_at(@ledger, piece, :awaited)
+  }
+
+  claim every at, piece in result { not result[..at].has(piece) }
+
+  // It touches no other letter.
+  claim every id, was in old @ledger.entries {
+    was.stage is :to_reprint or @ledger.entries[id] == was
   }
 
   @ledger.take_reprints()

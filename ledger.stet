@@ -1,6 +1,6 @@
 // The mailing list, and what has become of each letter on it.
 
-import ./rules { is_good_list }
+import ./rules { is_at, is_good_list }
 
 // One line of the mailing list. Each page is one sheet of paper.
 pub data Letter { id: u64, pages: u16, has_leaflet: Bool }
@@ -164,6 +164,9 @@ pub fn Ledger.take_reprints(edit self) -> List<Piece> {
     }
   }
 
+  claim every piece in result { is_at(old self, piece, :to_reprint) }
+  claim every at, piece in result { not result[..at].has(piece) }
+
   var orders = List<Piece>()
   for at, id in @reprints {
     invariant every other: u64 {
@@ -176,6 +179,12 @@ pub fn Ledger.take_reprints(edit self) -> List<Piece> {
         orders.has(Piece { job: @job, letter: other, printing: was.printing })
       }
     }
+
+    invariant every piece in orders {
+      is_at(old self, piece, :to_reprint) and @reprints[..at].has(piece.letter)
+    }
+
+    invariant every given, piece in orders { not orders[..given].has(piece) }
 
     if edit @entries.get(id) is some(entry) and entry.stage is :to_reprint {
       entry.stage = :awaited
