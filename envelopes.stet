@@ -10,8 +10,8 @@ import ./pocket { Pocket, Sheet }
 import ./reasons { Reason }
 import ./rules {
   carries_on, follows, is_account_of, is_all_tracked, is_at, is_current, is_due_out, is_empty,
-  is_good_list, is_kept, is_live, is_near, is_next, is_only_change, is_right, is_settled, is_single,
-  is_sound, is_usable, was_gathered,
+  is_good_list, is_kept, is_live, is_near, is_next, is_only_change, is_reordered, is_right,
+  is_settled, is_single, is_sound, is_usable, was_gathered,
 }
 
 // What to do with the sheet that's at the reader.
@@ -130,6 +130,10 @@ pub type Job {
   // Until then the order stays as it is, however often the letter is spoiled or asked for.
   claim every pub method except [take_reprints, withdraw] {
     is_kept(:to_reprint, old @ledger, @ledger)
+  }
+  // Nothing that happens on the track gives up on a letter that's still to be fed.
+  claim every pub method except [read_sheet, reprint, withdraw, end_of_feed] {
+    is_kept(:awaited, old @ledger, @ledger)
   }
   // No letter is left waiting for paper that has gone.
   claim every pub method {
@@ -480,6 +484,17 @@ export fn Job.jam(edit self, station: Int) {
 
   claim @is_jammed and is_kept(:awaited, @ledger, old @ledger)
 
+  // Each letter beyond its reach carries on.
+  claim every at, was in old @pockets {
+    if is_live(old @ledger, was) and not is_near(@layout, station, at) {
+      is_live(@ledger, @pockets[at])
+    }
+  }
+
+  claim every id, was in old @ledger.entries {
+    @ledger.entries[id] == was or (was.stage is :on_line and is_reordered(was, @ledger.entries[id]))
+  }
+
   @is_jammed = true
   for at in 0..@pockets.size {
     invariant is_kept(:awaited, @ledger, old @ledger)
@@ -623,7 +638,18 @@ export fn Job.look_up(self, letter: u64) -> Entry? { @ledger.entries.get(letter)
 // Reports that all that was printed has been fed, and orders a reprint of each letter that's still
 // short of sheets. That includes any reprint that was taken and hasn't arrived.
 export fn Job.end_of_feed(edit self) {
-  for piece in @ledger.awaited() { @ledger.spoil(piece) }
+  spec last = (old @pockets)[gatherer]
+  spec is_unfinished = is_live(old @ledger, last) and not is_sound(old @ledger, last)
+
+  claim every id, was in old @ledger.entries {
+    if was.stage is :awaited or (is_unfinished and last.bundle?.piece.letter == id) {
+      is_reordered(was, @ledger.entries[id])
+    } else {
+      @ledger.entries[id] == was
+    }
+  }
+
+  @ledger.spoil_awaited()
   pocket = @pockets[gatherer]
   if pocket.bundle is some(bundle) and not pocket.is_complete(@ledger) {
     @ledger.spoil(bundle.piece)

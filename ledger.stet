@@ -1,6 +1,6 @@
 // The mailing list, and what has become of each letter on it.
 
-import ./rules { is_at, is_good_list }
+import ./rules { is_at, is_good_list, is_reordered }
 
 // One line of the mailing list. Each page is one sheet of paper.
 pub data Letter { id: u64, pages: u16, has_leaflet: Bool }
@@ -200,8 +200,34 @@ spec fn handed_over(entry: Entry) -> Entry {
   if entry.stage is :to_reprint { Entry { ..entry, stage: :awaited } } else { entry }
 }
 
+// Orders a reprint of each letter that's expected at the reader.
+pub fn Ledger.spoil_awaited(edit self) {
+  claim @job == old @job and @entries.keys() == (old @entries).keys()
+  claim every id, was in old @entries {
+    @entries.get(id) is some(now)
+      and if was.stage is :awaited { is_reordered(was, now) } else { now == was }
+  }
+
+  pieces = @awaited()
+  for at, piece in pieces {
+    invariant @job == old @job and @entries.keys() == (old @entries).keys()
+    invariant every id, was in old @entries {
+      @entries.get(id) is some(now)
+        and if pieces[..at].has(Piece { job: @job, letter: id, printing: was.printing }) {
+          is_reordered(was, now)
+        } else {
+          now == was
+        }
+    }
+
+    @spoil(piece)
+  }
+}
+
 // Returns the printings that are expected at the reader, in the list's order.
-pub fn Ledger.awaited(self) -> List<Piece> {
+fn Ledger.awaited(self) -> List<Piece> {
+  claim every piece: Piece { result.has(piece) == is_at(self, piece, :awaited) }
+
   @entries.filter_map((id, entry) => {
     if entry.stage is :awaited {
       Piece { job: @job, letter: id, printing: entry.printing }

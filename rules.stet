@@ -96,6 +96,11 @@ pub spec fn follows(before: Ledger, after: Ledger) -> Bool {
     }
 }
 
+// Whether an entry has gone from `was` to `now` by an order for its next printing.
+pub spec fn is_reordered(was: Entry, now: Entry) -> Bool {
+  now.letter == was.letter and now.printing == was.printing + 1 and now.stage is :to_reprint
+}
+
 // Whether each letter that's at `stage` in `a` has the same entry in `b`.
 pub spec fn is_kept(stage: Stage, a: Ledger, b: Ledger) -> Bool {
   every id, entry in a.entries {
