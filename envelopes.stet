@@ -285,6 +285,21 @@ export fn Job.advance(edit self, move: u32) -> Orders {
   claim carries_on((old @pockets)[gatherer], @pockets[if result.release { 1 } else { gatherer }])
   claim @pockets[if result.release { gatherer } else { 1 }].bundle is none
 
+  // A move that's in step puts nothing in doubt, and only spoils a letter that missed the gauge.
+  claim if not result.stop {
+    every at in 2..@layout.gate {
+      if is_live(old @ledger, (old @pockets)[at - 1]) and (at != @layout.sealer or result.seal) {
+        is_live(@ledger, @pockets[at])
+      }
+    }
+  }
+
+  claim if not result.stop and is_live(old @ledger, (old @pockets)[gatherer]) {
+    is_live(@ledger, @pockets[if result.release { 1 } else { gatherer }])
+  }
+
+  claim result.stop or is_empty(@pockets[if result.release { gatherer } else { 1 }])
+
   // The gatherer is released as soon as it has a whole letter, or paper that's no longer wanted.
   claim result.release == (not result.stop and is_due_out(old @ledger, (old @pockets)[gatherer]))
 
@@ -309,6 +324,8 @@ export fn Job.advance(edit self, move: u32) -> Orders {
     result.seal or for_sealer.progress is :sealed
   }
 
+  claim if result.seal { @pockets[@layout.sealer].progress is :sealed }
+
   // Nothing is mailed unless it's sealed and still sound, and all other paper is diverted.
   claim if result.gate is :mail(piece) {
     for_gate.bundle?.piece == piece
@@ -329,6 +346,7 @@ export fn Job.advance(edit self, move: u32) -> Orders {
   }
 
   claim if result.gate is :idle { for_gate.bundle is none and not for_gate.is_doubtful }
+  claim if result.gate is :divert(diversion) { diversion.piece == for_gate.bundle?.piece }
 
   // The line stops just when it was jammed, or the count isn't the next one.
   claim result.stop

@@ -76,14 +76,15 @@ pub spec fn is_account_of(ledger: Ledger, account: Reconciliation) -> Bool {
     and account.outstanding == entries.filter(entry => not is_settled(entry))
 }
 
-// Whether a letter's entry may go from `was` to `now`. A printing is never used again once it has
-// been replaced, and a letter that was mailed or withdrawn stays so.
+// Whether a letter's entry may go from `was` to `now`. Each reprint takes the next printing's
+// number, so none is used again, and a letter that was mailed or withdrawn stays so.
 pub spec fn may_become(was: Entry, now: Entry) -> Bool {
   now.letter == was.letter
-    and now.printing >= was.printing
-    and (if now.stage is :to_reprint and was.stage is not :to_reprint {
-      now.printing > was.printing
-    })
+    and if now.stage is :to_reprint and was.stage is not :to_reprint {
+      now.printing == was.printing + 1
+    } else {
+      now.printing == was.printing
+    }
     and (if is_settled(was) { now == was })
 }
 
