@@ -9,10 +9,11 @@ leaflet, seal or divert, orders reprints, and reconciles the job against its mai
       +-> reject bin                                            +-> reject bin
 
 ## Try it
-This builds the library, and mails a dozen letters on a simulated machine that often goes wrong.
+This proves, tests and builds the library, which takes about a minute the first time. It then mails
+a dozen letters on a simulated machine that often goes wrong.
 
 ```sh
-stet build --lib c envelopes.stet -o dist/c
+stet release --lib c envelopes.stet -o dist/c
 cc -O2 -iquote dist/c hosts/c/demo.c hosts/c/controller.c hosts/c/simulator.c \
   dist/c/libenvelopes.a -pthread -o dist/demo
 dist/demo
@@ -47,6 +48,14 @@ begin with `envelopes_Job_`.
 Use a job from one thread at a time. Free it, and each list or reconciliation that you're given,
 with the matching `envelopes_drop_` function. `end_of_feed`, `reconcile` and `close` read the whole
 mailing list, so don't call them at every move of a large job.
+
+The header also lists the library's *claims*, which are rules that Stet proves of its source. They
+never run. You may see some of them headed "not proved":
+- `stet build`, in place of `stet release`, is quicker because it skips the proofs. Its header says
+  that of every claim, so ship the release.
+- A release's header still says it of the claims on `envelopes_Job` that begin with `every method` or
+  `every pub method`. That label is wrong. They're proved for each call, and if one can't be, the
+  release fails. `stet prove --list-claims` shows them among those that are proved.
 
 A job lives in memory, and doesn't survive a restart. [NOTES.md](NOTES.md) has that and the other
 open questions.

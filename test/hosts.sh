@@ -1,8 +1,17 @@
 #!/bin/sh
-# Builds the library for C, and runs the demo and the C tests. It runs in the package's folder.
+# Releases the library for C, and runs the demo and the C tests. It runs in the package's folder.
 set -eu
 
-stet build --lib c envelopes.stet -o dist/c
+stet release --no-tests --lib c envelopes.stet -o dist/c
+
+# README.md says that the header calls each claim proved, apart from those about every method.
+grep -q '^// Claims proved' dist/c/envelopes.h
+awk '
+  /^\/\/ Claims .* not proved/ { is_listing = 1; next }
+  !/^\/\/ - / { is_listing = 0 }
+  is_listing && !/^\/\/ - `every (pub )?method/ { print "not proved: " $0; is_wrong = 1 }
+  END { exit is_wrong }
+' dist/c/envelopes.h
 
 build() {
   cc -O2 -Wall -Wextra -Werror -iquote dist/c "hosts/c/$1.c" hosts/c/controller.c hosts/c/simulator.c \
