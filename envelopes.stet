@@ -236,6 +236,11 @@ export fn Job.read_sheet(edit self, code: Sheet?, thickness: u32) -> SheetOrder 
     is_only_change(old @ledger, @ledger, bundle.piece.letter)
   }
 
+  // It never costs a letter that has left the gatherer, even if it's a second copy.
+  claim every at in 1..@pockets.size {
+    if is_live(old @ledger, (old @pockets)[at]) { is_live(@ledger, @pockets[at]) }
+  }
+
   if @is_jammed or @is_ready_to_release() { return :wait }
   sheet = code else return :divert(:unreadable)
   entry = reasons.entry_for(@ledger, sheet) catch reason { return :divert(reason) }
