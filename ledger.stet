@@ -65,6 +65,7 @@ pub fn Ledger.new(job: u64, letters: [Letter]) -> Ledger fails BadList {
 
   var entries = Map<u64, Entry>()
   for at, letter in letters {
+    // So an id that's already there really was listed before.
     invariant every id, _ in entries {
       any other in 0..at { letters[other].id == id }
     }
