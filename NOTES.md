@@ -45,5 +45,5 @@ SPEC.md is a brief, so each of these was decided without the owner.
   the caller says whether it's in the tray, it can't be withdrawn or reprinted, and the job stays open.
 - Asking for a reprint while the letter's last order is still untaken orders nothing more.
 - A list that repeats an id or has a letter of no pages is refused. An empty list is accepted.
-- A machine is refused unless its tolerance is under half of a folded sheet, and under half of a
-  leaflet if the job has any.
+- A machine is refused unless its stations are in order, its sheets have a thickness, and its
+  tolerance is under half of a folded sheet, and under half of a leaflet if the job has any.

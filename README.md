@@ -61,37 +61,62 @@ A job lives in memory, and doesn't survive a restart. [NOTES.md](NOTES.md) has t
 open questions.
 
 ## What's proved
-These hold for any order of calls, with any codes and readings.
+These hold for any order of calls, with any codes and readings, on any layout and paper.
 
+Nothing wrong goes out:
 - An envelope is sealed only if the sheets gathered for it were all of one letter's pages, from one
   printing, and no others, and the gauge has passed it. Only a sealed envelope is sent to the tray.
 - Once a reprint is ordered or a letter is withdrawn, the earlier paper is never gathered, sealed or
   sent to the tray. Any of it that reaches the gate is diverted, even if it was already sealed.
-- A job closes just when every letter is mailed or withdrawn, and the line is empty.
 - A letter is sent to the tray a second time only after the caller has reported that the first
   envelope isn't there. One that's mailed or withdrawn stays so.
-- Whatever was within reach of a jam, or on the line when the count of moves went wrong, is never
-  sealed or sent to the tray from then on.
-- No letter is left waiting for paper that has passed the gate, and the next `take_reprints` gives
-  each reprint order that's still wanted. While the line runs, a sound envelope that the gauge has
-  passed is sealed, and a sound, sealed one is sent to the tray.
-- If the gauge is within its tolerance and the leaflet is right, an envelope with too many or too
-  few sheets fails it.
+- A sheet is gathered only if it measures nearer to one sheet than to none or to two.
+- If the gauge is within its tolerance, it fails an envelope that has the right leaflet and the wrong
+  number of sheets, or the right sheets and the wrong number of leaflets in a job that has any.
 
-The proofs are about what the library was told. They rely on the caller doing as it's ordered, and
-on codes being read correctly or not at all. No sensor here would notice two pockets trading a sheet
-without a jam, or paper that slips in after the gauge. A stray sheet could also hide a missing
-leaflet of about its thickness, if it got past the reader.
+Jams:
+- Whatever was within reach of a jam, or on the line when the count of moves went wrong, is never
+  sealed or sent to the tray from then on. Letters beyond the jam's reach carry on.
+- Only `resume` ends a jam. Until then no sheet is gathered, and a move puts the whole line in doubt.
+  So does a pocket that should be empty, if it reads thicker than an empty envelope could.
+- `doubtful` lists just the envelopes that are in doubt and not confirmed as mailed, even those of
+  withdrawn letters. Each is there once, with its station, its printing and its condition.
+
+Nothing is lost:
+- A job is accepted just when its list and its machine meet the rules in NOTES.md.
+- While the line runs, the sheet that the gatherer needs next is gathered, and a whole letter is
+  released. It's given a leaflet at the feeder just if the list says so. If the gauge passes it, it's
+  sealed and sent to the tray, unless a jam, a wrong reading or an operator stops it.
+- No letter is left waiting for paper that's in doubt or has passed the gate. `end_of_feed` reprints
+  just the letters that are still short of sheets.
+- `take_reprints` gives each order that's still wanted, once, and no others.
+- A reconciliation counts the letters that are mailed and withdrawn, and names each of the rest, in
+  the list's order. A job closes just when every letter is mailed or withdrawn, and the line is empty.
+
+### Where the proofs stop
+They're about what the library was told. They rely on the caller doing as it's ordered, on codes
+being read correctly or not at all, and on `jam_reach` being wide enough. They cover the Stet source,
+and not the compiled library or any C.
+
+No sensor here would notice two pockets trading a sheet without a jam, or paper that slips in after
+the gauge. The gauge only sees a total, so stray sheets that got past the reader can hide a missing
+leaflet. It's proved that they'd have to match its thickness to within twice the tolerance. That's
+the first open question in [NOTES.md](NOTES.md).
 
 ## What's only tested
-That a good sheet is gathered and a finished letter released, so that a job gets done. Also when
-leaflets are added, double feeds at the reader, stray paper in an empty pocket, the reasons given for
-diverting, the list of doubtful envelopes, `end_of_feed`, the counts in a reconciliation, and the C code.
+- That a whole job gets done. Each step of a sound letter is proved, but not that a run of them ends.
+- When a sheet that's diverted costs its own letter a reprint at once, as a double feed or a gap in
+  the pages does, and that a duplicate leaves the letter in the gatherer alone.
+- The reasons given for diverting or refusing, the order of reprints, and `look_up`.
+- That `is_closed` is true after a close. It's proved to be false while a letter is outstanding.
+- The C code.
 
-tests/paper.tests runs whole jobs on a model with real sheets and many faults, and opens each
-envelope. test/hosts.sh runs the demo and the C tests. They include a job of a million letters,
-which took half a second and 230 MB with its simulator.
+tests/paper.tests runs whole jobs on a model with real sheets and many faults, on machines of many
+layouts and papers, and opens each envelope. It has none of the faults above that no sensor would
+notice. test/hosts.sh runs the demo and the C tests on a release. They include a job of a million
+letters, which took half a second and 230 MB with its simulator.
 
+## What's checked at run time
 No reading can make a call panic. Three assumptions are checked at run time: that no letter is
 printed 2^63 times, that an empty pocket isn't diverted, and that only listed letters are gathered.
 A call aborts the process if one of those fails or memory runs out, unless it's inside `envelopes_TRY`.
