@@ -34,6 +34,9 @@ static struct {
   int held;
   Pocket stations[GATE + 1];
   uint32_t moves;
+  struct { Step step; int steps_left; unsigned stations; } planned_jam;
+  // A bit for each station whose jam the controller hasn't yet been given.
+  unsigned tripped;
 } sim;
 
 static void require(bool is_true, const char *what) {
@@ -65,6 +68,12 @@ envelopes_LetterSlice simulator_begin(size_t letter_count, uint64_t seed, unsign
 }
 
 void simulator_smudge(uint64_t letter) { sim.smudged_letter = letter; }
+
+void simulator_plan_jam(Step step, int nth, unsigned stations) {
+  sim.planned_jam.step = step;
+  sim.planned_jam.steps_left = nth;
+  sim.planned_jam.stations = stations;
+}
 
 int64_t simulator_end(void) {
   free(sim.letters);
@@ -100,26 +109,54 @@ static void put(Pocket *pocket, envelopes_Sheet sheet) {
 
 static void empty(Pocket *pocket) { pocket->size = pocket->leaflets = pocket->is_sealed = 0; }
 
-void machine_gather_sheet(void) {
-  for (int i = 0; i < sim.held; i++) put(&sim.stations[0], sim.feeder[sim.fed++]);
+// A jam trades a sheet with the next station, which leaves both pockets as thick as they were.
+static void jam(int station) {
+  sim.tripped |= 1u << station;
+  Pocket *here = &sim.stations[station], *next = here + 1;
+  if (here->size && next->size) {
+    envelopes_Sheet traded = here->sheets[0];
+    here->sheets[0] = next->sheets[0];
+    next->sheets[0] = traded;
+  }
 }
 
-void machine_divert_sheet(void) { sim.fed += sim.held; }
+static void end_step(Step step) {
+  if (step != sim.planned_jam.step || --sim.planned_jam.steps_left != 0) return;
+  for (int station = 0; station <= GATE; station++) {
+    if (sim.planned_jam.stations >> station & 1) jam(station);
+  }
+}
+
+void machine_gather_sheet(void) {
+  for (int i = 0; i < sim.held; i++) put(&sim.stations[0], sim.feeder[sim.fed++]);
+  end_step(GATHERING);
+}
+
+void machine_divert_sheet(void) {
+  sim.fed += sim.held;
+  end_step(DIVERTING);
+}
 
 uint32_t machine_move(void) {
   memmove(&sim.stations[2], &sim.stations[1], (GATE - 1) * sizeof(Pocket));
   empty(&sim.stations[1]);
+  end_step(MOVING);
   return ++sim.moves;
 }
 
 void machine_release(void) {
   sim.stations[1] = sim.stations[0];
   empty(&sim.stations[0]);
+  end_step(RELEASING);
 }
 
-void machine_add_leaflet(void) { sim.stations[LEAFLET_FEEDER].leaflets += !goes_wrong(); }
+void machine_add_leaflet(void) {
+  sim.stations[LEAFLET_FEEDER].leaflets += !goes_wrong();
+  end_step(ADDING_LEAFLET);
+}
 
 uint32_t machine_read_gauge(void) {
+  end_step(MEASURING);
   const Pocket *pocket = &sim.stations[GAUGE];
   return machine_paper.empty_envelope + pocket->size * machine_paper.folded_sheet +
          pocket->leaflets * machine_paper.leaflet - 40 + below(81);
@@ -143,29 +180,28 @@ static envelopes_Piece inspect(const Pocket *pocket) {
 void machine_seal(void) {
   inspect(&sim.stations[SEALER]);
   sim.stations[SEALER].is_sealed = true;
+  end_step(SEALING);
 }
 
 // The envelope may stick in the gate, or the tray's sensor may miss it.
 bool machine_mail(void) {
   envelopes_Piece piece = inspect(&sim.stations[GATE]);
   require(sim.stations[GATE].is_sealed, "an open envelope is going out");
-  if (goes_wrong()) return false;
-  sim.tray[piece.letter] = piece.printing;
-  sim.tray_size++;
-  empty(&sim.stations[GATE]);
-  return !goes_wrong();
+  bool is_stuck = goes_wrong();
+  if (!is_stuck) {
+    sim.tray[piece.letter] = piece.printing;
+    sim.tray_size++;
+    empty(&sim.stations[GATE]);
+  }
+  end_step(MAILING);
+  return !is_stuck && !goes_wrong();
 }
 
-// A jam trades a sheet with the next station, which leaves both pockets as thick as they were.
 bool machine_is_jammed(int64_t *station) {
-  if (!goes_wrong()) return false;
-  *station = below(GATE);
-  Pocket *here = &sim.stations[*station], *next = here + 1;
-  if (here->size && next->size) {
-    envelopes_Sheet traded = here->sheets[0];
-    here->sheets[0] = next->sheets[0];
-    next->sheets[0] = traded;
-  }
+  if (goes_wrong()) jam(below(GATE));
+  if (!sim.tripped) return false;
+  *station = __builtin_ctz(sim.tripped);
+  sim.tripped &= ~(1u << *station);
   return true;
 }
 

@@ -12,6 +12,13 @@ envelopes_LetterSlice simulator_begin(size_t letter_count, uint64_t seed, unsign
 // Makes every printing of one letter unreadable.
 void simulator_smudge(uint64_t letter);
 
+// The calls in machine.h during which the machine can jam.
+typedef enum { GATHERING, DIVERTING, MOVING, RELEASING, ADDING_LEAFLET, MEASURING, SEALING, MAILING, STEP_KINDS } Step;
+
+// Jams the machine the `nth` time that it takes a step, counting from 1. `stations` has a bit for
+// each station whose sensor trips.
+void simulator_plan_jam(Step step, int nth, unsigned stations);
+
 // Frees the simulation, and returns how many envelopes were in the tray.
 int64_t simulator_end(void);
 

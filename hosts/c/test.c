@@ -122,6 +122,22 @@ static void a_letter_that_always_fails_is_withdrawn(void) {
   EXPECT(simulator_end() == 9 && totals.mailed == 9 && totals.withdrawn == 1 && totals.reprints == 7);
 }
 
+// The simulator aborts if an envelope is sealed or mailed with a sheet that the jam traded.
+static void survives_jam(Step step, int nth, unsigned stations) {
+  envelopes_LetterSlice letters = simulator_begin(10, 1, 0);
+  simulator_plan_jam(step, nth, stations);
+  Totals totals;
+  EXPECT(run_job(7, letters, NULL, &totals));
+  EXPECT(simulator_end() == 10 && totals.mailed == 10 && totals.reprints >= 2);
+}
+
+static void a_jam_lets_no_stray_page_out(void) {
+  survives_jam(GATHERING, 8, 1 << 0);
+  survives_jam(MOVING, 7, 1 << 6);
+  survives_jam(MEASURING, 7, 1 << 0 | 1 << 4);
+  survives_jam(MOVING, 6, 1 << 5);
+}
+
 static void a_million_letters_go_out(void) {
   Totals totals = simulate(1000000, 1, 200);
   EXPECT(totals.mailed == 1000000 && totals.reprints > 0 && totals.stops > 0);
@@ -135,6 +151,7 @@ int main(void) {
   a_faultless_job_reprints_nothing();
   faulty_jobs_all_close();
   a_letter_that_always_fails_is_withdrawn();
+  a_jam_lets_no_stray_page_out();
   a_million_letters_go_out();
   return 0;
 }
