@@ -18,7 +18,7 @@ const envelopes_Paper machine_paper = {
 typedef struct {
   envelopes_Sheet sheets[POCKET_SIZE];
   int size, leaflets;
-  bool is_sealed;
+  bool is_sealed, was_in_jam;
 } Pocket;
 
 static struct {
@@ -37,6 +37,7 @@ static struct {
   struct { Step step; int steps_left; unsigned stations; } planned_jam;
   // A bit for each station whose jam the controller hasn't yet been given.
   unsigned tripped;
+  bool is_jammed;
 } sim;
 
 static void require(bool is_true, const char *what) {
@@ -76,6 +77,7 @@ void simulator_plan_jam(Step step, int nth, unsigned stations) {
 }
 
 int64_t simulator_end(void) {
+  require(!sim.is_jammed, "the job ended in a jam");
   free(sim.letters);
   free(sim.tray);
   free(sim.feeder);
@@ -107,12 +109,17 @@ static void put(Pocket *pocket, envelopes_Sheet sheet) {
   pocket->sheets[pocket->size++] = sheet;
 }
 
-static void empty(Pocket *pocket) { pocket->size = pocket->leaflets = pocket->is_sealed = 0; }
+static void empty(Pocket *pocket) { pocket->size = pocket->leaflets = pocket->is_sealed = pocket->was_in_jam = 0; }
 
-// A jam trades a sheet with the next station, which leaves both pockets as thick as they were.
+// A jam trades a sheet with a neighboring station, which leaves both pockets as thick as they were.
 static void jam(int station) {
   sim.tripped |= 1u << station;
-  Pocket *here = &sim.stations[station], *next = here + 1;
+  sim.is_jammed = true;
+  for (int at = 0; at <= GATE; at++) {
+    if (abs(at - station) <= machine_layout.jam_reach) sim.stations[at].was_in_jam = true;
+  }
+
+  Pocket *here = &sim.stations[station], *next = station < GATE ? here + 1 : here - 1;
   if (here->size && next->size) {
     envelopes_Sheet traded = here->sheets[0];
     here->sheets[0] = next->sheets[0];
@@ -121,6 +128,13 @@ static void jam(int station) {
 }
 
 static void end_step(Step step) {
+  require(!sim.is_jammed, "the machine was driven on through a jam");
+
+  // A cycle has several steps, and about one chance in `odds` of a jam. It may trip more sensors.
+  if (goes_wrong() && below(STEP_KINDS) == 0) {
+    do jam(below(GATE + 1)); while (below(4) == 0);
+  }
+
   if (step != sim.planned_jam.step || --sim.planned_jam.steps_left != 0) return;
   for (int station = 0; station <= GATE; station++) {
     if (sim.planned_jam.stations >> station & 1) jam(station);
@@ -163,6 +177,7 @@ uint32_t machine_read_gauge(void) {
 }
 
 static envelopes_Piece inspect(const Pocket *pocket) {
+  require(!pocket->was_in_jam, "an envelope was in a jam");
   require(pocket->size > 0, "an envelope is empty");
   envelopes_Piece piece = pocket->sheets[0].piece;
   envelopes_Letter letter = sim.letters[piece.letter];
@@ -198,7 +213,6 @@ bool machine_mail(void) {
 }
 
 bool machine_is_jammed(int64_t *station) {
-  if (goes_wrong()) jam(below(GATE));
   if (!sim.tripped) return false;
   *station = __builtin_ctz(sim.tripped);
   sim.tripped &= ~(1u << *station);
@@ -206,7 +220,7 @@ bool machine_is_jammed(int64_t *station) {
 }
 
 // This operator frees the track, and leaves the doubtful envelopes for the gate to divert.
-void operator_clear_line(void) {}
+void operator_clear_line(void) { sim.is_jammed = sim.tripped != 0; }
 
 bool operator_finds_in_tray(envelopes_Piece piece) {
   empty(&sim.stations[GATE]);

@@ -1,5 +1,6 @@
 // A machine with simulated paper. It opens each envelope that it seals or mails, and aborts if that
-// holds anything but one whole letter, or if the letter is already in the tray.
+// holds anything but one whole letter, was in a jam, or is for a letter that's already in the tray.
+// Any step may jam it, and it aborts if it's then driven on before the jam is cleared.
 #ifndef SIMULATOR_H
 #define SIMULATOR_H
 

@@ -138,6 +138,39 @@ static void a_jam_lets_no_stray_page_out(void) {
   survives_jam(MOVING, 6, 1 << 5);
 }
 
+// Runs a job in which one letter is unreadable, so that it takes every kind of step.
+static Totals simulate_jam(Step step, int nth, unsigned stations) {
+  envelopes_LetterSlice letters = simulator_begin(12, 1, 0);
+  simulator_smudge(4);
+  simulator_plan_jam(step, nth, stations);
+  Totals totals;
+  EXPECT(run_job(7, letters, NULL, &totals));
+  EXPECT(simulator_end() == 11 && totals.mailed == 11 && totals.withdrawn == 1);
+  return totals;
+}
+
+// Tries each step of a job with each sensor, and each pair of them.
+static void a_jam_at_any_step_costs_only_what_it_disturbed(void) {
+  int64_t usual_reprints = simulate_jam(MOVING, 1, 0).reprints;
+  for (Step step = 0; step < STEP_KINDS; step++) {
+    for (int first = 0; first <= machine_layout.gate; first++) {
+      for (int second = first; second <= machine_layout.gate; second++) {
+        // Nobody can say where the paper was when a move jammed, so that costs the whole line.
+        int within_reach = (first == second ? 1 : 2) * (2 * machine_layout.jam_reach + 1);
+        int disturbed = step == MOVING ? machine_layout.gate + 1 : within_reach;
+
+        int nth = 0;
+        Totals totals;
+        do {
+          totals = simulate_jam(step, ++nth, 1 << first | 1 << second);
+          EXPECT(totals.reprints <= usual_reprints + disturbed);
+        } while (totals.stops > 0);
+        EXPECT(nth > 1);
+      }
+    }
+  }
+}
+
 static void a_million_letters_go_out(void) {
   Totals totals = simulate(1000000, 1, 200);
   EXPECT(totals.mailed == 1000000 && totals.reprints > 0 && totals.stops > 0);
@@ -152,6 +185,7 @@ int main(void) {
   faulty_jobs_all_close();
   a_letter_that_always_fails_is_withdrawn();
   a_jam_lets_no_stray_page_out();
+  a_jam_at_any_step_costs_only_what_it_disturbed();
   a_million_letters_go_out();
   return 0;
 }
