@@ -21,11 +21,11 @@ dist/demo
 
 Part of what it prints:
 
-    jam at station 5
-      letter 9 at station 4 is doubtful
-      letter 8 at station 5 is doubtful
-      letter 7 at station 6 is doubtful
-    reprint letter 9
+    jam at station 2
+      letter 4 at station 1 is doubtful
+      letter 3 at station 2 is doubtful
+      letter 2 at station 3 is doubtful
+    divert a sheet: earlier printing
 
 ## Call it from C
 Start from [hosts/c/controller.c](hosts/c/controller.c), and put your hardware behind
@@ -44,6 +44,12 @@ begin with `envelopes_Job_`.
 | An operator steps in | `reprint`, `withdraw`, `look_up` | |
 | Nothing more is coming from the printer | `end_of_feed` | Reprint orders for the letters that never arrived |
 | The job may be over | `is_line_clear`, `reconcile`, `close`, `is_closed` | The counts, and each letter that's outstanding |
+
+Look for a jam after each step that the machine takes, and report every tripped sensor before the
+next step. Otherwise an envelope can go out with someone else's page.
+- If the track jammed while it moved, call `jam` and then `advance`. The whole line is then in doubt.
+- If a jam comes while a move's orders are being carried out, don't seal or mail an envelope that
+  `doubtful` lists. Settle one that was to be mailed by `report_not_mailed`.
 
 Use a job from one thread at a time. Free it, and each list or reconciliation that you're given,
 with the matching `envelopes_drop_` function. `end_of_feed`, `reconcile` and `close` read the whole
@@ -113,8 +119,9 @@ the first open question in [NOTES.md](NOTES.md).
 
 tests/paper.tests runs whole jobs on a model with real sheets and many faults, on machines of many
 layouts and papers, and opens each envelope. It has none of the faults above that no sensor would
-notice. test/hosts.sh runs the demo and the C tests on a release. They include a job of a million
-letters, which took half a second and 230 MB with its simulator.
+notice. test/hosts.sh runs the demo and the C tests on a release. They jam each step of a job at
+each sensor and each pair of sensors. They also run a job of a million letters, which took about a
+second and 230 MB with its simulator.
 
 ## What's checked at run time
 No reading can make a call panic. Three assumptions are checked at run time: that no letter is

@@ -9,6 +9,7 @@ behind machine.h, with the sample layout and ten letters of two pages, and tried
 
 ### Bugs
 I found none in the library itself, and one in the controller that README.md says to start from.
+It has since been fixed.
 
 **1. The controller seals and mails someone else's page after a jam that the machine reports.** In
 each case the jam trades a sheet between two neighboring pockets, and `machine_is_jammed` gives its

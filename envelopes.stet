@@ -22,7 +22,9 @@ pub type SheetOrder =
   // Send it to the reject bin, so that it never enters the gatherer.
   | divert(Reason)
 
-// What to do after a move of the track, and before the next.
+// What to do after a move of the track, and before the next. If the machine jams before it's all
+// done, don't seal or mail an envelope that `doubtful` then lists. Settle one that was to be mailed
+// by `report_not_mailed`.
 pub data Orders {
   // Fold what's in the gatherer into the pocket at station 1.
   release: Bool,
@@ -492,7 +494,8 @@ fn Job.judge_thickness(edit self, thickness: u32) {
 export const whole_line = -1
 
 // Reports a jam at a station, and orders reprints of the letters within its reach. Call it for each
-// sensor that has tripped. A station that the machine doesn't have is taken as `whole_line`.
+// sensor that has tripped, before the machine does anything more. If it jammed during a move, call
+// it before that move's `advance`. A station that the machine lacks is taken as `whole_line`.
 export fn Job.jam(edit self, station: Int) {
   // Just the pockets within its reach are put in doubt, and no letter is left depending on one.
   claim every at, pocket in @pockets {

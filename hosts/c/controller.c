@@ -43,23 +43,13 @@ static void insist(envelopes_NothingOrRefusal answer) {
   abort();
 }
 
-// Feeds sheets until one has to wait, or the feeder is empty.
-static void feed(Run *run) {
-  envelopes_SheetOrNone code;
-  uint32_t thickness;
-  while (machine_scan(&code, &thickness)) {
-    envelopes_SheetOrder order = envelopes_Job_read_sheet(&run->job, code, thickness);
-    if (order.kind == envelopes_SheetOrder_wait) return;
-    if (order.kind == envelopes_SheetOrder_gather) {
-      machine_gather_sheet();
-    } else {
-      say(run, "divert a sheet: %s\n", reasons[order.divert]);
-      machine_divert_sheet();
-    }
-  }
-
-  // This printer works at once. With a slower one, wait for its queue to empty too.
-  envelopes_Job_end_of_feed(&run->job);
+// Tells the library of a jam, and returns whether there was one.
+static bool report_jam(Run *run) {
+  int64_t station;
+  if (!machine_is_jammed(&station)) return false;
+  say(run, "jam at station %" PRId64 "\n", station);
+  envelopes_Job_jam(&run->job, station);
+  return true;
 }
 
 static void recover(Run *run) {
@@ -75,8 +65,42 @@ static void recover(Run *run) {
   run->totals.stops++;
 }
 
+// This follows each step that the machine takes. A jam that's reported any later may be too late to
+// stop an envelope, or be blamed on pockets that have since moved into its place.
+static void clear_jams(Run *run) {
+  while (report_jam(run)) recover(run);
+}
+
+static bool is_in_doubt(const Run *run, int64_t station) {
+  envelopes_DoubtfulList doubtful = envelopes_Job_doubtful(&run->job);
+  bool is_listed = false;
+  for (size_t i = 0; i < doubtful.size; i++) is_listed |= doubtful.data[i].station == station;
+  envelopes_drop_DoubtfulList(&doubtful);
+  return is_listed;
+}
+
+// Feeds sheets until one has to wait, or the feeder is empty.
+static void feed(Run *run) {
+  envelopes_SheetOrNone code;
+  uint32_t thickness;
+  while (machine_scan(&code, &thickness)) {
+    envelopes_SheetOrder order = envelopes_Job_read_sheet(&run->job, code, thickness);
+    if (order.kind == envelopes_SheetOrder_wait) return;
+    if (order.kind == envelopes_SheetOrder_gather) {
+      machine_gather_sheet();
+    } else {
+      say(run, "divert a sheet: %s\n", reasons[order.divert]);
+      machine_divert_sheet();
+    }
+    clear_jams(run);
+  }
+
+  // This printer works at once. With a slower one, wait for its queue to empty too.
+  envelopes_Job_end_of_feed(&run->job);
+}
+
 static void mail(Run *run, envelopes_Piece piece) {
-  if (machine_mail() || operator_finds_in_tray(piece)) {
+  if (!is_in_doubt(run, machine_layout.gate) && (machine_mail() || operator_finds_in_tray(piece))) {
     say(run, "mail letter %" PRIu64 ", printing %" PRId64 "\n", piece.letter, piece.printing);
     insist(envelopes_Job_confirm_mailed(&run->job, &piece));
   } else {
@@ -85,29 +109,35 @@ static void mail(Run *run, envelopes_Piece piece) {
   }
 }
 
-static void move_track(Run *run) {
-  envelopes_Orders orders = envelopes_Job_advance(&run->job, machine_move());
+// One order may jam the machine, and disturb an envelope that's still to be sealed or mailed.
+static void obey(Run *run, envelopes_Orders orders) {
   if (orders.release) machine_release();
+  clear_jams(run);
   if (orders.add_leaflet) machine_add_leaflet();
-  if (orders.seal) machine_seal();
+  clear_jams(run);
+  if (orders.seal && !is_in_doubt(run, machine_layout.sealer)) machine_seal();
+  clear_jams(run);
   if (orders.gate.kind == envelopes_GateOrder_mail) mail(run, orders.gate.mail);
+  clear_jams(run);
+}
+
+static void move_track(Run *run) {
+  uint32_t move = machine_move();
+  // Nobody can say which pockets a jam caught while they were moving. It's reported before the move,
+  // so that the library stops the line and doubts them all.
+  bool has_jammed = report_jam(run);
+  envelopes_Orders orders = envelopes_Job_advance(&run->job, move);
   if (orders.gate.kind == envelopes_GateOrder_divert && orders.gate.divert.piece.is_some) {
     say(run, "divert letter %" PRIu64 ": %s\n", orders.gate.divert.piece.value.letter,
         reasons[orders.gate.divert.reason]);
   }
 
+  if (!orders.stop) obey(run, orders);
   if (orders.stop || envelopes_Job_measure(&run->job, machine_read_gauge()) == envelopes_GaugeOrder_stop) {
-    say(run, "stop: the track is out of step\n");
+    if (!has_jammed) say(run, "stop: the track is out of step\n");
     recover(run);
   }
-}
-
-static void watch_for_jam(Run *run) {
-  int64_t station;
-  if (!machine_is_jammed(&station)) return;
-  say(run, "jam at station %" PRId64 "\n", station);
-  envelopes_Job_jam(&run->job, station);
-  recover(run);
+  clear_jams(run);
 }
 
 static void print_reprints(Run *run) {
@@ -150,7 +180,6 @@ bool run_job(uint64_t id, envelopes_LetterSlice letters, FILE *log, Totals *tota
   while (!try_to_close(&run)) {
     feed(&run);
     move_track(&run);
-    watch_for_jam(&run);
     print_reprints(&run);
   }
 

@@ -5,7 +5,7 @@
 
 int main(void) {
   Totals totals;
-  bool has_run = run_job(2027, simulator_begin(12, 8, 25), stdout, &totals);
+  bool has_run = run_job(2027, simulator_begin(12, 18, 25), stdout, &totals);
   simulator_end();
   if (!has_run) return 1;
 
