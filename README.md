@@ -67,7 +67,8 @@ A job lives in memory, and doesn't survive a restart. [NOTES.md](NOTES.md) has t
 open questions.
 
 ## What's proved
-These hold for any order of calls, with any codes and readings, on any layout and paper.
+These hold within one job, for any order of calls, with any codes and readings, on any layout and
+paper. They're about the orders that the library gives, from what it has been told.
 
 Nothing wrong goes out:
 - An envelope is sealed only if the sheets gathered for it were all of one letter's pages, from one
@@ -77,37 +78,50 @@ Nothing wrong goes out:
 - A letter is sent to the tray a second time only after the caller has reported that the first
   envelope isn't there. One that's mailed or withdrawn stays so.
 - A sheet is gathered only if it measures nearer to one sheet than to none or to two.
-- If the gauge is within its tolerance, it fails an envelope that has the right leaflet and the wrong
-  number of sheets, or the right sheets and the wrong number of leaflets in a job that has any.
+- A gauge that's within its tolerance fails an envelope with the wrong number of sheets. In a job
+  with leaflets, it also fails the wrong number of those. If both numbers are wrong, it may not.
 
 Jams:
-- Whatever was within reach of a jam, or on the line when the count of moves went wrong, is never
-  sealed or sent to the tray from then on. Letters beyond the jam's reach carry on.
-- Only `resume` ends a jam. Until then no sheet is gathered, and a move puts the whole line in doubt.
-  So does a pocket that should be empty, if it reads thicker than an empty envelope could.
-- `doubtful` lists just the envelopes that are in doubt and not confirmed as mailed, even those of
-  withdrawn letters. Each is there once, with its station, its printing and its condition.
+- A jam puts whatever is within its reach in doubt. Letters beyond its reach carry on.
+- The whole line is put in doubt if the track moves during a jam, if the count of moves skips or
+  repeats, or if a pocket that should be empty reads thicker than an empty envelope could.
+- Once an envelope is in doubt, no new order is given to seal it or send it to the tray.
+- Only `resume` ends a jam. Until then no sheet is gathered.
+- `doubtful` lists each envelope in doubt that's still on the line, once, with its station, printing
+  and condition. It leaves out one that's confirmed as mailed.
 
 Nothing is lost:
 - A job is accepted just when its list and its machine meet the rules in NOTES.md.
 - While the line runs, the sheet that the gatherer needs next is gathered, and a whole letter is
   released. It's given a leaflet at the feeder just if the list says so. If the gauge passes it, it's
   sealed and sent to the tray, unless a jam, a wrong reading or an operator stops it.
-- No letter is left waiting for paper that's in doubt or has passed the gate. `end_of_feed` reprints
-  just the letters that are still short of sheets.
+- A letter whose paper is put in doubt, or diverted at the gate, is reprinted, unless it was withdrawn
+  or had already been sent to the tray.
+- `end_of_feed` reprints just the letters that are still short of sheets.
 - `take_reprints` gives each order that's still wanted, once, and no others.
 - A reconciliation counts the letters that are mailed and withdrawn, and names each of the rest, in
   the list's order. A job closes just when every letter is mailed or withdrawn, and the line is empty.
 
 ### Where the proofs stop
-They're about what the library was told. They rely on the caller doing as it's ordered, on codes
-being read correctly or not at all, and on `jam_reach` being wide enough. They cover the Stet source,
-and not the compiled library or any C.
+They cover the Stet source, and not the compiled library or any C. They rely on the caller doing as
+it's ordered and reporting jams at once, on codes being read correctly or not at all, on each job
+having a new id, and on `jam_reach` being wide enough.
 
-No sensor here would notice two pockets trading a sheet without a jam, or paper that slips in after
-the gauge. The gauge only sees a total, so stray sheets that got past the reader can hide a missing
-leaflet. It's proved that they'd have to match its thickness to within twice the tolerance. That's
-the first open question in [NOTES.md](NOTES.md).
+An order that has been given isn't called back. If a jam comes before it's carried out, it's up to
+the caller not to seal or mail that envelope.
+
+The gauge only sees a total, so someone else's page can still be mailed if no jam is reported and:
+- An envelope loses one sheet and gains another. Two pockets may trade a sheet, or the gatherer may
+  keep passing each letter's last sheet on to the next letter. Only the first letter reads short.
+- Paper slips in after the gauge.
+- Stray sheets hide a missing leaflet. It's proved that they'd have to match its thickness to within
+  twice the tolerance.
+
+A second leaflet can likewise hide a lost page. [NOTES.md](NOTES.md) has the open questions on these.
+
+`doubtful` isn't the whole picture in two cases. Once the count of moves has gone wrong, its stations
+may be wrong too. And an envelope that was sent to the tray leaves the list at the next move, even if
+nobody has found it. `reconcile` still names that letter.
 
 ## What's only tested
 - That a whole job gets done. Each step of a sound letter is proved, but not that a run of them ends.
@@ -118,10 +132,10 @@ the first open question in [NOTES.md](NOTES.md).
 - The C code.
 
 tests/paper.tests runs whole jobs on a model with real sheets and many faults, on machines of many
-layouts and papers, and opens each envelope. It has none of the faults above that no sensor would
-notice. test/hosts.sh runs the demo and the C tests on a release. They jam each step of a job at
-each sensor and each pair of sensors. They also run a job of a million letters, which took about a
-second and 230 MB with its simulator.
+layouts and papers, and opens each envelope. It has none of the faults above that the gauge would
+miss. test/hosts.sh runs the demo and the C tests on a release. They jam each step of a job at each
+sensor and each pair of sensors. They also run a job of a million letters, which took about a second
+and 230 MB with its simulator.
 
 ## What's checked at run time
 No reading can make a call panic. Three assumptions are checked at run time: that no letter is
