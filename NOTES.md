@@ -24,7 +24,10 @@ SPEC.md is a brief, so each of these was decided without the owner.
   needs an id that no earlier job had.
 - **What does the machine look like?** We assume a reader that can hold or divert a sheet, a
   gatherer, and a track whose pockets all move together, past one leaflet feeder, a thickness gauge,
-  a sealer and a gate. Envelopes have windows, so there's no printed address to match.
+  a sealer and a gate. Envelopes have windows, so there's no printed address to match. It would take
+  more sensors to notice two pockets that trade a sheet, or paper that slips in after the gauge.
+- **Should `doubtful` keep an envelope that may be in the tray?** It drops it at the next move, even
+  if nobody has found it. `reconcile` still names the letter, and the job stays open.
 - **When is a letter mailed?** When the caller confirms that its envelope is in the mail tray. That's
   final, so a letter that's damaged later needs a new job. One that's found in the tray after
   `report_not_mailed` can't be confirmed, and goes out twice unless it's taken out or withdrawn.
