@@ -25,6 +25,7 @@ static struct {
   uint64_t random;
   unsigned odds;
   envelopes_Letter *letters;
+  size_t letter_count;
   uint64_t smudged_letter;
   // The printing of each letter that's in the tray, or 0.
   int64_t *tray, tray_size;
@@ -34,6 +35,8 @@ static struct {
   int held;
   Pocket stations[GATE + 1];
   uint32_t moves;
+  // A bit for each release to come, which is set if the gatherer will keep back a sheet.
+  unsigned keeps_back;
   struct { Step step; int steps_left; unsigned stations; } planned_jam;
   // A bit for each station whose jam the controller hasn't yet been given.
   unsigned tripped;
@@ -57,6 +60,7 @@ envelopes_LetterSlice simulator_begin(size_t letter_count, uint64_t seed, unsign
   memset(&sim, 0, sizeof sim);
   sim.random = seed;
   sim.odds = odds;
+  sim.letter_count = letter_count;
   sim.letters = calloc(letter_count + 1, sizeof *sim.letters);
   sim.tray = calloc(letter_count + 1, sizeof *sim.tray);
   require(sim.letters && sim.tray, "out of memory");
@@ -67,6 +71,15 @@ envelopes_LetterSlice simulator_begin(size_t letter_count, uint64_t seed, unsign
   }
   return (envelopes_LetterSlice){sim.letters + 1, letter_count};
 }
+
+void simulator_make_alike(uint16_t pages, bool has_leaflet) {
+  for (size_t id = 1; id <= sim.letter_count; id++) {
+    sim.letters[id].pages = pages;
+    sim.letters[id].has_leaflet = has_leaflet;
+  }
+}
+
+void simulator_keep_back(unsigned releases) { sim.keeps_back = releases; }
 
 void simulator_smudge(uint64_t letter) { sim.smudged_letter = letter; }
 
@@ -159,8 +172,11 @@ uint32_t machine_move(void) {
 }
 
 void machine_release(void) {
-  sim.stations[1] = sim.stations[0];
-  empty(&sim.stations[0]);
+  Pocket *gatherer = &sim.stations[0], *pocket = &sim.stations[1];
+  *pocket = *gatherer;
+  empty(gatherer);
+  if (sim.keeps_back & 1 && pocket->size) put(gatherer, pocket->sheets[--pocket->size]);
+  sim.keeps_back >>= 1;
   end_step(RELEASING);
 }
 

@@ -10,6 +10,13 @@
 // one chance in `odds`, or never if that's 0. The list lasts until simulator_end.
 envelopes_LetterSlice simulator_begin(size_t letter_count, uint64_t seed, unsigned odds);
 
+// Gives every letter on the list the same contents.
+void simulator_make_alike(uint16_t pages, bool has_leaflet);
+
+// Has the gatherer keep back its last sheet at some of its releases, which trips no sensor.
+// `releases` has a bit for each, and the lowest is for the first.
+void simulator_keep_back(unsigned releases);
+
 // Makes every printing of one letter unreadable.
 void simulator_smudge(uint64_t letter);
 

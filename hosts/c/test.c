@@ -171,6 +171,16 @@ static void a_jam_at_any_step_costs_only_what_it_disturbed(void) {
   }
 }
 
+// Only letter 1 reads short. Each of the next three has a page of the one before it.
+static void a_sheet_that_is_kept_back_stops_the_line(void) {
+  envelopes_LetterSlice letters = simulator_begin(10, 1, 0);
+  simulator_make_alike(2, false);
+  simulator_keep_back(0xf);
+  Totals totals;
+  EXPECT(run_job(7, letters, NULL, &totals));
+  EXPECT(simulator_end() == 10 && totals.mailed == 10 && totals.stops == 1 && totals.reprints == 4);
+}
+
 static void a_million_letters_go_out(void) {
   Totals totals = simulate(1000000, 1, 200);
   EXPECT(totals.mailed == 1000000 && totals.reprints > 0 && totals.stops > 0);
@@ -186,6 +196,7 @@ int main(void) {
   a_letter_that_always_fails_is_withdrawn();
   a_jam_lets_no_stray_page_out();
   a_jam_at_any_step_costs_only_what_it_disturbed();
+  a_sheet_that_is_kept_back_stops_the_line();
   a_million_letters_go_out();
   return 0;
 }
