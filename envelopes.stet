@@ -9,9 +9,9 @@ import ./machine { BadMachine, Layout, Paper }
 import ./pocket { Pocket, Sheet }
 import ./reasons { Reason }
 import ./rules {
-  carries_on, follows, is_account_of, is_all_tracked, is_at, is_current, is_due_out, is_empty,
-  is_good_list, is_kept, is_live, is_near, is_next, is_only_change, is_reordered, is_right,
-  is_settled, is_single, is_sound, is_usable, was_gathered,
+  carries_on, could_read, follows, is_account_of, is_all_tracked, is_at, is_current, is_due_out,
+  is_empty, is_good_list, is_kept, is_live, is_near, is_next, is_only_change, is_reordered,
+  is_right, is_settled, is_single, is_sound, is_usable, leaflets_ordered, reads_short, was_gathered,
 }
 
 // What to do with the sheet that's at the reader.
@@ -95,6 +95,18 @@ pub type Job {
     every at, was in old @pockets { @pockets[at].progress == was.progress }
   }
   claim every at in 0..@layout.gauge { @pockets[at].progress is :open }
+  // A leaflet is only ordered at a move, at its feeder, and for a letter that's listed with one.
+  claim every pub method except [advance] {
+    every at, was in old @pockets { @pockets[at].was_leaflet_ordered == was.was_leaflet_ordered }
+  }
+  claim every at in 0..@layout.leaflet_feeder { not @pockets[at].was_leaflet_ordered }
+  claim every pocket in @pockets {
+    if pocket.was_leaflet_ordered {
+      pocket.bundle is some(bundle)
+        and @ledger.entries.get(bundle.piece.letter) is some(entry)
+        and entry.letter.has_leaflet
+    }
+  }
   claim if @pockets[gatherer].bundle is some(bundle) {
     @ledger.entries.get(bundle.piece.letter) is some(entry) and bundle.size <= entry.letter.pages
   }
@@ -318,6 +330,12 @@ export fn Job.advance(edit self, move: u32) -> Orders {
       and for_feeder.bundle is some(bundle)
       and (old @ledger).entries[bundle.piece.letter].letter.has_leaflet)
 
+  // The record of that order moves with the pocket.
+  claim @pockets[@layout.leaflet_feeder].was_leaflet_ordered == result.add_leaflet
+  claim every at in (@layout.leaflet_feeder + 1)..@pockets.size {
+    @pockets[at].was_leaflet_ordered == (old @pockets)[at - 1].was_leaflet_ordered
+  }
+
   // Exactly the sound envelopes that the gauge has passed are sealed.
   claim result.seal
     == (not result.stop
@@ -374,6 +392,7 @@ export fn Job.advance(edit self, move: u32) -> Orders {
   }
 
   add_leaflet = @pockets[@layout.leaflet_feeder].live_letter(@ledger)?.has_leaflet else false
+  @pockets[@layout.leaflet_feeder].was_leaflet_ordered = add_leaflet
   Orders { release, add_leaflet, seal: @work_sealer(), gate: @work_gate(), stop: not is_in_step }
 }
 
@@ -429,6 +448,8 @@ fn Job.work_gate(edit self) -> GateOrder {
 // measured, and every reading of it was right. Paper in a pocket that should be empty means that
 // the track isn't as the library believes, and puts the whole line in doubt.
 export fn Job.measure(edit self, thickness: u32) -> GaugeOrder {
+  spec gauged = old @pockets[@layout.gauge]
+
   claim every at, was in old @pockets {
     @pockets[at].progress == was.progress
       or at == @layout.gauge and @pockets[at].progress is not :sealed
@@ -450,10 +471,24 @@ export fn Job.measure(edit self, thickness: u32) -> GaugeOrder {
     }
   }
 
-  // The line stops just when a pocket that should be empty is thicker than an empty envelope.
+  // A gauge that's within its tolerance stops the line for any lost sheet, with or without the
+  // leaflet, whether or not the letter is still wanted.
+  claim every sheets in 0..gauged.sheets().size {
+    every leaflets in 0..=leaflets_ordered(gauged) {
+      if could_read(@paper, sheets, leaflets, thickness) { gauged.is_doubtful or result is :stop }
+    }
+  }
+
+  // It never stops the line for a pocket that holds what was put in it.
+  claim if could_read(@paper, gauged.sheets().size, leaflets_ordered(gauged), thickness) {
+    result is :carry_on
+  }
+
+  // The line stops just when a pocket reads short, or one that should be empty is thicker than an
+  // empty envelope.
   claim (result is :stop)
-    == (is_empty((old @pockets)[@layout.gauge])
-      and thickness > @paper.empty_envelope + @paper.tolerance)
+    == (reads_short(@paper, gauged, thickness)
+      or (is_empty(gauged) and thickness > @paper.empty_envelope + @paper.tolerance))
   claim @is_jammed == (old @is_jammed or result is :stop)
   claim every at, pocket in @pockets {
     pocket.is_doubtful == ((old @pockets)[at].is_doubtful or result is :stop)

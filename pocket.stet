@@ -21,6 +21,8 @@ pub type Progress = open | right_thickness | wrong_thickness | missed_gauge | se
 pub data Pocket {
   bundle: Bundle? = none,
   progress: Progress = :open,
+  // The feeder was told to add a leaflet. That stays so, whatever then becomes of the letter.
+  was_leaflet_ordered: Bool = false,
   // A jam may have changed what's here. Even without a bundle, there may be loose paper.
   is_doubtful: Bool = false,
 }

@@ -157,6 +157,20 @@ pub spec fn is_right(paper: Paper, letter: Letter, reading: u32) -> Bool {
   could_read(paper, letter.pages, leaflets_of(letter), reading)
 }
 
+pub spec fn leaflets_ordered(pocket: Pocket) -> Int {
+  if pocket.was_leaflet_ordered { 1 } else { 0 }
+}
+
+// Whether a pocket has gathered sheets, isn't in doubt, and reads half a folded sheet or more under
+// what was put in it.
+pub spec fn reads_short(paper: Paper, pocket: Pocket, reading: u32) -> Bool {
+  sheets = pocket.sheets().size
+  due = paper.empty_envelope
+    + sheets * paper.folded_sheet
+    + leaflets_ordered(pocket) * paper.leaflet
+  sheets > 0 and not pocket.is_doubtful and 2 * reading + paper.folded_sheet <= 2 * due
+}
+
 // Whether a machine's stations are in order, and its sensors can count the paper of a job.
 pub spec fn is_usable(layout: Layout, paper: Paper, uses_leaflets: Bool) -> Bool {
   0 < layout.leaflet_feeder < layout.gauge < layout.sealer < layout.gate

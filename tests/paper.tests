@@ -27,6 +27,8 @@ type Room {
   rng: random.Rng,
   // Each fault happens at one chance in this many, or never if it's 0.
   odds: Int,
+  // The gatherer keeps back its last sheet at one release in this many, or never if it's 0.
+  keep_back_odds: Int = 0,
   feeder: List<Sheet> = [],
   reject_bin: List<Sheet> = [],
   // The gatherer, and then the track.
@@ -88,6 +90,11 @@ fn Room.of_any_machine(seed: u64, count: Int, odds: Int) -> Room {
 
 fn Room.goes_wrong(edit self) -> Bool { @odds > 0 and @rng.below(@odds) == 0 }
 
+// For a fault that could hide a short pocket from the gauge: a jam, a lost move or reading, or a
+// stray sheet. No program could then tell that the next letter has its page (README.md), so the
+// model leaves these out if its gatherer keeps sheets back.
+fn Room.fools_gauge(edit self) -> Bool { @keep_back_odds == 0 and @goes_wrong() }
+
 // What a sensor that may be out by `error` reads.
 fn Room.reading(edit self, actual: Int, error: Int) -> u32 {
   u32(max(actual - error + @rng.below(2 * error + 1), 0))
@@ -133,16 +140,28 @@ fn Room.move(edit self) {
   @reject_bin.extend(@stations.remove(@layout.gate).sheets)
   @stations.insert(1, Envelope {})
   @moves += 1
-  if @goes_wrong() { return }
+  if @fools_gauge() { return }
 
   orders = @job.advance(@moves)
   @print_reprints()
   @obey(orders)
-  if orders.stop or @measure() { @job.resume() }
+  if orders.stop {
+    @job.resume()
+  } else if @measure() {
+    // The operator empties the gatherer.
+    @reject_bin.extend(replace(edit @stations[0].sheets, []))
+    @job.resume()
+  }
+}
+
+fn Room.release(edit self) {
+  @stations.swap(0, 1)
+  is_kept_back = @keep_back_odds > 0 and @rng.below(@keep_back_odds) == 0
+  if is_kept_back and @stations[1].sheets.pop() is some(sheet) { @stations[0].sheets.push(sheet) }
 }
 
 fn Room.obey(edit self, orders: Orders) {
-  if orders.release { @stations.swap(0, 1) }
+  if orders.release { @release() }
   if orders.add_leaflet {
     is_missed = @goes_wrong()
     edit envelope = @stations[@layout.leaflet_feeder]
@@ -177,7 +196,7 @@ fn Room.inspect(self, envelope: Envelope) -> Piece {
 
 // The gauge is out by up to its tolerance, and may not report at all. Returns whether to stop.
 fn Room.measure(edit self) -> Bool {
-  if @goes_wrong() { return false }
+  if @fools_gauge() { return false }
   if @hides_missed_leaflet(@stations[@layout.gauge]) { @stations[@layout.gauge].leaflets += 1 }
   envelope = @stations[@layout.gauge]
   contents = envelope.sheets.size * @paper.folded_sheet + envelope.leaflets * @paper.leaflet
@@ -185,7 +204,7 @@ fn Room.measure(edit self) -> Bool {
 }
 
 // Whether stray sheets make up for a missed leaflet's thickness. No program could tell that from a
-// good envelope (NOTES.md), so the model leaves it out, by putting the leaflet in after all.
+// good envelope (README.md), so the model leaves it out, by putting the leaflet in after all.
 fn Room.hides_missed_leaflet(self, envelope: Envelope) -> Bool {
   difference = envelope.strays * @paper.folded_sheet - @paper.leaflet
   envelope.missed_leaflet and difference.abs() <= 2 * @paper.tolerance
@@ -219,7 +238,7 @@ fn Room.meddle(edit self) {
       @withdrawn.add(letter)
     }
     2 => @feeder = replace(edit @reject_bin, []) + @feeder
-    else => if @reject_bin.pop() is some(sheet) {
+    else => if @keep_back_odds == 0 and @reject_bin.pop() is some(sheet) {
       station = @rng.below(@layout.gauge)
       @stations[station].sheets.push(sheet)
       @stations[station].strays += 1
@@ -231,7 +250,7 @@ fn Room.run(edit self, cycles: Int) {
   for _ in 0..cycles {
     for _ in 0..=@rng.below(3) { @feed() }
     @move()
-    if @goes_wrong() { @jam() }
+    if @fools_gauge() { @jam() }
     if @goes_wrong() { @meddle() }
     if @feeder.is_empty() { @job.end_of_feed() }
     @print_reprints()
@@ -241,6 +260,7 @@ fn Room.run(edit self, cycles: Int) {
 // Runs without faults until the job closes, and checks the tray against the list.
 fn Room.finish(edit self) {
   @odds = 0
+  @keep_back_odds = 0
   for _ in 0..1000 {
     @run(1)
     if @job.reconcile().outstanding.is_empty() and @job.is_line_clear() { break }
@@ -261,6 +281,17 @@ test "whatever goes wrong, each letter that's wanted is mailed once, whole and a
   odds: Odds,
 ) {
   var room = each(Room.new(seed, count, odds), Room.of_any_machine(seed, count, odds))
+  room.run(80)
+  room.finish()
+}
+
+test "a sheet that the gatherer keeps back never goes out with another letter" (
+  seed: u64,
+  count: LetterCount,
+  odds: Odds,
+) {
+  var room = each(Room.new(seed, count, odds), Room.of_any_machine(seed, count, odds))
+  room.keep_back_odds = each(1, 2, 5)
   room.run(80)
   room.finish()
 }
