@@ -3,10 +3,6 @@
 ## Open questions
 SPEC.md is a brief, so each of these was decided without the owner.
 
-- **Should a short envelope stop the line?** Its missing sheet is somewhere in the machine, but we
-  only reprint that letter. If the gatherer keeps back a last sheet several times running, each later
-  envelope is the right thickness, and is mailed with a page of the letter before, against rule 1.
-  Stopping would catch that, but each short reading would then cost a reprint of the whole line.
 - **Should a job be refused if its leaflet is as thick as a whole number of sheets?** If the feeder
   misses such a leaflet, and stray sheets get into the same envelope without the reader or a jam
   showing it, the gauge reads right. Someone else's page is then mailed, against rule 1. It takes a
@@ -42,6 +38,9 @@ SPEC.md is a brief, so each of these was decided without the owner.
 4. Nobody is sent the same letter twice, or a letter that was withdrawn.
 5. An envelope that a jam may have disturbed is never sent on to the mail.
 6. No letter is forgotten: one that's spoiled is reprinted, and one that's sound goes out.
+7. Once the gauge finds a sheet missing from a pocket that wasn't in doubt, nothing then on the line
+   gets a new order to be sealed or mailed.
+8. A job in which nothing goes wrong never stops, and reprints nothing.
 
 ## Other rules
 - A letter's pages have to arrive in rising order. Letters may arrive in any order.
@@ -51,6 +50,10 @@ SPEC.md is a brief, so each of these was decided without the owner.
 - A sheet is taken as single if it measures nearer to one sheet than to none or to two.
 - A spoiled letter in the gatherer goes down the track unsealed, without a leaflet, to be diverted.
 - An envelope that the gauge didn't report on, or had any wrong reading of, is reprinted.
+- A pocket with gathered sheets should read as an empty envelope, plus those sheets, plus a leaflet
+  if one was ordered for it. Half a folded sheet or more under that counts as a jam of the whole line.
+  That goes for unfinished, superseded or withdrawn paper, and for a missed leaflet that reads that
+  short. A pocket that's already in doubt isn't judged.
 - Paper in a pocket that should be empty, or any move before `resume`, counts as a jam of the whole line.
 - An empty pocket or gatherer near a jam may hold loose paper, so it's emptied at the gate too.
 - An envelope that the gate was told to mail is never reprinted by itself, even after a jam. Until

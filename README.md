@@ -37,7 +37,7 @@ begin with `envelopes_Job_`.
 | A job begins | `new` | A job, from the mailing list, the stations and the paper's thicknesses |
 | A sheet is at the reader | `read_sheet` | Gather it, divert it, or hold it until the next move |
 | The track has moved | `advance` | Whether to release the gatherer, add a leaflet, seal, mail, divert or stop |
-| The gauge has a reading | `measure` | Whether to carry on |
+| The gauge has a reading | `measure` | Whether to carry on or stop |
 | An envelope was sent to the tray | `confirm_mailed` or `report_not_mailed` | |
 | The machine jams | `jam`, `doubtful`, and then `resume` | The doubtful envelopes, with their stations |
 | The printer can take work | `take_reprints` | The letters to print again, with their new printing numbers |
@@ -50,6 +50,11 @@ next step. Otherwise an envelope can go out with someone else's page.
 - If the track jammed while it moved, call `jam` and then `advance`. The whole line is then in doubt.
 - If a jam comes while a move's orders are being carried out, don't seal or mail an envelope that
   `doubtful` lists. Settle one that was to be mailed by `report_not_mailed`.
+
+When `measure` says stop, a pocket has lost paper, or has some that it shouldn't. Have the operator
+**look for a loose sheet and empty the gatherer**, and then go on as after a jam of the whole line.
+Leave a withdrawn or superseded letter for the gate to divert, unless `doubtful` lists it. If it's
+taken out before the gauge, its pocket reads short.
 
 Use a job from one thread at a time. Free it, and each list or reconciliation that you're given,
 with the matching `envelopes_drop_` function. `end_of_feed`, `reconcile` and `close` read the whole
@@ -80,11 +85,16 @@ Nothing wrong goes out:
 - A sheet is gathered only if it measures nearer to one sheet than to none or to two.
 - A gauge that's within its tolerance fails an envelope with the wrong number of sheets. In a job
   with leaflets, it also fails the wrong number of those. If both numbers are wrong, it may not.
+- Such a gauge stops the line for a pocket that has lost a sheet and gained nothing, unless it was
+  already in doubt. It never stops the line for one that holds just what was ordered into it.
 
 Jams:
 - A jam puts whatever is within its reach in doubt. Letters beyond its reach carry on.
 - The whole line is put in doubt if the track moves during a jam, if the count of moves skips or
-  repeats, or if a pocket that should be empty reads thicker than an empty envelope could.
+  repeats, or if the gauge says stop.
+- The gauge says stop just when a pocket that isn't in doubt should be empty and reads thicker than an
+  empty envelope could, or has gathered sheets and reads short by half a folded sheet or more. That's
+  measured from an empty envelope, plus those sheets, plus a leaflet if one was ordered for it.
 - Once an envelope is in doubt, no new order is given to seal it or send it to the tray.
 - Only `resume` ends a jam. Until then no sheet is gathered.
 - `doubtful` lists each envelope in doubt that's still on the line, once, with its station, printing
@@ -110,9 +120,13 @@ having a new id, and on `jam_reach` being wide enough.
 An order that has been given isn't called back. If a jam comes before it's carried out, it's up to
 the caller not to seal or mail that envelope.
 
-The gauge only sees a total, so someone else's page can still be mailed if no jam is reported and:
-- An envelope loses one sheet and gains another. Two pockets may trade a sheet, or the gatherer may
-  keep passing each letter's last sheet on to the next letter. Only the first letter reads short.
+The gauge only sees a total, so someone else's page can still be mailed if:
+- The gatherer keeps passing each letter's last sheet on to the next letter, and the first of them
+  doesn't stop the line. Only that one is short. It's missed if a jam has put it in doubt, if the
+  gauge gives no reading of it, or if other paper makes up its thickness. The same can follow a stop
+  at which the operator leaves a sheet in the gatherer.
+- An envelope loses one sheet and gains another in some other way that trips no sensor, as when two
+  pockets trade a sheet.
 - Paper slips in after the gauge.
 - Stray sheets hide a missing leaflet. It's proved that they'd have to match its thickness to within
   twice the tolerance.
@@ -132,8 +146,8 @@ nobody has found it. `reconcile` still names that letter.
 - The C code.
 
 tests/paper.tests runs whole jobs on a model with real sheets and many faults, on machines of many
-layouts and papers, and opens each envelope. It has none of the faults above that the gauge would
-miss. test/hosts.sh runs the demo and the C tests on a release. They jam each step of a job at each
+layouts and papers, and opens each envelope. Its gatherer may keep sheets back, but it has none of
+the faults above that the gauge would miss. test/hosts.sh runs the demo and the C tests on a release. They jam each step of a job at each
 sensor and each pair of sensors. They also run a job of a million letters, which took about a second
 and 230 MB with its simulator.
 

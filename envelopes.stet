@@ -48,7 +48,8 @@ pub data Diversion { piece: Piece?, reason: Reason }
 
 pub type GaugeOrder =
   | carry_on
-  // Stop the machine, and go on as after a jam of the whole line.
+  // Stop the machine, and have the operator look for a loose sheet and empty the gatherer. Then go
+  // on as after a jam of the whole line.
   | stop
 
 // An envelope, or sheets on their way to one, that a jam may have disturbed.
@@ -387,12 +388,13 @@ export fn Job.advance(edit self, move: u32) -> Orders {
   @shift(release)
   if not is_in_step { @jam(whole_line) }
   prove follows(old @ledger, @ledger)
+  prove @pockets[if release { gatherer } else { 1 }].bundle is none
+  prove carries_on((old @pockets)[gatherer], @pockets[if release { 1 } else { gatherer }])
   prove if old is_all_tracked(@ledger, @pockets, @layout.gate) {
     is_all_tracked(@ledger, @pockets, @pockets.size)
   }
 
-  add_leaflet = @pockets[@layout.leaflet_feeder].live_letter(@ledger)?.has_leaflet else false
-  @pockets[@layout.leaflet_feeder].was_leaflet_ordered = add_leaflet
+  add_leaflet = @work_feeder()
   Orders { release, add_leaflet, seal: @work_sealer(), gate: @work_gate(), stop: not is_in_step }
 }
 
@@ -407,6 +409,12 @@ fn Job.shift(edit self, release: Bool) {
 
   _ = @pockets.pop()
   @pockets.insert(if release { gatherer } else { gatherer + 1 }, Pocket {})
+}
+
+fn Job.work_feeder(edit self) -> Bool {
+  edit pocket = @pockets[@layout.leaflet_feeder]
+  pocket.was_leaflet_ordered = pocket.live_letter(@ledger)?.has_leaflet else false
+  pocket.was_leaflet_ordered
 }
 
 fn Job.work_sealer(edit self) -> Bool {
@@ -445,8 +453,9 @@ fn Job.work_gate(edit self) -> GateOrder {
 }
 
 // Reports the gauge's reading of the pocket that's under it. An envelope is only sealed if it was
-// measured, and every reading of it was right. Paper in a pocket that should be empty means that
-// the track isn't as the library believes, and puts the whole line in doubt.
+// measured, and every reading of it was right. The whole line is put in doubt if there's paper in a
+// pocket that should be empty, or if a pocket reads half a folded sheet or more under what was put
+// in it, since the missing sheet may be in any other. One that's already in doubt isn't judged.
 export fn Job.measure(edit self, thickness: u32) -> GaugeOrder {
   spec gauged = old @pockets[@layout.gauge]
 
@@ -504,13 +513,22 @@ export fn Job.measure(edit self, thickness: u32) -> GaugeOrder {
     }
   }
 
-  if not @pockets[@layout.gauge].is_occupied() and @paper.shows_contents(thickness) {
+  if @shows_misplaced_paper(thickness) {
     @jam(whole_line)
     return :stop
   }
 
   @judge_thickness(thickness)
   :carry_on
+}
+
+// Whether the pocket at the gauge has lost paper, or has some when it should be empty. Nothing can
+// be expected of one that's in doubt.
+fn Job.shows_misplaced_paper(self, thickness: u32) -> Bool {
+  pocket = @pockets[@layout.gauge]
+  if pocket.is_doubtful { return false }
+  bundle = pocket.bundle else return @paper.shows_contents(thickness)
+  @paper.is_short(bundle.size, pocket.was_leaflet_ordered, thickness)
 }
 
 fn Job.judge_thickness(edit self, thickness: u32) {

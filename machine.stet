@@ -70,9 +70,7 @@ pub fn Paper.is_one_sheet(self, reading: u32) -> Bool {
 pub fn Paper.fits(self, letter: Letter, reading: u32) -> Bool {
   claim result == is_right(self, letter, reading)
 
-  leaflet = if letter.has_leaflet { Int(@leaflet) } else { 0 }
-  expected = Int(@empty_envelope) + Int(letter.pages) * @folded_sheet + leaflet
-  (Int(reading) - expected).abs() <= @tolerance
+  (Int(reading) - @envelope_with(letter.pages, letter.has_leaflet)).abs() <= @tolerance
 }
 
 // Whether a reading at the gauge shows paper in a pocket. The machine may feed envelopes to pockets
@@ -87,6 +85,17 @@ pub fn Paper.shows_contents(self, reading: u32) -> Bool {
   }
 
   reading > Int(@empty_envelope) + @tolerance
+}
+
+// Whether a reading at the gauge is half a folded sheet or more under an envelope with these
+// contents.
+pub fn Paper.is_short(self, sheets: u16, has_leaflet: Bool, reading: u32) -> Bool {
+  2 * (@envelope_with(sheets, has_leaflet) - reading) >= @folded_sheet
+}
+
+fn Paper.envelope_with(self, sheets: u16, has_leaflet: Bool) -> Int {
+  leaflet = if has_leaflet { Int(@leaflet) } else { 0 }
+  Int(@empty_envelope) + Int(sheets) * @folded_sheet + leaflet
 }
 
 // Suppose that the gauge is as accurate as the tolerance says, and that an envelope has the right

@@ -48,6 +48,17 @@ test "an empty envelope isn't stray paper" {
   expect paper.shows_contents(261)
 }
 
+test "half of a sheet of odd thickness isn't rounded down" {
+  odd = Paper { ..paper, folded_sheet: 301 }
+  expect odd.is_short(1, false, 350) and not odd.is_short(1, false, 351)
+}
+
+test "the thickest envelope there can be is judged without overflow" {
+  most = u32.max_value()
+  thickest = Paper { ..paper, folded_sheet: most, leaflet: most, empty_envelope: most }
+  expect thickest.is_short(u16.max_value(), true, each(0, most))
+}
+
 test "each reading is judged by the job's own paper" {
   card = Paper {
     flat_sheet: 251,

@@ -1,8 +1,8 @@
 // Short readings at the gauge, on the same machine as hosts/c/simulator.c.
 
-import ../envelopes { Doubtful, Job, Orders }
+import ../envelopes { Doubtful, GaugeOrder, Job, Orders }
 import ../ledger { Letter }
-import ../machine { Layout }
+import ../machine { Layout, Paper }
 import ../pocket { Sheet }
 import ./samples { job_id, move, paper, piece }
 
@@ -19,6 +19,14 @@ fn gather_two_pages(edit job: Job, letter: u64) {
     sheet = Sheet { piece: piece(letter), page: u16(page), pages: 2 }
     expect job.read_sheet(sheet, paper.flat_sheet) == :gather
   }
+}
+
+// Releases a letter of two pages, and moves it to a station.
+fn job_with_letter_at(station: Int, has_leaflet: Bool) -> Job {
+  var job = job_of(1, 2, has_leaflet)
+  gather_two_pages(edit job, 1)
+  _ = move(edit job, station)
+  job
 }
 
 fn sends_nothing(orders: [Orders]) -> Bool {
@@ -42,9 +50,76 @@ test "a letter that reads a sheet short stops the letters behind it, which may h
   expect job.take_reprints() == [piece(4, 2), piece(3, 2), piece(2, 2), piece(1, 2)]
 
   job.resume()
-  for _ in 0..8 {
+  for _ in 2..=4 {
     expect sends_nothing(move(edit job)) and job.measure(800) == :carry_on
   }
 
-  expect job.is_line_clear()
+  expect sends_nothing(move(edit job, 5)) and job.is_line_clear()
+}
+
+test "a letter passes, is reprinted alone or stops the line, by how short it reads" {
+  (reading, order, reprinted) = each<(u32, GaugeOrder, List<u64>)>(
+    (740, :carry_on, []),
+    (739, :carry_on, [1]),
+    (651, :carry_on, [1]),
+    (1100, :carry_on, [1]),
+    (650, :stop, [2, 1]),
+    (0, :stop, [2, 1]),
+  )
+
+  var job = job_of(2, 2, false)
+  gather_two_pages(edit job, 1)
+  _ = move(edit job, 4)
+  gather_two_pages(edit job, 2)
+  expect job.measure(reading) == order
+  expect job.take_reprints() == reprinted.map(letter => piece(letter, 2))
+
+  orders = move(edit job)[0]
+  expect orders.seal == reprinted.is_empty() and orders.stop == (order is :stop)
+}
+
+test "a pocket that's already in doubt isn't judged" {
+  var job = job_with_letter_at(4, false)
+  job.jam(4)
+  job.resume()
+  expect job.measure(0) == :carry_on and not move(edit job)[0].stop
+}
+
+test "a missed leaflet stops the line only if it's as thick as half a sheet" {
+  (leaflet, order) = each<(u32, GaugeOrder)>((450, :stop), (150, :stop), (149, :carry_on))
+  letters = [Letter { id: 1, pages: 2, has_leaflet: true }]
+  var job = Job.new(job_id, letters, layout, Paper { ..paper, leaflet })
+  gather_two_pages(edit job, 1)
+  _ = move(edit job, 4)
+  expect job.measure(800) == order and job.take_reprints() == [piece(1, 2)]
+}
+
+test "a short reading stops the line whatever the pocket read before" {
+  var job = job_with_letter_at(4, true)
+  expect job.measure(each(1250, 1101, 1550)) == :carry_on
+  expect job.measure(each(1100, 0)) == :stop
+  expect job.take_reprints() == [piece(1, 2)]
+}
+
+test "an unfinished letter is judged by the sheets that were gathered" {
+  var job = job_of(1, 3, true)
+  first = Sheet { piece: piece(1), page: 1, pages: 3 }
+  expect job.read_sheet(first, 100) == :gather
+  expect job.read_sheet(Sheet { ..first, page: 3 }, 100) == :divert(:missing_pages)
+  expect not move(edit job, 4).any(orders => orders.add_leaflet)
+  expect job.measure(each(500, 351)) == :carry_on
+  expect job.measure(350) == :stop
+}
+
+test "a withdrawn or superseded letter is judged with a leaflet just if one was ordered" {
+  (station, right, short) = each<(Int, u32, u32)>((1, 800, 500), (2, 1250, 800), (3, 1250, 800))
+  var job = job_with_letter_at(station, true)
+  is_withdrawn = each(false, true)
+  if is_withdrawn { job.withdraw(1) } else { job.reprint(1) }
+  _ = move(edit job, 4 - station)
+
+  expect job.measure(right) == :carry_on
+  expect job.measure(short) == :stop
+  expect job.take_reprints() == if is_withdrawn { [] } else { [piece(1, 2)] }
+  expect job.look_up(1)?.stage == if is_withdrawn { :withdrawn } else { :awaited }
 }
