@@ -132,10 +132,17 @@ static void move_track(Run *run) {
         reasons[orders.gate.divert.reason]);
   }
 
-  if (!orders.stop) obey(run, orders);
-  if (orders.stop || envelopes_Job_measure(&run->job, machine_read_gauge()) == envelopes_GaugeOrder_stop) {
+  if (orders.stop) {
     if (!has_jammed) say(run, "stop: the track is out of step\n");
     recover(run);
+  } else {
+    obey(run, orders);
+    if (envelopes_Job_measure(&run->job, machine_read_gauge()) == envelopes_GaugeOrder_stop) {
+      // A sheet that's left in the gatherer could go out with a later letter.
+      say(run, "stop at the gauge: look for a loose sheet, and empty the gatherer\n");
+      operator_empty_gatherer();
+      recover(run);
+    }
   }
   clear_jams(run);
 }

@@ -31,9 +31,13 @@ bool machine_mail(void);
 // cleared them all by then, or else give `envelopes_whole_line`.
 bool machine_is_jammed(int64_t *station);
 
-// These two wait for the operator. One who looks in the tray takes the envelope out of the machine
-// if it's stuck on the way.
+// The rest wait for the operator.
 void operator_clear_line(void);
+
+// Tells the operator to look for a loose sheet and empty the gatherer, after a stop at the gauge.
+void operator_empty_gatherer(void);
+
+// An operator who looks in the tray takes the envelope out of the machine if it's stuck on the way.
 bool operator_finds_in_tray(envelopes_Piece piece);
 
 #endif

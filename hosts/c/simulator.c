@@ -238,6 +238,8 @@ bool machine_is_jammed(int64_t *station) {
 // This operator frees the track, and leaves the doubtful envelopes for the gate to divert.
 void operator_clear_line(void) { sim.is_jammed = sim.tripped != 0; }
 
+void operator_empty_gatherer(void) { sim.stations[0].size = 0; }
+
 bool operator_finds_in_tray(envelopes_Piece piece) {
   empty(&sim.stations[GATE]);
   return sim.tray[piece.letter] == piece.printing;

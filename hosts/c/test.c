@@ -1,6 +1,7 @@
 // Tests the library through its C header, and the controller on the simulated machine.
 #include <inttypes.h>
 #include <stdlib.h>
+#include <string.h>
 #include "controller.h"
 #include "machine.h"
 #include "simulator.h"
@@ -176,9 +177,28 @@ static void a_sheet_that_is_kept_back_stops_the_line(void) {
   envelopes_LetterSlice letters = simulator_begin(10, 1, 0);
   simulator_make_alike(2, false);
   simulator_keep_back(0xf);
+  char text[4096] = "";
+  FILE *log = fmemopen(text, sizeof text, "w");
   Totals totals;
-  EXPECT(run_job(7, letters, NULL, &totals));
+  EXPECT(log && run_job(7, letters, log, &totals) && fclose(log) == 0);
   EXPECT(simulator_end() == 10 && totals.mailed == 10 && totals.stops == 1 && totals.reprints == 4);
+  EXPECT(strstr(text, "stop at the gauge: look for a loose sheet, and empty the gatherer\n"
+                      "  letter 4 at station 1 is doubtful\n"
+                      "  letter 3 at station 2 is doubtful\n"
+                      "  letter 2 at station 3 is doubtful\n"
+                      "  letter 1 at station 4 is doubtful\n") == text);
+}
+
+// Tries each way of keeping sheets back in a job's first twelve releases. Some go on through a stop,
+// and would pass a page on unnoticed if the operator hadn't emptied the gatherer.
+static void no_sheet_that_is_kept_back_goes_out(void) {
+  for (unsigned releases = 1; releases < 1 << 12; releases++) {
+    envelopes_LetterSlice letters = simulator_begin(12, releases, 0);
+    simulator_keep_back(releases);
+    Totals totals;
+    EXPECT(run_job(7, letters, NULL, &totals));
+    EXPECT(simulator_end() == 12 && totals.mailed == 12 && totals.stops > 0);
+  }
 }
 
 static void a_million_letters_go_out(void) {
@@ -197,6 +217,7 @@ int main(void) {
   a_jam_lets_no_stray_page_out();
   a_jam_at_any_step_costs_only_what_it_disturbed();
   a_sheet_that_is_kept_back_stops_the_line();
+  no_sheet_that_is_kept_back_goes_out();
   a_million_letters_go_out();
   return 0;
 }
