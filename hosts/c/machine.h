@@ -40,4 +40,8 @@ void operator_empty_gatherer(void);
 // An operator who looks in the tray takes the envelope out of the machine if it's stuck on the way.
 bool operator_finds_in_tray(envelopes_Piece piece);
 
+// Asks about a letter that has been printed this many times in vain. Returns true if the operator
+// chooses to withdraw it, and false to try again.
+bool operator_withdraws(uint64_t letter, int64_t printings);
+
 #endif

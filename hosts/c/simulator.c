@@ -21,14 +21,24 @@ typedef struct {
   bool is_sealed, was_in_jam;
 } Pocket;
 
+// What has really become of one letter.
+typedef struct {
+  // The printing that's in the tray, or 0.
+  int64_t in_tray;
+  // How often the operator has chosen to try it again.
+  int tries;
+} Fate;
+
 static struct {
   uint64_t random;
   unsigned odds;
   envelopes_Letter *letters;
   size_t letter_count;
   uint64_t smudged_letter;
-  // The printing of each letter that's in the tray, or 0.
-  int64_t *tray, tray_size;
+  bool is_out_of_leaflets;
+  int patience;
+  Fate *fates;
+  int64_t tray_size;
   envelopes_Sheet *feeder;
   size_t fed, printed, capacity;
   // How many sheets the reader is holding, which is 2 if they're stuck together.
@@ -62,8 +72,8 @@ envelopes_LetterSlice simulator_begin(size_t letter_count, uint64_t seed, unsign
   sim.odds = odds;
   sim.letter_count = letter_count;
   sim.letters = calloc(letter_count + 1, sizeof *sim.letters);
-  sim.tray = calloc(letter_count + 1, sizeof *sim.tray);
-  require(sim.letters && sim.tray, "out of memory");
+  sim.fates = calloc(letter_count + 1, sizeof *sim.fates);
+  require(sim.letters && sim.fates, "out of memory");
   for (size_t id = 1; id <= letter_count; id++) {
     sim.letters[id].id = id;
     sim.letters[id].pages = 1 + below(MAX_PAGES);
@@ -83,6 +93,10 @@ void simulator_keep_back(unsigned releases) { sim.keeps_back = releases; }
 
 void simulator_smudge(uint64_t letter) { sim.smudged_letter = letter; }
 
+void simulator_run_out_of_leaflets(void) { sim.is_out_of_leaflets = true; }
+
+void simulator_set_patience(int tries) { sim.patience = tries; }
+
 void simulator_plan_jam(Step step, int nth, unsigned stations) {
   sim.planned_jam.step = step;
   sim.planned_jam.steps_left = nth;
@@ -92,7 +106,7 @@ void simulator_plan_jam(Step step, int nth, unsigned stations) {
 int64_t simulator_end(void) {
   require(!sim.is_jammed, "the job ended in a jam");
   free(sim.letters);
-  free(sim.tray);
+  free(sim.fates);
   free(sim.feeder);
   return sim.tray_size;
 }
@@ -181,7 +195,7 @@ void machine_release(void) {
 }
 
 void machine_add_leaflet(void) {
-  sim.stations[LEAFLET_FEEDER].leaflets += !goes_wrong();
+  sim.stations[LEAFLET_FEEDER].leaflets += !goes_wrong() && !sim.is_out_of_leaflets;
   end_step(ADDING_LEAFLET);
 }
 
@@ -204,7 +218,7 @@ static envelopes_Piece inspect(const Pocket *pocket) {
     require(sheet.piece.letter == piece.letter && sheet.piece.printing == piece.printing && sheet.page == i + 1,
             "an envelope has a stray sheet");
   }
-  require(!sim.tray[piece.letter], "a letter is going out twice");
+  require(!sim.fates[piece.letter].in_tray, "a letter is going out twice");
   return piece;
 }
 
@@ -220,7 +234,7 @@ bool machine_mail(void) {
   require(sim.stations[GATE].is_sealed, "an open envelope is going out");
   bool is_stuck = goes_wrong();
   if (!is_stuck) {
-    sim.tray[piece.letter] = piece.printing;
+    sim.fates[piece.letter].in_tray = piece.printing;
     sim.tray_size++;
     empty(&sim.stations[GATE]);
   }
@@ -242,5 +256,14 @@ void operator_empty_gatherer(void) { sim.stations[0].size = 0; }
 
 bool operator_finds_in_tray(envelopes_Piece piece) {
   empty(&sim.stations[GATE]);
-  return sim.tray[piece.letter] == piece.printing;
+  return sim.fates[piece.letter].in_tray == piece.printing;
+}
+
+bool operator_withdraws(uint64_t letter, int64_t printings) {
+  (void)printings;
+  sim.is_out_of_leaflets = false;
+  Fate *fate = &sim.fates[letter];
+  if (fate->tries == sim.patience) return true;
+  fate->tries++;
+  return false;
 }

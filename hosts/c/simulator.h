@@ -20,6 +20,12 @@ void simulator_keep_back(unsigned releases);
 // Makes every printing of one letter unreadable.
 void simulator_smudge(uint64_t letter);
 
+// Empties the leaflet feeder. The operator fills it when first asked whether to withdraw a letter.
+void simulator_run_out_of_leaflets(void);
+
+// Has the operator try each letter again this many times before withdrawing it. It begins as 0.
+void simulator_set_patience(int tries);
+
 // The calls in machine.h during which the machine can jam.
 typedef enum { GATHERING, DIVERTING, MOVING, RELEASING, ADDING_LEAFLET, MEASURING, SEALING, MAILING, STEP_KINDS } Step;
 

@@ -123,6 +123,17 @@ static void a_letter_that_always_fails_is_withdrawn(void) {
   EXPECT(simulator_end() == 9 && totals.mailed == 9 && totals.withdrawn == 1 && totals.reprints == 7);
 }
 
+static void an_empty_leaflet_feeder_waits_for_the_operator(void) {
+  envelopes_LetterSlice letters = simulator_begin(10, 1, 0);
+  simulator_make_alike(2, true);
+  simulator_run_out_of_leaflets();
+  simulator_set_patience(1);
+  Totals totals;
+  EXPECT(run_job(7, letters, NULL, &totals));
+  EXPECT(totals.withdrawn == 0);
+  EXPECT(simulator_end() == 10 && totals.mailed == 10);
+}
+
 // The simulator aborts if an envelope is sealed or mailed with a sheet that the jam traded.
 static void survives_jam(Step step, int nth, unsigned stations) {
   envelopes_LetterSlice letters = simulator_begin(10, 1, 0);
@@ -214,6 +225,7 @@ int main(void) {
   a_faultless_job_reprints_nothing();
   faulty_jobs_all_close();
   a_letter_that_always_fails_is_withdrawn();
+  an_empty_leaflet_feeder_waits_for_the_operator();
   a_jam_lets_no_stray_page_out();
   a_jam_at_any_step_costs_only_what_it_disturbed();
   a_sheet_that_is_kept_back_stops_the_line();
