@@ -25,8 +25,9 @@ typedef struct {
 typedef struct {
   // The printing that's in the tray, or 0.
   int64_t in_tray;
-  // How often the operator has chosen to try it again.
-  int tries;
+  // How often it has been printed, and how often the operator has chosen to try it again.
+  int printings, tries;
+  bool is_withdrawn;
 } Fate;
 
 static struct {
@@ -34,11 +35,12 @@ static struct {
   unsigned odds;
   envelopes_Letter *letters;
   size_t letter_count;
-  uint64_t smudged_letter;
+  struct { uint64_t letter; int64_t printings; } smudge;
   bool is_out_of_leaflets;
   int patience;
   Fate *fates;
   int64_t tray_size;
+  Tally tally;
   envelopes_Sheet *feeder;
   size_t fed, printed, capacity;
   // How many sheets the reader is holding, which is 2 if they're stuck together.
@@ -91,7 +93,10 @@ void simulator_make_alike(uint16_t pages, bool has_leaflet) {
 
 void simulator_keep_back(unsigned releases) { sim.keeps_back = releases; }
 
-void simulator_smudge(uint64_t letter) { sim.smudged_letter = letter; }
+void simulator_smudge(uint64_t letter, int64_t printings) {
+  sim.smudge.letter = letter;
+  sim.smudge.printings = printings;
+}
 
 void simulator_run_out_of_leaflets(void) { sim.is_out_of_leaflets = true; }
 
@@ -103,15 +108,26 @@ void simulator_plan_jam(Step step, int nth, unsigned stations) {
   sim.planned_jam.stations = stations;
 }
 
+Tally simulator_tally(void) { return sim.tally; }
+
 int64_t simulator_end(void) {
   require(!sim.is_jammed, "the job ended in a jam");
+  for (size_t id = 1; id <= sim.letter_count; id++) {
+    require(sim.fates[id].in_tray || sim.fates[id].is_withdrawn, "a letter was given up, and nobody chose that");
+  }
   free(sim.letters);
   free(sim.fates);
   free(sim.feeder);
   return sim.tray_size;
 }
 
+static bool needs_choice(const Fate *fate) { return fate->printings == 8 * (fate->tries + 1); }
+
 void machine_print(envelopes_Piece piece, uint16_t pages) {
+  Fate *fate = &sim.fates[piece.letter];
+  require(!needs_choice(fate), "a letter was tried again, and nobody chose that");
+  fate->printings++;
+
   if (sim.printed + pages > sim.capacity) {
     sim.capacity = 2 * (sim.printed + pages);
     sim.feeder = realloc(sim.feeder, sim.capacity * sizeof *sim.feeder);
@@ -126,7 +142,9 @@ bool machine_scan(envelopes_SheetOrNone *code, uint32_t *thickness) {
   if (sim.fed == sim.printed) return false;
   sim.held = sim.fed + 1 < sim.printed && goes_wrong() ? 2 : 1;
   code->value = sim.feeder[sim.fed];
-  code->is_some = !goes_wrong() && code->value.piece.letter != sim.smudged_letter;
+  envelopes_Piece piece = code->value.piece;
+  bool is_smudged = piece.letter == sim.smudge.letter && piece.printing <= sim.smudge.printings;
+  code->is_some = !goes_wrong() && !is_smudged;
   *thickness = sim.held * machine_paper.flat_sheet - 10 + below(21);
   return true;
 }
@@ -260,10 +278,12 @@ bool operator_finds_in_tray(envelopes_Piece piece) {
 }
 
 bool operator_withdraws(uint64_t letter, int64_t printings) {
-  (void)printings;
-  sim.is_out_of_leaflets = false;
   Fate *fate = &sim.fates[letter];
-  if (fate->tries == sim.patience) return true;
-  fate->tries++;
-  return false;
+  require(needs_choice(fate) && !fate->is_withdrawn && !fate->in_tray, "the operator was asked for no reason");
+  require(printings == fate->printings, "the operator was given the wrong number of printings");
+  sim.tally.questions++;
+  sim.is_out_of_leaflets = false;
+  fate->is_withdrawn = fate->tries == sim.patience;
+  if (!fate->is_withdrawn) fate->tries++;
+  return fate->is_withdrawn;
 }

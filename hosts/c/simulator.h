@@ -1,6 +1,8 @@
 // A machine with simulated paper. It opens each envelope that it seals or mails, and aborts if that
 // holds anything but one whole letter, was in a jam, or is for a letter that's already in the tray.
 // Any step may jam it, and it aborts if it's then driven on before the jam is cleared.
+// It also aborts unless the operator is asked about a letter just when it has had eight more
+// printings, or if a job ends with a letter that's neither in the tray nor withdrawn by the operator.
 #ifndef SIMULATOR_H
 #define SIMULATOR_H
 
@@ -17,8 +19,8 @@ void simulator_make_alike(uint16_t pages, bool has_leaflet);
 // `releases` has a bit for each, and the lowest is for the first.
 void simulator_keep_back(unsigned releases);
 
-// Makes every printing of one letter unreadable.
-void simulator_smudge(uint64_t letter);
+// Makes one letter unreadable in its first so many printings.
+void simulator_smudge(uint64_t letter, int64_t printings);
 
 // Empties the leaflet feeder. The operator fills it when first asked whether to withdraw a letter.
 void simulator_run_out_of_leaflets(void);
@@ -32,6 +34,14 @@ typedef enum { GATHERING, DIVERTING, MOVING, RELEASING, ADDING_LEAFLET, MEASURIN
 // Jams the machine the `nth` time that it takes a step, counting from 1. `stations` has a bit for
 // each station whose sensor trips.
 void simulator_plan_jam(Step step, int nth, unsigned stations);
+
+// What has happened since simulator_begin.
+typedef struct {
+  // How often the operator was asked whether to withdraw a letter.
+  int64_t questions;
+} Tally;
+
+Tally simulator_tally(void);
 
 // Frees the simulation, and returns how many envelopes were in the tray.
 int64_t simulator_end(void);

@@ -98,29 +98,56 @@ static void wild_readings_are_answered(void) {
 }
 
 // The simulator checks each envelope. This checks the job's account against the tray.
-static Totals simulate(size_t count, uint64_t seed, unsigned odds) {
+static Totals simulate(size_t count, uint64_t seed, unsigned odds, int patience) {
+  envelopes_LetterSlice letters = simulator_begin(count, seed, odds);
+  simulator_set_patience(patience);
   Totals totals;
-  EXPECT(run_job(7, simulator_begin(count, seed, odds), NULL, &totals));
+  EXPECT(run_job(7, letters, NULL, &totals));
   EXPECT(simulator_end() == totals.mailed);
   EXPECT(totals.mailed + totals.withdrawn == (int64_t)count);
   return totals;
 }
 
 static void a_faultless_job_reprints_nothing(void) {
-  Totals totals = simulate(1000, 1, 0);
+  Totals totals = simulate(1000, 1, 0, 0);
   EXPECT(totals.mailed == 1000 && totals.reprints == 0 && totals.stops == 0);
 }
 
 static void faulty_jobs_all_close(void) {
-  for (unsigned seed = 0; seed < 2000; seed++) simulate(seed % 50, seed, 5 + seed % 37);
+  for (unsigned seed = 0; seed < 2000; seed++) simulate(seed % 50, seed, 5 + seed % 37, seed % 3);
 }
 
-static void a_letter_that_always_fails_is_withdrawn(void) {
+// Runs a job of ten letters, in which letter 4 is unreadable for some printings.
+static Totals simulate_smudge(int64_t printings, int patience, FILE *log) {
   envelopes_LetterSlice letters = simulator_begin(10, 1, 0);
-  simulator_smudge(4);
+  simulator_smudge(4, printings);
+  simulator_set_patience(patience);
   Totals totals;
-  EXPECT(run_job(7, letters, NULL, &totals));
-  EXPECT(simulator_end() == 9 && totals.mailed == 9 && totals.withdrawn == 1 && totals.reprints == 7);
+  EXPECT(run_job(7, letters, log, &totals));
+  EXPECT(simulator_end() == totals.mailed);
+  return totals;
+}
+
+static void the_operator_chooses_after_each_eight_printings(FILE *log) {
+  Totals totals = simulate_smudge(INT64_MAX, 0, log);
+  EXPECT(simulator_tally().questions == 1 && totals.mailed == 9 && totals.withdrawn == 1 && totals.reprints == 7);
+  totals = simulate_smudge(INT64_MAX, 1, log);
+  EXPECT(simulator_tally().questions == 2 && totals.mailed == 9 && totals.withdrawn == 1 && totals.reprints == 15);
+  totals = simulate_smudge(INT64_MAX, 2, log);
+  EXPECT(simulator_tally().questions == 3 && totals.mailed == 9 && totals.withdrawn == 1 && totals.reprints == 23);
+
+  totals = simulate_smudge(9, 1, log);
+  EXPECT(simulator_tally().questions == 1 && totals.mailed == 10 && totals.withdrawn == 0 && totals.reprints == 9);
+  totals = simulate_smudge(7, 0, log);
+  EXPECT(simulator_tally().questions == 0 && totals.mailed == 10 && totals.withdrawn == 0 && totals.reprints == 7);
+}
+
+static void the_operator_is_asked_with_or_without_a_log(void) {
+  the_operator_chooses_after_each_eight_printings(NULL);
+  FILE *log = tmpfile();
+  EXPECT(log);
+  the_operator_chooses_after_each_eight_printings(log);
+  fclose(log);
 }
 
 static void an_empty_leaflet_feeder_waits_for_the_operator(void) {
@@ -153,7 +180,7 @@ static void a_jam_lets_no_stray_page_out(void) {
 // Runs a job in which one letter is unreadable, so that it takes every kind of step.
 static Totals simulate_jam(Step step, int nth, unsigned stations) {
   envelopes_LetterSlice letters = simulator_begin(12, 1, 0);
-  simulator_smudge(4);
+  simulator_smudge(4, INT64_MAX);
   simulator_plan_jam(step, nth, stations);
   Totals totals;
   EXPECT(run_job(7, letters, NULL, &totals));
@@ -213,7 +240,7 @@ static void no_sheet_that_is_kept_back_goes_out(void) {
 }
 
 static void a_million_letters_go_out(void) {
-  Totals totals = simulate(1000000, 1, 200);
+  Totals totals = simulate(1000000, 1, 200, 0);
   EXPECT(totals.mailed == 1000000 && totals.reprints > 0 && totals.stops > 0);
   printf("a million letters: %" PRId64 " reprints, %" PRId64 " stops\n", totals.reprints, totals.stops);
 }
@@ -224,7 +251,7 @@ int main(void) {
   wild_readings_are_answered();
   a_faultless_job_reprints_nothing();
   faulty_jobs_all_close();
-  a_letter_that_always_fails_is_withdrawn();
+  the_operator_is_asked_with_or_without_a_log();
   an_empty_leaflet_feeder_waits_for_the_operator();
   a_jam_lets_no_stray_page_out();
   a_jam_at_any_step_costs_only_what_it_disturbed();
