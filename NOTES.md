@@ -27,9 +27,6 @@ SPEC.md is a brief, so each of these was decided without the owner.
 - **When is a letter mailed?** When the caller confirms that its envelope is in the mail tray. That's
   final, so a letter that's damaged later needs a new job. One that's found in the tray after
   `report_not_mailed` can't be confirmed, and goes out twice unless it's taken out or withdrawn.
-- **How often may a letter be reprinted?** Without limit. Someone has to withdraw one that always fails.
-  The sample controller does that by itself after eight printings, and logs it to be mailed by hand.
-  So a lasting fault, such as an empty leaflet feeder, can withdraw every letter and close the job.
 
 ## Rules that must always hold
 1. An envelope is sealed only with all of one letter's pages, from one printing, and nobody else's.
@@ -41,6 +38,7 @@ SPEC.md is a brief, so each of these was decided without the owner.
 7. Once the gauge finds a sheet missing from a pocket that wasn't in doubt, nothing then on the line
    gets a new order to be sealed or mailed.
 8. A job in which nothing goes wrong never stops, and reprints nothing.
+9. No letter is withdrawn unless a person chose it.
 
 ## Other rules
 - A letter's pages have to arrive in rising order. Letters may arrive in any order.

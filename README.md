@@ -56,6 +56,10 @@ When `measure` says stop, a pocket has lost paper, or has some that it shouldn't
 Leave a withdrawn or superseded letter for the gate to divert, unless `doubtful` lists it. If it's
 taken out before the gauge, its pocket reads short.
 
+The library puts no limit on reprints, and only a person should withdraw a letter. Before a letter's
+ninth printing, and after each further eight, the controller waits for the operator to choose:
+withdraw it, or try again. Printings that were lost to a jam or a stop count too.
+
 Use a job from one thread at a time. Free it, and each list or reconciliation that you're given,
 with the matching `envelopes_drop_` function. `end_of_feed`, `reconcile` and `close` read the whole
 mailing list, so don't call them at every move of a large job.
@@ -108,6 +112,7 @@ Nothing is lost:
 - A letter whose paper is put in doubt, or diverted at the gate, is reprinted, unless it was withdrawn
   or had already been sent to the tray.
 - `end_of_feed` reprints just the letters that are still short of sheets.
+- A letter is only ever withdrawn by a call of `withdraw`.
 - `take_reprints` gives each order that's still wanted, once, and no others.
 - A reconciliation counts the letters that are mailed and withdrawn, and names each of the rest, in
   the list's order. A job closes just when every letter is mailed or withdrawn, and the line is empty.
@@ -143,7 +148,8 @@ nobody has found it. `reconcile` still names that letter.
   the pages does, and that a duplicate leaves the letter in the gatherer alone.
 - The reasons given for diverting or refusing, the order of reprints, and `look_up`.
 - That `is_closed` is true after a close. It's proved to be false while a letter is outstanding.
-- The C code.
+- The C code. That includes asking the operator before any letter is withdrawn, and to empty the
+  gatherer after a stop at the gauge.
 
 tests/paper.tests runs whole jobs on a model with real sheets and many faults, on machines of many
 layouts and papers, and opens each envelope. Its gatherer may keep sheets back, but it has none of

@@ -6,8 +6,8 @@
 #include <stdlib.h>
 #include "machine.h"
 
-// The library would go on reprinting forever, so a letter that fails this often is left to a person.
-enum { MAX_PRINTINGS = 8 };
+// The library would go on reprinting forever, so a person is asked each time a letter has failed this often.
+enum { PRINTINGS_PER_TRY = 8 };
 
 typedef struct {
   envelopes_Job job;
@@ -151,7 +151,8 @@ static void print_reprints(Run *run) {
   envelopes_PieceList orders = envelopes_Job_take_reprints(&run->job);
   for (size_t i = 0; i < orders.size; i++) {
     envelopes_Piece piece = orders.data[i];
-    if (piece.printing > MAX_PRINTINGS) {
+    int64_t failed = piece.printing - 1;
+    if (failed % PRINTINGS_PER_TRY == 0 && operator_withdraws(piece.letter, failed)) {
       say(run, "withdraw letter %" PRIu64 ", to be mailed by hand\n", piece.letter);
       insist(envelopes_Job_withdraw(&run->job, piece.letter));
     } else {
