@@ -18,7 +18,7 @@ const envelopes_Paper machine_paper = {
 typedef struct {
   envelopes_Sheet sheets[POCKET_SIZE];
   int size, leaflets;
-  bool is_sealed, was_in_jam;
+  bool is_sealed, is_in_doubt;
 } Pocket;
 
 // What has really become of one letter.
@@ -46,13 +46,14 @@ static struct {
   // How many sheets the reader is holding, which is 2 if they're stuck together.
   int held;
   Pocket stations[GATE + 1];
-  uint32_t moves;
+  uint32_t moves, skipping_move;
   // A bit for each release to come, which is set if the gatherer will keep back a sheet.
   unsigned keeps_back;
   struct { Step step; int steps_left; unsigned stations; } planned_jam;
   // A bit for each station whose jam the controller hasn't yet been given.
   unsigned tripped;
-  bool is_jammed;
+  // It mustn't take another step until the operator has cleared it.
+  bool is_stopped;
 } sim;
 
 static void require(bool is_true, const char *what) {
@@ -108,10 +109,12 @@ void simulator_plan_jam(Step step, int nth, unsigned stations) {
   sim.planned_jam.stations = stations;
 }
 
+void simulator_plan_skip(uint32_t move) { sim.skipping_move = move; }
+
 Tally simulator_tally(void) { return sim.tally; }
 
 int64_t simulator_end(void) {
-  require(!sim.is_jammed, "the job ended in a jam");
+  require(!sim.is_stopped, "the job ended with the machine stopped");
   for (size_t id = 1; id <= sim.letter_count; id++) {
     require(sim.fates[id].in_tray || sim.fates[id].is_withdrawn, "a letter was given up, and nobody chose that");
   }
@@ -154,14 +157,14 @@ static void put(Pocket *pocket, envelopes_Sheet sheet) {
   pocket->sheets[pocket->size++] = sheet;
 }
 
-static void empty(Pocket *pocket) { pocket->size = pocket->leaflets = pocket->is_sealed = pocket->was_in_jam = 0; }
+static void empty(Pocket *pocket) { pocket->size = pocket->leaflets = pocket->is_sealed = pocket->is_in_doubt = 0; }
 
 // A jam trades a sheet with a neighboring station, which leaves both pockets as thick as they were.
 static void jam(int station) {
   sim.tripped |= 1u << station;
-  sim.is_jammed = true;
+  sim.is_stopped = true;
   for (int at = 0; at <= GATE; at++) {
-    if (abs(at - station) <= machine_layout.jam_reach) sim.stations[at].was_in_jam = true;
+    if (abs(at - station) <= machine_layout.jam_reach) sim.stations[at].is_in_doubt = true;
   }
 
   Pocket *here = &sim.stations[station], *next = station < GATE ? here + 1 : here - 1;
@@ -172,8 +175,13 @@ static void jam(int station) {
   }
 }
 
+static void stop_whole_line(void) {
+  sim.is_stopped = true;
+  for (int at = 0; at <= GATE; at++) sim.stations[at].is_in_doubt = true;
+}
+
 static void end_step(Step step) {
-  require(!sim.is_jammed, "the machine was driven on through a jam");
+  require(!sim.is_stopped, "the machine was driven on before the operator had cleared it");
 
   // A cycle has several steps, and about one chance in `odds` of a jam. It may trip more sensors.
   if (goes_wrong() && below(STEP_KINDS) == 0) {
@@ -197,10 +205,15 @@ void machine_divert_sheet(void) {
 }
 
 uint32_t machine_move(void) {
-  memmove(&sim.stations[2], &sim.stations[1], (GATE - 1) * sizeof(Pocket));
-  empty(&sim.stations[1]);
+  int distance = sim.moves + 1 == sim.skipping_move ? 2 : 1;
+  for (int i = 0; i < distance; i++) {
+    memmove(&sim.stations[2], &sim.stations[1], (GATE - 1) * sizeof(Pocket));
+    empty(&sim.stations[1]);
+    sim.moves++;
+  }
   end_step(MOVING);
-  return ++sim.moves;
+  if (distance > 1 || sim.tripped) stop_whole_line();
+  return sim.moves;
 }
 
 void machine_release(void) {
@@ -225,7 +238,7 @@ uint32_t machine_read_gauge(void) {
 }
 
 static envelopes_Piece inspect(const Pocket *pocket) {
-  require(!pocket->was_in_jam, "an envelope was in a jam");
+  require(!pocket->is_in_doubt, "an envelope is in doubt");
   require(pocket->size > 0, "an envelope is empty");
   envelopes_Piece piece = pocket->sheets[0].piece;
   envelopes_Letter letter = sim.letters[piece.letter];
@@ -268,7 +281,10 @@ bool machine_is_jammed(int64_t *station) {
 }
 
 // This operator frees the track, and leaves the doubtful envelopes for the gate to divert.
-void operator_clear_line(void) { sim.is_jammed = sim.tripped != 0; }
+void operator_clear_line(void) {
+  sim.is_stopped = sim.tripped != 0;
+  sim.tally.clearings++;
+}
 
 void operator_empty_gatherer(void) { sim.stations[0].size = 0; }
 

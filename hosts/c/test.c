@@ -111,6 +111,7 @@ static Totals simulate(size_t count, uint64_t seed, unsigned odds, int patience)
 static void a_faultless_job_reprints_nothing(void) {
   Totals totals = simulate(1000, 1, 0, 0);
   EXPECT(totals.mailed == 1000 && totals.reprints == 0 && totals.stops == 0);
+  EXPECT(simulator_tally().clearings == 0);
 }
 
 static void faulty_jobs_all_close(void) {
@@ -239,6 +240,17 @@ static void no_sheet_that_is_kept_back_goes_out(void) {
   }
 }
 
+// Ten letters take 17 moves, and the first only gives the count that the rest have to follow.
+static void a_skipped_move_stops_the_line(void) {
+  for (uint32_t move = 2; move <= 17; move++) {
+    envelopes_LetterSlice letters = simulator_begin(10, 1, 0);
+    simulator_plan_skip(move);
+    Totals totals;
+    EXPECT(run_job(7, letters, NULL, &totals));
+    EXPECT(simulator_end() == 10 && totals.mailed == 10 && simulator_tally().clearings == 1);
+  }
+}
+
 static void a_million_letters_go_out(void) {
   Totals totals = simulate(1000000, 1, 200, 0);
   EXPECT(totals.mailed == 1000000 && totals.reprints > 0 && totals.stops > 0);
@@ -257,6 +269,7 @@ int main(void) {
   a_jam_at_any_step_costs_only_what_it_disturbed();
   a_sheet_that_is_kept_back_stops_the_line();
   no_sheet_that_is_kept_back_goes_out();
+  a_skipped_move_stops_the_line();
   a_million_letters_go_out();
   return 0;
 }
