@@ -18,6 +18,8 @@ const envelopes_Paper machine_paper = {
 typedef struct {
   envelopes_Sheet sheets[POCKET_SIZE];
   int size, leaflets;
+  // What it should hold, by the steps that the machine was told to take.
+  int sheets_gathered, leaflets_ordered;
   bool is_sealed, is_in_doubt;
 } Pocket;
 
@@ -46,14 +48,14 @@ static struct {
   // How many sheets the reader is holding, which is 2 if they're stuck together.
   int held;
   Pocket stations[GATE + 1];
-  uint32_t moves, skipping_move;
+  uint32_t moves, skipping_move, loose_sheet_move;
   // A bit for each release to come, which is set if the gatherer will keep back a sheet.
   unsigned keeps_back;
   struct { Step step; int steps_left; unsigned stations; } planned_jam;
   // A bit for each station whose jam the controller hasn't yet been given.
   unsigned tripped;
-  // It mustn't take another step until the operator has cleared it.
-  bool is_stopped;
+  // It mustn't take another step until the operator has dealt with each of these.
+  bool is_stopped, needs_gatherer_emptied;
 } sim;
 
 static void require(bool is_true, const char *what) {
@@ -111,6 +113,8 @@ void simulator_plan_jam(Step step, int nth, unsigned stations) {
 
 void simulator_plan_skip(uint32_t move) { sim.skipping_move = move; }
 
+void simulator_plan_loose_sheet(uint32_t move) { sim.loose_sheet_move = move; }
+
 Tally simulator_tally(void) { return sim.tally; }
 
 int64_t simulator_end(void) {
@@ -157,7 +161,10 @@ static void put(Pocket *pocket, envelopes_Sheet sheet) {
   pocket->sheets[pocket->size++] = sheet;
 }
 
-static void empty(Pocket *pocket) { pocket->size = pocket->leaflets = pocket->is_sealed = pocket->is_in_doubt = 0; }
+static void empty(Pocket *pocket) {
+  pocket->size = pocket->leaflets = pocket->sheets_gathered = pocket->leaflets_ordered = 0;
+  pocket->is_sealed = pocket->is_in_doubt = false;
+}
 
 // A jam trades a sheet with a neighboring station, which leaves both pockets as thick as they were.
 static void jam(int station) {
@@ -182,6 +189,7 @@ static void stop_whole_line(void) {
 
 static void end_step(Step step) {
   require(!sim.is_stopped, "the machine was driven on before the operator had cleared it");
+  require(!sim.needs_gatherer_emptied, "the machine was driven on before the operator had emptied the gatherer");
 
   // A cycle has several steps, and about one chance in `odds` of a jam. It may trip more sensors.
   if (goes_wrong() && below(STEP_KINDS) == 0) {
@@ -196,6 +204,7 @@ static void end_step(Step step) {
 
 void machine_gather_sheet(void) {
   for (int i = 0; i < sim.held; i++) put(&sim.stations[0], sim.feeder[sim.fed++]);
+  sim.stations[0].sheets_gathered++;
   end_step(GATHERING);
 }
 
@@ -211,6 +220,7 @@ uint32_t machine_move(void) {
     empty(&sim.stations[1]);
     sim.moves++;
   }
+  if (sim.moves == sim.loose_sheet_move) put(&sim.stations[GAUGE], (envelopes_Sheet){0});
   end_step(MOVING);
   if (distance > 1 || sim.tripped) stop_whole_line();
   return sim.moves;
@@ -227,14 +237,32 @@ void machine_release(void) {
 
 void machine_add_leaflet(void) {
   sim.stations[LEAFLET_FEEDER].leaflets += !goes_wrong() && !sim.is_out_of_leaflets;
+  sim.stations[LEAFLET_FEEDER].leaflets_ordered++;
   end_step(ADDING_LEAFLET);
 }
 
+static uint32_t envelope_with(int sheets, int leaflets) {
+  return machine_paper.empty_envelope + sheets * machine_paper.folded_sheet + leaflets * machine_paper.leaflet;
+}
+
+// This is worked out from NOTES.md, without asking the library.
+static bool calls_for_stop(const Pocket *pocket, uint32_t reading) {
+  uint32_t due = envelope_with(pocket->sheets_gathered, pocket->leaflets_ordered);
+  if (pocket->sheets_gathered == 0) return reading > due + machine_paper.tolerance;
+  return 2 * reading + machine_paper.folded_sheet <= 2 * due;
+}
+
 uint32_t machine_read_gauge(void) {
-  end_step(MEASURING);
   const Pocket *pocket = &sim.stations[GAUGE];
-  return machine_paper.empty_envelope + pocket->size * machine_paper.folded_sheet +
-         pocket->leaflets * machine_paper.leaflet - 40 + below(81);
+  // A jam during this step is only reported after the reading.
+  bool is_judged = !pocket->is_in_doubt;
+  end_step(MEASURING);
+  uint32_t reading = envelope_with(pocket->size, pocket->leaflets) - 40 + below(81);
+  if (is_judged && calls_for_stop(pocket, reading)) {
+    stop_whole_line();
+    sim.needs_gatherer_emptied = true;
+  }
+  return reading;
 }
 
 static envelopes_Piece inspect(const Pocket *pocket) {
@@ -286,7 +314,11 @@ void operator_clear_line(void) {
   sim.tally.clearings++;
 }
 
-void operator_empty_gatherer(void) { sim.stations[0].size = 0; }
+void operator_empty_gatherer(void) {
+  require(sim.needs_gatherer_emptied, "the gatherer was emptied for no reason");
+  sim.needs_gatherer_emptied = false;
+  sim.stations[0].size = 0;
+}
 
 bool operator_finds_in_tray(envelopes_Piece piece) {
   empty(&sim.stations[GATE]);

@@ -1,7 +1,7 @@
 // A machine with simulated paper. It opens each envelope that it seals or mails, and aborts if that
 // holds anything but one whole letter, is in doubt, or is for a letter that's already in the tray.
-// Any step may jam it. After a jam or a skipped move, it aborts if it's driven on before the operator
-// has cleared it.
+// Any step may jam it. After a jam, a skipped move or a reading that should stop the line, it aborts
+// if it's driven on before the operator has cleared it.
 // It also aborts unless the operator is asked about a letter just when it has had eight more
 // printings, or if a job ends with a letter that's neither in the tray nor withdrawn by the operator.
 #ifndef SIMULATOR_H
@@ -38,6 +38,9 @@ void simulator_plan_jam(Step step, int nth, unsigned stations);
 
 // Has one move, counting from 1, take the track two stations and add two to its count. No sensor trips.
 void simulator_plan_skip(uint32_t move);
+
+// Drops a sheet in the pocket that a move brings to the gauge. No sensor trips.
+void simulator_plan_loose_sheet(uint32_t move);
 
 // What has happened since simulator_begin.
 typedef struct {

@@ -251,6 +251,18 @@ static void a_skipped_move_stops_the_line(void) {
   }
 }
 
+// Moves 4 to 13 bring a letter to the gauge. One that's too thick is reprinted, with no stop.
+static void a_loose_sheet_in_an_empty_pocket_stops_the_line(void) {
+  for (uint32_t move = 1; move <= 17; move++) {
+    envelopes_LetterSlice letters = simulator_begin(10, 1, 0);
+    simulator_plan_loose_sheet(move);
+    Totals totals;
+    EXPECT(run_job(7, letters, NULL, &totals));
+    EXPECT(simulator_end() == 10 && totals.mailed == 10);
+    EXPECT(simulator_tally().clearings == (move < 4 || move > 13 ? 1 : 0));
+  }
+}
+
 static void a_million_letters_go_out(void) {
   Totals totals = simulate(1000000, 1, 200, 0);
   EXPECT(totals.mailed == 1000000 && totals.reprints > 0 && totals.stops > 0);
@@ -270,6 +282,7 @@ int main(void) {
   a_sheet_that_is_kept_back_stops_the_line();
   no_sheet_that_is_kept_back_goes_out();
   a_skipped_move_stops_the_line();
+  a_loose_sheet_in_an_empty_pocket_stops_the_line();
   a_million_letters_go_out();
   return 0;
 }
