@@ -44,7 +44,7 @@ static struct {
   int64_t tray_size;
   Tally tally;
   envelopes_Sheet *feeder;
-  size_t fed, printed, capacity;
+  size_t fed, printed, capacity, sticky_sheet;
   // How many sheets the reader is holding, which is 2 if they're stuck together.
   int held;
   Pocket stations[GATE + 1];
@@ -115,6 +115,8 @@ void simulator_plan_skip(uint32_t move) { sim.skipping_move = move; }
 
 void simulator_plan_loose_sheet(uint32_t move) { sim.loose_sheet_move = move; }
 
+void simulator_plan_double_feed(size_t sheet) { sim.sticky_sheet = sheet; }
+
 Tally simulator_tally(void) { return sim.tally; }
 
 int64_t simulator_end(void) {
@@ -147,12 +149,13 @@ void machine_print(envelopes_Piece piece, uint16_t pages) {
 
 bool machine_scan(envelopes_SheetOrNone *code, uint32_t *thickness) {
   if (sim.fed == sim.printed) return false;
-  sim.held = sim.fed + 1 < sim.printed && goes_wrong() ? 2 : 1;
+  bool is_planned = sim.fed + 1 == sim.sticky_sheet;
+  sim.held = sim.fed + 1 < sim.printed && (is_planned || goes_wrong()) ? 2 : 1;
   code->value = sim.feeder[sim.fed];
   envelopes_Piece piece = code->value.piece;
   bool is_smudged = piece.letter == sim.smudge.letter && piece.printing <= sim.smudge.printings;
   code->is_some = !goes_wrong() && !is_smudged;
-  *thickness = sim.held * machine_paper.flat_sheet - 10 + below(21);
+  *thickness = sim.held * machine_paper.flat_sheet - 10 + (is_planned ? 10 : below(21));
   return true;
 }
 
@@ -203,13 +206,15 @@ static void end_step(Step step) {
 }
 
 void machine_gather_sheet(void) {
-  for (int i = 0; i < sim.held; i++) put(&sim.stations[0], sim.feeder[sim.fed++]);
+  require(sim.held == 1, "a double feed entered the gatherer");
+  put(&sim.stations[0], sim.feeder[sim.fed++]);
   sim.stations[0].sheets_gathered++;
   end_step(GATHERING);
 }
 
 void machine_divert_sheet(void) {
   sim.fed += sim.held;
+  sim.tally.rejected_pairs += sim.held == 2;
   end_step(DIVERTING);
 }
 

@@ -1,9 +1,11 @@
-// A machine with simulated paper. It opens each envelope that it seals or mails, and aborts if that
-// holds anything but one whole letter, is in doubt, or is for a letter that's already in the tray.
-// Any step may jam it. After a jam, a skipped move or a reading that should stop the line, it aborts
-// if it's driven on before the operator has cleared it.
-// It also aborts unless the operator is asked about a letter just when it has had eight more
-// printings, or if a job ends with a letter that's neither in the tray nor withdrawn by the operator.
+// A machine with simulated paper, which any step may jam. It aborts if:
+// - An envelope that it seals or mails holds anything but one whole letter, is in doubt, or is for a
+//   letter that's already in the tray.
+// - Two sheets that are stuck together enter the gatherer.
+// - It's driven on after a jam, a skipped move or a reading that should stop the line, before the
+//   operator has cleared it.
+// - The operator isn't asked about a letter just when it has had eight more printings.
+// - A job ends with a letter that's neither in the tray nor withdrawn by the operator.
 #ifndef SIMULATOR_H
 #define SIMULATOR_H
 
@@ -42,12 +44,17 @@ void simulator_plan_skip(uint32_t move);
 // Drops a sheet in the pocket that a move brings to the gauge. No sensor trips.
 void simulator_plan_loose_sheet(uint32_t move);
 
+// Sticks one sheet, counting from 1, to the next. They read as exactly two.
+void simulator_plan_double_feed(size_t sheet);
+
 // What has happened since simulator_begin.
 typedef struct {
   // How often the operator was asked whether to withdraw a letter.
   int64_t questions;
   // How often the operator cleared the line.
   int64_t clearings;
+  // How many double feeds the reader sent to the reject bin.
+  int64_t rejected_pairs;
 } Tally;
 
 Tally simulator_tally(void);

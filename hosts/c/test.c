@@ -263,6 +263,19 @@ static void a_loose_sheet_in_an_empty_pocket_stops_the_line(void) {
   }
 }
 
+// The pair may be one letter's pages, or the last of one and the first of the next.
+static void a_double_feed_goes_to_the_reject_bin(void) {
+  for (size_t sheet = 1; sheet < 20; sheet++) {
+    envelopes_LetterSlice letters = simulator_begin(10, 1, 0);
+    simulator_make_alike(2, false);
+    simulator_plan_double_feed(sheet);
+    Totals totals;
+    EXPECT(run_job(7, letters, NULL, &totals));
+    EXPECT(simulator_end() == 10 && totals.mailed == 10 && totals.stops == 0);
+    EXPECT(simulator_tally().rejected_pairs == 1);
+  }
+}
+
 static void a_million_letters_go_out(void) {
   Totals totals = simulate(1000000, 1, 200, 0);
   EXPECT(totals.mailed == 1000000 && totals.reprints > 0 && totals.stops > 0);
@@ -283,6 +296,7 @@ int main(void) {
   no_sheet_that_is_kept_back_goes_out();
   a_skipped_move_stops_the_line();
   a_loose_sheet_in_an_empty_pocket_stops_the_line();
+  a_double_feed_goes_to_the_reject_bin();
   a_million_letters_go_out();
   return 0;
 }
