@@ -1,32 +1,10 @@
 # Notes
 
 ## Open questions
-SPEC.md is a brief, so each of these was decided without the owner.
-
-- **Should a job be refused if its leaflet is as thick as a whole number of sheets?** If the feeder
-  misses such a leaflet, and stray sheets get into the same envelope without the reader or a jam
-  showing it, the gauge reads right. Someone else's page is then mailed, against rule 1. It takes a
-  leaflet within twice the gauge's tolerance of one or more folded sheets. We accept those jobs,
-  since refusing would rule out any leaflet on the letters' own paper. A sensor on the leaflet feeder
-  would close the gap, by reporting each miss as a jam there. A second leaflet can hide a lost page
-  in the same way.
-- **Must a job survive a restart of the C program?** It lives in memory, and the library saves
-  nothing. The same calls always give the same answers, so a caller can log its calls, make them
-  again, and then report a jam of the whole line. Starting the same list afresh would mail its
-  letters again, and the sample controller keeps no such log.
-- **What does a sheet's code hold?** We assume the job, the letter, the printing, and "page 2 of 5".
-  The C program decodes the mark, and reports one that fails its checksum as unreadable. Two copies
-  of a page that bear the same code can't be told apart, and count as one printing. So each job
-  needs an id that no earlier job had.
-- **What does the machine look like?** We assume a reader that can hold or divert a sheet, a
-  gatherer, and a track whose pockets all move together, past one leaflet feeder, a thickness gauge,
-  a sealer and a gate. Envelopes have windows, so there's no printed address to match. It would take
-  more sensors to notice two pockets that trade a sheet, or paper that slips in after the gauge.
-- **Should `doubtful` keep an envelope that may be in the tray?** It drops it at the next move, even
-  if nobody has found it. `reconcile` still names the letter, and the job stays open.
-- **When is a letter mailed?** When the caller confirms that its envelope is in the mail tray. That's
-  final, so a letter that's damaged later needs a new job. One that's found in the tray after
-  `report_not_mailed` can't be confirmed, and goes out twice unless it's taken out or withdrawn.
+- **How should a job survive a restart of the C program?** The owner wants it to, but it doesn't yet.
+  It lives in memory, and the library saves nothing. The same calls always give the same answers, so
+  a caller can log its calls, make them again, and then report a jam of the whole line. Starting the
+  same list afresh would mail its letters again, and the sample controller keeps no such log.
 
 ## Rules that must always hold
 1. An envelope is sealed only with all of one letter's pages, from one printing, and nobody else's.

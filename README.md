@@ -8,6 +8,14 @@ leaflet, seal or divert, orders reprints, and reconciles the job against its mai
       |       station 0                                         |
       +-> reject bin                                            +-> reject bin
 
+The reader can hold or divert a sheet, and the track's pockets all move together. There's one leaflet
+feeder, and the gauge is the only check on what an envelope holds. Envelopes have windows, so there's
+no printed address to match.
+
+A sheet's code holds the job, the letter, the printing, and "page 2 of 5". The C program decodes it,
+and reports one that fails its checksum as unreadable. Two copies of a page that bear the same code
+count as one printing, so each job needs an id that no earlier job had.
+
 ## Try it
 This proves, tests and builds the library, which takes about a minute the first time. It then mails
 a dozen letters on a simulated machine that often goes wrong.
@@ -56,6 +64,10 @@ When `measure` says stop, a pocket has lost paper, or has some that it shouldn't
 Leave a withdrawn or superseded letter for the gate to divert, unless `doubtful` lists it. If it's
 taken out before the gauge, its pocket reads short.
 
+A letter is mailed only once it's confirmed. That's final, so one that's damaged later needs a new
+job. An envelope that turns up in the tray after `report_not_mailed` is an earlier printing, and
+can't be confirmed. The operator has to take it out, or the letter goes out twice.
+
 The library puts no limit on reprints, and only a person should withdraw a letter. Before a letter's
 ninth printing, and after each further eight, the controller waits for the operator to choose:
 withdraw it, or try again. Printings that were lost to a jam or a stop count too.
@@ -72,8 +84,8 @@ never run. You may see some of them headed "not proved":
   `every pub method`. That label is wrong. They're proved for each call, and if one can't be, the
   release fails. `stet prove --list-claims` shows them among those that are proved.
 
-A job lives in memory, and doesn't survive a restart. [NOTES.md](NOTES.md) has that and the other
-open questions.
+A job lives in memory, and doesn't yet survive a restart. [NOTES.md](NOTES.md) has more on that, and
+the rest of the rules.
 
 ## What's proved
 These hold within one job, for any order of calls, with any codes and readings, on any layout and
@@ -136,14 +148,16 @@ The gauge only sees a total, so someone else's page can still be mailed if:
 - Stray sheets hide a missing leaflet. It's proved that they'd have to match its thickness to within
   twice the tolerance.
 
-A second leaflet can likewise hide a lost page. [NOTES.md](NOTES.md) has the open questions on these.
+A second leaflet can likewise hide a lost page. A job is accepted even if its leaflet is as thick as
+a whole number of sheets, and the machine has no other sensor that would notice any of these.
 
 `doubtful` isn't the whole picture in two cases. Once the count of moves has gone wrong, its stations
-may be wrong too. And an envelope that was sent to the tray leaves the list at the next move, even if
-nobody has found it. `reconcile` still names that letter.
+may be wrong too. And it lists only what's on the line, so an envelope that was sent to the tray
+leaves the list at the next move, even if nobody has found it. `reconcile` still names that letter.
 
 ## What's only tested
-- That a whole job gets done. Each step of a sound letter is proved, but not that a run of them ends.
+- That a whole job gets done, and with no stop or reprint if nothing goes wrong. Each step of a sound
+  letter is proved, but not a run of them.
 - When a sheet that's diverted costs its own letter a reprint at once, as a double feed or a gap in
   the pages does, and that a duplicate leaves the letter in the gatherer alone.
 - The reasons given for diverting or refusing, the order of reprints, and `look_up`.
@@ -153,9 +167,12 @@ nobody has found it. `reconcile` still names that letter.
 
 tests/paper.tests runs whole jobs on a model with real sheets and many faults, on machines of many
 layouts and papers, and opens each envelope. Its gatherer may keep sheets back, but it has none of
-the faults above that the gauge would miss. test/hosts.sh runs the demo and the C tests on a release. They jam each step of a job at each
-sensor and each pair of sensors. They also run a job of a million letters, which took about a second
-and 230 MB with its simulator.
+the faults above that the gauge would miss.
+
+test/hosts.sh runs the demo and the C tests on a release. They jam each step of a job at each sensor
+and each pair of sensors. They skip a move, drop a loose sheet under the gauge and stick two sheets
+together at each point of a job, and have the gatherer keep sheets back. They also run a job of a
+million letters, which took about a second and 260 MB with its simulator.
 
 ## What's checked at run time
 No reading can make a call panic. Three assumptions are checked at run time: that no letter is
