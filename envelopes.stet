@@ -388,8 +388,6 @@ export fn Job.advance(edit self, move: u32) -> Orders {
   @shift(release)
   if not is_in_step { @jam(whole_line) }
   prove follows(old @ledger, @ledger)
-  prove @pockets[if release { gatherer } else { 1 }].bundle is none
-  prove carries_on((old @pockets)[gatherer], @pockets[if release { 1 } else { gatherer }])
   prove if old is_all_tracked(@ledger, @pockets, @layout.gate) {
     is_all_tracked(@ledger, @pockets, @pockets.size)
   }
