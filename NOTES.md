@@ -1,10 +1,12 @@
 # Notes
 
 ## Open questions
-- **How should a job survive a restart of the C program?** The owner wants it to, but it doesn't yet.
-  It lives in memory, and the library saves nothing. The same calls always give the same answers, so
-  a caller can log its calls, make them again, and then report a jam of the whole line. Starting the
-  same list afresh would mail its letters again, and the sample controller keeps no such log.
+- **Should a changed byte in a part that was also cut short be refused?** A record that stops partway
+  through a part restores, and one with a changed byte never does. Both can't hold inside the cut
+  part, since its checksum went with its end. That part is dropped, and nothing in it is used.
+- **May the tray be emptied while a job runs?** A confirmation isn't stored until the next part, so
+  after a restart the operator may be asked for a letter that went out long before. If it has been
+  carried off and they say that it isn't there, it goes out twice. README.md says to check those too.
 
 ## Rules that must always hold
 1. An envelope is sealed only with all of one letter's pages, from one printing, and nobody else's.
@@ -17,6 +19,11 @@
    gets a new order to be sealed or mailed.
 8. A job in which nothing goes wrong never stops, and reprints nothing.
 9. No letter is withdrawn unless a person chose it.
+10. Wherever the power fails, and however often, nobody is sent a letter twice or a withdrawn one, no
+    letter is forgotten, and once a reprint has gone to the printer or been promised to an operator,
+    the earlier printing stays diverted.
+11. A record with a changed byte never gives a job.
+12. A job that's never restarted gets the same answers whether or not its record is kept.
 
 ## Other rules
 - A letter's pages have to arrive in rising order. Letters may arrive in any order.
@@ -38,3 +45,10 @@
 - A list that repeats an id or has a letter of no pages is refused. An empty list is accepted.
 - A machine is refused unless its stations are in order, its sheets have a thickness, and its
   tolerance is under half of a folded sheet, and under half of a leaflet if the job has any.
+- The first part of a record may be asked for at any time, and has all that has happened by then.
+- Every call for the next part gives one that has to be stored, even if nothing has happened.
+- Bytes that can't be the start of a record, or of its next part, are damage, however few they are.
+- A list with the same letters in another order is another list.
+- The controller refuses a record that has another job's id, as it does one for another list.
+- An operator's choice to withdraw a letter or try it again is asked for again if the power fails
+  before it's stored.
