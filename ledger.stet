@@ -1,6 +1,7 @@
 // The mailing list, and what has become of each letter on it.
 
 import ./rules { is_at, is_good_list, is_reordered }
+import ./snapshot { Changes, Snapshot }
 
 // One line of the mailing list. Each page is one sheet of paper.
 pub data Letter { id: u64, pages: u16, has_leaflet: Bool }
@@ -46,7 +47,13 @@ pub type Ledger {
   pub readonly entries: Map<u64, Entry>,
   // The letters whose reprint orders haven't been taken. Some may since have been withdrawn.
   reprints: List<u64> = [],
+  // The letters whose entries have changed since `take_changes`. Until its first call they all
+  // count as changed, so a job whose record isn't kept has nothing to note.
+  changed: Set<u64>? = none,
+  // How many of `reprints` were already there at that call.
+  saved_reprints: Size = 0,
 }
+  claim @saved_reprints <= @reprints.size
   claim every id, entry in @entries { entry.letter.id == id and entry.letter.pages >= 1 }
   // No reprint order is lost.
   claim every id, entry in @entries {
@@ -78,6 +85,44 @@ pub fn Ledger.new(job: u64, letters: [Letter]) -> Ledger fails BadList {
   Ledger { job, entries }
 }
 
+// Makes a ledger that carries on from a snapshot, unless no ledger could have been in that state.
+pub fn Ledger.from_snapshot(job: u64, take snapshot: Snapshot) -> Ledger? {
+  Snapshot { entries, reprints } = take snapshot
+  ordered = Set.of(reprints)
+  for id, entry in entries {
+    if entry.letter.id != id or entry.letter.pages == 0 { return none }
+
+    // There has to be a number for its next printing.
+    if not 1 <= entry.printing < Int.max_value() { return none }
+    if entry.stage is :to_reprint and not ordered.has(id) { return none }
+  }
+
+  saved_reprints = reprints.size
+  Ledger { job, entries, reprints, changed: Set(), saved_reprints }
+}
+
+// Returns what has changed since the last call. The first call gives every entry.
+pub fn Ledger.take_changes(edit self) -> Changes {
+  changes = Changes {
+    entries: if @changed is some(ids) {
+      ids.filter_map(id => @entries.get(id))
+    } else {
+      @entries.values()
+    },
+    kept_reprints: @saved_reprints,
+    new_reprints: copy @reprints[@saved_reprints..],
+  }
+
+  // It's a new set, since clearing one takes as long as it ever was large.
+  @changed = Set()
+  @saved_reprints = @reprints.size
+  changes
+}
+
+fn note_change(edit changed: Set<u64>?, id: u64) {
+  if edit changed is some(ids) { ids.add(id) }
+}
+
 // Returns the letter's entry if `piece` is its current printing.
 pub fn Ledger.current(self, piece: Piece) -> Entry? {
   entry = try @entries.get(piece.letter)
@@ -95,6 +140,7 @@ pub fn Ledger.put_on_line(edit self, piece: Piece) {
   proved require @current(piece) is some(entry) and entry.stage is :awaited | :on_line
 
   @entries[piece.letter].stage = :on_line
+  note_change(edit @changed, piece.letter)
 }
 
 // Records that the gate has been told to mail `piece`.
@@ -102,11 +148,13 @@ pub fn Ledger.send(edit self, piece: Piece) {
   proved require @on_line(piece) is not none
 
   @entries[piece.letter].stage = :sent
+  note_change(edit @changed, piece.letter)
 }
 
 pub fn Ledger.confirm_mailed(edit self, piece: Piece) fails Refusal {
   _ = @sent_entry(piece)
   @entries[piece.letter].stage = :mailed
+  note_change(edit @changed, piece.letter)
 }
 
 pub fn Ledger.report_not_mailed(edit self, piece: Piece) fails Refusal {
@@ -143,6 +191,7 @@ fn Ledger.supersede(edit self, entry: Entry) {
   printing = entry.printing.checked_add(1) else panic("no letter is printed 2^63 times")
   @reprints.push(entry.letter.id)
   @entries[entry.letter.id] = Entry { ..entry, printing, stage: :to_reprint }
+  note_change(edit @changed, entry.letter.id)
 }
 
 pub fn Ledger.withdraw(edit self, id: u64) fails Refusal {
@@ -151,6 +200,8 @@ pub fn Ledger.withdraw(edit self, id: u64) fails Refusal {
     :awaited | :on_line | :to_reprint | :withdrawn => entry.stage = :withdrawn
     :sent | :mailed => fail :wrong_stage(entry.stage)
   }
+
+  note_change(edit @changed, id)
 }
 
 // Hands over the waiting reprint orders, oldest first. Their sheets are expected from now on.
@@ -189,11 +240,13 @@ pub fn Ledger.take_reprints(edit self) -> List<Piece> {
 
     if edit @entries.get(id) is some(entry) and entry.stage is :to_reprint {
       entry.stage = :awaited
+      note_change(edit @changed, id)
       orders.push(Piece { job: @job, letter: id, printing: entry.printing })
     }
   }
 
   @reprints.clear()
+  @saved_reprints = 0
   orders
 }
 

@@ -33,3 +33,75 @@ test "a letter that isn't on the list can't be reprinted or withdrawn" {
   expect ledger.reprint(30) fails :unknown_letter
   expect ledger.withdraw(30) fails :unknown_letter
 }
+
+type LetterId = Int where 0 <= it <= 3
+
+type Step =
+  | gather
+  | send
+  | confirm
+  | miss
+  | reprint
+  | withdraw
+  | hand_over
+  | end_feed
+  | save
+  | restore
+
+fn Ledger.try_step(edit self, step: Step, id: u64) {
+  entry = @entries[id]
+  current = piece(id, entry.printing)
+  match step {
+    :gather => if entry.stage is :awaited { @put_on_line(current) }
+    :send => if entry.stage is :on_line { @send(current) }
+    :confirm => @confirm_mailed(current) catch _ {}
+    :miss => @report_not_mailed(current) catch _ {}
+    :reprint => @reprint(id) catch _ {}
+    :withdraw => @withdraw(id) catch _ {}
+    :hand_over => _ = @take_reprints()
+    :end_feed => @spoil_awaited()
+    :save | :restore => {}
+  }
+}
+
+test "a ledger's changes bring a snapshot up to date" (steps: List<(Step, LetterId)>) {
+  var ledger = Ledger.new(7, [letter(2), letter(0), letter(3), letter(1)]), snapshot = Snapshot {}
+  for (step, id) in steps + [(Step.save, 0)] {
+    ledger.try_step(step, u64(id))
+    if step is not :save | :restore { continue }
+    snapshot.apply(ledger.take_changes())
+    expect snapshot.entries.values() == ledger.entries.values()
+    expect snapshot.reprints == ledger.reprints
+    if step is :restore {
+      ledger = Ledger.from_snapshot(7, snapshot) else panic("it was refused")
+    }
+  }
+}
+
+test "changes don't repeat the entries or the orders that were given before" {
+  var ledger = two_letters()
+  ledger.reprint(10)
+  expect ledger.take_changes().entries.size == 2
+  expect ledger.take_changes() == Changes { entries: [], kept_reprints: 1, new_reprints: [] }
+
+  ledger.reprint(20)
+  reordered = Entry { letter: letter(20), printing: 2, stage: :to_reprint }
+  expect ledger.take_changes()
+    == Changes { entries: [reordered], kept_reprints: 1, new_reprints: [20] }
+}
+
+test "a snapshot that no ledger could have left is refused" {
+  sound = Entry { letter: letter(10), printing: 1, stage: :on_line }
+  entry = each(
+    sound,
+    Entry { ..sound, letter: letter(20) },
+    Entry { ..sound, letter: letter(10, 0) },
+    Entry { ..sound, printing: 0 },
+    Entry { ..sound, printing: Int.max_value() },
+    Entry { ..sound, stage: :to_reprint },
+  )
+
+  var snapshot = Snapshot {}
+  snapshot.entries[10] = entry
+  expect (Ledger.from_snapshot(7, snapshot) is not none) == (entry == sound)
+}
