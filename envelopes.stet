@@ -4,10 +4,12 @@
 // A panic would lose the job's record of what has been mailed.
 must only panic explicitly
 
+import ./frames { BadRecord }
 import ./ledger { BadList, Entry, Ledger, Letter, Piece, Reconciliation, Refusal }
 import ./machine { BadMachine, Layout, Paper }
 import ./pocket { Pocket, Sheet }
 import ./reasons { Reason }
+import ./record { Saved }
 import ./rules {
   carries_on, could_read, follows, is_account_of, is_all_tracked, is_at, is_current, is_due_out,
   is_empty, is_good_list, is_kept, is_live, is_near, is_next, is_only_change, is_reordered,
@@ -69,6 +71,12 @@ pub type CantClose =
   // There may be paper in the machine, which could get into the next job's envelopes.
   | line_not_clear
 
+pub data Restored {
+  job: Job,
+  // How many bytes the record's whole parts take up. Cut it to that size before adding to it.
+  size_to_keep: Size,
+}
+
 // One run of a mailing list through one machine.
 pub type Job {
   layout: Layout,
@@ -80,6 +88,8 @@ pub type Job {
   pub readonly last_move: u32? = none,
   is_jammed: Bool = false,
   was_closed: Bool = false,
+  // What ties the next part of its record to the last.
+  link: u64 = frames.first_link,
 }
   claim @layout.is_in_order() and @pockets.size == @layout.gate + 1
   claim @paper.can_detect(@paper.folded_sheet)
@@ -726,7 +736,7 @@ export fn Job.end_of_feed(edit self) {
     }
   }
 
-  @ledger.spoil_awaited()
+  @ledger.spoil_all(:awaited)
   pocket = @pockets[gatherer]
   if pocket.bundle is some(bundle) and not pocket.is_complete(@ledger) {
     @ledger.spoil(bundle.piece)
@@ -773,4 +783,37 @@ export fn Job.is_closed(self) -> Bool {
   }
 
   @was_closed
+}
+
+// Gives the next part of the job's record. Each is given once, and has to be added to the record's
+// end. Store one, and wait until it's safe, before you print anything, open the gate to the tray,
+// or tell an operator that a withdrawal, a reprint or the close is done.
+export fn Job.next_part(edit self) -> List<u8> {
+  frames.wrap(record.next_body(edit @ledger, @layout, @paper, @was_closed), edit @link)
+}
+
+// Makes a job from its record, as it was at the last whole part. The letters that were on the line
+// are reprinted, and each that the gate was told to mail waits for `confirm_mailed` or
+// `report_not_mailed`. Unless it was closed, the job is stopped as after a jam of the whole line,
+// though `doubtful` lists nothing.
+export fn Job.restore(stored: [u8]) -> Restored fails BadRecord {
+  whole = frames.split(stored)
+  job = Job.from_saved(record.read(whole.bodies), whole.next_link) else fail :damaged
+  Restored { job, size_to_keep: whole.size }
+}
+
+// Returns none if no job could have been in that state. A checksum doesn't rule that out, since
+// anyone can work one out.
+fn Job.from_saved(take saved: Saved, link: u64) -> Job? {
+  Saved { job, layout, paper, snapshot, is_closed } = take saved
+  var ledger = try Ledger.from_snapshot(job, snapshot)
+  uses_leaflets = ledger.entries.any((_, entry) => entry.letter.has_leaflet)
+  machine.check(layout, paper, uses_leaflets) catch _ { return none }
+  if is_closed and ledger.entries.any((_, entry) => entry.stage is not :mailed | :withdrawn) {
+    return none
+  }
+
+  ledger.spoil_all(:on_line)
+  pockets = List.filled(Int(layout.gate) + 1, Pocket { is_doubtful: not is_closed })
+  Job { layout, paper, ledger, pockets, is_jammed: not is_closed, was_closed: is_closed, link }
 }

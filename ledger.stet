@@ -49,7 +49,7 @@ pub type Ledger {
   reprints: List<u64> = [],
   // The letters whose entries have changed since `take_changes`. Until its first call they all
   // count as changed, so a job whose record isn't kept has nothing to note.
-  changed: Set<u64>? = none,
+  pub readonly changed: Set<u64>? = none,
   // How many of `reprints` were already there at that call.
   saved_reprints: Size = 0,
 }
@@ -254,15 +254,17 @@ spec fn handed_over(entry: Entry) -> Entry {
   if entry.stage is :to_reprint { Entry { ..entry, stage: :awaited } } else { entry }
 }
 
-// Orders a reprint of each letter that's expected at the reader.
-pub fn Ledger.spoil_awaited(edit self) {
+// Orders a reprint of each letter that's at `stage`, in the list's order.
+pub fn Ledger.spoil_all(edit self, stage: Stage) {
+  proved require stage is :awaited | :on_line
+
   claim @job == old @job and @entries.keys() == (old @entries).keys()
   claim every id, was in old @entries {
     @entries.get(id) is some(now)
-      and if was.stage is :awaited { is_reordered(was, now) } else { now == was }
+      and if was.stage == stage { is_reordered(was, now) } else { now == was }
   }
 
-  pieces = @awaited()
+  pieces = @pieces_at(stage)
   for at, piece in pieces {
     invariant @job == old @job and @entries.keys() == (old @entries).keys()
     invariant every id, was in old @entries {
@@ -278,12 +280,12 @@ pub fn Ledger.spoil_awaited(edit self) {
   }
 }
 
-// Returns the printings that are expected at the reader, in the list's order.
-fn Ledger.awaited(self) -> List<Piece> {
-  claim every piece: Piece { result.has(piece) == is_at(self, piece, :awaited) }
+// Returns the printings that are at `stage`, in the list's order.
+fn Ledger.pieces_at(self, stage: Stage) -> List<Piece> {
+  claim every piece: Piece { result.has(piece) == is_at(self, piece, stage) }
 
   @entries.filter_map((id, entry) => {
-    if entry.stage is :awaited {
+    if entry.stage == stage {
       Piece { job: @job, letter: id, printing: entry.printing }
     } else {
       none

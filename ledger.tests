@@ -59,7 +59,7 @@ fn Ledger.try_step(edit self, step: Step, id: u64) {
     :reprint => @reprint(id) catch _ {}
     :withdraw => @withdraw(id) catch _ {}
     :hand_over => _ = @take_reprints()
-    :end_feed => @spoil_awaited()
+    :end_feed => @spoil_all(:awaited)
     :save | :restore => {}
   }
 }
