@@ -38,7 +38,17 @@ type Room {
   // The latest printing that was ordered of each letter.
   printings: List<Int>,
   withdrawn: Set<u64> = Set(),
+  // The printings that an operator has been told are replaced.
+  replaced: Set<Piece> = Set(),
+  keeps_record: Bool = false,
+  record: List<u8> = [],
+  // The job as it was at the record's last whole part.
+  stored_job: Job? = none,
+  // The power fails at one chance in this many, or never if it's 0.
+  power_odds: Int = 0,
 }
+
+type PowerFailure {}
 
 fn Room.new(
   seed: u64,
@@ -95,6 +105,52 @@ fn Room.goes_wrong(edit self) -> Bool { @odds > 0 and @rng.below(@odds) == 0 }
 // model leaves these out if its gatherer keeps sheets back.
 fn Room.fools_gauge(edit self) -> Bool { @keep_back_odds == 0 and @goes_wrong() }
 
+fn Room.loses_power(edit self) -> Bool { @power_odds > 0 and @rng.below(@power_odds) == 0 }
+
+fn Room.risk_power(edit self) {
+  if @loses_power() { fail PowerFailure {} }
+}
+
+// The power may fail with any amount of the part on the disk, short of all of it.
+fn Room.store(edit self) {
+  if not @keeps_record { return }
+  part = @job.next_part()
+  if @loses_power() {
+    @record.extend(part[..@rng.below(part.size)])
+    fail PowerFailure {}
+  }
+
+  @record.extend(part)
+  @stored_job = @job
+}
+
+// Works out from the ticket what a restart should leave of each letter, and what it should order.
+fn expect_restored(take restored: Job, take stored: Job, letters: [Letter]) {
+  for letter in letters {
+    if stored.look_up(letter.id)?.stage == :on_line { stored.reprint(letter.id) }
+    expect restored.look_up(letter.id) == stored.look_up(letter.id)
+  }
+
+  expect restored.take_reprints() == stored.take_reprints()
+}
+
+// Carries on after a power failure, which shakes the paper about and upsets the count of moves.
+fn Room.restart(edit self) {
+  restored = Job.restore(@record)
+  expect_restored(restored.job, @stored_job else panic("a part was stored"), @letters)
+  @record.truncate(restored.size_to_keep)
+  @job = restored.job
+  @moves = u32(@rng.below(100))
+  @shake(0, Int(@layout.gate))
+  for entry in @job.reconcile().outstanding {
+    if entry.stage is not :sent { continue }
+    piece = Piece { job: job_id, letter: entry.letter.id, printing: entry.printing }
+    if @tray.has(piece) { @job.confirm_mailed(piece) } else { @job.report_not_mailed(piece) }
+  }
+
+  @job.resume()
+}
+
 // What a sensor that may be out by `error` reads.
 fn Room.reading(edit self, actual: Int, error: Int) -> u32 {
   u32(max(actual - error + @rng.below(2 * error + 1), 0))
@@ -114,9 +170,16 @@ fn Room.print(edit self, piece: Piece) {
 }
 
 fn Room.print_reprints(edit self) {
-  for piece in @job.take_reprints() {
+  pieces = @job.take_reprints()
+  if pieces.is_empty() { return }
+  @store()
+  for piece in pieces {
     expect piece.printing == @printings[Int(piece.letter)] + 1 and not @withdrawn.has(piece.letter)
     @printings[Int(piece.letter)] = piece.printing
+  }
+
+  for piece in pieces {
+    @risk_power()
     @print(piece)
   }
 }
@@ -175,11 +238,14 @@ fn Room.obey(edit self, orders: Orders) {
 
   :mail(piece) = orders.gate else return
   expect @inspect(@stations[@layout.gate]) == piece and @stations[@layout.gate].is_sealed
+  @store()
+  @risk_power()
   if @goes_wrong() {
     @job.report_not_mailed(piece)
   } else {
     @stations[@layout.gate] = Envelope {}
     @tray.push(piece)
+    @risk_power()
     @job.confirm_mailed(piece)
   }
 }
@@ -190,7 +256,7 @@ fn Room.inspect(self, envelope: Envelope) -> Piece {
   expect envelope.sheets == @sheets_of(piece)
   expect envelope.leaflets == if @letters[Int(piece.letter)].has_leaflet { 1 } else { 0 }
   expect piece.printing == @printings[Int(piece.letter)] and not @withdrawn.has(piece.letter)
-  expect not envelope.was_in_jam
+  expect not envelope.was_in_jam and not @replaced.has(piece)
   piece
 }
 
@@ -210,18 +276,19 @@ fn Room.hides_missed_leaflet(self, envelope: Envelope) -> Bool {
   envelope.missed_leaflet and difference.abs() <= 2 * @paper.tolerance
 }
 
-// Trades sheets between the pockets around a station, which the gauge couldn't notice.
-fn Room.jam(edit self) {
-  station = @rng.below(@stations.size)
-  first = max(station - @layout.jam_reach, 0)
-  last = min(station + @layout.jam_reach, Int(@layout.gate))
+// Trades sheets between the pockets of some stations, which the gauge couldn't notice.
+fn Room.shake(edit self, first: Int, last: Int) {
   for at in first..=last {
     @stations[at].was_in_jam = true
     if @stations[at].sheets.pop() is some(sheet) {
       @stations[first + @rng.below(last - first + 1)].sheets.push(sheet)
     }
   }
+}
 
+fn Room.jam(edit self) {
+  station = @rng.below(@stations.size)
+  @shake(max(station - @layout.jam_reach, 0), min(station + @layout.jam_reach, Int(@layout.gate)))
   @job.jam(if @goes_wrong() { whole_line } else { station })
   if @goes_wrong() { @move() }
   @job.resume()
@@ -232,9 +299,14 @@ fn Room.meddle(edit self) {
   letter = u64(@rng.below(@letters.size))
   is_in_tray = @tray.any(piece => piece.letter == letter)
   match @rng.below(4) {
-    0 => if not is_in_tray and not @withdrawn.has(letter) { @job.reprint(letter) }
+    0 => if not is_in_tray and not @withdrawn.has(letter) {
+      @job.reprint(letter)
+      @store()
+      @replaced.add(Piece { job: job_id, letter, printing: @printings[Int(letter)] })
+    }
     1 => if not is_in_tray {
       @job.withdraw(letter)
+      @store()
       @withdrawn.add(letter)
     }
     2 => @feeder = replace(edit @reject_bin, []) + @feeder
@@ -246,14 +318,19 @@ fn Room.meddle(edit self) {
   }
 }
 
+fn Room.cycle(edit self) {
+  for _ in 0..=@rng.below(3) { @feed() }
+  @move()
+  if @fools_gauge() { @jam() }
+  if @goes_wrong() { @meddle() }
+  @risk_power()
+  if @feeder.is_empty() { @job.end_of_feed() }
+  @print_reprints()
+}
+
 fn Room.run(edit self, cycles: Int) {
   for _ in 0..cycles {
-    for _ in 0..=@rng.below(3) { @feed() }
-    @move()
-    if @fools_gauge() { @jam() }
-    if @goes_wrong() { @meddle() }
-    if @feeder.is_empty() { @job.end_of_feed() }
-    @print_reprints()
+    @cycle() catch PowerFailure(_) { @restart() }
   }
 }
 
@@ -261,6 +338,7 @@ fn Room.run(edit self, cycles: Int) {
 fn Room.finish(edit self) {
   @odds = 0
   @keep_back_odds = 0
+  @power_odds = 0
   for _ in 0..1000 {
     @run(1)
     if @job.reconcile().outstanding.is_empty() and @job.is_line_clear() { break }
@@ -294,6 +372,31 @@ test "a sheet that the gatherer keeps back never goes out with another letter" (
   room.keep_back_odds = each(1, 2, 5)
   room.run(80)
   room.finish()
+}
+
+test "wherever the power fails, each letter that's wanted is mailed once, whole and alone" (
+  seed: u64,
+  count: LetterCount,
+  odds: Odds,
+) {
+  var room = each(Room.new(seed, count, odds), Room.of_any_machine(seed, count, odds))
+  room.keeps_record = true
+  room.store()
+  room.power_odds = each(5, 20, 80)
+  room.run(120)
+  room.finish()
+}
+
+test "keeping the record changes no answer" (seed: u64, count: LetterCount, odds: Odds) {
+  var plain = Room.of_any_machine(seed, count, odds)
+  var recorded = Room { ..plain, keeps_record: true }
+  for _ in 0..80 {
+    plain.run(1)
+    recorded.run(1)
+    expect recorded.job.reconcile() == plain.job.reconcile() and recorded.stations == plain.stations
+  }
+
+  expect recorded.tray == plain.tray and recorded.reject_bin == plain.reject_bin
 }
 
 test "nothing is reprinted or diverted if nothing goes wrong" (seed: u64, count: LetterCount) {
