@@ -77,6 +77,9 @@ pub data Restored {
   size_to_keep: Size,
 }
 
+// What a job was made with that isn't what the caller has now.
+pub type Mismatch = other_id | other_list | other_stations | other_paper
+
 // One run of a mailing list through one machine.
 pub type Job {
   layout: Layout,
@@ -816,4 +819,20 @@ fn Job.from_saved(take saved: Saved, link: u64) -> Job? {
   ledger.spoil_all(:on_line)
   pockets = List.filled(Int(layout.gate) + 1, Pocket { is_doubtful: not is_closed })
   Job { layout, paper, ledger, pockets, is_jammed: not is_closed, was_closed: is_closed, link }
+}
+
+// Returns the first of these that isn't what the job was begun with, or none if they all are. Ask
+// before you carry on with a job that was restored.
+export fn Job.mismatch(
+  self,
+  id: u64,
+  letters: [Letter],
+  layout: Layout,
+  paper: Paper,
+) -> Mismatch? {
+  if id != @ledger.job { return :other_id }
+  if @ledger.entries.map((_, entry) => entry.letter) != letters { return :other_list }
+  if layout != @layout { return :other_stations }
+  if paper != @paper { return :other_paper }
+  none
 }

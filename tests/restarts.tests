@@ -1,5 +1,6 @@
 import ../envelopes { Diversion, Job, whole_line }
-import ../ledger { Reconciliation }
+import ../ledger { Letter, Reconciliation }
+import ../machine { Layout, Paper }
 import ./runs { Run, layout, up_to_third_letter }
 import ./samples { idle, paper, piece }
 
@@ -131,4 +132,23 @@ test "a job whose close wasn't stored has to empty the line again, even with no 
   run.restart()
   expect not run.job.is_closed()
   expect run.job.close() fails :line_not_clear
+}
+
+test "a restored job says what differs from the way that it was begun" {
+  job = restarted_at_third_letter().job
+  letters = runs.one_page_letters(10)
+  expect job.mismatch(7, letters, layout, paper) is none
+  expect job.mismatch(8, letters, layout, paper) == :other_id
+  expect job.mismatch(7, letters, Layout { ..layout, jam_reach: 2 }, paper) == :other_stations
+  expect job.mismatch(7, letters, layout, Paper { ..paper, leaflet: 451 }) == :other_paper
+
+  other: List<Letter> = each(
+    runs.one_page_letters(9),
+    runs.one_page_letters(11),
+    letters.reversed(),
+    letters.map(letter => Letter { ..letter, pages: if letter.id == 4 { 2 } else { 1 } }),
+    letters.map(letter => Letter { ..letter, has_leaflet: letter.id == 10 }),
+  )
+
+  expect job.mismatch(7, other, layout, paper) == :other_list
 }
