@@ -14,8 +14,8 @@ awk '
 ' dist/c/envelopes.h
 
 build() {
-  cc -O2 -Wall -Wextra -Werror -iquote dist/c "hosts/c/$1.c" hosts/c/controller.c hosts/c/simulator.c \
-    dist/c/libenvelopes.a -pthread -o "dist/$1"
+  cc -O2 -Wall -Wextra -Werror -iquote dist/c "hosts/c/$1.c" hosts/c/controller.c hosts/c/disk.c \
+    hosts/c/simulator.c hosts/c/simulated_disk.c dist/c/libenvelopes.a -pthread -o "dist/$1"
 }
 
 build demo
@@ -24,3 +24,6 @@ grep '^closed: 12 mailed, 0 withdrawn' dist/demo.log
 
 build test
 dist/test
+
+build restart_test
+dist/restart_test

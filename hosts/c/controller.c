@@ -1,15 +1,19 @@
 // Runs the machine for one job. It reports what the sensors see, and does what the library says.
 #include "controller.h"
 
+#include <errno.h>
 #include <inttypes.h>
 #include <stdarg.h>
 #include <stdlib.h>
+#include <string.h>
+#include "disk.h"
 #include "machine.h"
 
 // The library would go on reprinting forever, so a person is asked each time a letter has failed this often.
 enum { PRINTINGS_PER_TRY = 8 };
 
 typedef struct {
+  uint64_t id;
   envelopes_Job job;
   FILE *log;
   Totals totals;
@@ -34,6 +38,21 @@ __attribute__((format(printf, 2, 3))) static void say(const Run *run, const char
   va_start(arguments, format);
   vfprintf(run->log, format, arguments);
   va_end(arguments);
+}
+
+// Says why the job can't go on, even if there's no log, and returns false.
+static bool give_up(const Run *run, const char *what, const char *why) {
+  fprintf(run->log ? run->log : stderr, "the record of job %" PRIu64 " %s: %s\n", run->id, what, why);
+  return false;
+}
+
+// Makes all that has happened safe. If it can't, the machine mustn't take another step, so each
+// function that calls this returns false too.
+static bool store(Run *run) {
+  envelopes_U8List part = envelopes_Job_next_part(&run->job);
+  bool is_safe = disk_add(run->id, part.data, part.size) || give_up(run, "can't be stored", strerror(errno));
+  envelopes_drop_U8List(&part);
+  return is_safe;
 }
 
 // The controller only asks for what the library has just made possible, so a refusal is its own bug.
@@ -99,8 +118,8 @@ static void feed(Run *run) {
   envelopes_Job_end_of_feed(&run->job);
 }
 
-static void mail(Run *run, envelopes_Piece piece) {
-  if (!is_in_doubt(run, machine_layout.gate) && (machine_mail() || operator_finds_in_tray(piece))) {
+static void settle(Run *run, envelopes_Piece piece, bool is_in_tray) {
+  if (is_in_tray) {
     say(run, "mail letter %" PRIu64 ", printing %" PRId64 "\n", piece.letter, piece.printing);
     insist(envelopes_Job_confirm_mailed(&run->job, &piece));
   } else {
@@ -109,19 +128,26 @@ static void mail(Run *run, envelopes_Piece piece) {
   }
 }
 
+static bool mail(Run *run, envelopes_Piece piece) {
+  if (!store(run)) return false;
+  settle(run, piece, !is_in_doubt(run, machine_layout.gate) && (machine_mail() || operator_finds_in_tray(piece)));
+  return true;
+}
+
 // One order may jam the machine, and disturb an envelope that's still to be sealed or mailed.
-static void obey(Run *run, envelopes_Orders orders) {
+static bool obey(Run *run, envelopes_Orders orders) {
   if (orders.release) machine_release();
   clear_jams(run);
   if (orders.add_leaflet) machine_add_leaflet();
   clear_jams(run);
   if (orders.seal && !is_in_doubt(run, machine_layout.sealer)) machine_seal();
   clear_jams(run);
-  if (orders.gate.kind == envelopes_GateOrder_mail) mail(run, orders.gate.mail);
+  if (orders.gate.kind == envelopes_GateOrder_mail && !mail(run, orders.gate.mail)) return false;
   clear_jams(run);
+  return true;
 }
 
-static void move_track(Run *run) {
+static bool move_track(Run *run) {
   uint32_t move = machine_move();
   // Nobody can say which pockets a jam caught while they were moving. It's reported before the move,
   // so that the library stops the line and doubts them all.
@@ -136,7 +162,7 @@ static void move_track(Run *run) {
     if (!has_jammed) say(run, "stop: the track is out of step\n");
     recover(run);
   } else {
-    obey(run, orders);
+    if (!obey(run, orders)) return false;
     if (envelopes_Job_measure(&run->job, machine_read_gauge()) == envelopes_GaugeOrder_stop) {
       // A sheet that's left in the gatherer could go out with a later letter.
       say(run, "stop at the gauge: look for a loose sheet, and empty the gatherer\n");
@@ -145,23 +171,35 @@ static void move_track(Run *run) {
     }
   }
   clear_jams(run);
+  return true;
 }
 
-static void print_reprints(Run *run) {
+static bool print_reprints(Run *run) {
   envelopes_PieceList orders = envelopes_Job_take_reprints(&run->job);
+  // Every question comes before the orders are stored. Otherwise a restart would take a printing
+  // that nobody had agreed to as lost, and go on to the next without asking.
   for (size_t i = 0; i < orders.size; i++) {
     envelopes_Piece piece = orders.data[i];
     int64_t failed = piece.printing - 1;
     if (failed % PRINTINGS_PER_TRY == 0 && operator_withdraws(piece.letter, failed)) {
-      say(run, "withdraw letter %" PRIu64 ", to be mailed by hand\n", piece.letter);
       insist(envelopes_Job_withdraw(&run->job, piece.letter));
+    }
+  }
+
+  bool is_safe = orders.size == 0 || store(run);
+  for (size_t i = 0; is_safe && i < orders.size; i++) {
+    envelopes_Piece piece = orders.data[i];
+    envelopes_Entry entry = envelopes_Job_look_up(&run->job, piece.letter).value;
+    if (entry.stage == envelopes_Stage_withdrawn) {
+      say(run, "withdraw letter %" PRIu64 ", to be mailed by hand\n", piece.letter);
     } else {
       say(run, "reprint letter %" PRIu64 "\n", piece.letter);
-      machine_print(piece, envelopes_Job_look_up(&run->job, piece.letter).value.letter.pages);
+      machine_print(piece, entry.letter.pages);
       run->totals.reprints++;
     }
   }
   envelopes_drop_PieceList(&orders);
+  return is_safe;
 }
 
 static bool try_to_close(Run *run) {
@@ -176,22 +214,34 @@ static bool try_to_close(Run *run) {
   return true;
 }
 
+static bool run_to_close(Run *run) {
+  while (!try_to_close(run)) {
+    feed(run);
+    if (!move_track(run) || !print_reprints(run)) return false;
+  }
+  return store(run);
+}
+
+static bool keep(const Run *run, size_t size) {
+  return disk_keep(run->id, size) || give_up(run, "can't be stored", strerror(errno));
+}
+
+static bool begin_afresh(Run *run, envelopes_LetterSlice letters) {
+  if (!keep(run, 0) || !store(run)) return false;
+  for (size_t i = 0; i < letters.size; i++) {
+    envelopes_Letter letter = letters.data[i];
+    machine_print((envelopes_Piece){.job = run->id, .letter = letter.id, .printing = 1}, letter.pages);
+  }
+  return run_to_close(run);
+}
+
 bool run_job(uint64_t id, envelopes_LetterSlice letters, FILE *log, Totals *totals) {
   envelopes_JobOrBadListOrBadMachine made = envelopes_Job_new(id, letters, &machine_layout, &machine_paper);
   if (made.kind != envelopes_JobOrBadListOrBadMachine_ok) return false;
 
-  Run run = {.job = made.ok, .log = log};
-  for (size_t i = 0; i < letters.size; i++) {
-    machine_print((envelopes_Piece){.job = id, .letter = letters.data[i].id, .printing = 1}, letters.data[i].pages);
-  }
-
-  while (!try_to_close(&run)) {
-    feed(&run);
-    move_track(&run);
-    print_reprints(&run);
-  }
-
-  *totals = run.totals;
+  Run run = {.id = id, .job = made.ok, .log = log};
+  bool is_closed = begin_afresh(&run, letters);
+  if (is_closed) *totals = run.totals;
   envelopes_drop_Job(&run.job);
-  return true;
+  return is_closed;
 }

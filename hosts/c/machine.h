@@ -7,6 +7,9 @@
 extern const envelopes_Layout machine_layout;
 extern const envelopes_Paper machine_paper;
 
+// The folder for the records of jobs. It has to exist, on a disk that outlasts a power cut.
+const char *machine_record_folder(void);
+
 // Prints all of a letter's pages, and puts them at the back of the feeder.
 void machine_print(envelopes_Piece piece, uint16_t pages);
 
@@ -41,7 +44,7 @@ void operator_empty_gatherer(void);
 bool operator_finds_in_tray(envelopes_Piece piece);
 
 // Asks about a letter that has been printed this many times in vain. Returns true if the operator
-// chooses to withdraw it, and false to try again.
+// chooses to withdraw it, and false to try again. A withdrawal isn't done until the log says so.
 bool operator_withdraws(uint64_t letter, int64_t printings);
 
 #endif

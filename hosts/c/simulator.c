@@ -4,6 +4,7 @@
 #include <stdlib.h>
 #include <string.h>
 #include "machine.h"
+#include "simulated_disk.h"
 
 enum { LEAFLET_FEEDER = 2, GAUGE = 4, SEALER = 5, GATE = 7, MAX_PAGES = 5, POCKET_SIZE = 64 };
 
@@ -73,6 +74,7 @@ static bool goes_wrong(void) { return sim.odds && below(sim.odds) == 0; }
 
 envelopes_LetterSlice simulator_begin(size_t letter_count, uint64_t seed, unsigned odds) {
   memset(&sim, 0, sizeof sim);
+  simulated_disk_erase();
   sim.random = seed;
   sim.odds = odds;
   sim.letter_count = letter_count;
@@ -119,20 +121,31 @@ void simulator_plan_double_feed(size_t sheet) { sim.sticky_sheet = sheet; }
 
 Tally simulator_tally(void) { return sim.tally; }
 
+void simulator_abandon(void) {
+  free(sim.letters);
+  free(sim.fates);
+  free(sim.feeder);
+}
+
 int64_t simulator_end(void) {
   require(!sim.is_stopped, "the job ended with the machine stopped");
   for (size_t id = 1; id <= sim.letter_count; id++) {
     require(sim.fates[id].in_tray || sim.fates[id].is_withdrawn, "a letter was given up, and nobody chose that");
   }
-  free(sim.letters);
-  free(sim.fates);
-  free(sim.feeder);
+  simulator_abandon();
   return sim.tray_size;
+}
+
+// This comes before each thing that the machine, the printer or the operator does.
+static void begin_step(void) {
+  require(!simulated_disk_has_failed(), "the job went on after the disk had failed");
+  sim.tally.steps++;
 }
 
 static bool needs_choice(const Fate *fate) { return fate->printings == 8 * (fate->tries + 1); }
 
 void machine_print(envelopes_Piece piece, uint16_t pages) {
+  begin_step();
   Fate *fate = &sim.fates[piece.letter];
   require(!needs_choice(fate), "a letter was tried again, and nobody chose that");
   fate->printings++;
@@ -148,6 +161,7 @@ void machine_print(envelopes_Piece piece, uint16_t pages) {
 }
 
 bool machine_scan(envelopes_SheetOrNone *code, uint32_t *thickness) {
+  begin_step();
   if (sim.fed == sim.printed) return false;
   bool is_planned = sim.fed + 1 == sim.sticky_sheet;
   sim.held = sim.fed + 1 < sim.printed && (is_planned || goes_wrong()) ? 2 : 1;
@@ -206,6 +220,7 @@ static void end_step(Step step) {
 }
 
 void machine_gather_sheet(void) {
+  begin_step();
   require(sim.held == 1, "a double feed entered the gatherer");
   put(&sim.stations[0], sim.feeder[sim.fed++]);
   sim.stations[0].sheets_gathered++;
@@ -213,12 +228,14 @@ void machine_gather_sheet(void) {
 }
 
 void machine_divert_sheet(void) {
+  begin_step();
   sim.fed += sim.held;
   sim.tally.rejected_pairs += sim.held == 2;
   end_step(DIVERTING);
 }
 
 uint32_t machine_move(void) {
+  begin_step();
   int distance = sim.moves + 1 == sim.skipping_move ? 2 : 1;
   for (int i = 0; i < distance; i++) {
     memmove(&sim.stations[2], &sim.stations[1], (GATE - 1) * sizeof(Pocket));
@@ -232,6 +249,7 @@ uint32_t machine_move(void) {
 }
 
 void machine_release(void) {
+  begin_step();
   Pocket *gatherer = &sim.stations[0], *pocket = &sim.stations[1];
   *pocket = *gatherer;
   empty(gatherer);
@@ -241,6 +259,7 @@ void machine_release(void) {
 }
 
 void machine_add_leaflet(void) {
+  begin_step();
   sim.stations[LEAFLET_FEEDER].leaflets += !goes_wrong() && !sim.is_out_of_leaflets;
   sim.stations[LEAFLET_FEEDER].leaflets_ordered++;
   end_step(ADDING_LEAFLET);
@@ -258,6 +277,7 @@ static bool calls_for_stop(const Pocket *pocket, uint32_t reading) {
 }
 
 uint32_t machine_read_gauge(void) {
+  begin_step();
   const Pocket *pocket = &sim.stations[GAUGE];
   // A jam during this step is only reported after the reading.
   bool is_judged = !pocket->is_in_doubt;
@@ -287,6 +307,7 @@ static envelopes_Piece inspect(const Pocket *pocket) {
 }
 
 void machine_seal(void) {
+  begin_step();
   inspect(&sim.stations[SEALER]);
   sim.stations[SEALER].is_sealed = true;
   end_step(SEALING);
@@ -294,8 +315,10 @@ void machine_seal(void) {
 
 // The envelope may stick in the gate, or the tray's sensor may miss it.
 bool machine_mail(void) {
+  begin_step();
   envelopes_Piece piece = inspect(&sim.stations[GATE]);
   require(sim.stations[GATE].is_sealed, "an open envelope is going out");
+  sim.tally.gate_openings++;
   bool is_stuck = goes_wrong();
   if (!is_stuck) {
     sim.fates[piece.letter].in_tray = piece.printing;
@@ -315,22 +338,26 @@ bool machine_is_jammed(int64_t *station) {
 
 // This operator frees the track, and leaves the doubtful envelopes for the gate to divert.
 void operator_clear_line(void) {
+  begin_step();
   sim.is_stopped = sim.tripped != 0;
   sim.tally.clearings++;
 }
 
 void operator_empty_gatherer(void) {
+  begin_step();
   require(sim.needs_gatherer_emptied, "the gatherer was emptied for no reason");
   sim.needs_gatherer_emptied = false;
   sim.stations[0].size = 0;
 }
 
 bool operator_finds_in_tray(envelopes_Piece piece) {
+  begin_step();
   empty(&sim.stations[GATE]);
   return sim.fates[piece.letter].in_tray == piece.printing;
 }
 
 bool operator_withdraws(uint64_t letter, int64_t printings) {
+  begin_step();
   Fate *fate = &sim.fates[letter];
   require(needs_choice(fate) && !fate->is_withdrawn && !fate->in_tray, "the operator was asked for no reason");
   require(printings == fate->printings, "the operator was given the wrong number of printings");

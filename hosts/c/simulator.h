@@ -4,6 +4,7 @@
 // - Two sheets that are stuck together enter the gatherer.
 // - It's driven on after a jam, a skipped move or a reading that should stop the line, before the
 //   operator has cleared it.
+// - It, the printer or the operator is given anything to do after the disk has failed.
 // - The operator isn't asked about a letter just when it has had eight more printings.
 // - A job ends with a letter that's neither in the tray nor withdrawn by the operator.
 #ifndef SIMULATOR_H
@@ -11,8 +12,9 @@
 
 #include "envelopes.h"
 
-// Makes up a mailing list, whose ids count from 1, and empties the machine. Each fault happens at
-// one chance in `odds`, or never if that's 0. The list lasts until simulator_end.
+// Makes up a mailing list, whose ids count from 1, and empties the machine and its disk.
+// Each fault happens at one chance in `odds`, or never if that's 0. The list lasts until
+// simulator_end.
 envelopes_LetterSlice simulator_begin(size_t letter_count, uint64_t seed, unsigned odds);
 
 // Gives every letter on the list the same contents.
@@ -49,6 +51,9 @@ void simulator_plan_double_feed(size_t sheet);
 
 // What has happened since simulator_begin.
 typedef struct {
+  // How many things the machine, the printer and the operator have been told to do.
+  int64_t steps;
+  int64_t gate_openings;
   // How often the operator was asked whether to withdraw a letter.
   int64_t questions;
   // How often the operator cleared the line.
@@ -58,6 +63,9 @@ typedef struct {
 } Tally;
 
 Tally simulator_tally(void);
+
+// Frees the simulation of a job that was left unfinished.
+void simulator_abandon(void);
 
 // Frees the simulation, and returns how many envelopes were in the tray.
 int64_t simulator_end(void);

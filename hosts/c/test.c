@@ -3,16 +3,9 @@
 #include <stdlib.h>
 #include <string.h>
 #include "controller.h"
+#include "expect.h"
 #include "machine.h"
 #include "simulator.h"
-
-#define EXPECT(condition) expect(condition, #condition, __LINE__)
-
-static void expect(bool is_true, const char *condition, int line) {
-  if (is_true) return;
-  fprintf(stderr, "test.c:%d: failed: %s\n", line, condition);
-  exit(1);
-}
 
 static const envelopes_Letter one_page = {.id = 41, .pages = 1, .has_leaflet = false};
 
