@@ -32,6 +32,13 @@ static const char *const reasons[] = {
   [envelopes_Reason_jam] = "was in a jam",
 };
 
+static const char *const mismatches[] = {
+  [envelopes_Mismatch_other_id] = "the job's id differs",
+  [envelopes_Mismatch_other_list] = "the list differs",
+  [envelopes_Mismatch_other_stations] = "the stations differ",
+  [envelopes_Mismatch_other_paper] = "the paper differs",
+};
+
 __attribute__((format(printf, 2, 3))) static void say(const Run *run, const char *format, ...) {
   if (!run->log) return;
   va_list arguments;
@@ -235,12 +242,56 @@ static bool begin_afresh(Run *run, envelopes_LetterSlice letters) {
   return run_to_close(run);
 }
 
-bool run_job(uint64_t id, envelopes_LetterSlice letters, FILE *log, Totals *totals) {
-  envelopes_JobOrBadListOrBadMachine made = envelopes_Job_new(id, letters, &machine_layout, &machine_paper);
-  if (made.kind != envelopes_JobOrBadListOrBadMachine_ok) return false;
+// The operator may have missed word of a withdrawal, so that's given again.
+static void recover_from_restart(Run *run, envelopes_LetterSlice letters) {
+  say(run, "restart: clear the line, and empty the gatherer\n");
+  operator_empty_gatherer();
+  recover(run);
+  for (size_t i = 0; i < letters.size; i++) {
+    envelopes_Entry entry = envelopes_Job_look_up(&run->job, letters.data[i].id).value;
+    envelopes_Piece piece = {.job = run->id, .letter = entry.letter.id, .printing = entry.printing};
+    if (entry.stage == envelopes_Stage_withdrawn) say(run, "letter %" PRIu64 " stays withdrawn\n", piece.letter);
+    if (entry.stage != envelopes_Stage_sent) continue;
+    say(run, "look in the tray for letter %" PRIu64 "\n", piece.letter);
+    settle(run, piece, operator_finds_in_tray(piece));
+  }
+  clear_jams(run);
+}
 
-  Run run = {.id = id, .job = made.ok, .log = log};
-  bool is_closed = begin_afresh(&run, letters);
+static bool carry_on(Run *run, envelopes_LetterSlice letters, size_t size_to_keep) {
+  envelopes_MismatchOrNone mismatch =
+      envelopes_Job_mismatch(&run->job, run->id, letters, &machine_layout, &machine_paper);
+  if (mismatch.is_some) return give_up(run, "can't be used", mismatches[mismatch.value]);
+
+  // What was read may not be safe yet, if only the last controller stopped and not the power.
+  if (!keep(run, size_to_keep)) return false;
+  // Closing it again only gives its counts.
+  if (envelopes_Job_is_closed(&run->job)) return try_to_close(run);
+  recover_from_restart(run, letters);
+  return run_to_close(run);
+}
+
+bool run_job(uint64_t id, envelopes_LetterSlice letters, FILE *log, Totals *totals) {
+  Run run = {.id = id, .log = log};
+  uint8_t *record;
+  size_t size;
+  if (!disk_read(id, &record, &size)) return give_up(&run, "can't be read", strerror(errno));
+  envelopes_RestoredOrBadRecord restored = envelopes_Job_restore((envelopes_Bytes){record, size});
+  free(record);
+
+  bool is_closed;
+  if (restored.kind == envelopes_RestoredOrBadRecord_ok) {
+    run.job = restored.ok.job;
+    is_closed = carry_on(&run, letters, restored.ok.size_to_keep);
+  } else if (restored.failed == envelopes_BadRecord_never_begun) {
+    envelopes_JobOrBadListOrBadMachine made = envelopes_Job_new(id, letters, &machine_layout, &machine_paper);
+    if (made.kind != envelopes_JobOrBadListOrBadMachine_ok) return false;
+    run.job = made.ok;
+    is_closed = begin_afresh(&run, letters);
+  } else {
+    return give_up(&run, "can't be used", "it's damaged");
+  }
+
   if (is_closed) *totals = run.totals;
   envelopes_drop_Job(&run.job);
   return is_closed;

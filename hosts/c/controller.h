@@ -5,12 +5,15 @@
 #include "envelopes.h"
 
 typedef struct {
-  int64_t mailed, withdrawn, reprints, stops;
+  int64_t mailed, withdrawn;
+  // These two count from the last time that the controller was started.
+  int64_t reprints, stops;
 } Totals;
 
-// Prints a mailing list and runs it through the machine until the job closes. What the operator
-// should know goes to `log`, unless that's NULL. Returns false if the job can't begin or its record
-// can't be kept, and tells `log` or else stderr what's wrong with the record.
+// Prints a mailing list and runs it through the machine until the job closes. If the job has a
+// record, it carries on from there instead. What the operator should know goes to `log`, unless
+// that's NULL. Returns false if the job can't begin, or its record can't be used or stored. What's
+// wrong with a record goes to stderr if there's no log.
 bool run_job(uint64_t id, envelopes_LetterSlice letters, FILE *log, Totals *totals);
 
 #endif

@@ -37,10 +37,12 @@ bool machine_is_jammed(int64_t *station);
 // The rest wait for the operator.
 void operator_clear_line(void);
 
-// Tells the operator to look for a loose sheet and empty the gatherer, after a stop at the gauge.
+// Tells the operator to look for a loose sheet and empty the gatherer, after a stop at the gauge
+// or a restart.
 void operator_empty_gatherer(void);
 
 // An operator who looks in the tray takes the envelope out of the machine if it's stuck on the way.
+// After a restart, they also have to look among the envelopes that have been taken from the tray.
 bool operator_finds_in_tray(envelopes_Piece piece);
 
 // Asks about a letter that has been printed this many times in vain. Returns true if the operator

@@ -57,7 +57,10 @@ static void a_full_disk_keeps_the_gate_shut(void) {
   Totals totals;
   EXPECT(!run_job(JOB, letters, log_file, &totals) && has_said("the record of job 7 can't be stored"));
   EXPECT(simulator_tally().gate_openings == 2);
-  simulator_abandon();
+
+  simulator_restart();
+  EXPECT(run_job(JOB, letters, log_file, &totals) && has_said("look in the tray for letter 2\n"));
+  EXPECT(totals.mailed == 10 && simulator_end() == 10);
 }
 
 // Letter 4 is unreadable, so there's a part for the list, for each of nine letters and seven
@@ -72,7 +75,10 @@ static void nothing_follows_a_part_that_was_not_stored(void) {
       Totals totals;
       EXPECT(!run_job(JOB, letters, log_file, &totals) && has_said("can't be stored"));
       EXPECT(has_said("withdraw letter 4") == (part == 19));
-      simulator_abandon();
+
+      simulator_restart();
+      EXPECT(run_job(JOB, letters, log_file, &totals));
+      EXPECT(totals.mailed == 9 && totals.withdrawn == 1 && simulator_end() == 9);
     }
   }
 }

@@ -28,9 +28,11 @@ typedef struct {
 typedef struct {
   // The printing that's in the tray, or 0.
   int64_t in_tray;
-  // How often it has been printed, and how often the operator has chosen to try it again.
+  // Its last printing, and how often the operator has chosen to try it again.
   int printings, tries;
   bool is_withdrawn;
+  // Whether there has been a restart since its last printing, and since the operator's last answer.
+  bool may_skip_printing, may_be_asked_again;
 } Fate;
 
 static struct {
@@ -56,7 +58,11 @@ static struct {
   // A bit for each station whose jam the controller hasn't yet been given.
   unsigned tripped;
   // It mustn't take another step until the operator has dealt with each of these.
-  bool is_stopped, needs_gatherer_emptied;
+  bool is_stopped, needs_gatherer_emptied, needs_clearing;
+  // From a restart until the machine's next step.
+  bool is_restarting;
+  // The envelope that the gate has just been opened for, if the tray's sensor didn't see it.
+  bool is_envelope_unseen;
 } sim;
 
 static void require(bool is_true, const char *what) {
@@ -119,6 +125,20 @@ void simulator_plan_loose_sheet(uint32_t move) { sim.loose_sheet_move = move; }
 
 void simulator_plan_double_feed(size_t sheet) { sim.sticky_sheet = sheet; }
 
+void simulator_restart(void) {
+  simulated_disk_mend();
+  sim.moves = below(2) ? 0 : UINT32_MAX - below(8);
+  sim.is_restarting = true;
+  for (size_t id = 1; id <= sim.letter_count; id++) {
+    sim.fates[id].may_skip_printing = sim.fates[id].may_be_asked_again = true;
+  }
+
+  // A job that has printed nothing may begin afresh.
+  if (sim.printed == 0) return;
+  sim.needs_gatherer_emptied = sim.needs_clearing = true;
+  for (int at = 0; at <= GATE; at++) sim.stations[at].is_in_doubt = true;
+}
+
 Tally simulator_tally(void) { return sim.tally; }
 
 void simulator_abandon(void) {
@@ -142,13 +162,21 @@ static void begin_step(void) {
   sim.tally.steps++;
 }
 
-static bool needs_choice(const Fate *fate) { return fate->printings == 8 * (fate->tries + 1); }
+static int printings_allowed(const Fate *fate) { return 8 * (fate->tries + 1); }
+
+// Whether a letter can have had this many printings, counting any that a restart lost.
+static bool has_had(const Fate *fate, int64_t printings) {
+  return printings == fate->printings || (fate->may_skip_printing && printings > fate->printings);
+}
 
 void machine_print(envelopes_Piece piece, uint16_t pages) {
   begin_step();
   Fate *fate = &sim.fates[piece.letter];
-  require(!needs_choice(fate), "a letter was tried again, and nobody chose that");
-  fate->printings++;
+  require(has_had(fate, piece.printing - 1), "a printing was repeated or skipped");
+  require(piece.printing <= printings_allowed(fate), "a letter was tried again, and nobody chose that");
+  require(!fate->is_withdrawn, "a letter was printed after it was withdrawn");
+  fate->printings = piece.printing;
+  fate->may_skip_printing = false;
 
   if (sim.printed + pages > sim.capacity) {
     sim.capacity = 2 * (sim.printed + pages);
@@ -205,8 +233,9 @@ static void stop_whole_line(void) {
 }
 
 static void end_step(Step step) {
-  require(!sim.is_stopped, "the machine was driven on before the operator had cleared it");
+  require(!sim.is_stopped && !sim.needs_clearing, "the machine was driven on before the operator had cleared it");
   require(!sim.needs_gatherer_emptied, "the machine was driven on before the operator had emptied the gatherer");
+  sim.is_restarting = sim.is_envelope_unseen = false;
 
   // A cycle has several steps, and about one chance in `odds` of a jam. It may trip more sensors.
   if (goes_wrong() && below(STEP_KINDS) == 0) {
@@ -236,13 +265,13 @@ void machine_divert_sheet(void) {
 
 uint32_t machine_move(void) {
   begin_step();
-  int distance = sim.moves + 1 == sim.skipping_move ? 2 : 1;
+  int distance = sim.skipping_move && sim.moves + 1 == sim.skipping_move ? 2 : 1;
   for (int i = 0; i < distance; i++) {
     memmove(&sim.stations[2], &sim.stations[1], (GATE - 1) * sizeof(Pocket));
     empty(&sim.stations[1]);
     sim.moves++;
   }
-  if (sim.moves == sim.loose_sheet_move) put(&sim.stations[GAUGE], (envelopes_Sheet){0});
+  if (sim.loose_sheet_move && sim.moves == sim.loose_sheet_move) put(&sim.stations[GAUGE], (envelopes_Sheet){0});
   end_step(MOVING);
   if (distance > 1 || sim.tripped) stop_whole_line();
   return sim.moves;
@@ -303,6 +332,8 @@ static envelopes_Piece inspect(const Pocket *pocket) {
             "an envelope has a stray sheet");
   }
   require(!sim.fates[piece.letter].in_tray, "a letter is going out twice");
+  require(!sim.fates[piece.letter].is_withdrawn, "a letter is going out after it was withdrawn");
+  require(piece.printing == sim.fates[piece.letter].printings, "an earlier printing is going out");
   return piece;
 }
 
@@ -326,7 +357,8 @@ bool machine_mail(void) {
     empty(&sim.stations[GATE]);
   }
   end_step(MAILING);
-  return !is_stuck && !goes_wrong();
+  sim.is_envelope_unseen = is_stuck || goes_wrong();
+  return !sim.is_envelope_unseen;
 }
 
 bool machine_is_jammed(int64_t *station) {
@@ -340,18 +372,20 @@ bool machine_is_jammed(int64_t *station) {
 void operator_clear_line(void) {
   begin_step();
   sim.is_stopped = sim.tripped != 0;
+  sim.needs_clearing = false;
   sim.tally.clearings++;
 }
 
 void operator_empty_gatherer(void) {
   begin_step();
-  require(sim.needs_gatherer_emptied, "the gatherer was emptied for no reason");
+  require(sim.needs_gatherer_emptied || sim.is_restarting, "the gatherer was emptied for no reason");
   sim.needs_gatherer_emptied = false;
   sim.stations[0].size = 0;
 }
 
 bool operator_finds_in_tray(envelopes_Piece piece) {
   begin_step();
+  require(sim.is_envelope_unseen || sim.is_restarting, "the operator was sent to the tray late, or for no reason");
   empty(&sim.stations[GATE]);
   return sim.fates[piece.letter].in_tray == piece.printing;
 }
@@ -359,10 +393,15 @@ bool operator_finds_in_tray(envelopes_Piece piece) {
 bool operator_withdraws(uint64_t letter, int64_t printings) {
   begin_step();
   Fate *fate = &sim.fates[letter];
-  require(needs_choice(fate) && !fate->is_withdrawn && !fate->in_tray, "the operator was asked for no reason");
-  require(printings == fate->printings, "the operator was given the wrong number of printings");
+  int64_t last_question = printings_allowed(fate) - (fate->is_withdrawn ? 0 : 8);
+  bool is_new = printings == printings_allowed(fate) && !fate->is_withdrawn;
+  bool is_repeat = printings == last_question && fate->may_be_asked_again;
+  require((is_new || is_repeat) && !fate->in_tray, "the operator was asked for no reason");
+  require(has_had(fate, printings), "the operator was given the wrong number of printings");
+  fate->may_be_asked_again = false;
   sim.tally.questions++;
   sim.is_out_of_leaflets = false;
+  if (is_repeat) return fate->is_withdrawn;
   fate->is_withdrawn = fate->tries == sim.patience;
   if (!fate->is_withdrawn) fate->tries++;
   return fate->is_withdrawn;

@@ -1,11 +1,15 @@
 // A machine with simulated paper, which any step may jam. It aborts if:
 // - An envelope that it seals or mails holds anything but one whole letter, is in doubt, or is for a
-//   letter that's already in the tray.
+//   letter that's withdrawn, has been printed again or is already in the tray.
 // - Two sheets that are stuck together enter the gatherer.
 // - It's driven on after a jam, a skipped move or a reading that should stop the line, before the
 //   operator has cleared it.
 // - It, the printer or the operator is given anything to do after the disk has failed.
-// - The operator isn't asked about a letter just when it has had eight more printings.
+// - After a restart, it's driven on before the operator has cleared the line, emptied the gatherer
+//   and looked in the tray.
+// - The printer is given a printing twice, or one that's withdrawn.
+// - The operator isn't asked about a letter just when it has had eight more printings. A restart may
+//   lose a printing, or an answer.
 // - A job ends with a letter that's neither in the tray nor withdrawn by the operator.
 #ifndef SIMULATOR_H
 #define SIMULATOR_H
@@ -48,6 +52,10 @@ void simulator_plan_loose_sheet(uint32_t move);
 
 // Sticks one sheet, counting from 1, to the next. They read as exactly two.
 void simulator_plan_double_feed(size_t sheet);
+
+// Readies the machine for a controller that's started again. Its paper stays where it is, but can't
+// be trusted, its count of moves starts again, and its disk is mended.
+void simulator_restart(void);
 
 // What has happened since simulator_begin.
 typedef struct {
