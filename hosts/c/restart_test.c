@@ -1,5 +1,8 @@
 // Tests the controller's record, and how it carries a job on from one.
+#include <limits.h>
 #include <string.h>
+#include <sys/stat.h>
+#include <unistd.h>
 #include "controller.h"
 #include "disk.h"
 #include "expect.h"
@@ -9,15 +12,19 @@
 
 enum { JOB = 7 };
 
-// What the controller has said since the last `begin`.
+// What the controller has said since the log was begun.
 static char said[1 << 16];
 static FILE *log_file;
 
-static envelopes_LetterSlice begin(size_t count, uint64_t seed, unsigned odds) {
+static void begin_log(void) {
   if (log_file) fclose(log_file);
   said[0] = 0;
   log_file = fmemopen(said, sizeof said, "w");
   EXPECT(log_file);
+}
+
+static envelopes_LetterSlice begin(size_t count, uint64_t seed, unsigned odds) {
+  begin_log();
   return simulator_begin(count, seed, odds);
 }
 
@@ -83,9 +90,137 @@ static void nothing_follows_a_part_that_was_not_stored(void) {
   }
 }
 
+// The controller has to say why, do nothing, and leave the record as it was.
+static void expect_refusal(envelopes_LetterSlice letters, const char *why) {
+  uint8_t *before, *after;
+  size_t size, size_after;
+  EXPECT(disk_read(JOB, &before, &size));
+  int64_t steps = simulator_tally().steps;
+  begin_log();
+  Totals totals;
+  EXPECT(!run_job(JOB, letters, log_file, &totals) && has_said(why) && simulator_tally().steps == steps);
+  EXPECT(disk_read(JOB, &after, &size_after) && size_after == size && memcmp(before, after, size) == 0);
+  free(before);
+  free(after);
+}
+
+static void a_closed_job_only_gives_its_counts(void) {
+  envelopes_LetterSlice letters = begin_ten_of_one_page();
+  simulator_smudge(5, INT64_MAX);
+  Totals totals, again;
+  EXPECT(run_job(JOB, letters, NULL, &totals) && totals.mailed == 9 && totals.withdrawn == 1);
+  int64_t steps = simulator_tally().steps;
+  simulator_restart();
+  simulated_disk_plan_full(19, 0);
+  EXPECT(run_job(JOB, letters, NULL, &again) && again.mailed == 9 && again.withdrawn == 1);
+  EXPECT(simulator_tally().steps == steps);
+
+  envelopes_Letter other[10];
+  memcpy(other, letters.data, sizeof other);
+  other[3].pages = 2;
+  expect_refusal((envelopes_LetterSlice){other, 10}, "the list differs");
+  EXPECT(simulator_end() == 9);
+}
+
+static void put_on_disk(const envelopes_U8List *parts, int count) {
+  EXPECT(disk_keep(JOB, 0));
+  for (int i = 0; i < count; i++) EXPECT(disk_add(JOB, parts[i].data, parts[i].size));
+}
+
+// Releases a letter at each move, up to the ninth. There's a part at the start and before each of
+// the three letters that the gate is told to mail.
+static void record_nine_moves(uint64_t id, envelopes_LetterSlice letters, const envelopes_Layout *layout,
+                              const envelopes_Paper *paper, envelopes_U8List parts[4]) {
+  envelopes_Job job = envelopes_Job_new(id, letters, layout, paper).ok;
+  parts[0] = envelopes_Job_next_part(&job);
+  for (uint32_t move = 1; move <= 9; move++) {
+    envelopes_Sheet sheet = {.piece = {.job = id, .letter = move, .printing = 1}, .page = 1, .pages = 1};
+    envelopes_Job_read_sheet(&job, (envelopes_SheetOrNone){.is_some = true, .value = sheet}, paper->flat_sheet);
+    envelopes_GateOrder gate = envelopes_Job_advance(&job, move).gate;
+    if (move >= layout->gauge) envelopes_Job_measure(&job, paper->empty_envelope + paper->folded_sheet);
+    EXPECT((gate.kind == envelopes_GateOrder_mail) == (move >= 7));
+    if (move < 7) continue;
+    parts[move - 6] = envelopes_Job_next_part(&job);
+    envelopes_Job_confirm_mailed(&job, &gate.mail);
+  }
+  envelopes_drop_Job(&job);
+}
+
+static void drop_parts(envelopes_U8List parts[4]) {
+  for (int i = 0; i < 4; i++) envelopes_drop_U8List(&parts[i]);
+}
+
+static void a_damaged_record_is_left_alone(void) {
+  envelopes_LetterSlice letters = begin_ten_of_one_page();
+  envelopes_U8List parts[4], foreign[4];
+  record_nine_moves(JOB, letters, &machine_layout, &machine_paper, parts);
+  record_nine_moves(JOB + 1, letters, &machine_layout, &machine_paper, foreign);
+  for (int part = 0; part < 4; part++) {
+    for (size_t at = 0; at < parts[part].size; at++) {
+      parts[part].data[at] ^= 0x40;
+      put_on_disk(parts, 4);
+      expect_refusal(letters, "it's damaged");
+      parts[part].data[at] ^= 0x40;
+    }
+  }
+
+  put_on_disk((envelopes_U8List[]){parts[0], parts[2], parts[3]}, 3);
+  expect_refusal(letters, "it's damaged");
+  put_on_disk((envelopes_U8List[]){parts[0], parts[1], parts[2], parts[3], parts[3]}, 5);
+  expect_refusal(letters, "it's damaged");
+  put_on_disk((envelopes_U8List[]){parts[0], parts[1], parts[2], foreign[3]}, 4);
+  expect_refusal(letters, "it's damaged");
+  drop_parts(parts);
+  drop_parts(foreign);
+  simulator_abandon();
+}
+
+// Its last part is cut short, and even that has to stay.
+static void refuses_record_of(uint64_t id, size_t count, envelopes_Layout layout, envelopes_Paper paper,
+                              const char *why) {
+  envelopes_LetterSlice letters = begin_ten_of_one_page();
+  envelopes_U8List parts[4];
+  record_nine_moves(id, (envelopes_LetterSlice){letters.data, count}, &layout, &paper, parts);
+  parts[3].size--;
+  put_on_disk(parts, 4);
+  expect_refusal(letters, why);
+  drop_parts(parts);
+  simulator_abandon();
+}
+
+static void a_record_of_something_else_is_left_alone(void) {
+  envelopes_Layout layout = machine_layout;
+  layout.sealer++;
+  envelopes_Paper paper = machine_paper;
+  paper.leaflet++;
+  refuses_record_of(JOB + 1, 10, machine_layout, machine_paper, "the job's id differs");
+  refuses_record_of(JOB, 9, machine_layout, machine_paper, "the list differs");
+  refuses_record_of(JOB, 10, layout, machine_paper, "the stations differ");
+  refuses_record_of(JOB, 10, machine_layout, paper, "the paper differs");
+}
+
+// Permissions wouldn't stop every user, so the record is a folder, a link to itself, or in a folder
+// that has gone.
+static void a_record_that_cannot_be_read_is_not_taken_for_none(void) {
+  char path[PATH_MAX];
+  snprintf(path, sizeof path, "%s/7.record", machine_record_folder());
+  for (int fault = 0; fault < 3; fault++) {
+    envelopes_LetterSlice letters = begin_ten_of_one_page();
+    EXPECT((fault == 0 ? mkdir(path, 0700) : fault == 1 ? symlink(path, path) : rmdir(machine_record_folder())) == 0);
+    Totals totals;
+    EXPECT(!run_job(JOB, letters, log_file, &totals) && has_said("can't be read") && simulator_tally().steps == 0);
+    EXPECT((fault == 2 ? mkdir(machine_record_folder(), 0700) : fault == 1 ? unlink(path) : rmdir(path)) == 0);
+    simulator_abandon();
+  }
+}
+
 int main(void) {
   the_close_is_stored();
   a_full_disk_keeps_the_gate_shut();
   nothing_follows_a_part_that_was_not_stored();
+  a_closed_job_only_gives_its_counts();
+  a_damaged_record_is_left_alone();
+  a_record_of_something_else_is_left_alone();
+  a_record_that_cannot_be_read_is_not_taken_for_none();
   return 0;
 }
