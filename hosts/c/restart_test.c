@@ -214,6 +214,98 @@ static void a_record_that_cannot_be_read_is_not_taken_for_none(void) {
   }
 }
 
+static envelopes_LetterSlice begin_troubled_job(void) {
+  envelopes_LetterSlice letters = begin(12, 1, 0);
+  simulator_plan_jam(SEALING, 3, 1 << 3);
+  simulator_smudge(9, 1);
+  simulator_plan_miss(2);
+  return letters;
+}
+
+static void the_troubled_job_has_each_trouble(void) {
+  envelopes_LetterSlice letters = begin_troubled_job();
+  unsigned lengths = 0, leaflets = 0;
+  for (size_t i = 0; i < letters.size; i++) {
+    lengths |= 1u << letters.data[i].pages;
+    leaflets += letters.data[i].has_leaflet;
+  }
+  EXPECT(lengths & 1 << 1 && lengths & 1 << 5 && leaflets > 0 && leaflets < 12);
+
+  Totals totals;
+  EXPECT(run_job(JOB, letters, log_file, &totals) && simulator_end() == 12);
+  EXPECT(has_said("is doubtful") && has_said("unreadable mark") && has_said("never reached the tray"));
+}
+
+// The simulator opens each envelope, and aborts if a letter goes out twice or a printing is repeated.
+static void the_power_may_fail_at_any_step_and_again_soon_after(void) {
+  for (int64_t step = 1;; step++) {
+    for (Loss loss = 0; loss < LOSS_KINDS; loss++) {
+      for (int64_t next = 1; next <= 16; next++) {
+        envelopes_LetterSlice letters = begin_troubled_job();
+        Totals totals;
+        bool has_failed = simulator_fail_power(step, loss, JOB, NULL, &totals);
+        if (has_failed && simulator_fail_power(next, (loss + next) % LOSS_KINDS, JOB, NULL, &totals)) {
+          EXPECT(run_job(JOB, letters, NULL, &totals));
+        }
+        EXPECT(totals.mailed == 12 && totals.withdrawn == 0 && simulator_end() == 12);
+        if (has_failed) continue;
+        EXPECT(step > 200);
+        return;
+      }
+    }
+  }
+}
+
+// The simulator aborts if letter 4 is printed a ninth or a seventeenth time without the operator's
+// say, or at all once they've chosen to withdraw it.
+static void no_restart_gets_past_the_operator(void) {
+  bool has_failed = true;
+  for (int64_t step = 1; has_failed; step++) {
+    for (Loss loss = 0; loss < LOSS_KINDS; loss++) {
+      envelopes_LetterSlice letters = begin_ten_of_one_page();
+      simulator_smudge(4, INT64_MAX);
+      simulator_set_patience(1);
+      Totals totals;
+      has_failed = simulator_fail_power(step, loss, JOB, log_file, &totals);
+      bool was_told = has_said("withdraw letter 4");
+      int64_t questions = simulator_tally().questions;
+      if (has_failed) EXPECT(run_job(JOB, letters, log_file, &totals));
+      EXPECT(has_said("withdraw letter 4") || has_said("letter 4 stays withdrawn"));
+      EXPECT(!was_told || simulator_tally().questions == questions);
+      EXPECT(totals.mailed == 9 && totals.withdrawn == 1 && simulator_end() == 9);
+    }
+  }
+}
+
+// Both letters are up for their ninth printing at once, so the power may fail between the questions.
+static void no_restart_gets_past_a_second_question(void) {
+  bool has_failed = true;
+  for (int64_t step = 1; has_failed; step++) {
+    envelopes_LetterSlice letters = begin(2, 1, 0);
+    simulator_make_alike(1, true);
+    simulator_run_out_of_leaflets();
+    simulator_set_patience(1);
+    Totals totals;
+    has_failed = simulator_fail_power(step, KEEPS_ALL, JOB, NULL, &totals);
+    if (has_failed) EXPECT(run_job(JOB, letters, NULL, &totals));
+    EXPECT(has_failed || simulator_tally().questions == 2);
+    EXPECT(totals.mailed == 2 && simulator_end() == 2);
+  }
+}
+
+static void faulty_jobs_close_however_often_the_power_fails(void) {
+  for (unsigned seed = 0; seed < 1000; seed++) {
+    envelopes_LetterSlice letters = begin(seed % 30, seed, 8 + seed % 37);
+    simulator_set_patience(seed % 3);
+    Totals totals;
+    // The power lasts a little longer each time.
+    for (int64_t step = 1 + seed % 11; simulator_fail_power(step, step % LOSS_KINDS, JOB, NULL, &totals);) {
+      step += 1 + seed % 13;
+    }
+    EXPECT(totals.mailed + totals.withdrawn == (int64_t)letters.size && simulator_end() == totals.mailed);
+  }
+}
+
 int main(void) {
   the_close_is_stored();
   a_full_disk_keeps_the_gate_shut();
@@ -222,5 +314,10 @@ int main(void) {
   a_damaged_record_is_left_alone();
   a_record_of_something_else_is_left_alone();
   a_record_that_cannot_be_read_is_not_taken_for_none();
+  the_troubled_job_has_each_trouble();
+  the_power_may_fail_at_any_step_and_again_soon_after();
+  no_restart_gets_past_the_operator();
+  no_restart_gets_past_a_second_question();
+  faulty_jobs_close_however_often_the_power_fails();
   return 0;
 }

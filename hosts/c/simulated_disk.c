@@ -15,7 +15,12 @@ static char folder[PATH_MAX / 2];
 static struct rlimit usual_limit;
 static volatile sig_atomic_t has_failed;
 
+static void (*before_sync)(void);
+// The file that's being made safe, or -1.
+static int syncing = -1;
+
 static struct {
+  bool is_name_safe;
   off_t safe_size;
   int safe_parts;
   int parts_until_full, failing_part;
@@ -61,6 +66,7 @@ const char *machine_record_folder(void) {
 void simulated_disk_erase(void) {
   char path[PATH_MAX];
   while (find_record(path)) insist(remove(path) == 0);
+  disk.is_name_safe = false;
   disk.safe_size = disk.safe_parts = 0;
   simulated_disk_mend();
 }
@@ -80,11 +86,38 @@ void simulated_disk_mend(void) {
   has_failed = false;
 }
 
+void simulated_disk_before_sync(void (*step)(void)) { before_sync = step; }
+
+void simulated_disk_lose_power(Loss loss) {
+  if (syncing >= 0) close(syncing);
+  syncing = -1;
+
+  char path[PATH_MAX];
+  if (!find_record(path)) return;
+  if (loss == KEEPS_NONE && !disk.is_name_safe) {
+    simulated_disk_erase();
+    return;
+  }
+
+  struct stat status;
+  insist(stat(path, &status) == 0);
+  off_t unsafe = status.st_size > disk.safe_size ? status.st_size - disk.safe_size : 0;
+  disk.safe_size = status.st_size - (loss == KEEPS_NONE ? unsafe : loss == KEEPS_HALF ? unsafe / 2 : 0);
+  insist(truncate(path, disk.safe_size) == 0);
+}
+
 // The linker takes this in place of the C library's.
 int fsync(int file) {
+  syncing = file;
+  if (before_sync) before_sync();
+  syncing = -1;
+
   struct stat status;
   insist(fstat(file, &status) == 0);
-  if (S_ISDIR(status.st_mode)) return 0;
+  if (S_ISDIR(status.st_mode)) {
+    disk.is_name_safe = true;
+    return 0;
+  }
 
   bool has_grown = status.st_size > disk.safe_size;
   if (has_grown && disk.safe_parts + 1 == disk.failing_part) {

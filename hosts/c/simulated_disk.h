@@ -21,4 +21,13 @@ bool simulated_disk_has_failed(void);
 // Makes room, and forgets any fault.
 void simulated_disk_mend(void);
 
+// Has the disk call a function whenever it's asked to make something safe, before it does. The power
+// may fail there.
+void simulated_disk_before_sync(void (*step)(void));
+
+// What a power failure leaves of the bytes that weren't yet safe.
+typedef enum { KEEPS_NONE, KEEPS_HALF, KEEPS_ALL, LOSS_KINDS } Loss;
+
+void simulated_disk_lose_power(Loss loss);
+
 #endif

@@ -1,10 +1,10 @@
 #include "simulator.h"
 
+#include <setjmp.h>
 #include <stdio.h>
 #include <stdlib.h>
 #include <string.h>
 #include "machine.h"
-#include "simulated_disk.h"
 
 enum { LEAFLET_FEEDER = 2, GAUGE = 4, SEALER = 5, GATE = 7, MAX_PAGES = 5, POCKET_SIZE = 64 };
 
@@ -61,8 +61,12 @@ static struct {
   bool is_stopped, needs_gatherer_emptied, needs_clearing;
   // From a restart until the machine's next step.
   bool is_restarting;
-  // The envelope that the gate has just been opened for, if the tray's sensor didn't see it.
+  // The gate has just been opened, and the tray's sensor saw nothing.
   bool is_envelope_unseen;
+  int64_t missing_opening;
+  // The power fails when this comes down to 0.
+  int64_t steps_of_power;
+  jmp_buf power_failure;
 } sim;
 
 static void require(bool is_true, const char *what) {
@@ -125,6 +129,26 @@ void simulator_plan_loose_sheet(uint32_t move) { sim.loose_sheet_move = move; }
 
 void simulator_plan_double_feed(size_t sheet) { sim.sticky_sheet = sheet; }
 
+void simulator_plan_miss(int64_t nth) { sim.missing_opening = nth; }
+
+static void use_power(void) {
+  if (sim.steps_of_power > 0 && --sim.steps_of_power == 0) longjmp(sim.power_failure, 1);
+}
+
+bool simulator_fail_power(int64_t step, Loss loss, uint64_t id, FILE *log, Totals *totals) {
+  if (setjmp(sim.power_failure)) {
+    simulated_disk_lose_power(loss);
+    simulator_restart();
+    return true;
+  }
+
+  simulated_disk_before_sync(use_power);
+  sim.steps_of_power = step;
+  require(run_job(id, (envelopes_LetterSlice){sim.letters + 1, sim.letter_count}, log, totals), "the job didn't run");
+  sim.steps_of_power = 0;
+  return false;
+}
+
 void simulator_restart(void) {
   simulated_disk_mend();
   sim.moves = below(2) ? 0 : UINT32_MAX - below(8);
@@ -159,6 +183,7 @@ int64_t simulator_end(void) {
 // This comes before each thing that the machine, the printer or the operator does.
 static void begin_step(void) {
   require(!simulated_disk_has_failed(), "the job went on after the disk had failed");
+  use_power();
   sim.tally.steps++;
 }
 
@@ -184,6 +209,7 @@ void machine_print(envelopes_Piece piece, uint16_t pages) {
     require(sim.feeder, "out of memory");
   }
   for (int page = 1; page <= pages; page++) {
+    use_power();
     sim.feeder[sim.printed++] = (envelopes_Sheet){.piece = piece, .page = page, .pages = pages};
   }
 }
@@ -349,8 +375,7 @@ bool machine_mail(void) {
   begin_step();
   envelopes_Piece piece = inspect(&sim.stations[GATE]);
   require(sim.stations[GATE].is_sealed, "an open envelope is going out");
-  sim.tally.gate_openings++;
-  bool is_stuck = goes_wrong();
+  bool is_stuck = ++sim.tally.gate_openings == sim.missing_opening || goes_wrong();
   if (!is_stuck) {
     sim.fates[piece.letter].in_tray = piece.printing;
     sim.tray_size++;

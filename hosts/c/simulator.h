@@ -14,7 +14,8 @@
 #ifndef SIMULATOR_H
 #define SIMULATOR_H
 
-#include "envelopes.h"
+#include "controller.h"
+#include "simulated_disk.h"
 
 // Makes up a mailing list, whose ids count from 1, and empties the machine and its disk.
 // Each fault happens at one chance in `odds`, or never if that's 0. The list lasts until
@@ -52,6 +53,14 @@ void simulator_plan_loose_sheet(uint32_t move);
 
 // Sticks one sheet, counting from 1, to the next. They read as exactly two.
 void simulator_plan_double_feed(size_t sheet);
+
+// Has the envelope stick in the gate the `nth` time that it's opened, counting from 1.
+void simulator_plan_miss(int64_t nth);
+
+// Runs the controller, and has the power fail at a step of the machine, the printer, the operator or
+// the disk, counting from 1. Each page that's printed is a step. Returns true if it failed, with the
+// machine ready for a restart, or false if the job closed first. The controller's memory isn't freed.
+bool simulator_fail_power(int64_t step, Loss loss, uint64_t id, FILE *log, Totals *totals);
 
 // Readies the machine for a controller that's started again. Its paper stays where it is, but can't
 // be trusted, its count of moves starts again, and its disk is mended.
