@@ -20,6 +20,8 @@ build() {
 
 build demo
 dist/demo > dist/demo.log
+grep -q '^restart: ' dist/demo.log
+grep -q '^look in the tray for letter' dist/demo.log
 grep '^closed: 12 mailed, 0 withdrawn' dist/demo.log
 
 build test

@@ -127,7 +127,6 @@ static void feed(Run *run) {
 
 static void settle(Run *run, envelopes_Piece piece, bool is_in_tray) {
   if (is_in_tray) {
-    say(run, "mail letter %" PRIu64 ", printing %" PRId64 "\n", piece.letter, piece.printing);
     insist(envelopes_Job_confirm_mailed(&run->job, &piece));
   } else {
     say(run, "letter %" PRIu64 " never reached the tray\n", piece.letter);
@@ -137,7 +136,9 @@ static void settle(Run *run, envelopes_Piece piece, bool is_in_tray) {
 
 static bool mail(Run *run, envelopes_Piece piece) {
   if (!store(run)) return false;
-  settle(run, piece, !is_in_doubt(run, machine_layout.gate) && (machine_mail() || operator_finds_in_tray(piece)));
+  bool is_in_tray = !is_in_doubt(run, machine_layout.gate) && (machine_mail() || operator_finds_in_tray(piece));
+  if (is_in_tray) say(run, "mail letter %" PRIu64 ", printing %" PRId64 "\n", piece.letter, piece.printing);
+  settle(run, piece, is_in_tray);
   return true;
 }
 
