@@ -2,6 +2,7 @@
 #include <limits.h>
 #include <string.h>
 #include <sys/stat.h>
+#include <time.h>
 #include <unistd.h>
 #include "controller.h"
 #include "disk.h"
@@ -306,6 +307,28 @@ static void faulty_jobs_close_however_often_the_power_fails(void) {
   }
 }
 
+static void a_million_letters_are_restored(void) {
+  envelopes_LetterSlice letters = begin(1000000, 1, 0);
+  simulator_make_alike(1, false);
+  Totals totals;
+  EXPECT(run_job(JOB, letters, NULL, &totals) && totals.stops == 0 && simulator_end() == 1000000);
+
+  uint8_t *data;
+  size_t size;
+  EXPECT(disk_read(JOB, &data, &size) && size < 200 * 1000 * 1000);
+  clock_t start = clock();
+  envelopes_RestoredOrBadRecord restored = envelopes_Job_restore((envelopes_Bytes){data, size});
+  double seconds = (double)(clock() - start) / CLOCKS_PER_SEC;
+  free(data);
+  EXPECT(restored.kind == envelopes_RestoredOrBadRecord_ok && seconds < 10);
+
+  envelopes_Reconciliation account = envelopes_Job_reconcile(&restored.ok.job);
+  EXPECT(envelopes_Job_is_closed(&restored.ok.job) && account.mailed == 1000000);
+  envelopes_drop_Reconciliation(&account);
+  envelopes_drop_Restored(&restored.ok);
+  printf("a million letters: a record of %zu bytes, restored in %.1f s\n", size, seconds);
+}
+
 int main(void) {
   the_close_is_stored();
   a_full_disk_keeps_the_gate_shut();
@@ -319,5 +342,6 @@ int main(void) {
   no_restart_gets_past_the_operator();
   no_restart_gets_past_a_second_question();
   faulty_jobs_close_however_often_the_power_fails();
+  a_million_letters_are_restored();
   return 0;
 }
