@@ -5,16 +5,20 @@
 must only panic explicitly
 
 import ./frames { BadRecord }
-import ./ledger { BadList, Entry, Ledger, Letter, Piece, Reconciliation, Refusal }
+import ./ledger {
+  BadList, Entry, Ledger, Letter, Piece, Reconciliation, Refusal, is_sound_snapshot,
+}
 import ./machine { BadMachine, Layout, Paper }
 import ./pocket { Pocket, Sheet }
 import ./reasons { Reason }
 import ./record { Saved }
 import ./rules {
-  carries_on, could_read, follows, is_account_of, is_all_tracked, is_at, is_current, is_due_out,
-  is_empty, is_good_list, is_kept, is_live, is_near, is_next, is_only_change, is_reordered,
-  is_right, is_settled, is_single, is_sound, is_usable, leaflets_ordered, reads_short, was_gathered,
+  carries_on, changes_only_line, line_changes_add_up, line_changes_keep_the_rest, could_read,
+  follows, is_account_of, is_all_tracked, is_at, is_current, is_due_out, is_empty, is_good_list,
+  is_kept, is_live, is_near, is_next, is_only_change, is_reordered, is_right, is_settled, is_single,
+  is_sound, is_usable, leaflets_ordered, reads_short, was_gathered,
 }
+import ./snapshot { Snapshot }
 
 // What to do with the sheet that's at the reader.
 pub type SheetOrder =
@@ -144,7 +148,7 @@ pub type Job {
     }
   }
   claim every method { follows(old @ledger, @ledger) }
-  claim every pub method { @ledger.entries.keys() == (old @ledger).entries.keys() }
+  claim every method { @ledger.entries.keys() == (old @ledger).entries.keys() }
   // There's one way to become mailed, and one to become withdrawn.
   claim every pub method except [confirm_mailed] { is_kept(:mailed, @ledger, old @ledger) }
   claim every pub method except [withdraw] { is_kept(:withdrawn, @ledger, old @ledger) }
@@ -182,6 +186,12 @@ pub type Job {
   // No call forgets the count of moves, which would hide the loss of the next one.
   claim every pub method except [advance] { @last_move == old @last_move }
   claim every pub method except [close] { @was_closed == old @was_closed }
+  // Nothing is taken as recorded until it has been given in a part.
+  claim every method except [next_part] {
+    @link == old @link
+      and identical(@ledger.saved, old @ledger.saved)
+      and (@ledger.changed is none) == (old @ledger.changed is none)
+  }
   claim if @was_closed {
     every _, entry in @ledger.entries { is_settled(entry) }
   }
@@ -301,6 +311,8 @@ export fn Job.read_sheet(edit self, code: Sheet?, thickness: u32) -> SheetOrder 
 
 // Whether the gatherer holds something that's either complete or spoiled.
 fn Job.is_ready_to_release(self) -> Bool {
+  claim result == is_due_out(@ledger, @pockets[gatherer])
+
   pocket = @pockets[gatherer]
   pocket.is_occupied() and (pocket.is_complete(@ledger) or pocket.live_letter(@ledger) is none)
 }
@@ -400,13 +412,27 @@ export fn Job.advance(edit self, move: u32) -> Orders {
   release = is_in_step and @is_ready_to_release()
   @shift(release)
   if not is_in_step { @jam(whole_line) }
-  prove follows(old @ledger, @ledger)
+  prove changes_only_line(old @ledger, @ledger)
   prove if old is_all_tracked(@ledger, @pockets, @layout.gate) {
     is_all_tracked(@ledger, @pockets, @pockets.size)
   }
 
+  prove every at in 2..@pockets.size {
+    identical(@pockets[at], Pocket {
+      ..(old @pockets)[at - 1],
+      is_doubtful: @pockets[at].is_doubtful,
+    })
+  }
+
   add_leaflet = @work_feeder()
-  Orders { release, add_leaflet, seal: @work_sealer(), gate: @work_gate(), stop: not is_in_step }
+  spec before_sealer = @ledger
+  seal = @work_sealer()
+  proof line_changes_add_up(old @ledger, before_sealer, @ledger)
+  spec before_gate = @ledger
+  gate = @work_gate()
+  proof line_changes_add_up(old @ledger, before_gate, @ledger)
+  proof line_changes_keep_the_rest(old @ledger, @ledger)
+  Orders { release, add_leaflet, seal, gate, stop: not is_in_step }
 }
 
 // Moves each pocket on. The one at station 1 is new, and stays empty unless it gets the gatherer's
@@ -423,12 +449,40 @@ fn Job.shift(edit self, release: Bool) {
 }
 
 fn Job.work_feeder(edit self) -> Bool {
+  spec here = old @pockets[@layout.leaflet_feeder]
+
+  claim result
+    == (is_sound(@ledger, here)
+      and here.bundle is some(bundle)
+      and @ledger.entries[bundle.piece.letter].letter.has_leaflet)
+  claim @pockets[@layout.leaflet_feeder].was_leaflet_ordered == result
+
   edit pocket = @pockets[@layout.leaflet_feeder]
   pocket.was_leaflet_ordered = pocket.live_letter(@ledger)?.has_leaflet else false
   pocket.was_leaflet_ordered
 }
 
 fn Job.work_sealer(edit self) -> Bool {
+  spec here = old @pockets[@layout.sealer]
+
+  claim result == (is_sound(old @ledger, here) and here.progress is :right_thickness)
+  claim (@pockets[@layout.sealer].progress is :sealed) == result or here.progress is :sealed
+  claim if result { @pockets[@layout.sealer].progress is :sealed }
+  claim every at, was in old @pockets {
+    identical(
+      @pockets[at],
+      if at == @layout.sealer { Pocket { ..was, progress: @pockets[at].progress } } else { was },
+    )
+  }
+
+  claim is_sound(@ledger, @pockets[@layout.gate]) == is_sound(old @ledger, @pockets[@layout.gate])
+  claim changes_only_line(old @ledger, @ledger) and is_kept(:sent, @ledger, old @ledger)
+  claim every at, was in old @pockets {
+    if is_live(old @ledger, was) and (at != @layout.sealer or result) {
+      is_live(@ledger, @pockets[at])
+    }
+  }
+
   claim if old is_all_tracked(@ledger, @pockets, @pockets.size) {
     is_all_tracked(@ledger, @pockets, @pockets.size)
   }
@@ -447,6 +501,23 @@ fn Job.work_sealer(edit self) -> Bool {
 }
 
 fn Job.work_gate(edit self) -> GateOrder {
+  spec here = old @pockets[@layout.gate]
+
+  claim (result is :mail(_)) == (is_sound(old @ledger, here) and here.progress is :sealed)
+  claim (result is :idle) == is_empty(here)
+  claim if result is :mail(piece) { here.bundle?.piece == piece and is_at(@ledger, piece, :sent) }
+  claim if result is :divert(diversion) { diversion.piece == here.bundle?.piece }
+  claim changes_only_line(old @ledger, @ledger)
+  claim every id, entry in @ledger.entries {
+    if entry.stage is :sent {
+      (old @ledger).entries.get(id) == entry or (result is :mail(piece) and piece.letter == id)
+    }
+  }
+
+  claim every at in 0..@layout.gate {
+    if is_live(old @ledger, (old @pockets)[at]) { is_live(@ledger, @pockets[at]) }
+  }
+
   claim if old is_all_tracked(@ledger, @pockets, @pockets.size) {
     is_all_tracked(@ledger, @pockets, @layout.gate)
   }
@@ -792,6 +863,36 @@ export fn Job.is_closed(self) -> Bool {
 // end. Store one, and wait until it's safe, before you print anything, open the gate to the tray,
 // or tell an operator that a withdrawal, a reprint or the close is done.
 export fn Job.next_part(edit self) -> List<u8> {
+  spec snapshot = Snapshot { entries: old @ledger.entries, reprints: old @ledger.reprints }
+  spec now = Saved {
+    job: old @ledger.job,
+    layout: old @layout,
+    paper: old @paper,
+    snapshot,
+    is_closed: old @was_closed,
+  }
+
+  // It changes nothing but what has been recorded.
+  claim identical(self, Job { ..old self, ledger: @ledger, link: @link })
+  claim @ledger.job == old @ledger.job and @ledger.matches(snapshot)
+  claim @ledger.changed is not none and identical(@ledger.saved, snapshot)
+
+  // It takes a reader from the job as it was at the last part to the job as it is now.
+  claim if old @ledger.changed is none {
+    identical(Saved.from_first_part(frames.body_of(result)), now)
+  } else {
+    every was_closed: Bool {
+      identical(
+        Saved { ..now, snapshot: old @ledger.saved, is_closed: was_closed }.with_part(
+          frames.body_of(result)
+        ),
+        now,
+      )
+    }
+  }
+
+  claim frames.is_whole(result, old @link) and frames.frame_size(result) == result.size
+
   frames.wrap(record.next_body(edit @ledger, @layout, @paper, @was_closed), edit @link)
 }
 
@@ -800,6 +901,20 @@ export fn Job.next_part(edit self) -> List<u8> {
 // `report_not_mailed`. Unless it was closed, the job is stopped as after a jam of the whole line,
 // though `doubtful` lists nothing.
 export fn Job.restore(stored: [u8]) -> Restored fails BadRecord {
+  spec sound_size = frames.whole_size(stored, frames.first_link)
+
+  claim never panics
+  claim if sound_size is none { fails :damaged }
+  claim (fails :never_begun) == (sound_size == 0)
+  claim if succeeds { sound_size == result.size_to_keep }
+  claim if succeeds {
+    result.job.carries_on_from(record.read(frames.split(stored).bodies))
+  }
+
+  claim if frames.split(stored) returns found and record.read(found.bodies) returns saved {
+    succeeds == is_possible(saved)
+  }
+
   whole = frames.split(stored)
   job = Job.from_saved(record.read(whole.bodies), whole.next_link) else fail :damaged
   Restored { job, size_to_keep: whole.size }
@@ -808,6 +923,12 @@ export fn Job.restore(stored: [u8]) -> Restored fails BadRecord {
 // Returns none if no job could have been in that state. A checksum doesn't rule that out, since
 // anyone can work one out.
 fn Job.from_saved(take saved: Saved, link: u64) -> Job? {
+  claim (result is not none) == is_possible(saved)
+  claim if result is some(restored) { restored.carries_on_from(saved) and restored.link == link }
+  claim if result is some(restored) {
+    restored.ledger.changed is not none and identical(restored.ledger.saved, saved.snapshot)
+  }
+
   Saved { job, layout, paper, snapshot, is_closed } = take saved
   var ledger = try Ledger.from_snapshot(job, snapshot)
   uses_leaflets = ledger.entries.any((_, entry) => entry.letter.has_leaflet)
@@ -821,6 +942,45 @@ fn Job.from_saved(take saved: Saved, link: u64) -> Job? {
   Job { layout, paper, ledger, pockets, is_jammed: not is_closed, was_closed: is_closed, link }
 }
 
+// Whether a job could have been in this state.
+spec fn is_possible(saved: Saved) -> Bool {
+  uses_leaflets = any _, entry in saved.snapshot.entries { entry.letter.has_leaflet }
+  is_sound_snapshot(saved.snapshot)
+    and is_usable(saved.layout, saved.paper, uses_leaflets)
+    and (if saved.is_closed {
+      every _, entry in saved.snapshot.entries { is_settled(entry) }
+    })
+}
+
+// Whether a job is what a restart should make of the one that was saved.
+spec fn Job.carries_on_from(self, saved: Saved) -> Bool {
+  @ledger.job == saved.job
+    and @layout == saved.layout
+    and @paper == saved.paper
+    and @ledger.entries.keys() == saved.snapshot.entries.keys()
+    and (every id, was in saved.snapshot.entries {
+      @ledger.entries.get(id) is some(now)
+        and if was.stage is :on_line { is_reordered(was, now) } else { now == was }
+    })
+    and is_all_tracked(@ledger, @pockets, @layout.gate)
+    and (every pocket in @pockets {
+      pocket.bundle is none and pocket.is_doubtful != saved.is_closed
+    })
+    and @is_jammed != saved.is_closed
+    and @was_closed == saved.is_closed
+    and @last_move is none
+}
+
+// A record with a changed byte in any of its whole parts never gives a job.
+pub proof fn changed_record_is_refused(stored: [u8], changed: [u8], at: Int, byte: u8) {
+  require Job.restore(stored) returns restored and 0 <= at < restored.size_to_keep
+  require byte != stored[at] and changed == stored.with_item_at(at, byte)
+
+  claim Job.restore(changed) fails :damaged
+
+  frames.changed_byte_is_damage(stored, frames.first_link, at, byte)
+}
+
 // Returns the first of these that isn't what the job was begun with, or none if they all are. Ask
 // before you carry on with a job that was restored.
 export fn Job.mismatch(
@@ -830,6 +990,12 @@ export fn Job.mismatch(
   layout: Layout,
   paper: Paper,
 ) -> Mismatch? {
+  claim (result is none)
+    == (id == @ledger.job
+      and layout == @layout
+      and paper == @paper
+      and letters == @ledger.entries.values().map(entry => entry.letter))
+
   if id != @ledger.job { return :other_id }
   if @ledger.entries.map((_, entry) => entry.letter) != letters { return :other_list }
   if layout != @layout { return :other_stations }

@@ -33,6 +33,9 @@ pub data Frames {
 
 // Returns the frame for `body`, and moves `link` on for the next.
 pub fn wrap(body: [u8], edit link: u64) -> List<u8> {
+  claim is_whole(result, old link) and frame_size(result) == result.size
+  claim body_of(result) == body and link == crc.crc64_of(old link, body)
+
   var frame = List<u8>()
   frame.reserve(header_size + body.size + checksum_size)
   frame.put_be64(link)
@@ -46,8 +49,18 @@ pub fn wrap(body: [u8], edit link: u64) -> List<u8> {
 
 // Checks a record, and leaves out a last frame that was cut short.
 pub fn split(record: [u8]) -> Frames fails BadRecord {
+  claim succeeds == (whole_size(record, first_link) is not none)
+  claim if fails { fails :damaged }
+  claim if succeeds { whole_size(record, first_link) == result.size }
+  claim if succeeds { result.bodies.is_empty() == (result.size == 0) }
+
   var bodies = List<[u8]>(), size: Size = 0, link = first_link
   loop {
+    invariant size <= record.size and bodies.is_empty() == (size == 0)
+    invariant whole_size(record, first_link)
+      == whole_size(record[size..], link).map(more => size + more)
+    decreases record.size - size
+
     match look_at(record[size..], link) {
       :whole(body, checksum) => {
         bodies.push(body)
@@ -64,6 +77,12 @@ type Frame = whole([u8], u64) | cut_short | damaged
 
 // Reads the frame at the start of `rest`, which should have this link.
 fn look_at(rest: [u8], link: u64) -> Frame {
+  claim (result is :whole(_, _)) == is_whole(rest, link)
+  claim (result is :cut_short) == is_cut_short(rest, link)
+  claim if result is :whole(body, checksum) {
+    body == body_of(rest) and checksum == crc.crc64_of(link, body)
+  }
+
   if not link.be_bytes().starts_with(rest.first_items(size_at)) { return :damaged }
   size = rest.be64(size_at) else return :cut_short
   inverted_size = rest.be64(inverted_size_at) else return :cut_short
@@ -73,4 +92,110 @@ fn look_at(rest: [u8], link: u64) -> Frame {
   body = rest[header_size..header_size + Int(size)]
   checksum = crc.crc64(link, body)
   if rest.be64(header_size + body.size) == checksum { :whole(body, checksum) } else { :damaged }
+}
+
+// The size of the frame at the start of `rest`, according to its header.
+pub spec fn frame_size(rest: [u8]) -> Int {
+  claim result >= header_size + checksum_size
+
+  header_size + Int(rest.be64(size_at) else 0) + checksum_size
+}
+
+pub spec fn body_of(rest: [u8]) -> [u8] {
+  if frame_size(rest) <= rest.size {
+    rest[header_size..frame_size(rest) - checksum_size]
+  } else {
+    []
+  }
+}
+
+// Whether as much of a header as there is could be right.
+spec fn starts_well(rest: [u8], link: u64) -> Bool {
+  (every at in 0..min(rest.size, size_at) { rest[at] == link.be_bytes()[at] })
+    and (if rest.be64(size_at) is some(size) and rest.be64(inverted_size_at) is some(inverted) {
+      inverted == ~size
+    })
+}
+
+pub spec fn is_cut_short(rest: [u8], link: u64) -> Bool {
+  starts_well(rest, link) and rest.size < frame_size(rest)
+}
+
+pub spec fn is_whole(rest: [u8], link: u64) -> Bool {
+  starts_well(rest, link)
+    and frame_size(rest) <= rest.size
+    and rest.be64(frame_size(rest) - checksum_size) == crc.crc64_of(link, body_of(rest))
+}
+
+// How many bytes the whole frames take up, or none if there's damage.
+pub spec fn whole_size(rest: [u8], link: u64) -> Int? {
+  claim if result is some(size) { 0 <= size <= rest.size }
+  decreases rest.size
+
+  if is_cut_short(rest, link) { return 0 }
+  if not is_whole(rest, link) { return none }
+  more = try whole_size(rest[frame_size(rest)..], crc.crc64_of(link, body_of(rest)))
+  frame_size(rest) + more
+}
+
+// A changed byte in any whole frame is damage. It never passes for a frame that was cut short.
+pub proof fn changed_byte_is_damage(rest: [u8], link: u64, at: Int, byte: u8) {
+  require whole_size(rest, link) is some(size) and 0 <= at < size and byte != rest[at]
+
+  claim whole_size(rest.with_item_at(at, byte), link) is none
+  decreases rest.size
+
+  changed = rest.with_item_at(at, byte)
+  end = frame_size(rest)
+  if at < end {
+    changed_frame_is_damaged(rest, link, at, byte)
+  } else {
+    prove changed[..end] == rest[..end]
+    frame_ignores_what_follows(rest, changed, link)
+    prove changed[end..] == rest[end..].with_item_at(at - end, byte)
+    changed_byte_is_damage(rest[end..], crc.crc64_of(link, body_of(rest)), at - end, byte)
+  }
+}
+
+proof fn frame_ignores_what_follows(rest: [u8], other: [u8], link: u64) {
+  require is_whole(rest, link)
+  require frame_size(rest) <= other.size and other[..frame_size(rest)] == rest[..frame_size(rest)]
+
+  claim frame_size(other) == frame_size(rest) and body_of(other) == body_of(rest)
+  claim is_whole(other, link)
+}
+
+proof fn changed_frame_is_damaged(rest: [u8], link: u64, at: Int, byte: u8) {
+  require is_whole(rest, link) and 0 <= at < frame_size(rest) and byte != rest[at]
+
+  spec changed = rest.with_item_at(at, byte)
+  claim not is_whole(changed, link) and not is_cut_short(changed, link)
+
+  if at < header_size {
+    prove not starts_well(changed, link)
+  } else if at < frame_size(rest) - checksum_size {
+    prove frame_size(changed) == frame_size(rest)
+    prove body_of(changed) == body_of(rest).with_item_at(at - header_size, byte)
+    crc.crc64_shows_change(link, body_of(rest), at - header_size, byte)
+  } else {
+    prove frame_size(changed) == frame_size(rest)
+    prove body_of(changed) == body_of(rest)
+  }
+}
+
+// A record that's sound is never damaged by losing its end.
+pub proof fn cut_is_not_damage(rest: [u8], link: u64, size: Int) {
+  require whole_size(rest, link) is not none and 0 <= size <= rest.size
+
+  claim whole_size(rest[..size], link) is not none
+  decreases rest.size
+
+  end = frame_size(rest)
+  if size < end {
+    prove is_cut_short(rest[..size], link)
+  } else {
+    frame_ignores_what_follows(rest, rest[..size], link)
+    prove rest[..size][end..] == rest[end..][..size - end]
+    cut_is_not_damage(rest[end..], crc.crc64_of(link, body_of(rest)), size - end)
+  }
 }

@@ -46,19 +46,44 @@ pub type Ledger {
   pub readonly job: u64,
   pub readonly entries: Map<u64, Entry>,
   // The letters whose reprint orders haven't been taken. Some may since have been withdrawn.
-  reprints: List<u64> = [],
+  pub readonly reprints: List<u64> = [],
   // The letters whose entries have changed since `take_changes`. Until its first call they all
   // count as changed, so a job whose record isn't kept has nothing to note.
   pub readonly changed: Set<u64>? = none,
   // How many of `reprints` were already there at that call.
   saved_reprints: Size = 0,
+  // The ledger as it was then, which only the proofs keep.
+  pub readonly saved: ProofOnly<Snapshot> = proof_only(Snapshot {}),
 }
   claim @saved_reprints <= @reprints.size
+  // No change goes unnoted.
+  claim differs_only_in(@entries, @changed, @saved)
+  claim starts_as_saved(@reprints, @saved_reprints, @saved)
   claim every id, entry in @entries { entry.letter.id == id and entry.letter.pages >= 1 }
+  claim every pub method except [take_changes] {
+    identical(@saved, old @saved) and (@changed is none) == (old @changed is none)
+  }
   // No reprint order is lost.
   claim every id, entry in @entries {
     if entry.stage is :to_reprint { @reprints.has(id) }
   }
+
+// These two are opaque, since the proofs of a job's other calls are slower if they look inside.
+spec fn differs_only_in(entries: Map<u64, Entry>, changed: Set<u64>?, saved: Snapshot) -> Bool {
+  opaque
+
+  ids = changed else return saved.entries.is_empty() and saved.reprints.is_empty()
+  entries.keys() == saved.entries.keys()
+    and every id: u64 { ids.has(id) or entries.get(id) == saved.entries.get(id) }
+}
+
+spec fn starts_as_saved(reprints: [u64], count: Size, saved: Snapshot) -> Bool {
+  opaque
+
+  count <= reprints.size
+    and count <= saved.reprints.size
+    and reprints[..count] == saved.reprints[..count]
+}
 
 pub fn Ledger.new(job: u64, letters: [Letter]) -> Ledger fails BadList {
   claim succeeds == is_good_list(letters)
@@ -87,6 +112,16 @@ pub fn Ledger.new(job: u64, letters: [Letter]) -> Ledger fails BadList {
 
 // Makes a ledger that carries on from a snapshot, unless no ledger could have been in that state.
 pub fn Ledger.from_snapshot(job: u64, take snapshot: Snapshot) -> Ledger? {
+  claim if result is some(ledger) {
+    ledger.job == job
+      and ledger.changed is not none
+      and ledger.matches(snapshot)
+      and identical(ledger.saved, snapshot)
+  }
+
+  claim (result is not none) == is_sound_snapshot(snapshot)
+
+  spec saved = snapshot
   Snapshot { entries, reprints } = take snapshot
   ordered = Set.of(reprints)
   for id, entry in entries {
@@ -98,11 +133,30 @@ pub fn Ledger.from_snapshot(job: u64, take snapshot: Snapshot) -> Ledger? {
   }
 
   saved_reprints = reprints.size
-  Ledger { job, entries, reprints, changed: Set(), saved_reprints }
+  Ledger { job, entries, reprints, changed: Set(), saved_reprints, saved: proof_only(saved) }
+}
+
+// Whether a ledger could be in this state, with a number left for each letter's next printing.
+pub spec fn is_sound_snapshot(snapshot: Snapshot) -> Bool {
+  every id, entry in snapshot.entries {
+    entry.letter.id == id
+      and entry.letter.pages >= 1
+      and 1 <= entry.printing < Int.max_value()
+      and (if entry.stage is :to_reprint { snapshot.reprints.has(id) })
+  }
+}
+
+// Whether a snapshot has the same entries and the same waiting orders, both in the same order.
+pub spec fn Ledger.matches(self, snapshot: Snapshot) -> Bool {
+  identical(snapshot.entries, @entries) and snapshot.reprints == @reprints
 }
 
 // Returns what has changed since the last call. The first call gives every entry.
 pub fn Ledger.take_changes(edit self) -> Changes {
+  claim result.lead(old @saved, @saved)
+  claim @changed is not none and @matches(@saved)
+  claim @job == old @job and identical(@entries, old @entries) and @reprints == old @reprints
+
   changes = Changes {
     entries: if @changed is some(ids) {
       ids.filter_map(id => @entries.get(id))
@@ -116,6 +170,7 @@ pub fn Ledger.take_changes(edit self) -> Changes {
   // It's a new set, since clearing one takes as long as it ever was large.
   @changed = Set()
   @saved_reprints = @reprints.size
+  @saved = proof_only(Snapshot { entries: @entries, reprints: @reprints })
   changes
 }
 

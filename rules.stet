@@ -109,6 +109,33 @@ pub spec fn is_kept(stage: Stage, a: Ledger, b: Ledger) -> Bool {
   }
 }
 
+// Whether the only letters that have changed were on the line, and have been reordered or sent.
+pub spec fn changes_only_line(before: Ledger, after: Ledger) -> Bool {
+  after.job == before.job
+    and after.entries.keys() == before.entries.keys()
+    and every id, was in before.entries {
+      after.entries.get(id) is some(now)
+        and (now == was
+          or (was.stage is :on_line
+            and (is_reordered(was, now) or now == Entry { ..was, stage: :sent })))
+    }
+}
+
+pub proof fn line_changes_add_up(first: Ledger, second: Ledger, third: Ledger) {
+  require changes_only_line(first, second) and changes_only_line(second, third)
+
+  claim changes_only_line(first, third)
+}
+
+pub proof fn line_changes_keep_the_rest(before: Ledger, after: Ledger) {
+  require changes_only_line(before, after)
+
+  claim follows(before, after)
+  claim is_kept(:mailed, after, before) and is_kept(:withdrawn, after, before)
+  claim is_kept(:sent, before, after) and is_kept(:to_reprint, before, after)
+  claim is_kept(:awaited, before, after) and is_kept(:awaited, after, before)
+}
+
 // Whether each letter that's thought to be on the line has its paper in one of the first `count`
 // pockets.
 pub spec fn is_all_tracked(ledger: Ledger, pockets: [Pocket], count: Int) -> Bool {
