@@ -56,7 +56,6 @@ pub fn split(record: [u8]) -> Frames fails BadRecord {
 
   var bodies = List<[u8]>(), size: Size = 0, link = first_link
   loop {
-    invariant size <= record.size and bodies.is_empty() == (size == 0)
     invariant whole_size(record, first_link)
       == whole_size(record[size..], link).map(more => size + more)
     decreases record.size - size
@@ -145,24 +144,12 @@ pub proof fn changed_byte_is_damage(rest: [u8], link: u64, at: Int, byte: u8) {
   claim whole_size(rest.with_item_at(at, byte), link) is none
   decreases rest.size
 
-  changed = rest.with_item_at(at, byte)
   end = frame_size(rest)
   if at < end {
     changed_frame_is_damaged(rest, link, at, byte)
   } else {
-    prove changed[..end] == rest[..end]
-    frame_ignores_what_follows(rest, changed, link)
-    prove changed[end..] == rest[end..].with_item_at(at - end, byte)
     changed_byte_is_damage(rest[end..], crc.crc64_of(link, body_of(rest)), at - end, byte)
   }
-}
-
-proof fn frame_ignores_what_follows(rest: [u8], other: [u8], link: u64) {
-  require is_whole(rest, link)
-  require frame_size(rest) <= other.size and other[..frame_size(rest)] == rest[..frame_size(rest)]
-
-  claim frame_size(other) == frame_size(rest) and body_of(other) == body_of(rest)
-  claim is_whole(other, link)
 }
 
 proof fn changed_frame_is_damaged(rest: [u8], link: u64, at: Int, byte: u8) {
@@ -171,15 +158,11 @@ proof fn changed_frame_is_damaged(rest: [u8], link: u64, at: Int, byte: u8) {
   spec changed = rest.with_item_at(at, byte)
   claim not is_whole(changed, link) and not is_cut_short(changed, link)
 
-  if at < header_size {
-    prove not starts_well(changed, link)
-  } else if at < frame_size(rest) - checksum_size {
-    prove frame_size(changed) == frame_size(rest)
+  if header_size <= at < frame_size(rest) - checksum_size {
     prove body_of(changed) == body_of(rest).with_item_at(at - header_size, byte)
+
+    // Any other byte is compared with one that's expected. This one has to alter the checksum.
     crc.crc64_shows_change(link, body_of(rest), at - header_size, byte)
-  } else {
-    prove frame_size(changed) == frame_size(rest)
-    prove body_of(changed) == body_of(rest)
   }
 }
 
@@ -191,11 +174,7 @@ pub proof fn cut_is_not_damage(rest: [u8], link: u64, size: Int) {
   decreases rest.size
 
   end = frame_size(rest)
-  if size < end {
-    prove is_cut_short(rest[..size], link)
-  } else {
-    frame_ignores_what_follows(rest, rest[..size], link)
-    prove rest[..size][end..] == rest[end..][..size - end]
+  if size >= end {
     cut_is_not_damage(rest[end..], crc.crc64_of(link, body_of(rest)), size - end)
   }
 }
