@@ -52,3 +52,4 @@
 - The controller refuses a record that has another job's id, as it does one for another list.
 - An operator's choice to withdraw a letter or try it again is asked for again if the power fails
   before it's stored.
+- After a restart, the controller's log names each withdrawn letter again, in case word of it was lost.

@@ -18,12 +18,12 @@ count as one printing, so each job needs an id that no earlier job had.
 
 ## Try it
 This proves, tests and builds the library, which takes about a minute the first time. It then mails
-a dozen letters on a simulated machine that often goes wrong.
+a dozen letters on a simulated machine that often goes wrong, and loses power partway through.
 
 ```sh
 stet release --lib c envelopes.stet -o dist/c
-cc -O2 -iquote dist/c hosts/c/demo.c hosts/c/controller.c hosts/c/simulator.c \
-  dist/c/libenvelopes.a -pthread -o dist/demo
+cc -O2 -iquote dist/c hosts/c/demo.c hosts/c/controller.c hosts/c/disk.c \
+  hosts/c/simulator.c hosts/c/simulated_disk.c dist/c/libenvelopes.a -pthread -o dist/demo
 dist/demo
 ```
 
@@ -34,11 +34,16 @@ Part of what it prints:
       letter 3 at station 2 is doubtful
       letter 2 at station 3 is doubtful
     divert a sheet: earlier printing
+    ...
+    the power fails
+    restart: clear the line, and empty the gatherer
+    look in the tray for letter 1
 
 ## Call it from C
 Start from [hosts/c/controller.c](hosts/c/controller.c), and put your hardware behind
-[machine.h](hosts/c/machine.h). The generated dist/c/envelopes.h documents each call. Their names
-begin with `envelopes_Job_`.
+[machine.h](hosts/c/machine.h). Link it with disk.c, and leave out the two simulated files, since one
+of them replaces `fsync`. The generated dist/c/envelopes.h documents each call. Their names begin
+with `envelopes_Job_`.
 
 | When | Call | What it gives |
 |-|-|-|
@@ -52,6 +57,8 @@ begin with `envelopes_Job_`.
 | An operator steps in | `reprint`, `withdraw`, `look_up` | |
 | Nothing more is coming from the printer | `end_of_feed` | Reprint orders for the letters that never arrived |
 | The job may be over | `is_line_clear`, `reconcile`, `close`, `is_closed` | The counts, and each letter that's outstanding |
+| Something has to outlast a power cut | `next_part` | Bytes to add to the end of the job's record |
+| The program starts again | `restore`, `mismatch` | The job, from its record, and whether it's the one that you meant |
 
 Look for a jam after each step that the machine takes, and report every tripped sensor before the
 next step. Otherwise an envelope can go out with someone else's page.
@@ -70,11 +77,11 @@ can't be confirmed. The operator has to take it out, or the letter goes out twic
 
 The library puts no limit on reprints, and only a person should withdraw a letter. Before a letter's
 ninth printing, and after each further eight, the controller waits for the operator to choose:
-withdraw it, or try again. Printings that were lost to a jam or a stop count too.
+withdraw it, or try again. Printings that were lost to a jam, a stop or a restart count too.
 
-Use a job from one thread at a time. Free it, and each list or reconciliation that you're given,
-with the matching `envelopes_drop_` function. `end_of_feed`, `reconcile` and `close` read the whole
-mailing list, so don't call them at every move of a large job.
+Use a job from one thread at a time. Free it, and each list, part or reconciliation that you're given,
+with the matching `envelopes_drop_` function. `end_of_feed`, `reconcile`, `close` and `mismatch` read
+the whole mailing list, so don't call them at every move of a large job.
 
 The header also lists the library's *claims*, which are rules that Stet proves of its source. They
 never run. You may see some of them headed "not proved":
@@ -84,8 +91,43 @@ never run. You may see some of them headed "not proved":
   `every pub method`. That label is wrong. They're proved for each call, and if one can't be, the
   release fails. `stet prove --list-claims` shows them among those that are proved.
 
-A job lives in memory, and doesn't yet survive a restart. [NOTES.md](NOTES.md) has more on that, and
-the rest of the rules.
+[NOTES.md](NOTES.md) has the rest of the rules.
+
+## Carry on after a restart
+A job's record is bytes that you keep, since the library touches no disk. Store `next_part` at its
+end, and **wait until it's safe, before you print anything, open the gate to the tray, or tell an
+operator that a withdrawal, a reprint or the close is done.** The first part has the list, and each
+later one has only what has changed. A part is given once. If you can't store it, stop.
+
+`restore` gives the job as it was at the last whole part, and how many bytes to keep. Cut the record
+to that size before you add to it.
+- The letters that were on the line are reprinted, in the list's order, after any orders that were
+  waiting. A reprint that was handed over is still expected, until `end_of_feed` orders another.
+- A letter that the gate was told to mail stays at the stage `sent`, and `reconcile` names it. Have
+  the operator look for it, and call `confirm_mailed` or `report_not_mailed`.
+- The job is stopped as after a jam of the whole line, though `doubtful` lists nothing. Have the
+  operator clear the line and empty the gatherer, and then `resume`. The gatherer and every pocket are
+  emptied at the gate, and the count of moves may start anywhere.
+- A closed job comes back closed, with a clear line.
+
+A record that's empty or stops within its first part is refused as `never_begun`, and its job can
+begin afresh. Anything else that's wrong is refused as `damaged`. Letters may have gone out, so don't
+start that list again.
+
+The controller keeps each record in `machine_record_folder`, as ID.record, and carries on if it finds
+one. If the record is damaged, can't be read, or was made for another id, list, stations or paper, it
+says which, runs nothing and leaves it alone. If a part can't be stored, it says so and stops. Run
+only one controller at a time.
+
+### What a record can't tell
+- **One that has lost stored parts from its end looks like an earlier one,** and the letters that went
+  out since are mailed again. So never put back an old copy. One that has been deleted, or cut within
+  its first part, starts the whole list again.
+- The last confirmation may not have been stored, however long ago it was. So the operator has to
+  look among the envelopes that were taken from the tray too, or that letter goes out twice.
+- A part that was cut short has no checksum, so a changed byte in it may not be noticed. It's dropped
+  either way. A disk that leaves other bytes in place of a part, such as zeros, gives a damaged record.
+- Its checksums catch accidents, but not someone who rewrites it on purpose.
 
 ## What's proved
 These hold within one job, for any order of calls, with any codes and readings, on any layout and
@@ -129,6 +171,18 @@ Nothing is lost:
 - A reconciliation counts the letters that are mailed and withdrawn, and names each of the rest, in
   the list's order. A job closes just when every letter is mailed or withdrawn, and the line is empty.
 
+Restarts:
+- Each part passes its own checks, at its place in the record. Reading the first gives the job's id,
+  list, stations and paper, each letter's printing and stage, the waiting orders and whether it's
+  closed. Reading a later one, on top of what was recorded before, brings all of that up to date.
+- Asking for a part changes none of those, and nothing about the line.
+- A restored job has each letter at the printing and stage that were read from its record, except
+  that each one that was on the line is ordered again. Unless it was closed, it's stopped with every
+  pocket in doubt. All the rules above then hold of it, as of a new job.
+- If a record restores, then changing any one byte of its whole parts has it refused as damaged.
+  Cutting it short never makes it fail the checks of its sizes and checksums.
+- No bytes make `restore` panic.
+
 ### Where the proofs stop
 They cover the Stet source, and not the compiled library or any C. They rely on the caller doing as
 it's ordered and reporting jams at once, on codes being read correctly or not at all, on each job
@@ -162,17 +216,26 @@ leaves the list at the next move, even if nobody has found it. `reconcile` still
   the pages does, and that a duplicate leaves the letter in the gatherer alone.
 - The reasons given for diverting or refusing, the order of reprints, and `look_up`.
 - That `is_closed` is true after a close. It's proved to be false while a letter is outstanding.
+- That a whole record restores, and that no letter is mailed twice or forgotten across restarts. Each
+  part's step is proved, but not a run of them, and the rest depends on when the caller stores.
+- That a part which is repeated, missing or from another job is refused. A 64-bit checksum decides.
+- That a job gives the same answers with or without its record, and that later parts stay small.
 - The C code. That includes asking the operator before any letter is withdrawn, and to empty the
-  gatherer after a stop at the gauge.
+  gatherer after a stop at the gauge, and all of the controller's storing and restarting.
 
 tests/paper.tests runs whole jobs on a model with real sheets and many faults, on machines of many
 layouts and papers, and opens each envelope. Its gatherer may keep sheets back, but it has none of
-the faults above that the gauge would miss.
+the faults above that the gauge would miss. Its power also fails, at random.
 
 test/hosts.sh runs the demo and the C tests on a release. They jam each step of a job at each sensor
 and each pair of sensors. They skip a move, drop a loose sheet under the gauge and stick two sheets
 together at each point of a job, and have the gatherer keep sheets back. They also run a job of a
-million letters, which took about a second and 260 MB with its simulator.
+million letters, which took about three seconds and 260 MB with its simulator and its record.
+
+They cut the power at each step of a job, and again soon after, and fill the disk at each part. The
+records are real files, but `fsync` is simulated, so no test shows how a real disk behaves or how long
+it waits. The controller waits for it once for each letter that's mailed. The record of a million
+letters was 123 MB, and restored in half a second.
 
 ## What's checked at run time
 No reading can make a call panic. Three assumptions are checked at run time: that no letter is
@@ -183,9 +246,12 @@ A call aborts the process if one of those fails or memory runs out, unless it's 
 | File | What it has |
 |-|-|
 | envelopes.stet | The job, and every call that C can make |
+| frames.stet | The checksums around each part of a record |
 | ledger.stet | The mailing list, and each letter's printing and stage |
 | machine.stet | The stations, and how thickness is judged |
 | pocket.stet | What one station holds |
 | reasons.stet | Why paper is diverted |
+| record.stet | What the parts of a record hold. saved/ has their types, so that old records keep opening |
 | rules.stet | The terms that the claims are stated in |
-| hosts/c/ | The controller, a simulated machine, the demo and the C tests |
+| snapshot.stet | A ledger as its record has it |
+| hosts/c/ | The controller and its disk, a simulated machine, the demo and the C tests |
