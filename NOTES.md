@@ -1,12 +1,14 @@
 # Notes
 
 ## Open questions
-- **Should a changed byte in a part that was also cut short be refused?** A record that stops partway
-  through a part restores, and one with a changed byte never does. Both can't hold inside the cut
-  part, since its checksum went with its end. That part is dropped, and nothing in it is used.
-- **May the tray be emptied while a job runs?** A confirmation isn't stored until the next part, so
-  after a restart the operator may be asked for a letter that went out long before. If it has been
-  carried off and they say that it isn't there, it goes out twice. README.md says to check those too.
+- **Is it right to refuse a job whose letters are too long for its allowance?** The ticket sets no
+  limit. But with its sample figures, 15 thick sheets can read the same as 16 thin ones, so passing
+  that reading could mail someone else's page (rule 1), and failing it reprints sound letters (rule 8).
+  Such a job is refused before anything is printed. So is one in which a leaflet too many or too few
+  could pass, since the gauge has always had to notice that.
+- **Is it still acceptable that a stray sheet can hide a missed leaflet?** It takes both faults in one
+  envelope, and no job is refused for it. But the allowance lets it happen on more paper. The sample
+  figures ruled it out, and with an allowance of 6 it's possible in a letter of two pages or more.
 
 ## Rules that must always hold
 1. An envelope is sealed only with all of one letter's pages, from one printing, and nobody else's.
@@ -17,13 +19,17 @@
 6. No letter is forgotten: one that's spoiled is reprinted, and one that's sound goes out.
 7. Once the gauge finds a sheet missing from a pocket that wasn't in doubt, nothing then on the line
    gets a new order to be sealed or mailed.
-8. A job in which nothing goes wrong never stops, and reprints nothing.
+8. A job in which nothing goes wrong never stops, and reprints nothing. Paper that's within its
+   allowance hasn't gone wrong.
 9. No letter is withdrawn unless a person chose it.
 10. Wherever the power fails, and however often, nobody is sent a letter twice or a withdrawn one, no
     letter is forgotten, and once a reprint has gone to the printer or been promised to an operator,
     the earlier printing stays diverted.
-11. A record with a changed byte never gives a job.
+11. A record with a changed byte never gives a job, unless the byte is in a last part that was also
+    cut short. That part is dropped.
 12. A job that's never restarted gets the same answers whether or not its record is kept.
+13. A record that was written before there was an allowance restores with an allowance of 0, and its
+    job carries on and can be restarted again.
 
 ## Other rules
 - A letter's pages have to arrive in rising order. Letters may arrive in any order.
@@ -32,11 +38,13 @@
 - A sheet whose page count differs from the list's is diverted, and its letter stays outstanding.
 - A sheet is taken as single if it measures nearer to one sheet than to none or to two.
 - A spoiled letter in the gatherer goes down the track unsealed, without a leaflet, to be diverted.
+- A reading is right if it's out, either way, by no more than the letter's *margin*: the tolerance
+  plus one allowance for each page. The leaflet and the envelope get no allowance.
 - An envelope that the gauge didn't report on, or had any wrong reading of, is reprinted.
 - A pocket with gathered sheets should read as an empty envelope, plus those sheets, plus a leaflet
   if one was ordered for it. Half a folded sheet or more under that counts as a jam of the whole line.
   That goes for unfinished, superseded or withdrawn paper, and for a missed leaflet that reads that
-  short. A pocket that's already in doubt isn't judged.
+  short. A pocket that's already in doubt isn't judged. The allowance doesn't move that point.
 - Paper in a pocket that should be empty, or any move before `resume`, counts as a jam of the whole line.
 - An empty pocket or gatherer near a jam may hold loose paper, so it's emptied at the gate too.
 - An envelope that the gate was told to mail is never reprinted by itself, even after a jam. Until
@@ -45,11 +53,16 @@
 - A list that repeats an id or has a letter of no pages is refused. An empty list is accepted.
 - A machine is refused unless its stations are in order, its sheets have a thickness, and its
   tolerance is under half of a folded sheet, and under half of a leaflet if the job has any.
+- A job is also refused unless, for each letter, twice its margin plus one more allowance is under a
+  folded sheet, and twice its margin is under a leaflet if the job has any.
 - The first part of a record may be asked for at any time, and has all that has happened by then.
 - Every call for the next part gives one that has to be stored, even if nothing has happened.
 - Bytes that can't be the start of a record, or of its next part, are damage, however few they are.
 - A list with the same letters in another order is another list.
+- Paper with another allowance is other paper.
 - The controller refuses a record that has another job's id, as it does one for another list.
 - An operator's choice to withdraw a letter or try it again is asked for again if the power fails
   before it's stored.
 - After a restart, the controller's log names each withdrawn letter again, in case word of it was lost.
+- The tray may be emptied while a job runs. So when the controller asks for a letter after a restart,
+  it says to look among the envelopes that were taken from the tray too.
