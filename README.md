@@ -37,7 +37,7 @@ Part of what it prints:
     ...
     the power fails
     restart: clear the line, and empty the gatherer
-    look in the tray for letter 1
+    look in the tray for letter 1, and among the envelopes that were taken from the tray
 
 ## Call it from C
 Start from [hosts/c/controller.c](hosts/c/controller.c), and put your hardware behind
@@ -124,7 +124,8 @@ only one controller at a time.
   out since are mailed again. So never put back an old copy. One that has been deleted, or cut within
   its first part, starts the whole list again.
 - The last confirmation may not have been stored, however long ago it was. So the operator has to
-  look among the envelopes that were taken from the tray too, or that letter goes out twice.
+  look among the envelopes that were taken from the tray too, or that letter goes out twice. The
+  controller's log says so when it asks for a letter after a restart.
 - A part that was cut short has no checksum, so a changed byte in it may not be noticed. It's dropped
   either way. A disk that leaves other bytes in place of a part, such as zeros, gives a damaged record.
 - Its checksums catch accidents, but not someone who rewrites it on purpose.

@@ -253,7 +253,9 @@ static void recover_from_restart(Run *run, envelopes_LetterSlice letters) {
     envelopes_Piece piece = {.job = run->id, .letter = entry.letter.id, .printing = entry.printing};
     if (entry.stage == envelopes_Stage_withdrawn) say(run, "letter %" PRIu64 " stays withdrawn\n", piece.letter);
     if (entry.stage != envelopes_Stage_sent) continue;
-    say(run, "look in the tray for letter %" PRIu64 "\n", piece.letter);
+    // It may have gone out long ago, since a confirmation isn't stored until the next part.
+    say(run, "look in the tray for letter %" PRIu64 ", and among the envelopes that were taken from the tray\n",
+        piece.letter);
     settle(run, piece, operator_finds_in_tray(piece));
   }
   clear_jams(run);

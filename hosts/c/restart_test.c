@@ -67,8 +67,23 @@ static void a_full_disk_keeps_the_gate_shut(void) {
   EXPECT(simulator_tally().gate_openings == 2);
 
   simulator_restart();
-  EXPECT(run_job(JOB, letters, log_file, &totals) && has_said("look in the tray for letter 2\n"));
-  EXPECT(totals.mailed == 10 && simulator_end() == 10);
+  EXPECT(run_job(JOB, letters, log_file, &totals) && totals.mailed == 10 && simulator_end() == 10);
+  EXPECT(has_said("look in the tray for letter 2, and among the envelopes that were taken from the tray\n"));
+}
+
+// The power fails at the first step after the gate has mailed letter 1.
+static void the_operator_is_sent_to_the_envelopes_that_were_taken_away_too(void) {
+  envelopes_LetterSlice letters;
+  Totals totals;
+  for (int64_t step = 1;; step++) {
+    letters = begin_ten_of_one_page();
+    EXPECT(simulator_fail_power(step, KEEPS_ALL, JOB, NULL, &totals));
+    if (simulator_tally().gate_openings == 1) break;
+    simulator_abandon();
+  }
+
+  EXPECT(run_job(JOB, letters, log_file, &totals) && totals.mailed == 10 && simulator_end() == 10);
+  EXPECT(has_said("look in the tray for letter 1, and among the envelopes that were taken from the tray\n"));
 }
 
 // Letter 4 is unreadable, so there's a part for the list, for each of nine letters and seven
@@ -332,6 +347,7 @@ static void a_million_letters_are_restored(void) {
 int main(void) {
   the_close_is_stored();
   a_full_disk_keeps_the_gate_shut();
+  the_operator_is_sent_to_the_envelopes_that_were_taken_away_too();
   nothing_follows_a_part_that_was_not_stored();
   a_closed_job_only_gives_its_counts();
   a_damaged_record_is_left_alone();
