@@ -1,7 +1,7 @@
 // A job that keeps its record, for the tests of restarts. It has ten letters of one page, and runs
 // on the sample controller's machine.
 
-import ../envelopes { Job, Orders, SheetOrder }
+import ../envelopes { Diversion, Job, Orders, SheetOrder }
 import ../ledger { Letter, Piece, Stage }
 import ../machine { Layout }
 import ../pocket { Sheet }
@@ -80,6 +80,34 @@ pub fn up_to_third_letter(id: u64 = job_id) -> Run {
   }
 
   run
+}
+
+// Resumes a restored job, and moves the track until nothing is in doubt.
+pub fn Run.empty_the_line(edit self) {
+  @job.resume()
+  for _ in 0..=layout.gate { _ = @move() }
+}
+
+pub type Outcome = mailed | diverted | stopped
+
+// Takes a letter through an empty machine, with this reading at the gauge. If it's diverted, that
+// has to be for its thickness.
+pub fn Run.pass_through(edit self, piece: Piece, reading: u32) -> Outcome {
+  pages = @job.look_up(piece.letter)?.letter.pages else panic("it's on the list")
+  for page in 1..=pages {
+    expect @job.read_sheet(Sheet { piece, page, pages }, paper.flat_sheet) == :gather
+  }
+
+  for _ in 0..layout.gauge { _ = @move() }
+  if @job.measure(reading) is :stop { return :stopped }
+  is_sealed = @move().seal
+  for _ in (layout.sealer + 1)..layout.gate { _ = @move() }
+  gate = @move().gate
+  expect gate
+    == if is_sealed { :mail(piece) } else { :divert(Diversion { piece, reason: :wrong_thickness }) }
+  if is_sealed { @mail(piece) }
+  expect not @move().stop
+  if is_sealed { :mailed } else { :diverted }
 }
 
 // Resumes a restored job, and mails the letters that are ordered, one at a time.
