@@ -14,9 +14,9 @@ import ./reasons { Reason }
 import ./record { Saved }
 import ./rules {
   carries_on, changes_only_line, line_changes_add_up, line_changes_keep_the_rest, could_read,
-  follows, is_account_of, is_all_tracked, is_at, is_current, is_due_out, is_empty, is_good_list,
-  is_kept, is_live, is_near, is_next, is_only_change, is_reordered, is_right, is_settled, is_single,
-  is_sound, is_usable, leaflets_ordered, reads_short, was_gathered,
+  follows, is_account_of, is_all_tracked, is_at, is_countable, is_current, is_due_out, is_empty,
+  is_good_list, is_kept, is_live, is_near, is_next, is_only_change, is_reordered, is_right,
+  is_settled, is_single, is_sound, is_usable, leaflets_ordered, reads_short, was_gathered,
 }
 import ./snapshot { Snapshot }
 
@@ -103,6 +103,9 @@ pub type Job {
   claim every _, entry in @ledger.entries {
     if entry.letter.has_leaflet { @paper.can_detect(@paper.leaflet) }
   }
+  claim every _, entry in @ledger.entries {
+    is_countable(@paper, entry.letter.pages, entry.letter.has_leaflet)
+  }
   claim every method { @layout == old @layout and @paper == old @paper }
   // Paper only moves when a sheet is gathered or the track moves.
   claim every pub method except [read_sheet, advance] {
@@ -125,8 +128,10 @@ pub type Job {
         and entry.letter.has_leaflet
     }
   }
-  claim if @pockets[gatherer].bundle is some(bundle) {
-    @ledger.entries.get(bundle.piece.letter) is some(entry) and bundle.size <= entry.letter.pages
+  claim every pocket in @pockets {
+    if pocket.bundle is some(bundle) {
+      @ledger.entries.get(bundle.piece.letter) is some(entry) and bundle.size <= entry.letter.pages
+    }
   }
   // A letter only leaves the gatherer unfinished once it has been given up.
   claim every at in 1..@pockets.size {
@@ -201,9 +206,12 @@ const gatherer = 0
 // Begins a job on an empty machine. Printing 1 of each letter is expected, in any order.
 export fn Job.new(id: u64, letters: [Letter], layout: Layout, paper: Paper) -> Job
     fails BadList | BadMachine {
-  spec uses_leaflets = letters.any(letter => letter.has_leaflet)
+  spec has_leaflets = letters.any(letter => letter.has_leaflet)
 
-  claim succeeds == (is_good_list(letters) and is_usable(layout, paper, uses_leaflets))
+  claim succeeds
+    == (is_good_list(letters)
+      and is_usable(layout, paper, has_leaflets)
+      and every letter in letters { is_countable(paper, letter.pages, has_leaflets) })
   claim if succeeds { is_all_tracked(result.ledger, result.pockets, layout.gate) }
   claim if succeeds { result.layout == layout and result.paper == paper }
   claim if succeeds { result.pockets.all(pocket => identical(pocket, Pocket {})) }
@@ -225,7 +233,12 @@ export fn Job.new(id: u64, letters: [Letter], layout: Layout, paper: Paper) -> J
     }
   }
 
-  machine.check(layout, paper, letters.any(letter => letter.has_leaflet))
+  uses_leaflets = letters.any(letter => letter.has_leaflet)
+  machine.check(layout, paper, uses_leaflets)
+  if not letters.all(letter => paper.can_count(letter.pages, uses_leaflets)) {
+    fail BadMachine.allowance_too_wide
+  }
+
   pockets = List.filled(Int(layout.gate) + 1, Pocket {})
   Job { layout, paper, ledger: Ledger.new(id, letters), pockets }
 }
@@ -562,8 +575,8 @@ export fn Job.measure(edit self, thickness: u32) -> GaugeOrder {
     }
   }
 
-  // A gauge that's within its tolerance stops the line for any lost sheet, with or without the
-  // leaflet, whether or not the letter is still wanted.
+  // If the gauge is within its tolerance and the paper within its allowance, any lost sheet stops
+  // the line, with or without the leaflet, whether or not the letter is still wanted.
   claim every sheets in 0..gauged.sheets().size {
     every leaflets in 0..=leaflets_ordered(gauged) {
       if could_read(@paper, sheets, leaflets, thickness) { gauged.is_doubtful or result is :stop }
@@ -933,6 +946,10 @@ fn Job.from_saved(take saved: Saved, link: u64) -> Job? {
   var ledger = try Ledger.from_snapshot(job, snapshot)
   uses_leaflets = ledger.entries.any((_, entry) => entry.letter.has_leaflet)
   machine.check(layout, paper, uses_leaflets) catch _ { return none }
+  if not ledger.entries.all((_, entry) => paper.can_count(entry.letter.pages, uses_leaflets)) {
+    return none
+  }
+
   if is_closed and ledger.entries.any((_, entry) => entry.stage is not :mailed | :withdrawn) {
     return none
   }
@@ -947,6 +964,9 @@ spec fn is_possible(saved: Saved) -> Bool {
   uses_leaflets = any _, entry in saved.snapshot.entries { entry.letter.has_leaflet }
   is_sound_snapshot(saved.snapshot)
     and is_usable(saved.layout, saved.paper, uses_leaflets)
+    and (every _, entry in saved.snapshot.entries {
+      is_countable(saved.paper, entry.letter.pages, uses_leaflets)
+    })
     and (if saved.is_closed {
       every _, entry in saved.snapshot.entries { is_settled(entry) }
     })

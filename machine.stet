@@ -1,7 +1,7 @@
 // Where a machine's stations are, and how thick its paper should measure.
 
 import ./ledger { Letter }
-import ./rules { could_read, is_right, is_single, is_usable, leaflets_of }
+import ./rules { could_read, is_countable, is_right, is_single, is_usable, leaflets_of }
 
 // The gatherer is station 0, and the track's stations count up from 1 to the gate.
 pub data Layout {
@@ -23,8 +23,11 @@ pub data Paper {
   folded_sheet: u32,
   leaflet: u32,
   empty_envelope: u32,
-  // How far the gauge's reading of a good envelope may be out, either way.
+  // How far the gauge's reading of a good envelope may be out, either way, before any allowance.
   tolerance: u32,
+  // How much thicker or thinner than `folded_sheet` each sheet may be. A reading may be out by this
+  // much more for each page of its letter.
+  allowance: u32 = 0,
 }
 
 pub type BadMachine =
@@ -34,6 +37,9 @@ pub type BadMachine =
   // The tolerance has to be under half of a folded sheet, and under half of a leaflet if the job
   // has any. Otherwise one too many or too few could pass for the gauge's own error.
   | tolerance_too_wide
+  // The allowances of the longest letter add up to so much that a sheet or a leaflet too many or
+  // too few could pass. It needs a smaller allowance. README.md gives the limit.
+  | allowance_too_wide
 
 pub fn Layout.is_in_order(self) -> Bool { 0 < @leaflet_feeder < @gauge < @sealer < @gate }
 
@@ -59,6 +65,19 @@ pub fn check(layout: Layout, paper: Paper, uses_leaflets: Bool) fails BadMachine
 
 pub fn Paper.can_detect(self, thickness: u32) -> Bool { 2 * Int(@tolerance) < thickness }
 
+// Whether the gauge could tell a letter of this length from one with a sheet or a leaflet too many
+// or too few. The closest call is between its thickest reading and the thinnest of one more sheet,
+// which has an allowance of its own.
+pub fn Paper.can_count(self, pages: u16, uses_leaflets: Bool) -> Bool {
+  claim result == is_countable(self, pages, uses_leaflets)
+
+  spread = 2 * @margin(pages)
+  spread + @allowance < @folded_sheet and (not uses_leaflets or spread < @leaflet)
+}
+
+// How far the reading of a good envelope with this many sheets may be out, either way.
+fn Paper.margin(self, sheets: u16) -> Int { Int(@tolerance) + Int(sheets) * @allowance }
+
 // Whether a reading at the reader is nearer to one sheet than to none or to two.
 pub fn Paper.is_one_sheet(self, reading: u32) -> Bool {
   claim result == is_single(self, reading)
@@ -70,7 +89,7 @@ pub fn Paper.is_one_sheet(self, reading: u32) -> Bool {
 pub fn Paper.fits(self, letter: Letter, reading: u32) -> Bool {
   claim result == is_right(self, letter, reading)
 
-  (Int(reading) - @envelope_with(letter.pages, letter.has_leaflet)).abs() <= @tolerance
+  (Int(reading) - @envelope_with(letter.pages, letter.has_leaflet)).abs() <= @margin(letter.pages)
 }
 
 // Whether a reading at the gauge shows paper in a pocket. The machine may feed envelopes to pockets
@@ -81,7 +100,9 @@ pub fn Paper.shows_contents(self, reading: u32) -> Bool {
 
   // So a stray sheet in an envelope can't go unnoticed.
   claim every sheets: u16 {
-    if sheets > 0 and @can_detect(@folded_sheet) and could_read(self, sheets, 0, reading) { result }
+    if sheets > 0 and is_countable(self, 0, false) and could_read(self, sheets, 0, reading) {
+      result
+    }
   }
 
   reading > Int(@empty_envelope) + @tolerance
@@ -98,10 +119,11 @@ fn Paper.envelope_with(self, sheets: u16, has_leaflet: Bool) -> Int {
   Int(@empty_envelope) + Int(sheets) * @folded_sheet + leaflet
 }
 
-// Suppose that the gauge is as accurate as the tolerance says, and that an envelope has the right
-// leaflet. It then passes if it has as many sheets as its letter, and never otherwise.
+// Suppose that the gauge is within its tolerance, that each sheet is within the allowance, and that
+// an envelope has the right leaflet. It then passes if it has as many sheets as its letter, and
+// never otherwise.
 pub proof fn gauge_counts_sheets(paper: Paper, letter: Letter, sheets: u32, reading: u32) {
-  require paper.can_detect(paper.folded_sheet)
+  require is_countable(paper, letter.pages, false)
   require could_read(paper, sheets, leaflets_of(letter), reading)
 
   claim paper.fits(letter, reading) == (sheets == letter.pages)
@@ -109,20 +131,21 @@ pub proof fn gauge_counts_sheets(paper: Paper, letter: Letter, sheets: u32, read
 
 // In the same way, an envelope that has the right sheets passes just if it has the right leaflet.
 pub proof fn gauge_counts_leaflets(paper: Paper, letter: Letter, leaflets: u32, reading: u32) {
-  require paper.can_detect(paper.leaflet)
+  require is_countable(paper, letter.pages, true)
   require could_read(paper, letter.pages, leaflets, reading)
 
   claim paper.fits(letter, reading) == (leaflets == leaflets_of(letter))
 }
 
 // The gauge only sees their total. A missing leaflet passes only if stray sheets make up for its
-// thickness, to within twice the tolerance.
+// thickness, to within twice the tolerance, plus an allowance for each page and each sheet.
 pub proof fn only_sheets_hide_a_leaflet(paper: Paper, letter: Letter, sheets: u32, reading: u32) {
   spec stray_thickness = (sheets - letter.pages) * Int(paper.folded_sheet)
 
   require letter.has_leaflet and could_read(paper, sheets, 0, reading)
 
   claim if paper.fits(letter, reading) {
-    (stray_thickness - paper.leaflet).abs() <= 2 * paper.tolerance
+    (stray_thickness - paper.leaflet).abs()
+      <= 2 * paper.tolerance + (letter.pages + sheets) * paper.allowance
   }
 }

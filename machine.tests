@@ -57,6 +57,7 @@ test "the thickest envelope there can be is judged without overflow" {
   most = u32.max_value()
   thickest = Paper { ..paper, folded_sheet: most, leaflet: most, empty_envelope: most }
   expect thickest.is_short(u16.max_value(), true, each(0, most))
+  expect not Paper { ..thickest, allowance: most }.can_count(u16.max_value(), true)
 }
 
 test "each reading is judged by the job's own paper" {

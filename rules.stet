@@ -169,10 +169,28 @@ pub spec fn is_single(paper: Paper, reading: u32) -> Bool {
   error < reading and error < (Int(reading) - 2 * paper.flat_sheet).abs()
 }
 
+// What an envelope reads if each sheet is as thin as it may be, and the gauge is as low.
+pub spec fn lowest_reading(paper: Paper, sheets: Int, leaflets: Int) -> Int {
+  thinnest = paper.folded_sheet - paper.allowance
+  paper.empty_envelope + sheets * thinnest + leaflets * paper.leaflet - paper.tolerance
+}
+
+pub spec fn highest_reading(paper: Paper, sheets: Int, leaflets: Int) -> Int {
+  thickest = paper.folded_sheet + paper.allowance
+  paper.empty_envelope + sheets * thickest + leaflets * paper.leaflet + paper.tolerance
+}
+
 // Whether the gauge could give this reading for an envelope with these contents.
 pub spec fn could_read(paper: Paper, sheets: Int, leaflets: Int, reading: u32) -> Bool {
-  actual = paper.empty_envelope + sheets * paper.folded_sheet + leaflets * paper.leaflet
-  actual - paper.tolerance <= reading <= actual + paper.tolerance
+  lowest_reading(paper, sheets, leaflets) <= reading <= highest_reading(paper, sheets, leaflets)
+}
+
+// Whether one more sheet always reads higher than this many can, and so does one more leaflet if
+// the job has any.
+pub spec fn is_countable(paper: Paper, sheets: Int, uses_leaflets: Bool) -> Bool {
+  highest = highest_reading(paper, sheets, 0)
+  highest < lowest_reading(paper, sheets + 1, 0)
+    and (if uses_leaflets { highest < lowest_reading(paper, sheets, 1) })
 }
 
 pub spec fn leaflets_of(letter: Letter) -> Int {

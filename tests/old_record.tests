@@ -3,6 +3,7 @@
 import codec
 import ../envelopes { Job }
 import ../ledger { Letter }
+import ../machine { Paper }
 import ./runs { Run, layout }
 import ./samples { job_id, paper, piece }
 
@@ -30,6 +31,7 @@ fn old_run() -> Run {
 test "an old record restores, and its job carries on and can be restarted again" {
   var run = old_run()
   expect run.job.mismatch(job_id, letters, layout, paper) is none
+  expect run.job.mismatch(job_id, letters, layout, Paper { ..paper, allowance: 6 }) == :other_paper
   expect run.state_of(1) == (1, :mailed) and run.state_of(2) == (1, :awaited)
   run.empty_the_line()
   expect run.pass_through(piece(2), 3861) == :diverted

@@ -90,6 +90,7 @@ test "a forged record that no job could have written is refused as damaged" {
     first_part(Entry { ..entry, printing: Int.max_value() }),
     FirstPart { ..sound, layout: Layout { ..layout, gate: 0 } },
     FirstPart { ..sound, paper: Paper { ..paper, tolerance: 150 } },
+    FirstPart { ..sound, paper: Paper { ..paper, allowance: 60 } },
   )
 
   expect Job.restore(forge([bytes.encode(forged)])) fails :damaged

@@ -1,0 +1,111 @@
+// Paper that runs a little thick or thin, on the same machine as hosts/c/simulator.c.
+
+import ../envelopes { GaugeOrder, Job }
+import ../ledger { Letter }
+import ../machine { Paper }
+import ./runs { Outcome, Run, layout }
+import ./samples { job_id, piece }
+
+const paper = Paper { ..samples.paper, allowance: 6 }
+
+// Its id is its number of pages.
+fn letter_of(pages: u16, has_leaflet: Bool = false) -> Letter {
+  Letter { id: pages, pages, has_leaflet }
+}
+
+fn run_of(letters: [Letter], lot: Paper = paper) -> Run {
+  Run { id: job_id, job: Job.new(job_id, letters, layout, lot) }
+}
+
+// Runs a letter in a job of its own, and checks that it's reprinted unless it's mailed.
+fn outcome_of(letter: Letter, reading: u32, lot: Paper = paper) -> Outcome {
+  var run = run_of([letter], lot)
+  outcome = run.pass_through(piece(letter.id), reading)
+  expect run.state_of(letter.id) == if outcome is :mailed { (1, :mailed) } else { (2, :to_reprint) }
+  outcome
+}
+
+test "a letter of one page gets one allowance" {
+  expect outcome_of(letter_of(1), each(434, 566)) == :mailed
+  expect outcome_of(letter_of(1), each(433, 567)) == :diverted
+}
+
+test "a letter of twelve pages gets twelve, and still stops the line at half a sheet short" {
+  expect outcome_of(letter_of(12), each(3668, 3932)) == :mailed
+  expect outcome_of(letter_of(12), each(3651, 3667, 3933)) == :diverted
+  expect outcome_of(letter_of(12), 3650) == :stopped
+}
+
+test "a leaflet gets no allowance" {
+  expect outcome_of(letter_of(1, true), each(884, 1016)) == :mailed
+  expect outcome_of(letter_of(1, true), each(883, 1017)) == :diverted
+}
+
+test "a pocket that should be empty gets no allowance" {
+  (reading, order) = each<(u32, GaugeOrder)>((260, :carry_on), (261, :stop))
+  var run = run_of([letter_of(12)])
+  expect run.job.measure(reading) == order
+}
+
+test "a sheet at the reader gets no allowance" {
+  expect paper.is_one_sheet(each(51, 149)) and not paper.is_one_sheet(each(50, 150))
+}
+
+test "a lot that's thick or thin costs no reprint, unless there's no allowance for it" {
+  (sheet, allowance, reprinted) =
+    each<(u32, u32, List<u64>)>((306, 6, []), (294, 6, []), (306, 0, [11, 12]))
+
+  letters = List.filled_by(12, at => letter_of(u16(at + 1)))
+  var run = run_of(letters, Paper { ..paper, allowance })
+  for letter in letters {
+    outcome = run.pass_through(piece(letter.id), 200 + sheet * letter.pages)
+    expect outcome == if reprinted.has(letter.id) { :diverted } else { :mailed }
+  }
+
+  expect run.job.take_reprints() == reprinted.map(letter => piece(letter, 2))
+  if reprinted.is_empty() { expect run.job.close().mailed == 12 }
+}
+
+test "a restored job has its allowance, and paper with another is other paper" {
+  letters = [letter_of(12)]
+  var run = run_of(letters)
+  run.store()
+  run.restart()
+  expect run.job.mismatch(job_id, letters, layout, paper) is none
+  other = Paper { ..paper, allowance: each(5, 0) }
+  expect run.job.mismatch(job_id, letters, layout, other) == :other_paper
+  run.empty_the_line()
+  expect run.pass_through(piece(12), 3932) == :mailed
+}
+
+test "the longest letter that's accepted still has its sheets counted" {
+  longest = letter_of(14)
+  expect outcome_of(longest, each(200 + 14 * 294 - 60, 200 + 14 * 306 + 60)) == :mailed
+  expect outcome_of(longest, 200 + 15 * 294 - 60) == :diverted
+  expect outcome_of(longest, 200 + 13 * 306 + 60) == :stopped
+}
+
+test "a job is refused if a stray sheet could pass in any of its letters" {
+  long = letter_of(each(15, 40, u16.max_value()))
+  letters: List<Letter> = each([long], [letter_of(1), long, letter_of(2)])
+  expect run_of(letters) fails :allowance_too_wide
+  _ = run_of(letters, Paper { ..paper, allowance: 0 })
+}
+
+// With an allowance of 60, one thick sheet and two thin ones can both read 620.
+test "the stray sheet's own allowance counts toward the limit" {
+  expect run_of([letter_of(1)], Paper { ..paper, allowance: 60 }) fails :allowance_too_wide
+  widest = Paper { ..paper, allowance: 59 }
+  expect outcome_of(letter_of(1), 200 + 2 * 241 - 60, widest) == :diverted
+}
+
+test "a job with leaflets is refused if one too many or too few could pass" {
+  letters: List<Letter> = each([letter_of(12, true)], [letter_of(12), letter_of(1, true)])
+  expect run_of(letters, Paper { ..paper, leaflet: 264 }) fails :allowance_too_wide
+  _ = run_of(letters, Paper { ..paper, leaflet: 265 })
+  _ = run_of([letter_of(12)], Paper { ..paper, leaflet: 0 })
+}
+
+test "an empty list is accepted with any allowance" {
+  _ = run_of([], Paper { ..paper, allowance: u32.max_value() })
+}
