@@ -22,6 +22,8 @@ type Room {
   job: Job,
   layout: Layout,
   paper: Paper,
+  // How much thicker than declared this lot's folded sheets really are.
+  drift: Int = 0,
   // A letter's id is its position here.
   letters: List<Letter>,
   rng: random.Rng,
@@ -50,6 +52,8 @@ type Room {
 
 type PowerFailure {}
 
+const most_pages = 4
+
 fn Room.new(
   seed: u64,
   count: Int,
@@ -61,7 +65,7 @@ fn Room.new(
   for id in 0..count {
     letters.push(Letter {
       id: u64(id),
-      pages: u16(1 + rng.below(4)),
+      pages: u16(1 + rng.below(most_pages)),
       has_leaflet: rng.below(2) == 0,
     })
   }
@@ -77,8 +81,8 @@ fn Room.new(
   room
 }
 
-// Makes a room whose stations and paper depend on the seed.
-fn Room.of_any_machine(seed: u64, count: Int, odds: Int) -> Room {
+// Makes a room whose stations and paper depend on the seed. Its lot is within the allowance.
+fn Room.of_any_machine(seed: u64, count: Int, odds: Int, allowance: u32 = 0) -> Room {
   var rng = random.new(~seed)
   leaflet_feeder = u16(1 + rng.below(4))
   gauge = leaflet_feeder + u16(1 + rng.below(3))
@@ -87,15 +91,27 @@ fn Room.of_any_machine(seed: u64, count: Int, odds: Int) -> Room {
   layout = Layout { leaflet_feeder, gauge, sealer, gate, jam_reach: u16(rng.below(4)) }
 
   tolerance = u32(rng.below(100))
+  spread = 2 * (tolerance + most_pages * allowance)
   paper = Paper {
     flat_sheet: u32(1 + rng.below(400)),
-    folded_sheet: 2 * tolerance + u32(1 + rng.below(600)),
-    leaflet: 2 * tolerance + u32(1 + rng.below(600)),
+    folded_sheet: spread + allowance + u32(1 + rng.below(600)),
+    leaflet: spread + u32(1 + rng.below(600)),
     empty_envelope: u32(rng.below(1000)),
     tolerance,
+    allowance,
   }
 
-  Room.new(seed, count, odds, layout, paper)
+  drift = [-Int(allowance), Int(allowance), rng.below(2 * allowance + 1) - allowance][rng.below(3)]
+  Room { ..Room.new(seed, count, odds, layout, paper), drift }
+}
+
+// Tries the sample machine, and another with and without an allowance.
+fn each_room(seed: u64, count: Int, odds: Int) -> Room {
+  each(
+    Room.new(seed, count, odds),
+    Room.of_any_machine(seed, count, odds),
+    Room.of_any_machine(seed, count, odds, u32(1 + seed % 100)),
+  )
 }
 
 fn Room.goes_wrong(edit self) -> Bool { @odds > 0 and @rng.below(@odds) == 0 }
@@ -265,15 +281,18 @@ fn Room.measure(edit self) -> Bool {
   if @fools_gauge() { return false }
   if @hides_missed_leaflet(@stations[@layout.gauge]) { @stations[@layout.gauge].leaflets += 1 }
   envelope = @stations[@layout.gauge]
-  contents = envelope.sheets.size * @paper.folded_sheet + envelope.leaflets * @paper.leaflet
+  contents =
+    envelope.sheets.size * (@paper.folded_sheet + @drift) + envelope.leaflets * @paper.leaflet
   @job.measure(@reading(contents + @paper.empty_envelope, @paper.tolerance)) is :stop
 }
 
 // Whether stray sheets make up for a missed leaflet's thickness. No program could tell that from a
 // good envelope (README.md), so the model leaves it out, by putting the leaflet in after all.
 fn Room.hides_missed_leaflet(self, envelope: Envelope) -> Bool {
-  difference = envelope.strays * @paper.folded_sheet - @paper.leaflet
-  envelope.missed_leaflet and difference.abs() <= 2 * @paper.tolerance
+  sheets = envelope.sheets.size
+  difference = envelope.strays * @paper.folded_sheet + sheets * @drift - @paper.leaflet
+  allowed = 2 * @paper.tolerance + (sheets - envelope.strays) * @paper.allowance
+  envelope.missed_leaflet and difference.abs() <= allowed
 }
 
 // Trades sheets between the pockets of some stations, which the gauge couldn't notice.
@@ -358,7 +377,7 @@ test "whatever goes wrong, each letter that's wanted is mailed once, whole and a
   count: LetterCount,
   odds: Odds,
 ) {
-  var room = each(Room.new(seed, count, odds), Room.of_any_machine(seed, count, odds))
+  var room = each_room(seed, count, odds)
   room.run(80)
   room.finish()
 }
@@ -368,7 +387,7 @@ test "a sheet that the gatherer keeps back never goes out with another letter" (
   count: LetterCount,
   odds: Odds,
 ) {
-  var room = each(Room.new(seed, count, odds), Room.of_any_machine(seed, count, odds))
+  var room = each_room(seed, count, odds)
   room.keep_back_odds = each(1, 2, 5)
   room.run(80)
   room.finish()
@@ -379,7 +398,7 @@ test "wherever the power fails, each letter that's wanted is mailed once, whole 
   count: LetterCount,
   odds: Odds,
 ) {
-  var room = each(Room.new(seed, count, odds), Room.of_any_machine(seed, count, odds))
+  var room = each_room(seed, count, odds)
   room.keeps_record = true
   room.store()
   room.power_odds = each(5, 20, 80)
@@ -388,7 +407,7 @@ test "wherever the power fails, each letter that's wanted is mailed once, whole 
 }
 
 test "keeping the record changes no answer" (seed: u64, count: LetterCount, odds: Odds) {
-  var plain = Room.of_any_machine(seed, count, odds)
+  var plain = Room.of_any_machine(seed, count, odds, each(0, 6))
   var recorded = Room { ..plain, keeps_record: true }
   for _ in 0..80 {
     plain.run(1)
@@ -400,7 +419,7 @@ test "keeping the record changes no answer" (seed: u64, count: LetterCount, odds
 }
 
 test "nothing is reprinted or diverted if nothing goes wrong" (seed: u64, count: LetterCount) {
-  var room = each(Room.new(seed, count, 0), Room.of_any_machine(seed, count, 0))
+  var room = each_room(seed, count, 0)
   room.finish()
   expect room.reject_bin == [] and room.printings.all(printing => printing == 1)
 }
