@@ -14,8 +14,10 @@ awk '
 ' dist/c/envelopes.h
 
 build() {
-  cc -O2 -Wall -Wextra -Werror -iquote dist/c "hosts/c/$1.c" hosts/c/controller.c hosts/c/disk.c \
-    hosts/c/simulator.c hosts/c/simulated_disk.c dist/c/libenvelopes.a -pthread -o "dist/$1"
+  name=$1
+  shift
+  cc -O2 -Wall -Wextra -Werror "$@" -iquote dist/c "hosts/c/$name.c" hosts/c/controller.c hosts/c/disk.c \
+    hosts/c/simulator.c hosts/c/simulated_disk.c dist/c/libenvelopes.a -pthread -o "dist/$name"
 }
 
 build demo
@@ -29,3 +31,6 @@ dist/test
 
 build restart_test
 dist/restart_test
+
+build allowance_test -DALLOWANCE=6
+dist/allowance_test

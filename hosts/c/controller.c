@@ -274,6 +274,15 @@ static bool carry_on(Run *run, envelopes_LetterSlice letters, size_t size_to_kee
   return run_to_close(run);
 }
 
+// A machine that runs other lists may refuse this one, so that's said even if there's no log.
+static bool refuse(const Run *run, envelopes_BadListOrBadMachine why) {
+  if (why.kind == envelopes_BadListOrBadMachine_BadMachine &&
+      why.BadMachine == envelopes_BadMachine_allowance_too_wide) {
+    fprintf(run->log ? run->log : stderr, "job %" PRIu64 " has a letter that's too long for the allowance\n", run->id);
+  }
+  return false;
+}
+
 bool run_job(uint64_t id, envelopes_LetterSlice letters, FILE *log, Totals *totals) {
   Run run = {.id = id, .log = log};
   uint8_t *record;
@@ -288,7 +297,7 @@ bool run_job(uint64_t id, envelopes_LetterSlice letters, FILE *log, Totals *tota
     is_closed = carry_on(&run, letters, restored.ok.size_to_keep);
   } else if (restored.failed == envelopes_BadRecord_never_begun) {
     envelopes_JobOrBadListOrBadMachine made = envelopes_Job_new(id, letters, &machine_layout, &machine_paper);
-    if (made.kind != envelopes_JobOrBadListOrBadMachine_ok) return false;
+    if (made.kind != envelopes_JobOrBadListOrBadMachine_ok) return refuse(&run, made.failed);
     run.job = made.ok;
     is_closed = begin_afresh(&run, letters);
   } else {

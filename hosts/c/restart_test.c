@@ -213,6 +213,9 @@ static void a_record_of_something_else_is_left_alone(void) {
   refuses_record_of(JOB, 9, machine_layout, machine_paper, "the list differs");
   refuses_record_of(JOB, 10, layout, machine_paper, "the stations differ");
   refuses_record_of(JOB, 10, machine_layout, paper, "the paper differs");
+  paper = machine_paper;
+  paper.allowance++;
+  refuses_record_of(JOB, 10, machine_layout, paper, "the paper differs");
 }
 
 // Permissions wouldn't stop every user, so the record is a folder, a link to itself, or in a folder

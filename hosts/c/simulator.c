@@ -12,8 +12,13 @@ const envelopes_Layout machine_layout = {
   .leaflet_feeder = LEAFLET_FEEDER, .gauge = GAUGE, .sealer = SEALER, .gate = GATE, .jam_reach = 1,
 };
 
+#ifndef ALLOWANCE
+#define ALLOWANCE 0
+#endif
+
 const envelopes_Paper machine_paper = {
   .flat_sheet = 100, .folded_sheet = 300, .leaflet = 450, .empty_envelope = 200, .tolerance = 60,
+  .allowance = ALLOWANCE,
 };
 
 typedef struct {
@@ -42,6 +47,7 @@ static struct {
   size_t letter_count;
   struct { uint64_t letter; int64_t printings; } smudge;
   bool is_out_of_leaflets;
+  int drift;
   int patience;
   Fate *fates;
   int64_t tray_size;
@@ -105,6 +111,12 @@ void simulator_make_alike(uint16_t pages, bool has_leaflet) {
     sim.letters[id].has_leaflet = has_leaflet;
   }
 }
+
+void simulator_vary_lengths(uint16_t most_pages) {
+  for (size_t id = 1; id <= sim.letter_count; id++) sim.letters[id].pages = 1 + (id - 1) % most_pages;
+}
+
+void simulator_set_drift(int drift) { sim.drift = drift; }
 
 void simulator_keep_back(unsigned releases) { sim.keeps_back = releases; }
 
@@ -337,7 +349,7 @@ uint32_t machine_read_gauge(void) {
   // A jam during this step is only reported after the reading.
   bool is_judged = !pocket->is_in_doubt;
   end_step(MEASURING);
-  uint32_t reading = envelope_with(pocket->size, pocket->leaflets) - 40 + below(81);
+  uint32_t reading = envelope_with(pocket->size, pocket->leaflets) + pocket->size * sim.drift - 40 + below(81);
   if (is_judged && calls_for_stop(pocket, reading)) {
     stop_whole_line();
     sim.needs_gatherer_emptied = true;

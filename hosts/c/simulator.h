@@ -25,6 +25,12 @@ envelopes_LetterSlice simulator_begin(size_t letter_count, uint64_t seed, unsign
 // Gives every letter on the list the same contents.
 void simulator_make_alike(uint16_t pages, bool has_leaflet);
 
+// Gives the letters each length in turn, from one page up to this many.
+void simulator_vary_lengths(uint16_t most_pages);
+
+// Makes each folded sheet this much thicker than `machine_paper` says, or thinner if it's negative.
+void simulator_set_drift(int drift);
+
 // Has the gatherer keep back its last sheet at some of its releases, which trips no sensor.
 // `releases` has a bit for each, and the lowest is for the first.
 void simulator_keep_back(unsigned releases);
