@@ -93,6 +93,29 @@ never run. You may see some of them headed "not proved":
 
 [NOTES.md](NOTES.md) has the rest of the rules.
 
+## Choose the allowance
+No two lots of paper are quite alike. The paper's `allowance` is how much thicker or thinner than
+`folded_sheet` each sheet may be. An envelope passes the gauge if it's out by no more than its
+*margin*, which is the tolerance plus one allowance for each page.
+
+1. Keep the tolerance for what doesn't grow with the letter: the gauge, the envelope and the leaflet.
+2. Measure a stack of folded sheets from each lot, and divide by their number. Set `folded_sheet`
+   midway between the thickest lot and the thinnest, and the allowance to half their difference,
+   rounded up. Sheets of 294 to 306 give 300 and 6.
+3. Check it against the job's longest letter. **Twice its margin, plus one more allowance, has to be
+   under a folded sheet.** If the job has any leaflets, twice that margin has to be under a leaflet too.
+
+Past that limit a sheet or a leaflet too many could read the same as a good envelope, so `new` refuses
+the job as `allowance_too_wide`. With sheets of 300 and a tolerance of 60:
+
+| Allowance | 0 | 1 | 2 | 3 | 4 | 6 | 7 | 10 |
+|-|-|-|-|-|-|-|-|-|
+| Most pages | Any | 89 | 44 | 29 | 21 | 14 | 12 | 8 |
+
+Run longer letters as a job of their own, on one lot that you've measured, so that they need less
+allowance. Don't just declare less than the paper needs. Sound letters are then reprinted, and a long
+one with a stray sheet may pass. The allowance can't change once a job has begun.
+
 ## Carry on after a restart
 A job's record is bytes that you keep, since the library touches no disk. Store `next_part` at its
 end, and **wait until it's safe, before you print anything, open the gate to the tray, or tell an
@@ -109,6 +132,8 @@ to that size before you add to it.
   operator clear the line and empty the gatherer, and then `resume`. The gatherer and every pocket are
   emptied at the gate, and the count of moves may start anywhere.
 - A closed job comes back closed, with a clear line.
+- A record from before there was an allowance restores with an allowance of 0, so finish that job with
+  0. A build from before then refuses the record of a job that this one began, as `damaged`.
 
 A record that's empty or stops within its first part is refused as `never_begun`, and its job can
 begin afresh. Anything else that's wrong is refused as `damaged`. Letters may have gone out, so don't
@@ -142,10 +167,12 @@ Nothing wrong goes out:
 - A letter is sent to the tray a second time only after the caller has reported that the first
   envelope isn't there. One that's mailed or withdrawn stays so.
 - A sheet is gathered only if it measures nearer to one sheet than to none or to two.
-- A gauge that's within its tolerance fails an envelope with the wrong number of sheets. In a job
-  with leaflets, it also fails the wrong number of those. If both numbers are wrong, it may not.
-- Such a gauge stops the line for a pocket that has lost a sheet and gained nothing, unless it was
-  already in doubt. It never stops the line for one that holds just what was ordered into it.
+- A reading passes just when it's within its letter's margin.
+- If the gauge is within its tolerance and each sheet within the allowance, an envelope with the wrong
+  number of sheets fails. In a job with leaflets, so does the wrong number of those. If both numbers
+  are wrong, it may not.
+- With such a gauge and paper, the line stops for a pocket that has lost a sheet and gained nothing,
+  unless it was already in doubt. It never stops for one that holds just what was ordered into it.
 
 Jams:
 - A jam puts whatever is within its reach in doubt. Letters beyond its reach carry on.
@@ -160,7 +187,7 @@ Jams:
   and condition. It leaves out one that's confirmed as mailed.
 
 Nothing is lost:
-- A job is accepted just when its list and its machine meet the rules in NOTES.md.
+- A job is accepted just when its list, its machine and its allowance meet the rules in NOTES.md.
 - While the line runs, the sheet that the gatherer needs next is gathered, and a whole letter is
   released. It's given a leaflet at the feeder just if the list says so. If the gauge passes it, it's
   sealed and sent to the tray, unless a jam, a wrong reading or an operator stops it.
@@ -187,7 +214,7 @@ Restarts:
 ### Where the proofs stop
 They cover the Stet source, and not the compiled library or any C. They rely on the caller doing as
 it's ordered and reporting jams at once, on codes being read correctly or not at all, on each job
-having a new id, and on `jam_reach` being wide enough.
+having a new id, and on `jam_reach` and the allowance being wide enough.
 
 An order that has been given isn't called back. If a jam comes before it's carried out, it's up to
 the caller not to seal or mail that envelope.
@@ -201,7 +228,9 @@ The gauge only sees a total, so someone else's page can still be mailed if:
   pockets trade a sheet.
 - Paper slips in after the gauge.
 - Stray sheets hide a missing leaflet. It's proved that they'd have to match its thickness to within
-  twice the tolerance.
+  twice the tolerance, plus an allowance for each of the letter's pages and each sheet in the envelope.
+  **So an allowance makes this easier.** With sheets of 300, a leaflet of 450 and a tolerance of 60, it
+  can't happen without one. With an allowance of 6, it can in a letter of two pages or more.
 
 A second leaflet can likewise hide a lost page. A job is accepted even if its leaflet is as thick as
 a whole number of sheets, and the machine has no other sensor that would notice any of these.
@@ -219,19 +248,23 @@ leaves the list at the next move, even if nobody has found it. `reconcile` still
 - That `is_closed` is true after a close. It's proved to be false while a letter is outstanding.
 - That a whole record restores, and that no letter is mailed twice or forgotten across restarts. Each
   part's step is proved, but not a run of them, and the rest depends on when the caller stores.
+- That a record from before there was an allowance restores, and can be added to.
 - That a part which is repeated, missing or from another job is refused. A 64-bit checksum decides.
 - That a job gives the same answers with or without its record, and that later parts stay small.
 - The C code. That includes asking the operator before any letter is withdrawn, and to empty the
   gatherer after a stop at the gauge, and all of the controller's storing and restarting.
 
 tests/paper.tests runs whole jobs on a model with real sheets and many faults, on machines of many
-layouts and papers, and opens each envelope. Its gatherer may keep sheets back, but it has none of
-the faults above that the gauge would miss. Its power also fails, at random.
+layouts and papers, and opens each envelope. Its lots may run thick or thin, and its gatherer may keep
+sheets back, but it has none of the faults above that the gauge would miss. Its power also fails, at
+random.
 
 test/hosts.sh runs the demo and the C tests on a release. They jam each step of a job at each sensor
 and each pair of sensors. They skip a move, drop a loose sheet under the gauge and stick two sheets
 together at each point of a job, and have the gatherer keep sheets back. They also run a job of a
 million letters, which took about three seconds and 260 MB with its simulator and its record.
+With an allowance of 6, they mail 20,000 letters of up to 14 pages on paper that's 2% thick or thin,
+with no reprint.
 
 They cut the power at each step of a job, and again soon after, and fill the disk at each part. The
 records are real files, but `fsync` is simulated, so no test shows how a real disk behaves or how long
