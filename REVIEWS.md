@@ -43,3 +43,59 @@ The first three also mail someone else's page, with no jam to warn of it.
    track once, and it left the list unsettled. `reconcile` still names it, and the job stays open.
 7. **Must a job survive a restart?** Making the same calls again gave the same answers, as NOTES.md
    says. But the controller logs no calls, so starting it again mails the whole list again.
+
+## 2027-01-09, of 53a1807
+I read the library, its claims and the C, and called the released library from C. I tried each reading
+within 480 of the right one, for letters of 1 to 32 pages and allowances of 0 to 12. With an allowance
+of 0, 200,000 runs of random calls, restarts and cut records gave the same answers as the build from
+before the allowance. That build's record of 3,000,000 letters restored, twice over, and so did a new
+one of 20,000,000 (1.85 GB, in 10 s). I then ran the controller as a real process, under the address
+and undefined-behavior sanitizers, with scripted hardware and a real `fsync`. I killed it, ran two at
+once, and deleted, replaced and linked its record. The cases below use the sample machine and an
+allowance of 6, with ten letters of one page unless they say otherwise.
+
+### Bugs
+I found none in the library itself, and two small ones in what the controller tells the operator.
+
+**1. If the log is a file, the request to look for a letter isn't in it while the controller waits.**
+- Input: give `run_job` stdout as its log, as the demo does, and redirect that to a file. Kill the
+  controller just after the gate has mailed letter 1. Start it again, and read the file while
+  `operator_finds_in_tray` is waiting.
+- Right: it names letter 1, the tray, and the envelopes that were taken from the tray. README.md says
+  that the log "says so when it asks", as does the ticket's case 8. An operator who looks only in the
+  tray has the letter mailed twice.
+- What happened: the file was empty. The request appeared only after the operator had answered.
+
+**2. A restart after the close doesn't name the withdrawn letters.**
+- Input: make letter 4 unreadable, and have the operator withdraw it after eight printings. With the
+  same log, kill the controller just after the close is stored, and start it again.
+- Right: the log names letter 4, which has to be mailed by hand. NOTES.md says, "After a restart, the
+  controller's log names each withdrawn letter again, in case word of it was lost."
+- What happened: it gave nine mailed and one withdrawn, and the log of both runs was empty, so nothing
+  said which letter. Killed one part earlier, it says "letter 4 stays withdrawn".
+
+### For the owner to decide
+1. **Should a job be refused if its allowance lets sheets pass for a leaflet?** NOTES.md asks this too.
+   On sheets of 306, a seven-page letter that missed its leaflet and gained a stranger's page was
+   mailed, with an exact gauge. So was one of two pages, with the gauge 60 high. It also works the
+   other way, which NOTES.md doesn't mention: on sheets of 294 with the gauge 60 low, a three-page letter
+   that lost a page and gained a leaflet was mailed. None of these passes with an allowance of 0.
+   I'd refuse such a job, since it breaks SPEC.md's first rule on figures that used to keep it.
+2. **Is it right to refuse a whole job for one long letter?** This is NOTES.md's other question. The
+   limit is where README.md says, and a letter of 15 pages was refused before anything was printed.
+   With a leaflet of 200 it comes at 7 pages. I'd keep it.
+3. **Should a second controller be locked out?** README.md says to run only one, and nothing checks.
+   Two that started together, each with its own machine, mailed all ten letters twice. Each reported
+   ten mailed, and the record that they left was damaged.
+4. **Should beginning a job be a separate request from carrying one on?** After five letters I left
+   the record's folder in place but empty, as a disk that isn't mounted there would. The controller
+   mailed those five again without a warning. It did the same once the record had been deleted.
+5. **Should the operator check the tray after a jam at the open gate?** I had one push the next sealed
+   envelope into the tray too. It was listed as doubtful and reprinted, the log said that it was
+   diverted, and that letter went out twice.
+6. **Should there be a way on from a record that ends in zeros?** Some disks leave that after a power
+   cut. It's refused as damaged, as README.md says, and nothing then tells which letters went out.
+
+The gaps that were accepted earlier are still there. With letter 1 in doubt from a jam, a gatherer
+that kept back four sheets in a row mailed three letters with someone else's page. A letter that lost
+a page after the gauge was mailed without it.
