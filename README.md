@@ -168,19 +168,21 @@ Nothing wrong goes out:
   envelope isn't there. One that's mailed or withdrawn stays so.
 - A sheet is gathered only if it measures nearer to one sheet than to none or to two.
 - A reading passes just when it's within its letter's margin.
-- If the gauge is within its tolerance and each sheet within the allowance, an envelope with the wrong
-  number of sheets fails. In a job with leaflets, so does the wrong number of those. If both numbers
-  are wrong, it may not.
-- With such a gauge and paper, the line stops for a pocket that has lost a sheet and gained nothing,
-  unless it was already in doubt. It never stops for one that holds just what was ordered into it.
+
+The gauge, so long as each sheet is within the allowance and all other error is within the tolerance:
+- An envelope with the wrong number of sheets fails. In a job with leaflets, so does one with the
+  wrong number of leaflets. If both numbers are wrong, it may pass.
+- The line stops for a pocket that's measured after it has lost a sheet and gained nothing, unless it
+  was already in doubt.
+- The gauge never stops the line for a pocket that holds just what was ordered into it.
 
 Jams:
 - A jam puts whatever is within its reach in doubt. Letters beyond its reach carry on.
 - The whole line is put in doubt if the track moves during a jam, if the count of moves skips or
   repeats, or if the gauge says stop.
-- The gauge says stop just when a pocket that isn't in doubt should be empty and reads thicker than an
-  empty envelope could, or has gathered sheets and reads short by half a folded sheet or more. That's
-  measured from an empty envelope, plus those sheets, plus a leaflet if one was ordered for it.
+- The gauge says stop in just two cases, and never for a pocket that's already in doubt. One is a
+  pocket that should be empty, and reads thicker than an empty envelope could. The other is a pocket
+  with sheets that reads half a folded sheet or more under its envelope and what was ordered into it.
 - Once an envelope is in doubt, no new order is given to seal it or send it to the tray.
 - Only `resume` ends a jam. Until then no sheet is gathered.
 - `doubtful` lists each envelope in doubt that's still on the line, once, with its station, printing
@@ -200,16 +202,19 @@ Nothing is lost:
   the list's order. A job closes just when every letter is mailed or withdrawn, and the line is empty.
 
 Restarts:
-- Each part passes its own checks, at its place in the record. Reading the first gives the job's id,
-  list, stations and paper, each letter's printing and stage, the waiting orders and whether it's
-  closed. Reading a later one, on top of what was recorded before, brings all of that up to date.
-- Asking for a part changes none of those, and nothing about the line.
-- A restored job has each letter at the printing and stage that were read from its record, except
-  that each one that was on the line is ordered again. Unless it was closed, it's stopped with every
-  pocket in doubt. All the rules above then hold of it, as of a new job.
-- If a record restores, then changing any one byte of its whole parts has it refused as damaged.
-  Cutting it short never makes it fail the checks of its sizes and checksums.
+- No change is left out of the record. Its first part has the job's id, list, stations and paper, each
+  letter's printing and stage, the waiting reprint orders and whether the job is closed. Each later
+  part has all that has changed since the one before.
+- Asking for a part changes no letter, no order and nothing on the line.
+- `restore` keeps each letter at the printing and stage that it read, except that it orders a reprint
+  of each one that was on the line. Unless the job was closed, it's stopped with every pocket in doubt.
+  From there on, all the rules above hold of it.
+- A good record is refused as damaged if any one byte of its whole parts is changed. Cutting it short
+  never makes a checksum fail.
 - No bytes make `restore` panic.
+
+**That a restart gives back the job that was stored is only tested.** No proof says that the parts
+join up into a record that `restore` accepts, or that it reads them all, in order.
 
 ### Where the proofs stop
 They cover the Stet source, and not the compiled library or any C. They rely on the caller doing as
@@ -220,20 +225,23 @@ An order that has been given isn't called back. If a jam comes before it's carri
 the caller not to seal or mail that envelope.
 
 The gauge only sees a total, so someone else's page can still be mailed if:
-- The gatherer keeps passing each letter's last sheet on to the next letter, and the first of them
-  doesn't stop the line. Only that one is short. It's missed if a jam has put it in doubt, if the
-  gauge gives no reading of it, or if other paper makes up its thickness. The same can follow a stop
-  at which the operator leaves a sheet in the gatherer.
+- The gatherer keeps passing each letter's last sheet on to the next letter. Only the first envelope
+  is short, and it doesn't stop the line if a jam has put it in doubt, if the gauge gives no reading
+  of it, or if other paper makes up its thickness. The same can follow a stop at which the operator
+  leaves a sheet in the gatherer.
 - An envelope loses one sheet and gains another in some other way that trips no sensor, as when two
   pockets trade a sheet.
 - Paper slips in after the gauge.
 - Stray sheets hide a missing leaflet. It's proved that they'd have to match its thickness to within
   twice the tolerance, plus an allowance for each of the letter's pages and each sheet in the envelope.
   **So an allowance makes this easier.** With sheets of 300, a leaflet of 450 and a tolerance of 60, it
-  can't happen without one. With an allowance of 6, it can in a letter of two pages or more.
+  can't happen at an allowance of 0. At 6, it can in a letter of two pages or more.
 
-A second leaflet can likewise hide a lost page. A job is accepted even if its leaflet is as thick as
-a whole number of sheets, and the machine has no other sensor that would notice any of these.
+A letter can also go out a page short, if the page falls out after the gauge or a leaflet too many
+hides its loss. With those figures and an allowance of 6, a leaflet can do that from three pages up.
+
+A job is accepted even if its leaflet is as thick as a whole number of sheets, and the machine has no
+other sensor that would notice any of these.
 
 `doubtful` isn't the whole picture in two cases. Once the count of moves has gone wrong, its stations
 may be wrong too. And it lists only what's on the line, so an envelope that was sent to the tray
@@ -246,8 +254,8 @@ leaves the list at the next move, even if nobody has found it. `reconcile` still
   the pages does, and that a duplicate leaves the letter in the gatherer alone.
 - The reasons given for diverting or refusing, the order of reprints, and `look_up`.
 - That `is_closed` is true after a close. It's proved to be false while a letter is outstanding.
-- That a whole record restores, and that no letter is mailed twice or forgotten across restarts. Each
-  part's step is proved, but not a run of them, and the rest depends on when the caller stores.
+- That no letter is mailed twice or forgotten across restarts, which also depends on when the caller
+  stores the record.
 - That a record from before there was an allowance restores, and can be added to.
 - That a part which is repeated, missing or from another job is refused. A 64-bit checksum decides.
 - That a job gives the same answers with or without its record, and that later parts stay small.
