@@ -99,3 +99,50 @@ I found none in the library itself, and two small ones in what the controller te
 The gaps that were accepted earlier are still there. With letter 1 in doubt from a jam, a gatherer
 that kept back four sheets in a row mailed three letters with someone else's page. A letter that lost
 a page after the gauge was mailed without it.
+
+## 2027-01-09, of 1502744
+The code is as it was at the last review, so I looked where that one didn't. I ran the controller on
+28 other machines (gates at 4 to 30, jam reaches of 1 to 65,535), for 7,000 jobs, most of them with
+faults or power cuts. I called the released library from eight threads at once, from a new thread at
+each move, and with junk in its structs' padding, under Valgrind and Helgrind too. I ran it out of
+memory inside `envelopes_TRY`, and took bytes out of the middle of records. I then scripted faults
+that the simulator lacks. The cases below use the sample machine, an allowance of 6, an exact gauge
+and letters of two pages, unless they say otherwise.
+
+### Bugs
+I found none in the library itself, and one in the controller.
+
+**1. A jam that comes while the controller waits for the disk doesn't keep the gate shut.**
+- Input: ten letters. During the `fsync` just before letter 1 is mailed, trip the sensor at station 7,
+  and trade a sheet between stations 6 and 7, as the simulator's jams do. From then on,
+  `machine_is_jammed` gives station 7 as soon as it's asked.
+- Right: letters 1 and 2 are diverted and reprinted, as they are if the same jam comes just before,
+  during `machine_seal`. That's NOTES.md's fifth rule, and README.md says that the caller mustn't mail
+  such an envelope if a jam comes before the order is carried out.
+- What happened: the gate opened with the sensor tripped, and letter 1 was mailed with a page of
+  letter 2. The log then named only letter 2 as doubtful, and the job closed with ten mailed.
+
+### For the owner to decide
+1. **Should an envelope that reads a sheet too thick stop the line, as a short one does?** I had the
+   gatherer close late, so that each letter's first sheet ran on into the pocket that had just been
+   released. Letter 1 read 300 over and was reprinted, and the line carried on. Each envelope after it
+   was the right thickness, with the next letter's first page. **Of 1,000 letters, 996 were mailed with
+   someone else's page,** and the job closed with all counted as mailed. It's the same with an
+   allowance of 0, and four late closings in a row are enough to mail one. README.md's "loses one sheet
+   and gains another" covers it, but here one fault does it, and the gauge saw it begin. I'd stop.
+2. **Should an envelope that the gate jams on be listed as doubtful, even if it reaches the tray?** I
+   had bug 1's jam come as the gate was mailing letter 1. It was confirmed with a page of letter 2,
+   and only letter 2 was listed. It was still in the tray, where an operator could have checked it.
+3. **Should a record with a hole in it count as never begun?** With ten of 1,000 letters mailed, I took
+   4,096 bytes out of the middle of its first part, as a copy that skips a bad block would. The later
+   parts were whole. The controller wrote over the record, and mailed those ten again with no warning.
+4. **Should the controller say that a job was already closed?** Given a closed job's id and list again,
+   as a monthly mailing might by mistake, it printed and logged nothing, and reported ten mailed.
+5. **Should a long run of failures stop the line?** With a reader that could read no mark, a list of
+   20,000 was printed eight times over before the first question to the operator, who was then asked
+   about each letter. Sheets of 350 did the same.
+6. **Should the operator be asked before the rest of the list is reprinted?** I had `machine_scan` find
+   no sheet just once, five letters into 20,000, as a misfeed or an empty hopper would. The other
+   19,995 were printed again, and their first printing was diverted. A tripped jam sensor didn't prevent it.
+7. **Should the controller say why it refuses a list?** For a repeated id, or a letter of no pages,
+   `run_job` returned false and wrote nothing to its log or stderr. The library does give it the id.
