@@ -34,3 +34,6 @@ dist/restart_test
 
 build allowance_test -DALLOWANCE=6
 dist/allowance_test
+
+build gatherer_test -DALLOWANCE=6
+dist/gatherer_test

@@ -36,6 +36,20 @@ test "a letter of twelve pages gets twelve, and still stops the line at half a s
   expect outcome_of(letter_of(12), 3650) == :stopped
 }
 
+test "a letter of two pages stops the line at half a sheet over" {
+  expect outcome_of(letter_of(2), 872) == :mailed
+  expect outcome_of(letter_of(2), each(873, 949)) == :diverted
+  expect outcome_of(letter_of(2), each(950, 1100, u32.max_value())) == :stopped
+  expect outcome_of(letter_of(2, true), 1700) == :stopped
+}
+
+test "a long letter stops the line sooner, where it could have one more thin sheet" {
+  lot = Paper { ..paper, allowance: 7 }
+  expect outcome_of(letter_of(12), 3944, lot) == :mailed
+  expect outcome_of(letter_of(12), each(3945, 3948), lot) == :diverted
+  expect outcome_of(letter_of(12), 3949, lot) == :stopped
+}
+
 test "a leaflet gets no allowance" {
   expect outcome_of(letter_of(1, true), each(884, 1016)) == :mailed
   expect outcome_of(letter_of(1, true), each(883, 1017)) == :diverted

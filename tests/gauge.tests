@@ -1,4 +1,4 @@
-// Short readings at the gauge, on the same machine as hosts/c/simulator.c.
+// Short and thick readings at the gauge, on the same machine as hosts/c/simulator.c.
 
 import ../envelopes { Doubtful, GaugeOrder, Job, Orders }
 import ../ledger { Letter }
@@ -33,14 +33,14 @@ fn sends_nothing(orders: [Orders]) -> Bool {
   not orders.any(each => each.seal or each.gate is :mail(_))
 }
 
-test "a letter that reads a sheet short stops the letters behind it, which may have its page" {
+test "a letter that's out by a sheet stops the letters behind it, which may have traded pages" {
   var job = job_of(10, 2, false)
   for letter in 1..=4 {
     gather_two_pages(edit job, u64(letter))
     expect move(edit job)[0].release
   }
 
-  expect job.measure(500) == :stop
+  expect job.measure(each(500, 1100)) == :stop
   expect job.doubtful() == [
     Doubtful { station: 1, piece: piece(4), condition: :unsealed },
     Doubtful { station: 2, piece: piece(3), condition: :unsealed },
@@ -82,7 +82,7 @@ test "a pocket that's already in doubt isn't judged" {
   var job = job_with_letter_at(4, false)
   job.jam(4)
   job.resume()
-  expect job.measure(0) == :carry_on and not move(edit job)[0].stop
+  expect job.measure(each(0, 1100)) == :carry_on and not move(edit job)[0].stop
 }
 
 test "a missed leaflet stops the line only if it's as thick as half a sheet" {
@@ -107,8 +107,8 @@ test "an unfinished letter is judged by the sheets that were gathered" {
   expect job.read_sheet(first, 100) == :gather
   expect job.read_sheet(Sheet { ..first, page: 3 }, 100) == :divert(:missing_pages)
   expect not move(edit job, 4).any(orders => orders.add_leaflet)
-  expect job.measure(each(500, 351)) == :carry_on
-  expect job.measure(350) == :stop
+  expect job.measure(each(500, 351, 649)) == :carry_on
+  expect job.measure(each(350, 650)) == :stop
 }
 
 test "a withdrawn or superseded letter is judged with a leaflet just if one was ordered" {
@@ -118,8 +118,8 @@ test "a withdrawn or superseded letter is judged with a leaflet just if one was 
   if is_withdrawn { job.withdraw(1) } else { job.reprint(1) }
   _ = move(edit job, 4 - station)
 
-  expect job.measure(right) == :carry_on
-  expect job.measure(short) == :stop
+  expect job.measure(each(right, right + 149)) == :carry_on
+  expect job.measure(each(short, right + 150)) == :stop
   expect job.take_reprints() == if is_withdrawn { [] } else { [piece(1, 2)] }
   expect job.look_up(1)?.stage == if is_withdrawn { :withdrawn } else { :awaited }
 }

@@ -48,6 +48,7 @@ static struct {
   struct { uint64_t letter; int64_t printings; } smudge;
   bool is_out_of_leaflets;
   int drift;
+  bool is_gauge_exact;
   int patience;
   Fate *fates;
   int64_t tray_size;
@@ -60,6 +61,9 @@ static struct {
   uint32_t moves, skipping_move, loose_sheet_move;
   // A bit for each release to come, which is set if the gatherer will keep back a sheet.
   unsigned keeps_back;
+  // The gatherer closes late until this comes down to 0.
+  int emptyings_until_mended;
+  bool is_gatherer_open;
   struct { Step step; int steps_left; unsigned stations; } planned_jam;
   // A bit for each station whose jam the controller hasn't yet been given.
   unsigned tripped;
@@ -117,6 +121,10 @@ void simulator_vary_lengths(uint16_t most_pages) {
 }
 
 void simulator_set_drift(int drift) { sim.drift = drift; }
+
+void simulator_make_gauge_exact(void) { sim.is_gauge_exact = true; }
+
+void simulator_close_late(int nth) { sim.emptyings_until_mended = nth; }
 
 void simulator_keep_back(unsigned releases) { sim.keeps_back = releases; }
 
@@ -289,7 +297,8 @@ static void end_step(Step step) {
 void machine_gather_sheet(void) {
   begin_step();
   require(sim.held == 1, "a double feed entered the gatherer");
-  put(&sim.stations[0], sim.feeder[sim.fed++]);
+  put(&sim.stations[sim.is_gatherer_open ? 1 : 0], sim.feeder[sim.fed++]);
+  sim.is_gatherer_open = false;
   sim.stations[0].sheets_gathered++;
   end_step(GATHERING);
 }
@@ -303,6 +312,7 @@ void machine_divert_sheet(void) {
 
 uint32_t machine_move(void) {
   begin_step();
+  sim.is_gatherer_open = false;
   int distance = sim.skipping_move && sim.moves + 1 == sim.skipping_move ? 2 : 1;
   for (int i = 0; i < distance; i++) {
     memmove(&sim.stations[2], &sim.stations[1], (GATE - 1) * sizeof(Pocket));
@@ -322,6 +332,7 @@ void machine_release(void) {
   empty(gatherer);
   if (sim.keeps_back & 1 && pocket->size) put(gatherer, pocket->sheets[--pocket->size]);
   sim.keeps_back >>= 1;
+  sim.is_gatherer_open = sim.emptyings_until_mended > 0;
   end_step(RELEASING);
 }
 
@@ -349,7 +360,8 @@ uint32_t machine_read_gauge(void) {
   // A jam during this step is only reported after the reading.
   bool is_judged = !pocket->is_in_doubt;
   end_step(MEASURING);
-  uint32_t reading = envelope_with(pocket->size, pocket->leaflets) + pocket->size * sim.drift - 40 + below(81);
+  int error = sim.is_gauge_exact ? 0 : (int)below(81) - 40;
+  uint32_t reading = envelope_with(pocket->size, pocket->leaflets) + pocket->size * sim.drift + error;
   if (is_judged && calls_for_stop(pocket, reading)) {
     stop_whole_line();
     sim.needs_gatherer_emptied = true;
@@ -418,6 +430,7 @@ void operator_empty_gatherer(void) {
   require(sim.needs_gatherer_emptied || sim.is_restarting, "the gatherer was emptied for no reason");
   sim.needs_gatherer_emptied = false;
   sim.stations[0].size = 0;
+  if (sim.emptyings_until_mended > 0) sim.emptyings_until_mended--;
 }
 
 bool operator_finds_in_tray(envelopes_Piece piece) {

@@ -31,6 +31,14 @@ void simulator_vary_lengths(uint16_t most_pages);
 // Makes each folded sheet this much thicker than `machine_paper` says, or thinner if it's negative.
 void simulator_set_drift(int drift);
 
+// Takes away the gauge's own error, which is otherwise up to 40 either way.
+void simulator_make_gauge_exact(void);
+
+// Has the gatherer close late, which trips no sensor. After each release, the first sheet that's
+// gathered before the next move falls into the pocket at station 1. The operator puts that right at
+// the `nth` request to empty the gatherer, counting from 1.
+void simulator_close_late(int nth);
+
 // Has the gatherer keep back its last sheet at some of its releases, which trips no sensor.
 // `releases` has a bit for each, and the lowest is for the first.
 void simulator_keep_back(unsigned releases);
