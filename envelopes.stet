@@ -583,6 +583,17 @@ export fn Job.measure(edit self, thickness: u32) -> GaugeOrder {
     }
   }
 
+  // So does any sheet too many, unless the pocket has also missed its leaflet.
+  claim every sheets: u32 {
+    every leaflets: u32 {
+      if 0 < gauged.sheets().size < sheets
+          and leaflets >= leaflets_ordered(gauged)
+          and could_read(@paper, sheets, leaflets, thickness) {
+        gauged.is_doubtful or result is :stop
+      }
+    }
+  }
+
   // It never stops the line for a pocket that holds what was put in it.
   claim if could_read(@paper, gauged.sheets().size, leaflets_ordered(gauged), thickness) {
     result is :carry_on

@@ -14,6 +14,7 @@ type Envelope {
   missed_leaflet: Bool = false,
   // How many of the sheets were dropped in, and never passed the reader.
   strays: Int = 0,
+  has_late_sheet: Bool = false,
   is_sealed: Bool = false,
   was_in_jam: Bool = false,
 }
@@ -31,6 +32,10 @@ type Room {
   odds: Int,
   // The gatherer keeps back its last sheet at one release in this many, or never if it's 0.
   keep_back_odds: Int = 0,
+  // It closes late at one release in this many, or never if it's 0. The next sheet then runs on
+  // into the pocket at station 1, unless the track moves first.
+  late_odds: Int = 0,
+  is_gatherer_open: Bool = false,
   feeder: List<Sheet> = [],
   reject_bin: List<Sheet> = [],
   // The gatherer, and then the track.
@@ -116,10 +121,12 @@ fn each_room(seed: u64, count: Int, odds: Int) -> Room {
 
 fn Room.goes_wrong(edit self) -> Bool { @odds > 0 and @rng.below(@odds) == 0 }
 
-// For a fault that could hide a short pocket from the gauge: a jam, a lost move or reading, or a
-// stray sheet. No program could then tell that the next letter has its page (README.md), so the
-// model leaves these out if its gatherer keeps sheets back.
-fn Room.fools_gauge(edit self) -> Bool { @keep_back_odds == 0 and @goes_wrong() }
+fn Room.is_gatherer_sound(self) -> Bool { @keep_back_odds == 0 and @late_odds == 0 }
+
+// For a fault that could hide a short or thick pocket from the gauge: a jam, a lost move or
+// reading, or a stray sheet. No program could then tell that the next letter has the wrong page
+// (README.md), so the model leaves these out if its gatherer keeps sheets back or closes late.
+fn Room.fools_gauge(edit self) -> Bool { @is_gatherer_sound() and @goes_wrong() }
 
 fn Room.loses_power(edit self) -> Bool { @power_odds > 0 and @rng.below(@power_odds) == 0 }
 
@@ -207,7 +214,11 @@ fn Room.feed(edit self) {
   code = if @goes_wrong() { none } else { some(@feeder[0]) }
   match @job.read_sheet(code, @reading(count * @paper.flat_sheet, @paper.flat_sheet / 5)) {
     :wait => return
-    :gather => @stations[0].sheets.extend(@feeder[..count])
+    :gather => {
+      is_late = replace(edit @is_gatherer_open, false)
+      @stations[if is_late { 1 } else { 0 }].sheets.extend(@feeder[..count])
+      if is_late { @stations[1].has_late_sheet = true }
+    }
     :divert(_) => @reject_bin.extend(@feeder[..count])
   }
 
@@ -219,6 +230,7 @@ fn Room.move(edit self) {
   @reject_bin.extend(@stations.remove(@layout.gate).sheets)
   @stations.insert(1, Envelope {})
   @moves += 1
+  @is_gatherer_open = false
   if @fools_gauge() { return }
 
   orders = @job.advance(@moves)
@@ -227,7 +239,9 @@ fn Room.move(edit self) {
   if orders.stop {
     @job.resume()
   } else if @measure() {
-    // The operator empties the gatherer.
+    // The operator empties the gatherer, and stops it closing late.
+    @late_odds = 0
+    @is_gatherer_open = false
     @reject_bin.extend(replace(edit @stations[0].sheets, []))
     @job.resume()
   }
@@ -237,12 +251,14 @@ fn Room.release(edit self) {
   @stations.swap(0, 1)
   is_kept_back = @keep_back_odds > 0 and @rng.below(@keep_back_odds) == 0
   if is_kept_back and @stations[1].sheets.pop() is some(sheet) { @stations[0].sheets.push(sheet) }
+  @is_gatherer_open = @late_odds > 0 and @rng.below(@late_odds) == 0
 }
 
 fn Room.obey(edit self, orders: Orders) {
   if orders.release { @release() }
   if orders.add_leaflet {
-    is_missed = @goes_wrong()
+    // A missed leaflet could hide a late sheet from the gauge too.
+    is_missed = @goes_wrong() and not @stations[@layout.leaflet_feeder].has_late_sheet
     edit envelope = @stations[@layout.leaflet_feeder]
     if is_missed { envelope.missed_leaflet = true } else { envelope.leaflets += 1 }
   }
@@ -329,7 +345,7 @@ fn Room.meddle(edit self) {
       @withdrawn.add(letter)
     }
     2 => @feeder = replace(edit @reject_bin, []) + @feeder
-    else => if @keep_back_odds == 0 and @reject_bin.pop() is some(sheet) {
+    else => if @is_gatherer_sound() and @reject_bin.pop() is some(sheet) {
       station = @rng.below(@layout.gauge)
       @stations[station].sheets.push(sheet)
       @stations[station].strays += 1
@@ -357,6 +373,7 @@ fn Room.run(edit self, cycles: Int) {
 fn Room.finish(edit self) {
   @odds = 0
   @keep_back_odds = 0
+  @late_odds = 0
   @power_odds = 0
   for _ in 0..1000 {
     @run(1)
@@ -389,6 +406,17 @@ test "a sheet that the gatherer keeps back never goes out with another letter" (
 ) {
   var room = each_room(seed, count, odds)
   room.keep_back_odds = each(1, 2, 5)
+  room.run(80)
+  room.finish()
+}
+
+test "a sheet that runs on from the gatherer never goes out with another letter" (
+  seed: u64,
+  count: LetterCount,
+  odds: Odds,
+) {
+  var room = each_room(seed, count, odds)
+  room.late_odds = each(1, 2, 5)
   room.run(80)
   room.finish()
 }

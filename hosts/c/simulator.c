@@ -351,7 +351,9 @@ static uint32_t envelope_with(int sheets, int leaflets) {
 static bool calls_for_stop(const Pocket *pocket, uint32_t reading) {
   uint32_t due = envelope_with(pocket->sheets_gathered, pocket->leaflets_ordered);
   if (pocket->sheets_gathered == 0) return reading > due + machine_paper.tolerance;
-  return 2 * reading + machine_paper.folded_sheet <= 2 * due;
+  uint32_t thinnest_with_one_more =
+      due + machine_paper.folded_sheet - (pocket->sheets_gathered + 1) * machine_paper.allowance - machine_paper.tolerance;
+  return 2 * llabs((long long)reading - due) >= machine_paper.folded_sheet || reading >= thinnest_with_one_more;
 }
 
 uint32_t machine_read_gauge(void) {
