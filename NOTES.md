@@ -17,8 +17,8 @@
 4. Nobody is sent the same letter twice, or a letter that was withdrawn.
 5. An envelope that a jam may have disturbed is never sent on to the mail.
 6. No letter is forgotten: one that's spoiled is reprinted, and one that's sound goes out.
-7. Once the gauge finds a sheet missing from a pocket that wasn't in doubt, nothing then on the line
-   gets a new order to be sealed or mailed.
+7. Once the gauge finds a sheet missing, or a sheet too many, in a pocket that wasn't in doubt, nothing
+   then on the line gets a new order to be sealed or mailed.
 8. A job in which nothing goes wrong never stops, and reprints nothing. Paper that's within its
    allowance hasn't gone wrong.
 9. No letter is withdrawn unless a person chose it.
@@ -42,9 +42,10 @@
   plus one allowance for each page. The leaflet and the envelope get no allowance.
 - An envelope that the gauge didn't report on, or had any wrong reading of, is reprinted.
 - A pocket with gathered sheets should read as an empty envelope, plus those sheets, plus a leaflet
-  if one was ordered for it. Half a folded sheet or more under that counts as a jam of the whole line.
-  That goes for unfinished, superseded or withdrawn paper, and for a missed leaflet that reads that
-  short. A pocket that's already in doubt isn't judged. The allowance doesn't move that point.
+  if one was ordered for it. Half a folded sheet or more under or over that counts as a jam of the
+  whole line, whatever the allowance. So does a reading as thick as it could be with one more sheet,
+  given the tolerance and the allowance. That goes for unfinished, superseded or withdrawn paper, and
+  for a missed or second leaflet that reads that far out. A pocket that's already in doubt isn't judged.
 - Paper in a pocket that should be empty, or any move before `resume`, counts as a jam of the whole line.
 - An empty pocket or gatherer near a jam may hold loose paper, so it's emptied at the gate too.
 - An envelope that the gate was told to mail is never reprinted by itself, even after a jam. Until

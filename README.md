@@ -174,6 +174,8 @@ The gauge, so long as each sheet is within the allowance and all other error is 
   wrong number of leaflets. If both numbers are wrong, it may pass.
 - The line stops for a pocket that's measured after it has lost a sheet and gained nothing, unless it
   was already in doubt.
+- It stops in the same way for a pocket with gathered sheets that has gained a sheet, and still has
+  any leaflet that was ordered.
 - The gauge never stops the line for a pocket that holds just what was ordered into it.
 
 Jams:
@@ -182,7 +184,8 @@ Jams:
   repeats, or if the gauge says stop.
 - The gauge says stop in just two cases, and never for a pocket that's already in doubt. One is a
   pocket that should be empty, and reads thicker than an empty envelope could. The other is a pocket
-  with sheets that reads half a folded sheet or more under its envelope and what was ordered into it.
+  with sheets that reads half a folded sheet or more under or over its envelope and what was ordered
+  into it, or as thick as it could with one more sheet.
 - Once an envelope is in doubt, no new order is given to seal it or send it to the tray.
 - Only `resume` ends a jam. Until then no sheet is gathered.
 - `doubtful` lists each envelope in doubt that's still on the line, once, with its station, printing

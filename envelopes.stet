@@ -14,9 +14,10 @@ import ./reasons { Reason }
 import ./record { Saved }
 import ./rules {
   carries_on, changes_only_line, line_changes_add_up, line_changes_keep_the_rest, could_read,
-  follows, is_account_of, is_all_tracked, is_at, is_countable, is_current, is_due_out, is_empty,
-  is_good_list, is_kept, is_live, is_near, is_next, is_only_change, is_reordered, is_right,
-  is_settled, is_single, is_sound, is_usable, leaflets_ordered, reads_short, was_gathered,
+  follows, has_all_leaflets, is_account_of, is_all_tracked, is_at, is_countable, is_current,
+  is_due_out, is_empty, is_good_list, is_kept, is_live, is_near, is_next, is_only_change,
+  is_reordered, is_right, is_settled, is_single, is_sound, is_usable, leaflets_ordered, reads_short,
+  reads_thick, was_gathered,
 }
 import ./snapshot { Snapshot }
 
@@ -128,6 +129,13 @@ pub type Job {
         and entry.letter.has_leaflet
     }
   }
+  // No letter that's still wanted passes the feeder without that order. `new` and `restore` begin
+  // with this true.
+  claim every pub method {
+    if has_all_leaflets(old @ledger, old @pockets, @layout.leaflet_feeder) {
+      has_all_leaflets(@ledger, @pockets, @layout.leaflet_feeder)
+    }
+  }
   claim every pocket in @pockets {
     if pocket.bundle is some(bundle) {
       @ledger.entries.get(bundle.piece.letter) is some(entry) and bundle.size <= entry.letter.pages
@@ -213,6 +221,10 @@ export fn Job.new(id: u64, letters: [Letter], layout: Layout, paper: Paper) -> J
       and is_usable(layout, paper, has_leaflets)
       and every letter in letters { is_countable(paper, letter.pages, has_leaflets) })
   claim if succeeds { is_all_tracked(result.ledger, result.pockets, layout.gate) }
+  claim if succeeds {
+    has_all_leaflets(result.ledger, result.pockets, layout.leaflet_feeder)
+  }
+
   claim if succeeds { result.layout == layout and result.paper == paper }
   claim if succeeds { result.pockets.all(pocket => identical(pocket, Pocket {})) }
   claim if succeeds {
@@ -438,6 +450,10 @@ export fn Job.advance(edit self, move: u32) -> Orders {
   }
 
   add_leaflet = @work_feeder()
+  prove every at in (@layout.leaflet_feeder + 1)..@pockets.size {
+    @pockets[at].was_leaflet_ordered == (old @pockets)[at - 1].was_leaflet_ordered
+  }
+
   spec before_sealer = @ledger
   seal = @work_sealer()
   proof line_changes_add_up(old @ledger, before_sealer, @ledger)
@@ -549,8 +565,9 @@ fn Job.work_gate(edit self) -> GateOrder {
 
 // Reports the gauge's reading of the pocket that's under it. An envelope is only sealed if it was
 // measured, and every reading of it was right. The whole line is put in doubt if there's paper in a
-// pocket that should be empty, or if a pocket reads half a folded sheet or more under what was put
-// in it, since the missing sheet may be in any other. One that's already in doubt isn't judged.
+// pocket that should be empty, or if a pocket may have a sheet too few or too many, since any other
+// may then have the wrong one. That's half a folded sheet or more from what was put in it, or as
+// thick as it could read with one more sheet. A pocket that's already in doubt isn't judged.
 export fn Job.measure(edit self, thickness: u32) -> GaugeOrder {
   spec gauged = old @pockets[@layout.gauge]
 
@@ -569,7 +586,9 @@ export fn Job.measure(edit self, thickness: u32) -> GaugeOrder {
   claim if (old @pockets)[@layout.gauge].bundle is some(bundle)
       and is_sound(old @ledger, (old @pockets)[@layout.gauge]) {
     if is_right(@paper, (old @ledger).entries[bundle.piece.letter].letter, thickness) {
-      @pockets[@layout.gauge].progress is :right_thickness and identical(@ledger, old @ledger)
+      if has_all_leaflets(old @ledger, old @pockets, @layout.leaflet_feeder) {
+        @pockets[@layout.gauge].progress is :right_thickness and identical(@ledger, old @ledger)
+      }
     } else {
       @ledger.entries[bundle.piece.letter].stage is :to_reprint
     }
@@ -599,10 +618,11 @@ export fn Job.measure(edit self, thickness: u32) -> GaugeOrder {
     result is :carry_on
   }
 
-  // The line stops just when a pocket reads short, or one that should be empty is thicker than an
-  // empty envelope.
+  // The line stops just when a pocket reads short or thick, or one that should be empty is thicker
+  // than an empty envelope.
   claim (result is :stop)
     == (reads_short(@paper, gauged, thickness)
+      or reads_thick(@paper, gauged, thickness)
       or (is_empty(gauged) and thickness > @paper.empty_envelope + @paper.tolerance))
   claim @is_jammed == (old @is_jammed or result is :stop)
   claim every at, pocket in @pockets {
@@ -628,13 +648,14 @@ export fn Job.measure(edit self, thickness: u32) -> GaugeOrder {
   :carry_on
 }
 
-// Whether the pocket at the gauge has lost paper, or has some when it should be empty. Nothing can
-// be expected of one that's in doubt.
+// Whether the pocket at the gauge has lost paper, or gained some. Nothing can be expected of one
+// that's in doubt.
 fn Job.shows_misplaced_paper(self, thickness: u32) -> Bool {
   pocket = @pockets[@layout.gauge]
   if pocket.is_doubtful { return false }
   bundle = pocket.bundle else return @paper.shows_contents(thickness)
   @paper.is_short(bundle.size, pocket.was_leaflet_ordered, thickness)
+    or @paper.is_thick(bundle.size, pocket.was_leaflet_ordered, thickness)
 }
 
 fn Job.judge_thickness(edit self, thickness: u32) {
@@ -994,6 +1015,7 @@ spec fn Job.carries_on_from(self, saved: Saved) -> Bool {
         and if was.stage is :on_line { is_reordered(was, now) } else { now == was }
     })
     and is_all_tracked(@ledger, @pockets, @layout.gate)
+    and has_all_leaflets(@ledger, @pockets, @layout.leaflet_feeder)
     and (every pocket in @pockets {
       pocket.bundle is none and pocket.is_doubtful != saved.is_closed
     })

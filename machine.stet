@@ -1,7 +1,9 @@
 // Where a machine's stations are, and how thick its paper should measure.
 
 import ./ledger { Letter }
-import ./rules { could_read, is_countable, is_right, is_single, is_usable, leaflets_of }
+import ./rules {
+  could_read, highest_reading, is_countable, is_right, is_single, is_usable, leaflets_of,
+}
 
 // The gatherer is station 0, and the track's stations count up from 1 to the gate.
 pub data Layout {
@@ -112,6 +114,32 @@ pub fn Paper.shows_contents(self, reading: u32) -> Bool {
 // contents.
 pub fn Paper.is_short(self, sheets: u16, has_leaflet: Bool, reading: u32) -> Bool {
   2 * (@envelope_with(sheets, has_leaflet) - reading) >= @folded_sheet
+}
+
+// Whether a reading at the gauge is half a folded sheet or more over an envelope with these
+// contents, or as much as one more sheet could give. That's less if a long letter's paper is thin.
+pub fn Paper.is_thick(self, sheets: u16, has_leaflet: Bool, reading: u32) -> Bool {
+  spec leaflets = if has_leaflet { 1 } else { 0 }
+
+  // It's never true of what's right, and always true of more sheets, with at least that leaflet.
+  claim if is_countable(self, sheets, false)
+      and reading <= highest_reading(self, sheets, leaflets) {
+    not result
+  }
+
+  claim every more_sheets: u32 {
+    every more_leaflets: u32 {
+      if is_countable(self, sheets, false)
+          and more_sheets > sheets
+          and more_leaflets >= leaflets
+          and could_read(self, more_sheets, more_leaflets, reading) {
+        result
+      }
+    }
+  }
+
+  excess = Int(reading) - @envelope_with(sheets, has_leaflet)
+  2 * excess >= @folded_sheet or excess >= Int(@folded_sheet) - @allowance - @margin(sheets)
 }
 
 fn Paper.envelope_with(self, sheets: u16, has_leaflet: Bool) -> Int {

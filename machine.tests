@@ -51,12 +51,14 @@ test "an empty envelope isn't stray paper" {
 test "half of a sheet of odd thickness isn't rounded down" {
   odd = Paper { ..paper, folded_sheet: 301 }
   expect odd.is_short(1, false, 350) and not odd.is_short(1, false, 351)
+  expect odd.is_thick(1, false, 652) and not odd.is_thick(1, false, 651)
 }
 
 test "the thickest envelope there can be is judged without overflow" {
   most = u32.max_value()
   thickest = Paper { ..paper, folded_sheet: most, leaflet: most, empty_envelope: most }
   expect thickest.is_short(u16.max_value(), true, each(0, most))
+  expect not thickest.is_thick(u16.max_value(), true, each(0, most))
   expect not Paper { ..thickest, allowance: most }.can_count(u16.max_value(), true)
 }
 

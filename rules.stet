@@ -206,14 +206,39 @@ pub spec fn leaflets_ordered(pocket: Pocket) -> Int {
   if pocket.was_leaflet_ordered { 1 } else { 0 }
 }
 
+// Whether each letter from station `first` on that's still wanted, and is listed with a leaflet,
+// has had it ordered.
+pub spec fn has_all_leaflets(ledger: Ledger, pockets: [Pocket], first: Int) -> Bool {
+  every at, pocket in pockets {
+    if at >= first and is_live(ledger, pocket) and pocket.bundle is some(bundle) {
+      pocket.was_leaflet_ordered == ledger.entries[bundle.piece.letter].letter.has_leaflet
+    }
+  }
+}
+
+// What a pocket should read, by what was put in it.
+spec fn due_reading(paper: Paper, pocket: Pocket) -> Int {
+  paper.empty_envelope
+    + pocket.sheets().size * paper.folded_sheet
+    + leaflets_ordered(pocket) * paper.leaflet
+}
+
 // Whether a pocket has gathered sheets, isn't in doubt, and reads half a folded sheet or more under
 // what was put in it.
 pub spec fn reads_short(paper: Paper, pocket: Pocket, reading: u32) -> Bool {
+  pocket.sheets().size > 0
+    and not pocket.is_doubtful
+    and 2 * reading + paper.folded_sheet <= 2 * due_reading(paper, pocket)
+}
+
+// Whether a pocket has gathered sheets, isn't in doubt, and reads half a folded sheet or more over
+// what was put in it, or as thick as it could with one more sheet.
+pub spec fn reads_thick(paper: Paper, pocket: Pocket, reading: u32) -> Bool {
   sheets = pocket.sheets().size
-  due = paper.empty_envelope
-    + sheets * paper.folded_sheet
-    + leaflets_ordered(pocket) * paper.leaflet
-  sheets > 0 and not pocket.is_doubtful and 2 * reading + paper.folded_sheet <= 2 * due
+  sheets > 0
+    and not pocket.is_doubtful
+    and (2 * reading >= 2 * due_reading(paper, pocket) + paper.folded_sheet
+      or reading >= lowest_reading(paper, sheets + 1, leaflets_ordered(pocket)))
 }
 
 // Whether a machine's stations are in order, and its sensors can count the paper of a job.

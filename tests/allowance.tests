@@ -95,7 +95,7 @@ test "a restored job has its allowance, and paper with another is other paper" {
 test "the longest letter that's accepted still has its sheets counted" {
   longest = letter_of(14)
   expect outcome_of(longest, each(200 + 14 * 294 - 60, 200 + 14 * 306 + 60)) == :mailed
-  expect outcome_of(longest, 200 + 15 * 294 - 60) == :diverted
+  expect outcome_of(longest, 200 + 15 * 294 - 60) == :stopped
   expect outcome_of(longest, 200 + 13 * 306 + 60) == :stopped
 }
 
@@ -110,7 +110,7 @@ test "a job is refused if a stray sheet could pass in any of its letters" {
 test "the stray sheet's own allowance counts toward the limit" {
   expect run_of([letter_of(1)], Paper { ..paper, allowance: 60 }) fails :allowance_too_wide
   widest = Paper { ..paper, allowance: 59 }
-  expect outcome_of(letter_of(1), 200 + 2 * 241 - 60, widest) == :diverted
+  expect outcome_of(letter_of(1), 200 + 2 * 241 - 60, widest) == :stopped
 }
 
 test "a job with leaflets is refused if one too many or too few could pass" {

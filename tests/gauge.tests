@@ -57,12 +57,14 @@ test "a letter that's out by a sheet stops the letters behind it, which may have
   expect sends_nothing(move(edit job, 5)) and job.is_line_clear()
 }
 
-test "a letter passes, is reprinted alone or stops the line, by how short it reads" {
+test "a letter passes, is reprinted alone or stops the line, by how far out it reads" {
   (reading, order, reprinted) = each<(u32, GaugeOrder, List<u64>)>(
     (740, :carry_on, []),
     (739, :carry_on, [1]),
     (651, :carry_on, [1]),
-    (1100, :carry_on, [1]),
+    (949, :carry_on, [1]),
+    (950, :stop, [2, 1]),
+    (1100, :stop, [2, 1]),
     (650, :stop, [2, 1]),
     (0, :stop, [2, 1]),
   )
@@ -94,10 +96,10 @@ test "a missed leaflet stops the line only if it's as thick as half a sheet" {
   expect job.measure(800) == order and job.take_reprints() == [piece(1, 2)]
 }
 
-test "a short reading stops the line whatever the pocket read before" {
+test "a short or thick reading stops the line whatever the pocket read before" {
   var job = job_with_letter_at(4, true)
-  expect job.measure(each(1250, 1101, 1550)) == :carry_on
-  expect job.measure(each(1100, 0)) == :stop
+  expect job.measure(each(1250, 1101, 1399)) == :carry_on
+  expect job.measure(each(1100, 0, 1400, 1550)) == :stop
   expect job.take_reprints() == [piece(1, 2)]
 }
 

@@ -257,8 +257,7 @@ fn Room.release(edit self) {
 fn Room.obey(edit self, orders: Orders) {
   if orders.release { @release() }
   if orders.add_leaflet {
-    // A missed leaflet could hide a late sheet from the gauge too.
-    is_missed = @goes_wrong() and not @stations[@layout.leaflet_feeder].has_late_sheet
+    is_missed = @goes_wrong()
     edit envelope = @stations[@layout.leaflet_feeder]
     if is_missed { envelope.missed_leaflet = true } else { envelope.leaflets += 1 }
   }
@@ -304,11 +303,12 @@ fn Room.measure(edit self) -> Bool {
 
 // Whether stray sheets make up for a missed leaflet's thickness. No program could tell that from a
 // good envelope (README.md), so the model leaves it out, by putting the leaflet in after all.
+// It does the same if the missed leaflet could keep a late sheet from stopping the line.
 fn Room.hides_missed_leaflet(self, envelope: Envelope) -> Bool {
   sheets = envelope.sheets.size
   difference = envelope.strays * @paper.folded_sheet + sheets * @drift - @paper.leaflet
   allowed = 2 * @paper.tolerance + (sheets - envelope.strays) * @paper.allowance
-  envelope.missed_leaflet and difference.abs() <= allowed
+  envelope.missed_leaflet and (difference.abs() <= allowed or envelope.has_late_sheet)
 }
 
 // Trades sheets between the pockets of some stations, which the gauge couldn't notice.

@@ -65,11 +65,11 @@ test "a letter that was cut short travels unsealed, and makes way for the next" 
 
 test "one wrong reading spoils an envelope, whatever the others say" {
   right = thickness_of(2)
-  short = right - 149  // Any shorter would stop the line.
+  (short, thick) = (right - 149, right + 149)  // Any further out would stop the line.
   var job = new_job()
   _ = bring_to(edit job, 2, 2)
   _ = move(edit job)
-  for reading in each<List<u32>>([right + 300], [short], [short, right], [right, short]) {
+  for reading in each<List<u32>>([thick], [short], [short, right], [right, short]) {
     expect job.measure(reading) == :carry_on
   }
 

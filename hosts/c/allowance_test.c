@@ -31,7 +31,9 @@ static void a_sheet_that_is_lost_or_stray_is_still_found(int drift) {
     letters = begin(LONGEST, LONGEST, drift, at);
     simulator_plan_loose_sheet(machine_layout.gauge + at);
     EXPECT(run_job(JOB, letters, NULL, &totals) && simulator_end() == LONGEST);
-    EXPECT(totals.reprints == 1 && totals.stops == 0);
+    // Up to two letters are between it and the gate, and up to three are behind it.
+    int ahead = at < 2 ? at : 2, behind = at + 3 < LONGEST ? 3 : LONGEST - 1 - at;
+    EXPECT(totals.reprints == ahead + 1 + behind && totals.stops == 1);
   }
 }
 

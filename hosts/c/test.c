@@ -244,15 +244,15 @@ static void a_skipped_move_stops_the_line(void) {
   }
 }
 
-// Moves 4 to 13 bring a letter to the gauge. One that's too thick is reprinted, with no stop.
-static void a_loose_sheet_in_an_empty_pocket_stops_the_line(void) {
+// Moves 4 to 13 bring a letter to the gauge, and the rest bring an empty pocket.
+static void a_loose_sheet_in_any_pocket_stops_the_line(void) {
   for (uint32_t move = 1; move <= 17; move++) {
     envelopes_LetterSlice letters = simulator_begin(10, 1, 0);
     simulator_plan_loose_sheet(move);
     Totals totals;
     EXPECT(run_job(7, letters, NULL, &totals));
     EXPECT(simulator_end() == 10 && totals.mailed == 10);
-    EXPECT(simulator_tally().clearings == (move < 4 || move > 13 ? 1 : 0));
+    EXPECT(simulator_tally().clearings == 1);
   }
 }
 
@@ -288,7 +288,7 @@ int main(void) {
   a_sheet_that_is_kept_back_stops_the_line();
   no_sheet_that_is_kept_back_goes_out();
   a_skipped_move_stops_the_line();
-  a_loose_sheet_in_an_empty_pocket_stops_the_line();
+  a_loose_sheet_in_any_pocket_stops_the_line();
   a_double_feed_goes_to_the_reject_bin();
   a_million_letters_go_out();
   return 0;
