@@ -1,6 +1,6 @@
 // Short and thick readings at the gauge, on the same machine as hosts/c/simulator.c.
 
-import ../envelopes { Doubtful, GaugeOrder, Job, Orders }
+import ../envelopes { Doubtful, GaugeOrder, Job, Orders, whole_line }
 import ../ledger { Letter }
 import ../machine { Layout, Paper }
 import ../pocket { Sheet }
@@ -124,4 +124,45 @@ test "a withdrawn or superseded letter is judged with a leaflet just if one was 
   expect job.measure(each(short, right + 150)) == :stop
   expect job.take_reprints() == if is_withdrawn { [] } else { [piece(1, 2)] }
   expect job.look_up(1)?.stage == if is_withdrawn { :withdrawn } else { :awaited }
+}
+
+// The first page of letter 1 has to wait for this many moves. So does any other sheet.
+fn expect_wait(edit job: Job, moves: Int) {
+  first = Sheet { piece: piece(1), page: 1, pages: 2 }
+  job.resume()
+  for _ in 0..moves {
+    expect job.read_sheet(first, 100) == :wait and job.read_sheet(none, 100) == :wait
+    _ = move(edit job)
+  }
+
+  expect job.read_sheet(first, 100) == :gather
+}
+
+test "sheets wait while the pocket at station 1 is in doubt, since the gauge won't judge it" {
+  (station, moves) = each((whole_line, 2), (0, 2), (1, 2), (2, 1), (3, 0))
+  var job = job_of(10, 2, false)
+  job.jam(station)
+  expect_wait(edit job, moves)
+}
+
+test "they wait for two moves after a restart, or a stop at the gauge" {
+  var job = job_of(10, 2, false)
+  if each(true, false) {
+    job = Job.restore(job.next_part()).job
+  } else {
+    expect job.measure(500) == :stop
+  }
+
+  expect_wait(edit job, 2)
+}
+
+test "a letter that's partly gathered waits for station 1 too, and then carries on" {
+  var job = job_of(10, 2, false)
+  first = Sheet { piece: piece(1), page: 1, pages: 2 }
+  expect job.read_sheet(first, 100) == :gather
+  job.jam(2)
+  job.resume()
+  expect job.read_sheet(Sheet { ..first, page: 2 }, 100) == :wait
+  expect not move(edit job)[0].release
+  expect job.read_sheet(Sheet { ..first, page: 2 }, 100) == :gather and job.take_reprints() == []
 }

@@ -6,6 +6,8 @@
 
 enum { JOB = 7, COUNT = 1000 };
 
+static char said[1 << 16];
+
 static envelopes_LetterSlice begin(void) {
   envelopes_LetterSlice letters = simulator_begin(COUNT, 1, 0);
   simulator_make_alike(2, false);
@@ -17,7 +19,6 @@ static envelopes_LetterSlice begin(void) {
 static void a_gatherer_that_closes_late_stops_the_line(void) {
   envelopes_LetterSlice letters = begin();
   simulator_close_late(1);
-  static char said[1 << 16];
   FILE *log = fmemopen(said, sizeof said, "w");
   Totals totals;
   EXPECT(log && run_job(JOB, letters, log, &totals) && fclose(log) == 0);
@@ -29,7 +30,19 @@ static void a_gatherer_that_closes_late_stops_the_line(void) {
                       "  letter 1 at station 4 is doubtful\n") == said);
 }
 
+static void it_stops_again_until_the_gatherer_is_put_right(void) {
+  envelopes_LetterSlice letters = begin();
+  simulator_close_late(3);
+  FILE *log = fmemopen(said, sizeof said, "w");
+  Totals totals;
+  EXPECT(log && run_job(JOB, letters, log, &totals) && fclose(log) == 0);
+  EXPECT(simulator_end() == COUNT && totals.mailed == COUNT && totals.stops == 3);
+  const char *first_mailing = strstr(said, "mail letter");
+  EXPECT(first_mailing && !strstr(first_mailing, "stop at the gauge"));
+}
+
 int main(void) {
   a_gatherer_that_closes_late_stops_the_line();
+  it_stops_again_until_the_gatherer_is_put_right();
   return 0;
 }
