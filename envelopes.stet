@@ -273,6 +273,11 @@ export fn Job.read_sheet(edit self, code: Sheet?, thickness: u32) -> SheetOrder 
       and sheet.pages == @ledger.entries[sheet.piece.letter].letter.pages
   }
 
+  // It may run on into the pocket at station 1. Neither place is one that the gauge would ignore.
+  claim if result is :gather {
+    not @pockets[gatherer].is_doubtful and not @pockets[gatherer + 1].is_doubtful
+  }
+
   // Exactly the single sheets that the gatherer needs next are gathered.
   claim (result is :gather)
     == (is_ready

@@ -239,9 +239,7 @@ fn Room.move(edit self) {
   if orders.stop {
     @job.resume()
   } else if @measure() {
-    // The operator empties the gatherer, and stops it closing late.
-    @late_odds = 0
-    @is_gatherer_open = false
+    // The operator empties the gatherer.
     @reject_bin.extend(replace(edit @stations[0].sheets, []))
     @job.resume()
   }
@@ -417,6 +415,9 @@ test "a sheet that runs on from the gatherer never goes out with another letter"
 ) {
   var room = each_room(seed, count, odds)
   room.late_odds = each(1, 2, 5)
+  room.keeps_record = true
+  room.store()
+  room.power_odds = each(0, 20)
   room.run(80)
   room.finish()
 }

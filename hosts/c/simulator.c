@@ -297,6 +297,7 @@ static void end_step(Step step) {
 void machine_gather_sheet(void) {
   begin_step();
   require(sim.held == 1, "a double feed entered the gatherer");
+  require(!sim.stations[1].is_in_doubt, "a sheet could have run on into a pocket that's in doubt");
   put(&sim.stations[sim.is_gatherer_open ? 1 : 0], sim.feeder[sim.fed++]);
   sim.is_gatherer_open = false;
   sim.stations[0].sheets_gathered++;

@@ -2,6 +2,7 @@
 // - An envelope that it seals or mails holds anything but one whole letter, is in doubt, or is for a
 //   letter that's withdrawn, has been printed again or is already in the tray.
 // - Two sheets that are stuck together enter the gatherer.
+// - A sheet is gathered while the pocket at station 1 is in doubt.
 // - It's driven on after a jam, a skipped move or a reading that should stop the line, before the
 //   operator has cleared it.
 // - It, the printer or the operator is given anything to do after the disk has failed.
