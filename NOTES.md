@@ -19,8 +19,8 @@
 6. No letter is forgotten: one that's spoiled is reprinted, and one that's sound goes out.
 7. Once the gauge finds a sheet missing, or a sheet too many, in a pocket that wasn't in doubt, nothing
    then on the line gets a new order to be sealed or mailed.
-8. A job in which nothing goes wrong never stops, and reprints nothing. Paper that's within its
-   allowance hasn't gone wrong.
+8. A job in which nothing goes wrong never stops, reprints nothing, and takes just one move for each
+   letter, plus those that clear the track. Paper that's within its allowance hasn't gone wrong.
 9. No letter is withdrawn unless a person chose it.
 10. Wherever the power fails, and however often, nobody is sent a letter twice or a withdrawn one, no
     letter is forgotten, and once a reprint has gone to the printer or been promised to an operator,
@@ -36,6 +36,7 @@
 - A sheet that's unreadable, foreign, stale or a duplicate is diverted alone, and the letter in the
   gatherer carries on. That letter is reprinted once a later page or another letter shows a gap.
 - A sheet whose page count differs from the list's is diverted, and its letter stays outstanding.
+- Every sheet waits at the reader while the pocket at station 1 is in doubt, whatever put it in doubt.
 - A sheet is taken as single if it measures nearer to one sheet than to none or to two.
 - A spoiled letter in the gatherer goes down the track unsealed, without a leaflet, to be diverted.
 - A reading is right if it's out, either way, by no more than the letter's *margin*: the tolerance

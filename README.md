@@ -68,6 +68,7 @@ next step. Otherwise an envelope can go out with someone else's page.
 
 When `measure` says stop, a pocket has lost paper, or has some that it shouldn't. Have the operator
 **look for a loose sheet and empty the gatherer**, and then go on as after a jam of the whole line.
+Sheets then wait for two moves, so that a gatherer which closes late will stop the line again.
 Leave a withdrawn or superseded letter for the gate to divert, unless `doubtful` lists it. If it's
 taken out before the gauge, its pocket reads short.
 
@@ -187,15 +188,17 @@ Jams:
   with sheets that reads half a folded sheet or more under or over its envelope and what was ordered
   into it, or as thick as it could with one more sheet.
 - Once an envelope is in doubt, no new order is given to seal it or send it to the tray.
-- Only `resume` ends a jam. Until then no sheet is gathered.
+- Only `resume` ends a jam. Until then no sheet is gathered. Every sheet also waits while the pocket
+  at station 1 is in doubt.
 - `doubtful` lists each envelope in doubt that's still on the line, once, with its station, printing
   and condition. It leaves out one that's confirmed as mailed.
 
 Nothing is lost:
 - A job is accepted just when its list, its machine and its allowance meet the rules in NOTES.md.
-- While the line runs, the sheet that the gatherer needs next is gathered, and a whole letter is
-  released. It's given a leaflet at the feeder just if the list says so. If the gauge passes it, it's
-  sealed and sent to the tray, unless a jam, a wrong reading or an operator stops it.
+- While the line runs, the sheet that the gatherer needs next is gathered, unless station 1 is in
+  doubt, and a whole letter is released. It's given a leaflet at the feeder just if the list says so.
+  If the gauge passes it, it's sealed and sent to the tray, unless a jam, a wrong reading or an
+  operator stops it.
 - A letter whose paper is put in doubt, or diverted at the gate, is reprinted, unless it was withdrawn
   or had already been sent to the tray.
 - `end_of_feed` reprints just the letters that are still short of sheets.
@@ -232,6 +235,11 @@ The gauge only sees a total, so someone else's page can still be mailed if:
   is short, and it doesn't stop the line if a jam has put it in doubt, if the gauge gives no reading
   of it, or if other paper makes up its thickness. The same can follow a stop at which the operator
   leaves a sheet in the gatherer.
+- The gatherer keeps closing late, so that each letter's first sheet runs on into the letter ahead.
+  Only the first envelope is thick, and it doesn't stop the line if a jam puts it in doubt after it
+  has taken the sheet, if the gauge gives no reading of it, or if it has also lost a sheet or missed
+  its leaflet. **The letters behind it then measure right, and go out with each other's pages,** until
+  the line next stops or a letter's first sheet doesn't run on.
 - An envelope loses one sheet and gains another in some other way that trips no sensor, as when two
   pockets trade a sheet.
 - Paper slips in after the gauge.
@@ -251,8 +259,8 @@ may be wrong too. And it lists only what's on the line, so an envelope that was 
 leaves the list at the next move, even if nobody has found it. `reconcile` still names that letter.
 
 ## What's only tested
-- That a whole job gets done, and with no stop or reprint if nothing goes wrong. Each step of a sound
-  letter is proved, but not a run of them.
+- That a whole job gets done, and with no stop, reprint or extra move if nothing goes wrong. Each step
+  of a sound letter is proved, but not a run of them.
 - When a sheet that's diverted costs its own letter a reprint at once, as a double feed or a gap in
   the pages does, and that a duplicate leaves the letter in the gatherer alone.
 - The reasons given for diverting or refusing, the order of reprints, and `look_up`.
@@ -267,13 +275,13 @@ leaves the list at the next move, even if nobody has found it. `reconcile` still
 
 tests/paper.tests runs whole jobs on a model with real sheets and many faults, on machines of many
 layouts and papers, and opens each envelope. Its lots may run thick or thin, and its gatherer may keep
-sheets back, but it has none of the faults above that the gauge would miss. Its power also fails, at
-random.
+sheets back or close late, but it has none of the faults above that the gauge would miss. Its power
+also fails, at random.
 
 test/hosts.sh runs the demo and the C tests on a release. They jam each step of a job at each sensor
 and each pair of sensors. They skip a move, drop a loose sheet under the gauge and stick two sheets
-together at each point of a job, and have the gatherer keep sheets back. They also run a job of a
-million letters, which took about three seconds and 260 MB with its simulator and its record.
+together at each point of a job, and have the gatherer keep sheets back or close late. They also run a
+job of a million letters, which took about three seconds and 260 MB with its simulator and its record.
 With an allowance of 6, they mail 20,000 letters of up to 14 pages on paper that's 2% thick or thin,
 with no reprint.
 

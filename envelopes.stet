@@ -258,7 +258,9 @@ export fn Job.new(id: u64, letters: [Letter], layout: Layout, paper: Paper) -> J
 // Reports the sheet at the reader, with its thickness. `code` is none if it couldn't be read.
 export fn Job.read_sheet(edit self, code: Sheet?, thickness: u32) -> SheetOrder {
   spec held = (old @pockets)[gatherer].sheets()
-  spec is_ready = not old @is_jammed and not is_due_out(old @ledger, (old @pockets)[gatherer])
+  spec is_ready = not old @is_jammed
+    and not is_due_out(old @ledger, (old @pockets)[gatherer])
+    and not (old @pockets)[gatherer + 1].is_doubtful
 
   // The record of the gatherer has just the sheets that it was told to take.
   claim @pockets[gatherer].sheets()
@@ -286,9 +288,12 @@ export fn Job.read_sheet(edit self, code: Sheet?, thickness: u32) -> SheetOrder 
       and is_single(@paper, thickness))
   claim if result is :gather { is_live(@ledger, @pockets[gatherer]) }
 
-  // A sheet only waits for a `resume`, or for a move that will empty the gatherer.
+  // A sheet only waits for a `resume`, or for a move that will empty the gatherer or take a
+  // doubtful pocket away from it.
   claim if not is_ready { result is :wait and identical(self, old self) }
-  claim if result is :wait { @is_jammed or is_due_out(@ledger, @pockets[gatherer]) }
+  claim if result is :wait {
+    @is_jammed or is_due_out(@ledger, @pockets[gatherer]) or @pockets[gatherer + 1].is_doubtful
+  }
 
   // A sheet that's unreadable, foreign or stale is diverted alone.
   claim if is_ready and not (code is some(sheet) and is_current(old @ledger, sheet)) {
@@ -310,6 +315,9 @@ export fn Job.read_sheet(edit self, code: Sheet?, thickness: u32) -> SheetOrder 
   }
 
   if @is_jammed or @is_ready_to_release() { return :wait }
+
+  // If the gatherer closed late, the sheet would fall where the gauge wouldn't notice it.
+  if @pockets[gatherer + 1].is_doubtful { return :wait }
   sheet = code else return :divert(:unreadable)
   entry = reasons.entry_for(@ledger, sheet) catch reason { return :divert(reason) }
 

@@ -71,6 +71,7 @@ test "a jam beside an empty gatherer has it emptied before the next letter" {
   job.resume()
   expect feed(edit job, 1, 1) == :wait
   expect move(edit job) == [Orders { ..idle, release: true }]
+  expect feed(edit job, 1, 1) == :wait and move(edit job) == [idle]
   expect feed(edit job, 1, 1) == :gather
 }
 

@@ -82,7 +82,7 @@ test "a restart keeps withdrawals, and reprints whether or not they were handed 
 
   expect run.job.take_reprints() == [piece(7, 2), piece(2, 2)] and run.job.take_reprints() == []
   run.job.resume()
-  _ = run.move()
+  for _ in 0..2 { _ = run.move() }
   expect run.feed(5) == :divert(:withdrawn)
   for letter in [2, 6, 7] { expect run.feed(u64(letter)) == :divert(:superseded) }
   if each(true, false) {

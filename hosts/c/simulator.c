@@ -314,6 +314,7 @@ void machine_divert_sheet(void) {
 uint32_t machine_move(void) {
   begin_step();
   sim.is_gatherer_open = false;
+  sim.tally.moves++;
   int distance = sim.skipping_move && sim.moves + 1 == sim.skipping_move ? 2 : 1;
   for (int i = 0; i < distance; i++) {
     memmove(&sim.stations[2], &sim.stations[1], (GATE - 1) * sizeof(Pocket));

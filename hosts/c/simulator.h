@@ -85,7 +85,7 @@ void simulator_restart(void);
 typedef struct {
   // How many things the machine, the printer and the operator have been told to do.
   int64_t steps;
-  int64_t gate_openings;
+  int64_t moves, gate_openings;
   // How often the operator was asked whether to withdraw a letter.
   int64_t questions;
   // How often the operator cleared the line.

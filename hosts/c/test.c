@@ -104,7 +104,7 @@ static Totals simulate(size_t count, uint64_t seed, unsigned odds, int patience)
 static void a_faultless_job_reprints_nothing(void) {
   Totals totals = simulate(1000, 1, 0, 0);
   EXPECT(totals.mailed == 1000 && totals.reprints == 0 && totals.stops == 0);
-  EXPECT(simulator_tally().clearings == 0);
+  EXPECT(simulator_tally().clearings == 0 && simulator_tally().moves == 1000 + machine_layout.gate);
 }
 
 static void faulty_jobs_all_close(void) {
