@@ -37,3 +37,6 @@ dist/allowance_test
 
 build gatherer_test -DALLOWANCE=6
 dist/gatherer_test
+
+build gate_test -DALLOWANCE=6
+dist/gate_test

@@ -92,9 +92,12 @@ static unsigned below(unsigned limit) {
 
 static bool goes_wrong(void) { return sim.odds && below(sim.odds) == 0; }
 
+static void wait_for_disk(void);
+
 envelopes_LetterSlice simulator_begin(size_t letter_count, uint64_t seed, unsigned odds) {
   memset(&sim, 0, sizeof sim);
   simulated_disk_erase();
+  simulated_disk_before_sync(wait_for_disk);
   sim.random = seed;
   sim.odds = odds;
   sim.letter_count = letter_count;
@@ -162,7 +165,6 @@ bool simulator_fail_power(int64_t step, Loss loss, uint64_t id, FILE *log, Total
     return true;
   }
 
-  simulated_disk_before_sync(use_power);
   sim.steps_of_power = step;
   require(run_job(id, (envelopes_LetterSlice){sim.letters + 1, sim.letter_count}, log, totals), "the job didn't run");
   sim.steps_of_power = 0;
@@ -278,11 +280,7 @@ static void stop_whole_line(void) {
   for (int at = 0; at <= GATE; at++) sim.stations[at].is_in_doubt = true;
 }
 
-static void end_step(Step step) {
-  require(!sim.is_stopped && !sim.needs_clearing, "the machine was driven on before the operator had cleared it");
-  require(!sim.needs_gatherer_emptied, "the machine was driven on before the operator had emptied the gatherer");
-  sim.is_restarting = sim.is_envelope_unseen = false;
-
+static void risk_jam(Step step) {
   // A cycle has several steps, and about one chance in `odds` of a jam. It may trip more sensors.
   if (goes_wrong() && below(STEP_KINDS) == 0) {
     do jam(below(GATE + 1)); while (below(4) == 0);
@@ -292,6 +290,18 @@ static void end_step(Step step) {
   for (int station = 0; station <= GATE; station++) {
     if (sim.planned_jam.stations >> station & 1) jam(station);
   }
+}
+
+static void end_step(Step step) {
+  require(!sim.is_stopped && !sim.needs_clearing, "the machine was driven on before the operator had cleared it");
+  require(!sim.needs_gatherer_emptied, "the machine was driven on before the operator had emptied the gatherer");
+  sim.is_restarting = sim.is_envelope_unseen = false;
+  risk_jam(step);
+}
+
+static void wait_for_disk(void) {
+  use_power();
+  risk_jam(WAITING_FOR_DISK);
 }
 
 void machine_gather_sheet(void) {

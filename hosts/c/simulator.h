@@ -53,8 +53,11 @@ void simulator_run_out_of_leaflets(void);
 // Has the operator try each letter again this many times before withdrawing it. It begins as 0.
 void simulator_set_patience(int tries);
 
-// The calls in machine.h during which the machine can jam.
-typedef enum { GATHERING, DIVERTING, MOVING, RELEASING, ADDING_LEAFLET, MEASURING, SEALING, MAILING, STEP_KINDS } Step;
+// The steps and waits during which the machine can jam.
+typedef enum {
+  GATHERING, DIVERTING, MOVING, RELEASING, ADDING_LEAFLET, MEASURING, SEALING, MAILING,
+  WAITING_FOR_DISK, STEP_KINDS,
+} Step;
 
 // Jams the machine the `nth` time that it takes a step, counting from 1. `stations` has a bit for
 // each station whose sensor trips.
