@@ -18,6 +18,7 @@ static envelopes_LetterSlice begin(void) {
 
 // Runs a job, and checks that all its letters are mailed. The simulator opens each envelope.
 static Totals mail_all(envelopes_LetterSlice letters, bool has_log) {
+  said[0] = 0;
   FILE *log = has_log ? fmemopen(said, sizeof said, "w") : NULL;
   Totals totals;
   EXPECT(run_job(JOB, letters, log, &totals) && (!has_log || fclose(log) == 0));
@@ -34,9 +35,43 @@ static void a_jam_during_the_wait_for_the_disk_keeps_the_gate_shut(bool has_log)
   EXPECT(!has_log || (strstr(said, "mail letter 1, printing 2\n") && strstr(said, "mail letter 2, printing 2\n")));
 }
 
+// The operator is called for a stop at the gauge, an envelope that the tray's sensor doesn't see, a
+// letter that can't be read, and a restart.
+static Tally run_troubled_job(int64_t steps_of_power, Step wait, int nth, unsigned stations) {
+  envelopes_LetterSlice letters = begin();
+  simulator_keep_back(1);
+  simulator_plan_miss(2);
+  simulator_smudge(9, 8);
+  simulator_set_patience(2);
+  simulator_plan_jam(wait, nth, stations);
+  Totals totals;
+  EXPECT(simulator_fail_power(steps_of_power, KEEPS_ALL, JOB, NULL, &totals));
+  mail_all(letters, true);
+  return simulator_tally();
+}
+
+// Tries each wait with each set of sensors. The simulator aborts if the machine takes a step, or the
+// job ends, with a jam that wasn't cleared.
+static void a_jam_during_any_wait_is_cleared_before_the_next_step(void) {
+  // The restart comes when it will send the operator to the tray too.
+  int64_t steps = 0;
+  Tally usual;
+  do usual = run_troubled_job(++steps, WAITING_FOR_DISK, 0, 0); while (!strstr(said, "look in the tray"));
+  EXPECT(usual.clearings == 2 && usual.questions == 1 && usual.gate_openings == COUNT + 1);
+
+  for (Step wait = WAITING_FOR_DISK; wait <= WAITING_FOR_OPERATOR; wait++) {
+    for (unsigned stations = 1; stations < 1 << 8; stations++) {
+      int nth = 1;
+      while (run_troubled_job(steps, wait, nth, stations).jams > 0) nth++;
+      EXPECT(nth > 7);
+    }
+  }
+}
+
 int main(void) {
   for (int has_log = 0; has_log <= 1; has_log++) {
     a_jam_during_the_wait_for_the_disk_keeps_the_gate_shut(has_log);
   }
+  a_jam_during_any_wait_is_cleared_before_the_next_step();
   return 0;
 }

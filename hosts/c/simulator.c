@@ -218,6 +218,7 @@ static bool has_had(const Fate *fate, int64_t printings) {
 
 void machine_print(envelopes_Piece piece, uint16_t pages) {
   begin_step();
+  require(!sim.tripped, "a letter was printed before a jam was dealt with");
   Fate *fate = &sim.fates[piece.letter];
   require(has_had(fate, piece.printing - 1), "a printing was repeated or skipped");
   require(piece.printing <= printings_allowed(fate), "a letter was tried again, and nobody chose that");
@@ -238,6 +239,7 @@ void machine_print(envelopes_Piece piece, uint16_t pages) {
 
 bool machine_scan(envelopes_SheetOrNone *code, uint32_t *thickness) {
   begin_step();
+  require(!sim.tripped, "a sheet was read before a jam was dealt with");
   if (sim.fed == sim.printed) return false;
   bool is_planned = sim.fed + 1 == sim.sticky_sheet;
   sim.held = sim.fed + 1 < sim.printed && (is_planned || goes_wrong()) ? 2 : 1;
@@ -261,6 +263,7 @@ static void empty(Pocket *pocket) {
 
 // A jam trades a sheet with a neighboring station, which leaves both pockets as thick as they were.
 static void jam(int station) {
+  sim.tally.jams++;
   sim.tripped |= 1u << station;
   sim.is_stopped = true;
   for (int at = 0; at <= GATE; at++) {
@@ -431,16 +434,22 @@ bool machine_is_jammed(int64_t *station) {
   return true;
 }
 
+// This comes before each thing that the operator does.
+static void wait_for_operator(void) {
+  begin_step();
+  risk_jam(WAITING_FOR_OPERATOR);
+}
+
 // This operator frees the track, and leaves the doubtful envelopes for the gate to divert.
 void operator_clear_line(void) {
-  begin_step();
+  wait_for_operator();
   sim.is_stopped = sim.tripped != 0;
   sim.needs_clearing = false;
   sim.tally.clearings++;
 }
 
 void operator_empty_gatherer(void) {
-  begin_step();
+  wait_for_operator();
   require(sim.needs_gatherer_emptied || sim.is_restarting, "the gatherer was emptied for no reason");
   sim.needs_gatherer_emptied = false;
   sim.stations[0].size = 0;
@@ -448,14 +457,14 @@ void operator_empty_gatherer(void) {
 }
 
 bool operator_finds_in_tray(envelopes_Piece piece) {
-  begin_step();
+  wait_for_operator();
   require(sim.is_envelope_unseen || sim.is_restarting, "the operator was sent to the tray late, or for no reason");
   empty(&sim.stations[GATE]);
   return sim.fates[piece.letter].in_tray == piece.printing;
 }
 
 bool operator_withdraws(uint64_t letter, int64_t printings) {
-  begin_step();
+  wait_for_operator();
   Fate *fate = &sim.fates[letter];
   int64_t last_question = printings_allowed(fate) - (fate->is_withdrawn ? 0 : 8);
   bool is_new = printings == printings_allowed(fate) && !fate->is_withdrawn;

@@ -1,10 +1,10 @@
-// A machine with simulated paper, which any step may jam. It aborts if:
+// A machine with simulated paper, which any step or wait may jam. It aborts if:
 // - An envelope that it seals or mails holds anything but one whole letter, is in doubt, or is for a
 //   letter that's withdrawn, has been printed again or is already in the tray.
 // - Two sheets that are stuck together enter the gatherer.
 // - A sheet is gathered while the pocket at station 1 is in doubt.
 // - It's driven on after a jam, a skipped move or a reading that should stop the line, before the
-//   operator has cleared it.
+//   operator has cleared it. Printing counts too.
 // - It, the printer or the operator is given anything to do after the disk has failed.
 // - After a restart, it's driven on before the operator has cleared the line, emptied the gatherer
 //   and looked in the tray.
@@ -56,7 +56,7 @@ void simulator_set_patience(int tries);
 // The steps and waits during which the machine can jam.
 typedef enum {
   GATHERING, DIVERTING, MOVING, RELEASING, ADDING_LEAFLET, MEASURING, SEALING, MAILING,
-  WAITING_FOR_DISK, STEP_KINDS,
+  WAITING_FOR_DISK, WAITING_FOR_OPERATOR, STEP_KINDS,
 } Step;
 
 // Jams the machine the `nth` time that it takes a step, counting from 1. `stations` has a bit for
@@ -88,7 +88,7 @@ void simulator_restart(void);
 typedef struct {
   // How many things the machine, the printer and the operator have been told to do.
   int64_t steps;
-  int64_t moves, gate_openings;
+  int64_t moves, gate_openings, jams;
   // How often the operator was asked whether to withdraw a letter.
   int64_t questions;
   // How often the operator cleared the line.
