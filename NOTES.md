@@ -48,6 +48,8 @@
   given the tolerance and the allowance. That goes for unfinished, superseded or withdrawn paper, and
   for a missed or second leaflet that reads that far out. A pocket that's already in doubt isn't judged.
 - Paper in a pocket that should be empty, or any move before `resume`, counts as a jam of the whole line.
+- A jam that comes while the controller waits, for the disk or the operator, is dealt with before the
+  machine's next step. Once the job has closed, the operator clears it, and the track isn't moved.
 - An empty pocket or gatherer near a jam may hold loose paper, so it's emptied at the gate too.
 - An envelope that the gate was told to mail is never reprinted by itself, even after a jam. Until
   the caller says whether it's in the tray, it can't be withdrawn or reprinted, and the job stays open.

@@ -33,11 +33,13 @@ Part of what it prints:
       letter 4 at station 1 is doubtful
       letter 3 at station 2 is doubtful
       letter 2 at station 3 is doubtful
-    divert a sheet: earlier printing
     ...
+    divert letter 4: was in a jam
+    mail letter 5, printing 1
+    mail letter 6, printing 1
     the power fails
     restart: clear the line, and empty the gatherer
-    look in the tray for letter 1, and among the envelopes that were taken from the tray
+    look in the tray for letter 6, and among the envelopes that were taken from the tray
 
 ## Call it from C
 Start from [hosts/c/controller.c](hosts/c/controller.c), and put your hardware behind
@@ -60,8 +62,9 @@ with `envelopes_Job_`.
 | Something has to outlast a power cut | `next_part` | Bytes to add to the end of the job's record |
 | The program starts again | `restore`, `mismatch` | The job, from its record, and whether it's the one that you meant |
 
-Look for a jam after each step that the machine takes, and report every tripped sensor before the
-next step. Otherwise an envelope can go out with someone else's page.
+Look for a jam after each step that the machine takes, and after each wait for the disk or the
+operator. Report every tripped sensor before the next step. Otherwise an envelope can go out with
+someone else's page.
 - If the track jammed while it moved, call `jam` and then `advance`. The whole line is then in doubt.
 - If a jam comes while a move's orders are being carried out, don't seal or mail an envelope that
   `doubtful` lists. Settle one that was to be mailed by `report_not_mailed`.
@@ -279,7 +282,7 @@ sheets back or close late, but it has none of the faults above that the gauge wo
 also fails, at random.
 
 test/hosts.sh runs the demo and the C tests on a release. They jam each step of a job at each sensor
-and each pair of sensors. They skip a move, drop a loose sheet under the gauge and stick two sheets
+and each pair of sensors, and each wait at each set of them. They skip a move, drop a loose sheet under the gauge and stick two sheets
 together at each point of a job, and have the gatherer keep sheets back or close late. They also run a
 job of a million letters, which took about three seconds and 260 MB with its simulator and its record.
 With an allowance of 6, they mail 20,000 letters of up to 14 pages on paper that's 2% thick or thin,

@@ -53,15 +53,6 @@ static bool give_up(const Run *run, const char *what, const char *why) {
   return false;
 }
 
-// Makes all that has happened safe. If it can't, the machine mustn't take another step, so each
-// function that calls this returns false too.
-static bool store(Run *run) {
-  envelopes_U8List part = envelopes_Job_next_part(&run->job);
-  bool is_safe = disk_add(run->id, part.data, part.size) || give_up(run, "can't be stored", strerror(errno));
-  envelopes_drop_U8List(&part);
-  return is_safe;
-}
-
 // The controller only asks for what the library has just made possible, so a refusal is its own bug.
 static void insist(envelopes_NothingOrRefusal answer) {
   if (answer.kind == envelopes_NothingOrRefusal_ok) return;
@@ -91,10 +82,20 @@ static void recover(Run *run) {
   run->totals.stops++;
 }
 
-// This follows each step that the machine takes. A jam that's reported any later may be too late to
-// stop an envelope, or be blamed on pockets that have since moved into its place.
+// This comes between each step or wait and the machine's next step. A jam that's reported any later
+// may be too late to stop an envelope, or be blamed on pockets that have since moved into its place.
 static void clear_jams(Run *run) {
   while (report_jam(run)) recover(run);
+}
+
+// Makes all that has happened safe, and clears any jam that came meanwhile. If it can't be made safe,
+// the machine mustn't take another step, so each function that calls this returns false too.
+static bool store(Run *run) {
+  envelopes_U8List part = envelopes_Job_next_part(&run->job);
+  bool is_safe = disk_add(run->id, part.data, part.size) || give_up(run, "can't be stored", strerror(errno));
+  envelopes_drop_U8List(&part);
+  if (is_safe) clear_jams(run);
+  return is_safe;
 }
 
 static bool is_in_doubt(const Run *run, int64_t station) {
@@ -268,8 +269,12 @@ static bool carry_on(Run *run, envelopes_LetterSlice letters, size_t size_to_kee
 
   // What was read may not be safe yet, if only the last controller stopped and not the power.
   if (!keep(run, size_to_keep)) return false;
-  // Closing it again only gives its counts.
-  if (envelopes_Job_is_closed(&run->job)) return try_to_close(run);
+  if (envelopes_Job_is_closed(&run->job)) {
+    // Closing it again only gives its counts.
+    bool is_closed = try_to_close(run);
+    clear_jams(run);
+    return is_closed;
+  }
   recover_from_restart(run, letters);
   return run_to_close(run);
 }

@@ -6,8 +6,8 @@
 
 int main(void) {
   Totals totals;
-  envelopes_LetterSlice letters = simulator_begin(12, 18, 25);
-  if (simulator_fail_power(200, KEEPS_HALF, 2027, stdout, &totals)) {
+  envelopes_LetterSlice letters = simulator_begin(12, 7, 25);
+  if (simulator_fail_power(230, KEEPS_HALF, 2027, stdout, &totals)) {
     puts("the power fails");
     if (!run_job(2027, letters, stdout, &totals)) return 1;
   }

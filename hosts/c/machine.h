@@ -29,9 +29,9 @@ void machine_seal(void);
 // Opens the gate to the mail tray for one envelope. Returns whether the tray's sensor saw it.
 bool machine_mail(void);
 
-// Returns whether the machine has jammed, and where. It's asked after each step that the machine
-// takes. If several sensors have tripped, give each at a call of its own, even if the operator has
-// cleared them all by then, or else give `envelopes_whole_line`.
+// Returns whether the machine has jammed, and where. It's asked between each step, or wait for the
+// disk or the operator, and the next step. If several sensors have tripped, give each at a call of its
+// own, even if the operator has cleared them all by then, or else give `envelopes_whole_line`.
 bool machine_is_jammed(int64_t *station);
 
 // The rest wait for the operator.
