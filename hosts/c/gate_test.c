@@ -32,7 +32,32 @@ static void a_jam_during_the_wait_for_the_disk_keeps_the_gate_shut(bool has_log)
   simulator_plan_jam(WAITING_FOR_DISK, 4, 1 << 7);
   Totals totals = mail_all(letters, has_log);
   EXPECT(totals.stops == 1 && totals.reprints == 2 && simulator_tally().gate_openings == COUNT);
+  EXPECT(simulator_tally().sought == 0);
   EXPECT(!has_log || (strstr(said, "mail letter 1, printing 2\n") && strstr(said, "mail letter 2, printing 2\n")));
+}
+
+static void a_jam_at_the_open_gate_sends_the_operator_to_the_tray(bool has_log, bool pushes) {
+  envelopes_LetterSlice letters = begin();
+  simulator_plan_jam(MAILING, 1, 1 << 7);
+  if (pushes) simulator_plan_push();
+  Totals totals = mail_all(letters, has_log);
+  EXPECT(totals.stops == 1 && totals.reprints == 2);
+  EXPECT(simulator_tally().sought == (1 << 1 | 1 << 2) && simulator_tally().taken == (1u << 1 | pushes << 2));
+  EXPECT(!has_log || strstr(said, "jam at station 7\n"
+                                  "  letter 2 at station 6 is doubtful\n"
+                                  "  letter 1 at station 7 is doubtful\n"
+                                  "take letter 2 out of the tray, if it's there\n"
+                                  "take letter 1 out of the tray, if it's there\n"
+                                  "reprint letter 2\n"
+                                  "reprint letter 1\n") == said);
+}
+
+static void a_jam_far_from_the_open_gate_does_not(bool has_log) {
+  envelopes_LetterSlice letters = begin();
+  simulator_plan_jam(MAILING, 1, 1 << 2);
+  Totals totals = mail_all(letters, has_log);
+  EXPECT(totals.stops == 1 && totals.reprints == 3 && simulator_tally().sought == 0);
+  EXPECT(!has_log || (strstr(said, "mail letter 1, printing 1\n") && !strstr(said, "tray")));
 }
 
 // The operator is called for a stop at the gauge, an envelope that the tray's sensor doesn't see, a
@@ -71,6 +96,9 @@ static void a_jam_during_any_wait_is_cleared_before_the_next_step(void) {
 int main(void) {
   for (int has_log = 0; has_log <= 1; has_log++) {
     a_jam_during_the_wait_for_the_disk_keeps_the_gate_shut(has_log);
+    a_jam_at_the_open_gate_sends_the_operator_to_the_tray(has_log, false);
+    a_jam_at_the_open_gate_sends_the_operator_to_the_tray(has_log, true);
+    a_jam_far_from_the_open_gate_does_not(has_log);
   }
   a_jam_during_any_wait_is_cleared_before_the_next_step();
   return 0;

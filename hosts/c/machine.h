@@ -45,6 +45,11 @@ void operator_empty_gatherer(void);
 // After a restart, they also have to look among the envelopes that have been taken from the tray.
 bool operator_finds_in_tray(envelopes_Piece piece);
 
+// Names these letters to the operator after a jam at the open gate, and waits until none of them is
+// in the tray or stuck on the way there. If the tray has been emptied since, the operator has to look
+// among those envelopes too. Any loose paper has to come out with them.
+void operator_take_from_tray(const envelopes_DoubtfulList *letters);
+
 // Asks about a letter that has been printed this many times in vain. Returns true if the operator
 // chooses to withdraw it, and false to try again. A withdrawal isn't done until the log says so.
 bool operator_withdraws(uint64_t letter, int64_t printings);

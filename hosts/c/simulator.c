@@ -25,6 +25,7 @@ typedef struct {
   envelopes_Sheet sheets[POCKET_SIZE];
   int size, leaflets;
   // What it should hold, by the steps that the machine was told to take.
+  envelopes_Piece piece;
   int sheets_gathered, leaflets_ordered;
   bool is_sealed, is_in_doubt;
 } Pocket;
@@ -33,6 +34,7 @@ typedef struct {
 typedef struct {
   // The printing that's in the tray, or 0.
   int64_t in_tray;
+  bool is_disturbed;
   // Its last printing, and how often the operator has chosen to try it again.
   int printings, tries;
   bool is_withdrawn;
@@ -51,7 +53,8 @@ static struct {
   bool is_gauge_exact;
   int patience;
   Fate *fates;
-  int64_t tray_size;
+  // How many envelopes are in the tray, and how many of those a jam may have disturbed.
+  int64_t tray_size, disturbed;
   Tally tally;
   envelopes_Sheet *feeder;
   size_t fed, printed, capacity, sticky_sheet;
@@ -64,7 +67,7 @@ static struct {
   // The gatherer closes late until this comes down to 0.
   int emptyings_until_mended;
   bool is_gatherer_open;
-  struct { Step step; int steps_left; unsigned stations; } planned_jam;
+  struct { Step step; int steps_left; unsigned stations; bool pushes; } planned_jam;
   // A bit for each station whose jam the controller hasn't yet been given.
   unsigned tripped;
   // It mustn't take another step until the operator has dealt with each of these.
@@ -146,6 +149,8 @@ void simulator_plan_jam(Step step, int nth, unsigned stations) {
   sim.planned_jam.stations = stations;
 }
 
+void simulator_plan_push(void) { sim.planned_jam.pushes = true; }
+
 void simulator_plan_skip(uint32_t move) { sim.skipping_move = move; }
 
 void simulator_plan_loose_sheet(uint32_t move) { sim.loose_sheet_move = move; }
@@ -153,6 +158,14 @@ void simulator_plan_loose_sheet(uint32_t move) { sim.loose_sheet_move = move; }
 void simulator_plan_double_feed(size_t sheet) { sim.sticky_sheet = sheet; }
 
 void simulator_plan_miss(int64_t nth) { sim.missing_opening = nth; }
+
+static void take_from_tray(uint64_t letter) {
+  Fate *fate = &sim.fates[letter];
+  sim.tray_size--;
+  sim.disturbed -= fate->is_disturbed;
+  fate->in_tray = 0;
+  fate->is_disturbed = false;
+}
 
 static void use_power(void) {
   if (sim.steps_of_power > 0 && --sim.steps_of_power == 0) longjmp(sim.power_failure, 1);
@@ -195,6 +208,7 @@ void simulator_abandon(void) {
 
 int64_t simulator_end(void) {
   require(!sim.is_stopped, "the job ended with the machine stopped");
+  require(!sim.disturbed, "the job ended with an envelope in the tray that a jam may have disturbed");
   for (size_t id = 1; id <= sim.letter_count; id++) {
     require(sim.fates[id].in_tray || sim.fates[id].is_withdrawn, "a letter was given up, and nobody chose that");
   }
@@ -271,7 +285,7 @@ static void jam(int station) {
   }
 
   Pocket *here = &sim.stations[station], *next = station < GATE ? here + 1 : here - 1;
-  if (here->size && next->size) {
+  if (here->size && next->size && !sim.planned_jam.pushes) {
     envelopes_Sheet traded = here->sheets[0];
     here->sheets[0] = next->sheets[0];
     next->sheets[0] = traded;
@@ -311,6 +325,7 @@ void machine_gather_sheet(void) {
   begin_step();
   require(sim.held == 1, "a double feed entered the gatherer");
   require(!sim.stations[1].is_in_doubt, "a sheet could have run on into a pocket that's in doubt");
+  sim.stations[0].piece = sim.feeder[sim.fed].piece;
   put(&sim.stations[sim.is_gatherer_open ? 1 : 0], sim.feeder[sim.fed++]);
   sim.is_gatherer_open = false;
   sim.stations[0].sheets_gathered++;
@@ -386,7 +401,7 @@ uint32_t machine_read_gauge(void) {
   return reading;
 }
 
-static envelopes_Piece inspect(const Pocket *pocket) {
+static void inspect(const Pocket *pocket) {
   require(!pocket->is_in_doubt, "an envelope is in doubt");
   require(pocket->size > 0, "an envelope is empty");
   envelopes_Piece piece = pocket->sheets[0].piece;
@@ -401,7 +416,6 @@ static envelopes_Piece inspect(const Pocket *pocket) {
   require(!sim.fates[piece.letter].in_tray, "a letter is going out twice");
   require(!sim.fates[piece.letter].is_withdrawn, "a letter is going out after it was withdrawn");
   require(piece.printing == sim.fates[piece.letter].printings, "an earlier printing is going out");
-  return piece;
 }
 
 void machine_seal(void) {
@@ -411,18 +425,27 @@ void machine_seal(void) {
   end_step(SEALING);
 }
 
-// The envelope may stick in the gate, or the tray's sensor may miss it.
+static void drop_in_tray(Pocket *pocket) {
+  if (!pocket->sheets_gathered) return;
+  Fate *fate = &sim.fates[pocket->piece.letter];
+  require(!fate->in_tray, "a letter is in the tray twice");
+  fate->in_tray = pocket->piece.printing;
+  fate->is_disturbed = pocket->is_in_doubt;
+  sim.tray_size++;
+  sim.disturbed += fate->is_disturbed;
+  empty(pocket);
+}
+
+// The envelope may stick in the gate, or the tray's sensor may miss it. A jam catches it on its way,
+// and may push the next one in after it.
 bool machine_mail(void) {
   begin_step();
-  envelopes_Piece piece = inspect(&sim.stations[GATE]);
+  inspect(&sim.stations[GATE]);
   require(sim.stations[GATE].is_sealed, "an open envelope is going out");
   bool is_stuck = ++sim.tally.gate_openings == sim.missing_opening || goes_wrong();
-  if (!is_stuck) {
-    sim.fates[piece.letter].in_tray = piece.printing;
-    sim.tray_size++;
-    empty(&sim.stations[GATE]);
-  }
   end_step(MAILING);
+  if (sim.stations[GATE].is_in_doubt && sim.planned_jam.pushes) drop_in_tray(&sim.stations[GATE - 1]);
+  if (!is_stuck) drop_in_tray(&sim.stations[GATE]);
   sim.is_envelope_unseen = is_stuck || goes_wrong();
   return !sim.is_envelope_unseen;
 }
@@ -461,6 +484,20 @@ bool operator_finds_in_tray(envelopes_Piece piece) {
   require(sim.is_envelope_unseen || sim.is_restarting, "the operator was sent to the tray late, or for no reason");
   empty(&sim.stations[GATE]);
   return sim.fates[piece.letter].in_tray == piece.printing;
+}
+
+void operator_take_from_tray(const envelopes_DoubtfulList *letters) {
+  wait_for_operator();
+  empty(&sim.stations[GATE]);
+  for (size_t i = 0; i < letters->size; i++) {
+    envelopes_Piece piece = letters->data[i].piece;
+    uint64_t bit = UINT64_C(1) << piece.letter % 64;
+    sim.tally.sought |= bit;
+    // The operator goes by the name in the window, and can't see which printing it is.
+    if (!sim.fates[piece.letter].in_tray) continue;
+    sim.tally.taken |= bit;
+    take_from_tray(piece.letter);
+  }
 }
 
 bool operator_withdraws(uint64_t letter, int64_t printings) {

@@ -11,7 +11,8 @@
 // - The printer is given a printing twice, or one that's withdrawn.
 // - The operator isn't asked about a letter just when it has had eight more printings. A restart may
 //   lose a printing, or an answer.
-// - A job ends with a letter that's neither in the tray nor withdrawn by the operator.
+// - A job ends with a letter that's neither in the tray nor withdrawn by the operator, or with an
+//   envelope in the tray that a jam may have disturbed.
 #ifndef SIMULATOR_H
 #define SIMULATOR_H
 
@@ -63,6 +64,9 @@ typedef enum {
 // each station whose sensor trips.
 void simulator_plan_jam(Step step, int nth, unsigned stations);
 
+// Has a jam at the open gate push the next envelope into the tray too, and trade no sheet.
+void simulator_plan_push(void);
+
 // Has one move, counting from 1, take the track two stations and add two to its count. No sensor trips.
 void simulator_plan_skip(uint32_t move);
 
@@ -95,6 +99,9 @@ typedef struct {
   int64_t clearings;
   // How many double feeds the reader sent to the reject bin.
   int64_t rejected_pairs;
+  // A bit for each letter that the operator was asked to take out of the tray, and for each that was
+  // there. A letter's bit is its id, modulo 64.
+  uint64_t sought, taken;
 } Tally;
 
 Tally simulator_tally(void);
