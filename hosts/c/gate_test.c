@@ -60,6 +60,34 @@ static void a_jam_far_from_the_open_gate_does_not(bool has_log) {
   EXPECT(!has_log || (strstr(said, "mail letter 1, printing 1\n") && !strstr(said, "tray")));
 }
 
+// Tries each letter with each set of sensors, whether or not its envelope sticks in the gate.
+static void no_jam_leaves_a_disturbed_envelope_in_the_tray(bool pushes, bool sticks) {
+  for (int letter = 1; letter <= COUNT; letter++) {
+    for (unsigned stations = 1; stations < 1 << 8; stations++) {
+      envelopes_LetterSlice letters = begin();
+      simulator_plan_jam(MAILING, letter, stations);
+      if (pushes) simulator_plan_push();
+      if (sticks) simulator_plan_miss(letter);
+      mail_all(letters, false);
+      bool reaches_gate = stations >= 1 << 6;
+      EXPECT((simulator_tally().sought >> letter & 1) == reaches_gate);
+    }
+  }
+}
+
+// The simulator aborts if a letter goes out twice, or not at all.
+static void the_power_may_fail_at_any_step_of_a_job_with_such_a_jam(void) {
+  bool has_failed = true;
+  for (int64_t step = 1; has_failed; step++) {
+    envelopes_LetterSlice letters = begin();
+    simulator_plan_jam(MAILING, 1, 1 << 7);
+    simulator_plan_push();
+    Totals totals;
+    has_failed = simulator_fail_power(step, step % LOSS_KINDS, JOB, NULL, &totals);
+    mail_all(letters, false);
+  }
+}
+
 // The operator is called for a stop at the gauge, an envelope that the tray's sensor doesn't see, a
 // letter that can't be read, and a restart.
 static Tally run_troubled_job(int64_t steps_of_power, Step wait, int nth, unsigned stations) {
@@ -100,6 +128,11 @@ int main(void) {
     a_jam_at_the_open_gate_sends_the_operator_to_the_tray(has_log, true);
     a_jam_far_from_the_open_gate_does_not(has_log);
   }
+  for (int pushes = 0; pushes <= 1; pushes++) {
+    no_jam_leaves_a_disturbed_envelope_in_the_tray(pushes, false);
+    no_jam_leaves_a_disturbed_envelope_in_the_tray(pushes, true);
+  }
+  the_power_may_fail_at_any_step_of_a_job_with_such_a_jam();
   a_jam_during_any_wait_is_cleared_before_the_next_step();
   return 0;
 }

@@ -76,6 +76,8 @@ static struct {
   bool is_restarting;
   // The gate has just been opened, and the tray's sensor saw nothing.
   bool is_envelope_unseen;
+  // Whether its last step was to open the gate, and whether a jam has reached the gate since that began.
+  bool is_mailing, has_gate_jammed;
   int64_t missing_opening;
   // The power fails when this comes down to 0.
   int64_t steps_of_power;
@@ -190,6 +192,7 @@ void simulator_restart(void) {
   sim.is_restarting = true;
   for (size_t id = 1; id <= sim.letter_count; id++) {
     sim.fates[id].may_skip_printing = sim.fates[id].may_be_asked_again = true;
+    if (sim.fates[id].is_disturbed) take_from_tray(id);
   }
 
   // A job that has printed nothing may begin afresh.
@@ -233,6 +236,7 @@ static bool has_had(const Fate *fate, int64_t printings) {
 void machine_print(envelopes_Piece piece, uint16_t pages) {
   begin_step();
   require(!sim.tripped, "a letter was printed before a jam was dealt with");
+  require(!sim.disturbed, "a letter was printed while the tray had a disturbed envelope");
   Fate *fate = &sim.fates[piece.letter];
   require(has_had(fate, piece.printing - 1), "a printing was repeated or skipped");
   require(piece.printing <= printings_allowed(fate), "a letter was tried again, and nobody chose that");
@@ -280,6 +284,7 @@ static void jam(int station) {
   sim.tally.jams++;
   sim.tripped |= 1u << station;
   sim.is_stopped = true;
+  sim.has_gate_jammed |= GATE - station <= machine_layout.jam_reach;
   for (int at = 0; at <= GATE; at++) {
     if (abs(at - station) <= machine_layout.jam_reach) sim.stations[at].is_in_doubt = true;
   }
@@ -312,7 +317,9 @@ static void risk_jam(Step step) {
 static void end_step(Step step) {
   require(!sim.is_stopped && !sim.needs_clearing, "the machine was driven on before the operator had cleared it");
   require(!sim.needs_gatherer_emptied, "the machine was driven on before the operator had emptied the gatherer");
-  sim.is_restarting = sim.is_envelope_unseen = false;
+  require(!sim.disturbed, "the machine was driven on while the tray had a disturbed envelope");
+  sim.is_restarting = sim.is_envelope_unseen = sim.has_gate_jammed = false;
+  sim.is_mailing = step == MAILING;
   risk_jam(step);
 }
 
@@ -444,7 +451,7 @@ bool machine_mail(void) {
   require(sim.stations[GATE].is_sealed, "an open envelope is going out");
   bool is_stuck = ++sim.tally.gate_openings == sim.missing_opening || goes_wrong();
   end_step(MAILING);
-  if (sim.stations[GATE].is_in_doubt && sim.planned_jam.pushes) drop_in_tray(&sim.stations[GATE - 1]);
+  if (sim.has_gate_jammed && (sim.planned_jam.pushes || (sim.odds && below(2)))) drop_in_tray(&sim.stations[GATE - 1]);
   if (!is_stuck) drop_in_tray(&sim.stations[GATE]);
   sim.is_envelope_unseen = is_stuck || goes_wrong();
   return !sim.is_envelope_unseen;
@@ -482,11 +489,14 @@ void operator_empty_gatherer(void) {
 bool operator_finds_in_tray(envelopes_Piece piece) {
   wait_for_operator();
   require(sim.is_envelope_unseen || sim.is_restarting, "the operator was sent to the tray late, or for no reason");
+  // A jam shakes an envelope that's stuck into the tray.
+  if (!sim.is_restarting && sim.has_gate_jammed) drop_in_tray(&sim.stations[GATE]);
   empty(&sim.stations[GATE]);
   return sim.fates[piece.letter].in_tray == piece.printing;
 }
 
 void operator_take_from_tray(const envelopes_DoubtfulList *letters) {
+  require(sim.is_mailing && sim.has_gate_jammed, "letters were taken out of the tray for no reason");
   wait_for_operator();
   empty(&sim.stations[GATE]);
   for (size_t i = 0; i < letters->size; i++) {

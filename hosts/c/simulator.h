@@ -5,6 +5,8 @@
 // - A sheet is gathered while the pocket at station 1 is in doubt.
 // - It's driven on after a jam, a skipped move or a reading that should stop the line, before the
 //   operator has cleared it. Printing counts too.
+// - It's driven on, or a letter is printed, while the tray has an envelope that a jam may have
+//   disturbed. Or the operator is asked to take letters out, though no jam reached the open gate.
 // - It, the printer or the operator is given anything to do after the disk has failed.
 // - After a restart, it's driven on before the operator has cleared the line, emptied the gatherer
 //   and looked in the tray.
@@ -85,7 +87,8 @@ void simulator_plan_miss(int64_t nth);
 bool simulator_fail_power(int64_t step, Loss loss, uint64_t id, FILE *log, Totals *totals);
 
 // Readies the machine for a controller that's started again. Its paper stays where it is, but can't
-// be trusted, its count of moves starts again, and its disk is mended.
+// be trusted, its count of moves starts again, and its disk is mended. No record tells of a jam
+// at the open gate, so the operator first takes out what one has disturbed, as README.md asks.
 void simulator_restart(void);
 
 // What has happened since simulator_begin.
