@@ -15,7 +15,8 @@
 2. Once a reprint is ordered, the earlier printing is diverted wherever it appears.
 3. A job closes only when every letter is mailed or withdrawn.
 4. Nobody is sent the same letter twice, or a letter that was withdrawn.
-5. An envelope that a jam may have disturbed is never sent on to the mail.
+5. An envelope that a jam may have disturbed is never sent on to the mail. While the power holds, the
+   controller counts no envelope as mailed that a reported jam may have disturbed.
 6. No letter is forgotten: one that's spoiled is reprinted, and one that's sound goes out.
 7. Once the gauge finds a sheet missing, or a sheet too many, in a pocket that wasn't in doubt, nothing
    then on the line gets a new order to be sealed or mailed.
@@ -24,7 +25,8 @@
 9. No letter is withdrawn unless a person chose it.
 10. Wherever the power fails, and however often, nobody is sent a letter twice or a withdrawn one, no
     letter is forgotten, and once a reprint has gone to the printer or been promised to an operator,
-    the earlier printing stays diverted.
+    the earlier printing stays diverted. The one exception is a power failure after a jam at the open
+    gate, before the operator has taken its envelopes out of the tray (README.md).
 11. A record with a changed byte never gives a job, unless the byte is in a last part that was also
     cut short. That part is dropped.
 12. A job that's never restarted gets the same answers whether or not its record is kept.
@@ -53,6 +55,10 @@
 - An empty pocket or gatherer near a jam may hold loose paper, so it's emptied at the gate too.
 - An envelope that the gate was told to mail is never reprinted by itself, even after a jam. Until
   the caller says whether it's in the tray, it can't be withdrawn or reprinted, and the job stays open.
+- A jam that reaches the gate counts as coming while it's mailing until that letter is settled, which
+  includes any wait for the operator. The controller then names that letter and each doubtful one,
+  even from an earlier jam, and waits for them to be taken out of the tray before the line is cleared.
+  It asks again at each further sensor. Then they're reprinted.
 - Asking for a reprint while the letter's last order is still untaken orders nothing more.
 - A list that repeats an id or has a letter of no pages is refused. An empty list is accepted.
 - A machine is refused unless its stations are in order, its sheets have a thickness, and its

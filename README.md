@@ -68,6 +68,11 @@ someone else's page.
 - If the track jammed while it moved, call `jam` and then `advance`. The whole line is then in doubt.
 - If a jam comes while a move's orders are being carried out, don't seal or mail an envelope that
   `doubtful` lists. Settle one that was to be mailed by `report_not_mailed`.
+- **If a jam that reaches the gate comes as it's mailing, the tray's sensor settles nothing.** So
+  report every jam before you call `confirm_mailed`. If `doubtful` then lists the envelope, name it
+  and each other one on that list to the operator, and wait until they're out of the tray. Any of
+  them may have been pushed in, or have another's page. Only then call `report_not_mailed`, and print
+  the reprints. The library can't see the tray, and doesn't refuse a confirmation.
 
 When `measure` says stop, a pocket has lost paper, or has some that it shouldn't. Have the operator
 **look for a loose sheet and empty the gatherer**, and then go on as after a jam of the whole line.
@@ -155,6 +160,11 @@ only one controller at a time.
 - The last confirmation may not have been stored, however long ago it was. So the operator has to
   look among the envelopes that were taken from the tray too, or that letter goes out twice. The
   controller's log says so when it asks for a letter after a restart.
+- **It doesn't tell of a jam at the open gate.** If the power fails before the operator has taken those
+  envelopes out of the tray, a restart only asks for the letter that was being mailed. If that's
+  found, it counts as mailed, though it may have someone else's page. One that was pushed in after it
+  is reprinted, and goes out twice. So an operator who saw such a jam has to take them out before the
+  restart. The controller's log names them, unless the power failed first.
 - A part that was cut short has no checksum, so a changed byte in it may not be noticed. It's dropped
   either way. A disk that leaves other bytes in place of a part, such as zeros, gives a damaged record.
 - Its checksums catch accidents, but not someone who rewrites it on purpose.
@@ -274,7 +284,8 @@ leaves the list at the next move, even if nobody has found it. `reconcile` still
 - That a part which is repeated, missing or from another job is refused. A 64-bit checksum decides.
 - That a job gives the same answers with or without its record, and that later parts stay small.
 - The C code. That includes asking the operator before any letter is withdrawn, and to empty the
-  gatherer after a stop at the gauge, and all of the controller's storing and restarting.
+  gatherer after a stop at the gauge, looking for a jam after each wait, having the tray checked after
+  a jam at the open gate, and all of the controller's storing and restarting.
 
 tests/paper.tests runs whole jobs on a model with real sheets and many faults, on machines of many
 layouts and papers, and opens each envelope. Its lots may run thick or thin, and its gatherer may keep

@@ -46,7 +46,9 @@ pub type GateOrder =
   // Nothing should be there. The gate stays set to divert.
   | idle
   // Drop the envelope in the mail tray, and set the gate back to divert. Then say what became of
-  // it, by `confirm_mailed` or `report_not_mailed`.
+  // it, by `confirm_mailed` or `report_not_mailed`. Report any jam first, since one that reached
+  // the open gate means that this envelope, and each that `doubtful` lists, has to come out of the
+  // tray.
   | mail(Piece)
   | divert(Diversion)
 
@@ -66,8 +68,8 @@ pub type Condition =
   // These two won't be mailed. They may be taken out, or left for the gate to divert.
   | unsealed
   | sealed
-  // The gate had already been told to mail it, so no reprint was ordered. Someone has to find it,
-  // so that the caller can settle it by `confirm_mailed` or `report_not_mailed`.
+  // The gate had already been told to mail it, so no reprint was ordered. If the gate was opened,
+  // someone has to take it out of the tray. Then settle it by `report_not_mailed`.
   | maybe_in_tray
 
 pub type CantClose =
@@ -771,7 +773,8 @@ export fn Job.resume(edit self) {
   @is_jammed = false
 }
 
-// Reports that an envelope which the gate was told to mail has been seen in the tray.
+// Reports that an envelope which the gate was told to mail has been seen in the tray. Don't
+// confirm one that `doubtful` lists.
 export fn Job.confirm_mailed(edit self, piece: Piece) fails Refusal {
   claim succeeds == is_at(old @ledger, piece, :sent)
   claim if succeeds { is_at(@ledger, piece, :mailed) } else { identical(self, old self) }

@@ -17,6 +17,8 @@ typedef struct {
   envelopes_Job job;
   FILE *log;
   Totals totals;
+  // The gate has been opened for an envelope that isn't yet settled.
+  bool is_mailing;
 } Run;
 
 static const char *const reasons[] = {
@@ -69,11 +71,27 @@ static bool report_jam(Run *run) {
   return true;
 }
 
+static bool is_in_doubt(const Run *run, int64_t station) {
+  envelopes_DoubtfulList doubtful = envelopes_Job_doubtful(&run->job);
+  bool is_listed = false;
+  for (size_t i = 0; i < doubtful.size; i++) is_listed |= doubtful.data[i].station == station;
+  envelopes_drop_DoubtfulList(&doubtful);
+  return is_listed;
+}
+
 static void recover(Run *run) {
   envelopes_DoubtfulList doubtful = envelopes_Job_doubtful(&run->job);
   for (size_t i = 0; i < doubtful.size; i++) {
     say(run, "  letter %" PRIu64 " at station %" PRId64 " is doubtful\n",
         doubtful.data[i].piece.letter, doubtful.data[i].station);
+  }
+
+  // A jam at the open gate may have pushed any of them through it. The list has the one being mailed.
+  if (run->is_mailing && is_in_doubt(run, machine_layout.gate)) {
+    for (size_t i = 0; i < doubtful.size; i++) {
+      say(run, "take letter %" PRIu64 " out of the tray, if it's there\n", doubtful.data[i].piece.letter);
+    }
+    operator_take_from_tray(&doubtful);
   }
   envelopes_drop_DoubtfulList(&doubtful);
 
@@ -96,14 +114,6 @@ static bool store(Run *run) {
   envelopes_drop_U8List(&part);
   if (is_safe) clear_jams(run);
   return is_safe;
-}
-
-static bool is_in_doubt(const Run *run, int64_t station) {
-  envelopes_DoubtfulList doubtful = envelopes_Job_doubtful(&run->job);
-  bool is_listed = false;
-  for (size_t i = 0; i < doubtful.size; i++) is_listed |= doubtful.data[i].station == station;
-  envelopes_drop_DoubtfulList(&doubtful);
-  return is_listed;
 }
 
 // Feeds sheets until one has to wait, or the feeder is empty.
@@ -135,11 +145,35 @@ static void settle(Run *run, envelopes_Piece piece, bool is_in_tray) {
   }
 }
 
+// Opens the gate, and returns whether the envelope was seen in the tray. Every jam is cleared before
+// it's settled, since any sensor may be the one that reaches the gate.
+static bool open_gate(Run *run, envelopes_Piece piece) {
+  run->is_mailing = true;
+  bool is_seen = machine_mail();
+  clear_jams(run);
+  if (!is_seen && !is_in_doubt(run, machine_layout.gate)) {
+    is_seen = operator_finds_in_tray(piece);
+    clear_jams(run);
+  }
+  run->is_mailing = false;
+  return is_seen;
+}
+
 static bool mail(Run *run, envelopes_Piece piece) {
   if (!store(run)) return false;
-  bool is_in_tray = !is_in_doubt(run, machine_layout.gate) && (machine_mail() || operator_finds_in_tray(piece));
-  if (is_in_tray) say(run, "mail letter %" PRIu64 ", printing %" PRId64 "\n", piece.letter, piece.printing);
-  settle(run, piece, is_in_tray);
+  if (is_in_doubt(run, machine_layout.gate)) {
+    settle(run, piece, false);
+    return true;
+  }
+
+  bool is_seen = open_gate(run, piece);
+  if (is_in_doubt(run, machine_layout.gate)) {
+    // The operator has taken it out, if it got there.
+    insist(envelopes_Job_report_not_mailed(&run->job, &piece));
+  } else {
+    if (is_seen) say(run, "mail letter %" PRIu64 ", printing %" PRId64 "\n", piece.letter, piece.printing);
+    settle(run, piece, is_seen);
+  }
   return true;
 }
 
@@ -151,9 +185,7 @@ static bool obey(Run *run, envelopes_Orders orders) {
   clear_jams(run);
   if (orders.seal && !is_in_doubt(run, machine_layout.sealer)) machine_seal();
   clear_jams(run);
-  if (orders.gate.kind == envelopes_GateOrder_mail && !mail(run, orders.gate.mail)) return false;
-  clear_jams(run);
-  return true;
+  return orders.gate.kind != envelopes_GateOrder_mail || mail(run, orders.gate.mail);
 }
 
 static bool move_track(Run *run) {
