@@ -40,3 +40,6 @@ dist/gatherer_test
 
 build gate_test -DALLOWANCE=6
 dist/gate_test
+
+build log_test -DALLOWANCE=6
+dist/log_test

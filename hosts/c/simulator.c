@@ -79,6 +79,7 @@ static struct {
   // Whether its last step was to open the gate, and whether a jam has reached the gate since that began.
   bool is_mailing, has_gate_jammed;
   int64_t missing_opening;
+  void (*watch_operator)(Request request);
   // The power fails when this comes down to 0.
   int64_t steps_of_power;
   jmp_buf power_failure;
@@ -160,6 +161,8 @@ void simulator_plan_loose_sheet(uint32_t move) { sim.loose_sheet_move = move; }
 void simulator_plan_double_feed(size_t sheet) { sim.sticky_sheet = sheet; }
 
 void simulator_plan_miss(int64_t nth) { sim.missing_opening = nth; }
+
+void simulator_watch_operator(void (*watch)(Request request)) { sim.watch_operator = watch; }
 
 static void take_from_tray(uint64_t letter) {
   Fate *fate = &sim.fates[letter];
@@ -465,21 +468,22 @@ bool machine_is_jammed(int64_t *station) {
 }
 
 // This comes before each thing that the operator does.
-static void wait_for_operator(void) {
+static void wait_for_operator(Request request) {
   begin_step();
+  if (sim.watch_operator) sim.watch_operator(request);
   risk_jam(WAITING_FOR_OPERATOR);
 }
 
 // This operator frees the track, and leaves the doubtful envelopes for the gate to divert.
 void operator_clear_line(void) {
-  wait_for_operator();
+  wait_for_operator(TO_CLEAR_LINE);
   sim.is_stopped = sim.tripped != 0;
   sim.needs_clearing = false;
   sim.tally.clearings++;
 }
 
 void operator_empty_gatherer(void) {
-  wait_for_operator();
+  wait_for_operator(TO_EMPTY_GATHERER);
   require(sim.needs_gatherer_emptied || sim.is_restarting, "the gatherer was emptied for no reason");
   sim.needs_gatherer_emptied = false;
   sim.stations[0].size = 0;
@@ -487,7 +491,7 @@ void operator_empty_gatherer(void) {
 }
 
 bool operator_finds_in_tray(envelopes_Piece piece) {
-  wait_for_operator();
+  wait_for_operator(TO_LOOK_IN_TRAY);
   require(sim.is_envelope_unseen || sim.is_restarting, "the operator was sent to the tray late, or for no reason");
   // A jam shakes an envelope that's stuck into the tray.
   if (!sim.is_restarting && sim.has_gate_jammed) drop_in_tray(&sim.stations[GATE]);
@@ -497,7 +501,7 @@ bool operator_finds_in_tray(envelopes_Piece piece) {
 
 void operator_take_from_tray(const envelopes_DoubtfulList *letters) {
   require(sim.is_mailing && sim.has_gate_jammed, "letters were taken out of the tray for no reason");
-  wait_for_operator();
+  wait_for_operator(TO_TAKE_FROM_TRAY);
   empty(&sim.stations[GATE]);
   for (size_t i = 0; i < letters->size; i++) {
     envelopes_Piece piece = letters->data[i].piece;
@@ -511,7 +515,7 @@ void operator_take_from_tray(const envelopes_DoubtfulList *letters) {
 }
 
 bool operator_withdraws(uint64_t letter, int64_t printings) {
-  wait_for_operator();
+  wait_for_operator(TO_CHOOSE);
   Fate *fate = &sim.fates[letter];
   int64_t last_question = printings_allowed(fate) - (fate->is_withdrawn ? 0 : 8);
   bool is_new = printings == printings_allowed(fate) && !fate->is_withdrawn;

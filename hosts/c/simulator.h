@@ -81,6 +81,12 @@ void simulator_plan_double_feed(size_t sheet);
 // Has the envelope stick in the gate the `nth` time that it's opened, counting from 1.
 void simulator_plan_miss(int64_t nth);
 
+// What the controller can wait for the operator to do.
+typedef enum { TO_CLEAR_LINE, TO_EMPTY_GATHERER, TO_LOOK_IN_TRAY, TO_TAKE_FROM_TRAY, TO_CHOOSE } Request;
+
+// Has a function called as each of those waits begins.
+void simulator_watch_operator(void (*watch)(Request request));
+
 // Runs the controller, and has the power fail at a step of the machine, the printer, the operator or
 // the disk, counting from 1. Each page that's printed is a step. Returns true if it failed, with the
 // machine ready for a restart, or false if the job closed first. The controller's memory isn't freed.

@@ -1,0 +1,79 @@
+// Tests what the operator can read in the controller's log, when that's a file. It's built with an
+// allowance of 6.
+#include <string.h>
+#include <unistd.h>
+#include "controller.h"
+#include "expect.h"
+#include "simulator.h"
+
+enum { JOB = 7, COUNT = 10 };
+
+static FILE *log_file;
+
+static void begin_log(void) {
+  if (log_file) fclose(log_file);
+  log_file = tmpfile();
+  EXPECT(log_file);
+}
+
+// Reads the file as another program would, without whatever is still in the stream's buffer.
+static bool is_in_file(const char *text) {
+  static char contents[1 << 16];
+  ssize_t size = pread(fileno(log_file), contents, sizeof contents - 1, 0);
+  EXPECT(size >= 0);
+  contents[size] = 0;
+  return strstr(contents, text);
+}
+
+static envelopes_LetterSlice begin(void) {
+  begin_log();
+  envelopes_LetterSlice letters = simulator_begin(COUNT, 1, 0);
+  simulator_make_alike(2, false);
+  simulator_make_gauge_exact();
+  return letters;
+}
+
+// What the file has to have whenever the operator is given one kind of request.
+static struct { Request request; const char *text; int checks; } due;
+
+static void check_due(Request request) {
+  if (request != due.request) return;
+  EXPECT(is_in_file(due.text));
+  due.checks++;
+}
+
+static void expect_in_file_at(Request request, const char *text, envelopes_LetterSlice letters) {
+  due.request = request;
+  due.text = text;
+  due.checks = 0;
+  simulator_watch_operator(check_due);
+  Totals totals;
+  EXPECT(run_job(JOB, letters, log_file, &totals) && simulator_end() == COUNT && due.checks == 1);
+}
+
+// The controller is stopped at the first step after the gate has mailed letter 1.
+static void the_request_to_look_for_a_letter_is_there_during_the_wait(void) {
+  envelopes_LetterSlice letters;
+  for (int64_t step = 1;; step++) {
+    letters = begin();
+    Totals totals;
+    EXPECT(simulator_fail_power(step, KEEPS_ALL, JOB, NULL, &totals));
+    if (simulator_tally().gate_openings == 1) break;
+    simulator_abandon();
+  }
+
+  expect_in_file_at(TO_LOOK_IN_TRAY,
+                    "look in the tray for letter 1, and among the envelopes that were taken from the tray\n", letters);
+}
+
+static void the_doubtful_letters_are_there_while_a_jam_is_cleared(void) {
+  envelopes_LetterSlice letters = begin();
+  simulator_plan_jam(MAILING, 1, 1 << 7);
+  expect_in_file_at(TO_CLEAR_LINE, "  letter 2 at station 6 is doubtful\n  letter 1 at station 7 is doubtful\n", letters);
+}
+
+int main(void) {
+  the_request_to_look_for_a_letter_is_there_during_the_wait();
+  the_doubtful_letters_are_there_while_a_jam_is_cleared();
+  return 0;
+}
