@@ -72,8 +72,36 @@ static void the_doubtful_letters_are_there_while_a_jam_is_cleared(void) {
   expect_in_file_at(TO_CLEAR_LINE, "  letter 2 at station 6 is doubtful\n  letter 1 at station 7 is doubtful\n", letters);
 }
 
+static void no_line_is_held_back_in_any_job(void) {
+  for (unsigned seed = 0; seed < 200; seed++) {
+    begin_log();
+    envelopes_LetterSlice letters = simulator_begin(seed % 20, seed, 5 + seed % 23);
+    simulator_watch_log(log_file);
+    Totals totals;
+    if (simulator_fail_power(1 + seed, seed % LOSS_KINDS, JOB, log_file, &totals)) {
+      EXPECT(run_job(JOB, letters, log_file, &totals));
+    }
+    EXPECT(simulator_end() == totals.mailed);
+  }
+}
+
+static void nor_is_the_reason_for_giving_up(void) {
+  Totals totals;
+  envelopes_LetterSlice letters = begin();
+  simulated_disk_plan_error(2);
+  EXPECT(!run_job(JOB, letters, log_file, &totals) && is_in_file("can't be stored"));
+  simulator_abandon();
+
+  letters = begin();
+  simulator_make_alike(15, false);
+  EXPECT(!run_job(JOB, letters, log_file, &totals) && is_in_file("too long for the allowance"));
+  simulator_abandon();
+}
+
 int main(void) {
   the_request_to_look_for_a_letter_is_there_during_the_wait();
   the_doubtful_letters_are_there_while_a_jam_is_cleared();
+  no_line_is_held_back_in_any_job();
+  nor_is_the_reason_for_giving_up();
   return 0;
 }

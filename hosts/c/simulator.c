@@ -4,6 +4,7 @@
 #include <stdio.h>
 #include <stdlib.h>
 #include <string.h>
+#include <sys/stat.h>
 #include "machine.h"
 
 enum { LEAFLET_FEEDER = 2, GAUGE = 4, SEALER = 5, GATE = 7, MAX_PAGES = 5, POCKET_SIZE = 64 };
@@ -80,6 +81,7 @@ static struct {
   bool is_mailing, has_gate_jammed;
   int64_t missing_opening;
   void (*watch_operator)(Request request);
+  FILE *log;
   // The power fails when this comes down to 0.
   int64_t steps_of_power;
   jmp_buf power_failure;
@@ -164,6 +166,14 @@ void simulator_plan_miss(int64_t nth) { sim.missing_opening = nth; }
 
 void simulator_watch_operator(void (*watch)(Request request)) { sim.watch_operator = watch; }
 
+void simulator_watch_log(FILE *log) { sim.log = log; }
+
+static void check_log(void) {
+  if (!sim.log) return;
+  struct stat status;
+  require(fstat(fileno(sim.log), &status) == 0 && status.st_size == ftell(sim.log), "a line isn't in the log's file yet");
+}
+
 static void take_from_tray(uint64_t letter) {
   Fate *fate = &sim.fates[letter];
   sim.tray_size--;
@@ -207,6 +217,7 @@ void simulator_restart(void) {
 Tally simulator_tally(void) { return sim.tally; }
 
 void simulator_abandon(void) {
+  check_log();
   free(sim.letters);
   free(sim.fates);
   free(sim.feeder);
@@ -225,6 +236,7 @@ int64_t simulator_end(void) {
 // This comes before each thing that the machine, the printer or the operator does.
 static void begin_step(void) {
   require(!simulated_disk_has_failed(), "the job went on after the disk had failed");
+  check_log();
   use_power();
   sim.tally.steps++;
 }
@@ -327,6 +339,7 @@ static void end_step(Step step) {
 }
 
 static void wait_for_disk(void) {
+  check_log();
   use_power();
   risk_jam(WAITING_FOR_DISK);
 }

@@ -87,6 +87,10 @@ typedef enum { TO_CLEAR_LINE, TO_EMPTY_GATHERER, TO_LOOK_IN_TRAY, TO_TAKE_FROM_T
 // Has a function called as each of those waits begins.
 void simulator_watch_operator(void (*watch)(Request request));
 
+// Has the simulator abort if this log's file lacks anything that was written to it, at any step or
+// wait, or when the simulation is freed.
+void simulator_watch_log(FILE *log);
+
 // Runs the controller, and has the power fail at a step of the machine, the printer, the operator or
 // the disk, counting from 1. Each page that's printed is a step. Returns true if it failed, with the
 // machine ready for a restart, or false if the job closed first. The controller's memory isn't freed.
