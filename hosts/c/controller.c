@@ -41,17 +41,19 @@ static const char *const mismatches[] = {
   [envelopes_Mismatch_other_paper] = "the paper differs",
 };
 
-__attribute__((format(printf, 2, 3))) static void say(const Run *run, const char *format, ...) {
-  if (!run->log) return;
+// The operator may be waiting to read a line, so none is left in a buffer. `log` may be NULL.
+__attribute__((format(printf, 2, 3))) static void say(FILE *log, const char *format, ...) {
+  if (!log) return;
   va_list arguments;
   va_start(arguments, format);
-  vfprintf(run->log, format, arguments);
+  vfprintf(log, format, arguments);
   va_end(arguments);
+  fflush(log);
 }
 
 // Says why the job can't go on, even if there's no log, and returns false.
 static bool give_up(const Run *run, const char *what, const char *why) {
-  fprintf(run->log ? run->log : stderr, "the record of job %" PRIu64 " %s: %s\n", run->id, what, why);
+  say(run->log ? run->log : stderr, "the record of job %" PRIu64 " %s: %s\n", run->id, what, why);
   return false;
 }
 
@@ -66,7 +68,7 @@ static void insist(envelopes_NothingOrRefusal answer) {
 static bool report_jam(Run *run) {
   int64_t station;
   if (!machine_is_jammed(&station)) return false;
-  say(run, "jam at station %" PRId64 "\n", station);
+  say(run->log, "jam at station %" PRId64 "\n", station);
   envelopes_Job_jam(&run->job, station);
   return true;
 }
@@ -82,14 +84,14 @@ static bool is_in_doubt(const Run *run, int64_t station) {
 static void recover(Run *run) {
   envelopes_DoubtfulList doubtful = envelopes_Job_doubtful(&run->job);
   for (size_t i = 0; i < doubtful.size; i++) {
-    say(run, "  letter %" PRIu64 " at station %" PRId64 " is doubtful\n",
+    say(run->log, "  letter %" PRIu64 " at station %" PRId64 " is doubtful\n",
         doubtful.data[i].piece.letter, doubtful.data[i].station);
   }
 
   // A jam at the open gate may have pushed any of them through it. The list has the one being mailed.
   if (run->is_mailing && is_in_doubt(run, machine_layout.gate)) {
     for (size_t i = 0; i < doubtful.size; i++) {
-      say(run, "take letter %" PRIu64 " out of the tray, if it's there\n", doubtful.data[i].piece.letter);
+      say(run->log, "take letter %" PRIu64 " out of the tray, if it's there\n", doubtful.data[i].piece.letter);
     }
     operator_take_from_tray(&doubtful);
   }
@@ -126,7 +128,7 @@ static void feed(Run *run) {
     if (order.kind == envelopes_SheetOrder_gather) {
       machine_gather_sheet();
     } else {
-      say(run, "divert a sheet: %s\n", reasons[order.divert]);
+      say(run->log, "divert a sheet: %s\n", reasons[order.divert]);
       machine_divert_sheet();
     }
     clear_jams(run);
@@ -140,7 +142,7 @@ static void settle(Run *run, envelopes_Piece piece, bool is_in_tray) {
   if (is_in_tray) {
     insist(envelopes_Job_confirm_mailed(&run->job, &piece));
   } else {
-    say(run, "letter %" PRIu64 " never reached the tray\n", piece.letter);
+    say(run->log, "letter %" PRIu64 " never reached the tray\n", piece.letter);
     insist(envelopes_Job_report_not_mailed(&run->job, &piece));
   }
 }
@@ -171,7 +173,7 @@ static bool mail(Run *run, envelopes_Piece piece) {
     // The operator has taken it out, if it got there.
     insist(envelopes_Job_report_not_mailed(&run->job, &piece));
   } else {
-    if (is_seen) say(run, "mail letter %" PRIu64 ", printing %" PRId64 "\n", piece.letter, piece.printing);
+    if (is_seen) say(run->log, "mail letter %" PRIu64 ", printing %" PRId64 "\n", piece.letter, piece.printing);
     settle(run, piece, is_seen);
   }
   return true;
@@ -195,18 +197,18 @@ static bool move_track(Run *run) {
   bool has_jammed = report_jam(run);
   envelopes_Orders orders = envelopes_Job_advance(&run->job, move);
   if (orders.gate.kind == envelopes_GateOrder_divert && orders.gate.divert.piece.is_some) {
-    say(run, "divert letter %" PRIu64 ": %s\n", orders.gate.divert.piece.value.letter,
+    say(run->log, "divert letter %" PRIu64 ": %s\n", orders.gate.divert.piece.value.letter,
         reasons[orders.gate.divert.reason]);
   }
 
   if (orders.stop) {
-    if (!has_jammed) say(run, "stop: the track is out of step\n");
+    if (!has_jammed) say(run->log, "stop: the track is out of step\n");
     recover(run);
   } else {
     if (!obey(run, orders)) return false;
     if (envelopes_Job_measure(&run->job, machine_read_gauge()) == envelopes_GaugeOrder_stop) {
       // A sheet that's left in the gatherer could go out with a later letter.
-      say(run, "stop at the gauge: look for a loose sheet, and empty the gatherer\n");
+      say(run->log, "stop at the gauge: look for a loose sheet, and empty the gatherer\n");
       operator_empty_gatherer();
       recover(run);
     }
@@ -232,9 +234,9 @@ static bool print_reprints(Run *run) {
     envelopes_Piece piece = orders.data[i];
     envelopes_Entry entry = envelopes_Job_look_up(&run->job, piece.letter).value;
     if (entry.stage == envelopes_Stage_withdrawn) {
-      say(run, "withdraw letter %" PRIu64 ", to be mailed by hand\n", piece.letter);
+      say(run->log, "withdraw letter %" PRIu64 ", to be mailed by hand\n", piece.letter);
     } else {
-      say(run, "reprint letter %" PRIu64 "\n", piece.letter);
+      say(run->log, "reprint letter %" PRIu64 "\n", piece.letter);
       machine_print(piece, entry.letter.pages);
       run->totals.reprints++;
     }
@@ -278,16 +280,16 @@ static bool begin_afresh(Run *run, envelopes_LetterSlice letters) {
 
 // The operator may have missed word of a withdrawal, so that's given again.
 static void recover_from_restart(Run *run, envelopes_LetterSlice letters) {
-  say(run, "restart: clear the line, and empty the gatherer\n");
+  say(run->log, "restart: clear the line, and empty the gatherer\n");
   operator_empty_gatherer();
   recover(run);
   for (size_t i = 0; i < letters.size; i++) {
     envelopes_Entry entry = envelopes_Job_look_up(&run->job, letters.data[i].id).value;
     envelopes_Piece piece = {.job = run->id, .letter = entry.letter.id, .printing = entry.printing};
-    if (entry.stage == envelopes_Stage_withdrawn) say(run, "letter %" PRIu64 " stays withdrawn\n", piece.letter);
+    if (entry.stage == envelopes_Stage_withdrawn) say(run->log, "letter %" PRIu64 " stays withdrawn\n", piece.letter);
     if (entry.stage != envelopes_Stage_sent) continue;
     // It may have gone out long ago, since a confirmation isn't stored until the next part.
-    say(run, "look in the tray for letter %" PRIu64 ", and among the envelopes that were taken from the tray\n",
+    say(run->log, "look in the tray for letter %" PRIu64 ", and among the envelopes that were taken from the tray\n",
         piece.letter);
     settle(run, piece, operator_finds_in_tray(piece));
   }
@@ -315,7 +317,7 @@ static bool carry_on(Run *run, envelopes_LetterSlice letters, size_t size_to_kee
 static bool refuse(const Run *run, envelopes_BadListOrBadMachine why) {
   if (why.kind == envelopes_BadListOrBadMachine_BadMachine &&
       why.BadMachine == envelopes_BadMachine_allowance_too_wide) {
-    fprintf(run->log ? run->log : stderr, "job %" PRIu64 " has a letter that's too long for the allowance\n", run->id);
+    say(run->log ? run->log : stderr, "job %" PRIu64 " has a letter that's too long for the allowance\n", run->id);
   }
   return false;
 }

@@ -12,8 +12,8 @@ typedef struct {
 
 // Prints a mailing list and runs it through the machine until the job closes. If the job has a
 // record, it carries on from there instead. What the operator should know goes to `log`, unless
-// that's NULL. Returns false if the job can't begin, or its record can't be used or stored. What's
-// wrong with a record or the allowance goes to stderr if there's no log.
+// that's NULL, and each line is flushed. Returns false if the job can't begin, or its record can't be
+// used or stored. What's wrong with a record or the allowance goes to stderr if there's no log.
 bool run_job(uint64_t id, envelopes_LetterSlice letters, FILE *log, Totals *totals);
 
 #endif

@@ -69,7 +69,8 @@ static void the_request_to_look_for_a_letter_is_there_during_the_wait(void) {
 static void the_doubtful_letters_are_there_while_a_jam_is_cleared(void) {
   envelopes_LetterSlice letters = begin();
   simulator_plan_jam(MAILING, 1, 1 << 7);
-  expect_in_file_at(TO_CLEAR_LINE, "  letter 2 at station 6 is doubtful\n  letter 1 at station 7 is doubtful\n", letters);
+  expect_in_file_at(TO_CLEAR_LINE,
+                    "  letter 2 at station 6 is doubtful\n  letter 1 at station 7 is doubtful\n", letters);
 }
 
 static void no_line_is_held_back_in_any_job(void) {

@@ -171,7 +171,8 @@ void simulator_watch_log(FILE *log) { sim.log = log; }
 static void check_log(void) {
   if (!sim.log) return;
   struct stat status;
-  require(fstat(fileno(sim.log), &status) == 0 && status.st_size == ftell(sim.log), "a line isn't in the log's file yet");
+  require(fstat(fileno(sim.log), &status) == 0 && status.st_size == ftell(sim.log),
+          "a line isn't in the log's file yet");
 }
 
 static void take_from_tray(uint64_t letter) {
@@ -404,8 +405,8 @@ static uint32_t envelope_with(int sheets, int leaflets) {
 static bool calls_for_stop(const Pocket *pocket, uint32_t reading) {
   uint32_t due = envelope_with(pocket->sheets_gathered, pocket->leaflets_ordered);
   if (pocket->sheets_gathered == 0) return reading > due + machine_paper.tolerance;
-  uint32_t thinnest_with_one_more =
-      due + machine_paper.folded_sheet - (pocket->sheets_gathered + 1) * machine_paper.allowance - machine_paper.tolerance;
+  uint32_t margin = machine_paper.tolerance + (pocket->sheets_gathered + 1) * machine_paper.allowance;
+  uint32_t thinnest_with_one_more = due + machine_paper.folded_sheet - margin;
   return 2 * llabs((long long)reading - due) >= machine_paper.folded_sheet || reading >= thinnest_with_one_more;
 }
 
