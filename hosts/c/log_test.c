@@ -99,10 +99,27 @@ static void nor_is_the_reason_for_giving_up(void) {
   simulator_abandon();
 }
 
+// Nothing follows the storing of the close, so a job that ran to its end is as good as one killed there.
+static void a_closed_job_names_its_withdrawn_letter(void) {
+  envelopes_LetterSlice letters = begin();
+  simulator_smudge(4, INT64_MAX);
+  Totals totals;
+  EXPECT(run_job(JOB, letters, log_file, &totals) && totals.reprints == 7);
+  int64_t steps = simulator_tally().steps;
+
+  simulator_restart();
+  begin_log();
+  EXPECT(run_job(JOB, letters, log_file, &totals) && totals.mailed == 9 && totals.withdrawn == 1);
+  const char *line = "letter 4 stays withdrawn\n";
+  EXPECT(is_in_file(line) && ftell(log_file) == (long)strlen(line));
+  EXPECT(simulator_tally().steps == steps && simulator_end() == 9);
+}
+
 int main(void) {
   the_request_to_look_for_a_letter_is_there_during_the_wait();
   the_doubtful_letters_are_there_while_a_jam_is_cleared();
   no_line_is_held_back_in_any_job();
   nor_is_the_reason_for_giving_up();
+  a_closed_job_names_its_withdrawn_letter();
   return 0;
 }
