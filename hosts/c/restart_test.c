@@ -1,4 +1,5 @@
 // Tests the controller's record, and how it carries a job on from one.
+#include <inttypes.h>
 #include <limits.h>
 #include <string.h>
 #include <sys/stat.h>
@@ -325,6 +326,42 @@ static void faulty_jobs_close_however_often_the_power_fails(void) {
   }
 }
 
+// Returns how many letters the record has as withdrawn. The log has to name just those.
+static int64_t expect_withdrawals_named(envelopes_LetterSlice letters) {
+  envelopes_Job job = stored_job();
+  int64_t withdrawn = 0;
+  for (size_t i = 0; i < letters.size; i++) {
+    uint64_t id = letters.data[i].id;
+    char now[64], earlier[64];
+    snprintf(now, sizeof now, "withdraw letter %" PRIu64 ",", id);
+    snprintf(earlier, sizeof earlier, "letter %" PRIu64 " stays withdrawn", id);
+    bool is_withdrawn = envelopes_Job_look_up(&job, id).value.stage == envelopes_Stage_withdrawn;
+    EXPECT((has_said(now) || has_said(earlier)) == is_withdrawn);
+    withdrawn += is_withdrawn;
+  }
+  envelopes_drop_Job(&job);
+  return withdrawn;
+}
+
+// The first run's log is lost. The last step that's tried is past the job's end.
+static void the_log_of_any_restart_names_each_withdrawn_letter(void) {
+  int64_t most_withdrawn = 0;
+  for (unsigned seed = 0; seed < 6; seed++) {
+    bool has_failed = true;
+    for (int64_t step = 1; has_failed; step++) {
+      envelopes_LetterSlice letters = begin(5, seed, 6);
+      simulator_smudge(4, INT64_MAX);
+      Totals totals;
+      has_failed = simulator_fail_power(step, KEEPS_ALL, JOB, NULL, &totals);
+      if (!has_failed) simulator_restart();
+      EXPECT(run_job(JOB, letters, log_file, &totals) && expect_withdrawals_named(letters) == totals.withdrawn);
+      EXPECT(simulator_end() == totals.mailed);
+      if (totals.withdrawn > most_withdrawn) most_withdrawn = totals.withdrawn;
+    }
+  }
+  EXPECT(most_withdrawn > 1);
+}
+
 static void a_million_letters_are_restored(void) {
   envelopes_LetterSlice letters = begin(1000000, 1, 0);
   simulator_make_alike(1, false);
@@ -361,6 +398,7 @@ int main(void) {
   no_restart_gets_past_the_operator();
   no_restart_gets_past_a_second_question();
   faulty_jobs_close_however_often_the_power_fails();
+  the_log_of_any_restart_names_each_withdrawn_letter();
   a_million_letters_are_restored();
   return 0;
 }
