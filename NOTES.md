@@ -75,5 +75,6 @@
   before it's stored.
 - Each line is in the controller's log as soon as it's said, even if the log is a file.
 - After a restart, the controller's log names each withdrawn letter again, in case word of it was lost.
+  That goes for a closed job too.
 - The tray may be emptied while a job runs. So when the controller asks for a letter after a restart,
   it says to look among the envelopes that were taken from the tray too.

@@ -150,8 +150,8 @@ start that list again.
 
 The controller keeps each record in `machine_record_folder`, as ID.record, and carries on if it finds
 one. If the record is damaged, can't be read, or was made for another id, list, stations or paper, it
-says which, runs nothing and leaves it alone. If a part can't be stored, it says so and stops. Run
-only one controller at a time.
+says which, runs nothing and leaves it alone. If a part can't be stored, it says so and stops. After
+any restart, even of a closed job, its log names each withdrawn letter. Run only one controller at a time.
 
 ### What a record can't tell
 - **One that has lost stored parts from its end looks like an earlier one,** and the letters that went

@@ -278,11 +278,9 @@ static bool begin_afresh(Run *run, envelopes_LetterSlice letters) {
   return run_to_close(run);
 }
 
-// The operator may have missed word of a withdrawal, so that's given again.
-static void recover_from_restart(Run *run, envelopes_LetterSlice letters) {
-  say(run->log, "restart: clear the line, and empty the gatherer\n");
-  operator_empty_gatherer();
-  recover(run);
+// The operator may have missed word of a withdrawal, so that's given again. Each letter that the gate
+// was told to mail is settled.
+static void go_through_list(Run *run, envelopes_LetterSlice letters) {
   for (size_t i = 0; i < letters.size; i++) {
     envelopes_Entry entry = envelopes_Job_look_up(&run->job, letters.data[i].id).value;
     envelopes_Piece piece = {.job = run->id, .letter = entry.letter.id, .printing = entry.printing};
@@ -293,6 +291,13 @@ static void recover_from_restart(Run *run, envelopes_LetterSlice letters) {
         piece.letter);
     settle(run, piece, operator_finds_in_tray(piece));
   }
+}
+
+static void recover_from_restart(Run *run, envelopes_LetterSlice letters) {
+  say(run->log, "restart: clear the line, and empty the gatherer\n");
+  operator_empty_gatherer();
+  recover(run);
+  go_through_list(run, letters);
   clear_jams(run);
 }
 
@@ -304,6 +309,7 @@ static bool carry_on(Run *run, envelopes_LetterSlice letters, size_t size_to_kee
   // What was read may not be safe yet, if only the last controller stopped and not the power.
   if (!keep(run, size_to_keep)) return false;
   if (envelopes_Job_is_closed(&run->job)) {
+    go_through_list(run, letters);
     // Closing it again only gives its counts.
     bool is_closed = try_to_close(run);
     clear_jams(run);
