@@ -1,14 +1,7 @@
 # Notes
 
 ## Open questions
-- **Is it right to refuse a job whose letters are too long for its allowance?** The ticket sets no
-  limit. But with its sample figures, 15 thick sheets can read the same as 16 thin ones, so passing
-  that reading could mail someone else's page (rule 1), and failing it reprints sound letters (rule 8).
-  Such a job is refused before anything is printed. So is one in which a leaflet too many or too few
-  could pass, since the gauge has always had to notice that.
-- **Is it still acceptable that a stray sheet can hide a missed leaflet?** It takes both faults in one
-  envelope, and no job is refused for it. But the allowance lets it happen on more paper. The sample
-  figures ruled it out, and with an allowance of 6 it's possible in a letter of two pages or more.
+None.
 
 ## Rules that must always hold
 1. An envelope is sealed only with all of one letter's pages, from one printing, and nobody else's.
@@ -65,6 +58,7 @@
   tolerance is under half of a folded sheet, and under half of a leaflet if the job has any.
 - A job is also refused unless, for each letter, twice its margin plus one more allowance is under a
   folded sheet, and twice its margin is under a leaflet if the job has any.
+- No job is refused because a stray sheet could hide a missed leaflet, or a second leaflet a lost page.
 - The first part of a record may be asked for at any time, and has all that has happened by then.
 - Every call for the next part gives one that has to be stored, even if nothing has happened.
 - Bytes that can't be the start of a record, or of its next part, are damage, however few they are.

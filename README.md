@@ -113,13 +113,25 @@ No two lots of paper are quite alike. The paper's `allowance` is how much thicke
    rounded up. Sheets of 294 to 306 give 300 and 6.
 3. Check it against the job's longest letter. **Twice its margin, plus one more allowance, has to be
    under a folded sheet.** If the job has any leaflets, twice that margin has to be under a leaflet too.
+4. If the job has leaflets, check that sheets can't stand in for one, since no job is refused for that.
+   **A stray sheet can hide a missed leaflet, so that someone else's page is mailed. A second leaflet
+   can hide a lost page, so that a letter goes out short.** To rule out both, take the two whole numbers
+   of sheets that are nearest to a leaflet's thickness, one on each side. For each such number `n`, with
+   `pages` from the longest letter, this has to hold:
 
-Past that limit a sheet or a leaflet too many could read the same as a good envelope, so `new` refuses
-the job as `allowance_too_wide`. With sheets of 300 and a tolerance of 60:
+       2 × tolerance + (2 × pages + n) × allowance  <  |n × folded_sheet − leaflet|
+
+   A leaflet of 450 is 150 from one sheet of 300, and from two. With a tolerance of 60, that needs
+   (2 × pages + 2) × allowance to be under 30, so letters of two pages can have an allowance of 4. If
+   even 0 is too much, use a leaflet of another thickness.
+
+Past the limit in step 3, a sheet or a leaflet too many could read the same as a good envelope, so
+`new` refuses the job as `allowance_too_wide`. With sheets of 300 and a tolerance of 60:
 
 | Allowance | 0 | 1 | 2 | 3 | 4 | 6 | 7 | 10 |
 |-|-|-|-|-|-|-|-|-|
 | Most pages | Any | 89 | 44 | 29 | 21 | 14 | 12 | 8 |
+| Most that meet step 4, with a leaflet of 450 | Any | 13 | 6 | 3 | 2 | 1 | 1 | None |
 
 Run longer letters as a job of their own, on one lot that you've measured, so that they need less
 allowance. Don't just declare less than the paper needs. Sound letters are then reprinted, and a long
@@ -185,7 +197,8 @@ Nothing wrong goes out:
 
 The gauge, so long as each sheet is within the allowance and all other error is within the tolerance:
 - An envelope with the wrong number of sheets fails. In a job with leaflets, so does one with the
-  wrong number of leaflets. If both numbers are wrong, it may pass.
+  wrong number of leaflets. If both numbers are wrong, it may pass. But if the allowance meets step 4
+  above, one leaflet too many or too few fails with any number of sheets.
 - The line stops for a pocket that's measured after it has lost a sheet and gained nothing, unless it
   was already in doubt.
 - It stops in the same way for a pocket with gathered sheets that has gained a sheet, and still has

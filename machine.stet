@@ -2,7 +2,8 @@
 
 import ./ledger { Letter }
 import ./rules {
-  could_read, highest_reading, is_countable, is_right, is_single, is_usable, leaflets_of,
+  could_read, differs_from_leaflet, highest_reading, is_countable, is_right, is_single, is_usable,
+  leaflets_of,
 }
 
 // The gatherer is station 0, and the track's stations count up from 1 to the gate.
@@ -176,4 +177,32 @@ pub proof fn only_sheets_hide_a_leaflet(paper: Paper, letter: Letter, sheets: u3
     (stray_thickness - paper.leaflet).abs()
       <= 2 * paper.tolerance + (letter.pages + sheets) * paper.allowance
   }
+}
+
+// Suppose that a leaflet is between `n` and `n + 1` sheets thick, and that both differ enough from
+// it in the job's longest letter. Then no sheets make up for one leaflet too few or too many.
+pub proof fn narrow_allowance_hides_nothing(
+  paper: Paper,
+  longest: u16,
+  n: u32,
+  letter: Letter,
+  sheets: u32,
+  leaflets: u32,
+  reading: u32,
+) {
+  require letter.pages <= longest and is_countable(paper, longest, true)
+  require n * paper.folded_sheet <= paper.leaflet < (n + 1) * paper.folded_sheet
+  require differs_from_leaflet(paper, longest, n) and differs_from_leaflet(paper, longest, n + 1)
+  require (leaflets - leaflets_of(letter)).abs() == 1
+  require could_read(paper, sheets, leaflets, reading)
+
+  claim not paper.fits(letter, reading)
+
+  spec apart = (Int(sheets) - letter.pages).abs()
+
+  // Any other number of sheets is further from a leaflet, by more than its allowances.
+  prove paper.allowance <= paper.folded_sheet
+  prove differs_from_leaflet(paper, longest, apart) by { cases apart <= n }
+  prove differs_from_leaflet(paper, letter.pages, apart)
+  prove not paper.fits(letter, reading) by { cases sheets <= letter.pages }
 }

@@ -255,3 +255,10 @@ pub spec fn is_good_list(letters: [Letter]) -> Bool {
     letter.pages > 0 and every other in 0..at { letters[other].id != letter.id }
   }
 }
+
+// Whether this many sheets and a leaflet differ by more than the gauge could overlook, in a letter
+// of this length. README.md gives this as the way to choose an allowance.
+pub spec fn differs_from_leaflet(paper: Paper, pages: Int, sheets: Int) -> Bool {
+  (sheets * paper.folded_sheet - paper.leaflet).abs()
+    > 2 * paper.tolerance + (2 * pages + sheets) * paper.allowance
+}

@@ -120,6 +120,31 @@ test "a job with leaflets is refused if one too many or too few could pass" {
   _ = run_of([letter_of(12)], Paper { ..paper, leaflet: 0 })
 }
 
+// Whether any reading of these contents passes for the letter.
+fn could_pass(lot: Paper, letter: Letter, sheets: Int, leaflets: Int) -> Bool {
+  due = 200 + sheets * 300 + leaflets * 450
+  error = 60 + sheets * lot.allowance
+  for reading in (due - error)..=(due + error) {
+    if lot.fits(letter, u32(reading)) { return true }
+  }
+
+  false
+}
+
+test "README.md gives the longest letter in which no sheet can stand in for a leaflet" {
+  (allowance, most) = each<(u32, u16)>((1, 13), (2, 6), (3, 3), (4, 2), (6, 1), (7, 1), (10, 0))
+
+  lot = Paper { ..paper, allowance }
+  for pages in 1..=(most + 1) {
+    letter = letter_of(pages, true)
+    hides_missed_leaflet = [1, 2, 3].any(more => could_pass(lot, letter, more + pages, 0))
+    expect hides_missed_leaflet == (pages > most)
+    if pages <= most {
+      for sheets in 0..pages { expect not could_pass(lot, letter, sheets, 2) }
+    }
+  }
+}
+
 test "an empty list is accepted with any allowance" {
   _ = run_of([], Paper { ..paper, allowance: u32.max_value() })
 }
