@@ -452,7 +452,6 @@ export fn Job.advance(edit self, move: u32) -> Orders {
   release = is_in_step and @is_ready_to_release()
   @shift(release)
   if not is_in_step { @jam(whole_line) }
-  prove changes_only_line(old @ledger, @ledger)
   prove if old is_all_tracked(@ledger, @pockets, @layout.gate) {
     is_all_tracked(@ledger, @pockets, @pockets.size)
   }

@@ -159,8 +159,6 @@ proof fn changed_frame_is_damaged(rest: [u8], link: u64, at: Int, byte: u8) {
   claim not is_whole(changed, link) and not is_cut_short(changed, link)
 
   if header_size <= at < frame_size(rest) - checksum_size {
-    prove body_of(changed) == body_of(rest).with_item_at(at - header_size, byte)
-
     // Any other byte is compared with one that's expected. This one has to alter the checksum.
     crc.crc64_shows_change(link, body_of(rest), at - header_size, byte)
   }

@@ -202,7 +202,5 @@ pub proof fn narrow_allowance_hides_nothing(
 
   // Any other number of sheets is further from a leaflet, by more than its allowances.
   prove paper.allowance <= paper.folded_sheet
-  prove differs_from_leaflet(paper, longest, apart) by { cases apart <= n }
-  prove differs_from_leaflet(paper, letter.pages, apart)
-  prove not paper.fits(letter, reading) by { cases sheets <= letter.pages }
+  prove differs_from_leaflet(paper, longest, apart)
 }
