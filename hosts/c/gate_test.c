@@ -88,6 +88,19 @@ static void the_power_may_fail_at_any_step_of_a_job_with_such_a_jam(void) {
   }
 }
 
+// The last wait for the disk comes after those for the first part and for each letter.
+static void a_jam_as_the_close_is_stored_is_cleared_even_if_the_power_fails(void) {
+  bool has_failed = true;
+  for (int64_t step = 1; has_failed; step++) {
+    envelopes_LetterSlice letters = begin();
+    simulator_plan_jam(WAITING_FOR_DISK, 3 + COUNT + 1, 1 << 5);
+    Totals totals;
+    has_failed = simulator_fail_power(step, KEEPS_ALL, JOB, NULL, &totals);
+    EXPECT(has_failed || (totals.stops == 1 && simulator_tally().moves == COUNT + 7));
+    mail_all(letters, false);
+  }
+}
+
 // The operator is called for a stop at the gauge, an envelope that the tray's sensor doesn't see, a
 // letter that can't be read, and a restart.
 static Tally run_troubled_job(int64_t steps_of_power, Step wait, int nth, unsigned stations) {
@@ -134,5 +147,6 @@ int main(void) {
   }
   the_power_may_fail_at_any_step_of_a_job_with_such_a_jam();
   a_jam_during_any_wait_is_cleared_before_the_next_step();
+  a_jam_as_the_close_is_stored_is_cleared_even_if_the_power_fails();
   return 0;
 }

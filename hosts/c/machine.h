@@ -31,7 +31,8 @@ bool machine_mail(void);
 
 // Returns whether the machine has jammed, and where. It's asked between each step, or wait for the
 // disk or the operator, and the next step. If several sensors have tripped, give each at a call of its
-// own, even if the operator has cleared them all by then, or else give `envelopes_whole_line`.
+// own, even if the operator has cleared them all by then, or else give `envelopes_whole_line`. After
+// a restart, give any jam again that hadn't been cleared.
 bool machine_is_jammed(int64_t *station);
 
 // The rest wait for the operator.

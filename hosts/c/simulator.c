@@ -69,8 +69,9 @@ static struct {
   int emptyings_until_mended;
   bool is_gatherer_open;
   struct { Step step; int steps_left; unsigned stations; bool pushes; } planned_jam;
-  // A bit for each station whose jam the controller hasn't yet been given.
-  unsigned tripped;
+  // A bit for each station whose jam the controller hasn't yet been given, and for each whose jam it
+  // has been given, but hasn't had cleared.
+  unsigned tripped, uncleared;
   // It mustn't take another step until the operator has dealt with each of these.
   bool is_stopped, needs_gatherer_emptied, needs_clearing;
   // From a restart until the machine's next step.
@@ -204,6 +205,7 @@ void simulator_restart(void) {
   simulated_disk_mend();
   sim.moves = below(2) ? 0 : UINT32_MAX - below(8);
   sim.is_restarting = true;
+  sim.tripped |= sim.uncleared;
   for (size_t id = 1; id <= sim.letter_count; id++) {
     sim.fates[id].may_skip_printing = sim.fates[id].may_be_asked_again = true;
     if (sim.fates[id].is_disturbed) take_from_tray(id);
@@ -478,6 +480,7 @@ bool machine_is_jammed(int64_t *station) {
   if (!sim.tripped) return false;
   *station = __builtin_ctz(sim.tripped);
   sim.tripped &= ~(1u << *station);
+  sim.uncleared |= 1u << *station;
   return true;
 }
 
@@ -492,6 +495,7 @@ static void wait_for_operator(Request request) {
 void operator_clear_line(void) {
   wait_for_operator(TO_CLEAR_LINE);
   sim.is_stopped = sim.tripped != 0;
+  sim.uncleared = 0;
   sim.needs_clearing = false;
   sim.tally.clearings++;
 }
