@@ -163,7 +163,8 @@ start that list again.
 The controller keeps each record in `machine_record_folder`, as ID.record, and carries on if it finds
 one. If the record is damaged, can't be read, or was made for another id, list, stations or paper, it
 says which, runs nothing and leaves it alone. If a part can't be stored, it says so and stops. After
-any restart, even of a closed job, its log names each withdrawn letter. Run only one controller at a time.
+any restart, even of a closed job, its log names each withdrawn letter. Run only one controller at a
+time.
 
 ### What a record can't tell
 - **One that has lost stored parts from its end looks like an earlier one,** and the letters that went
@@ -201,7 +202,7 @@ The gauge, so long as each sheet is within the allowance and all other error is 
   above, one leaflet too many or too few fails with any number of sheets.
 - The line stops for a pocket that's measured after it has lost a sheet and gained nothing, unless it
   was already in doubt.
-- It stops in the same way for a pocket with gathered sheets that has gained a sheet, and still has
+- It stops in the same way for a letter's pocket that has more sheets than were gathered for it, and
   any leaflet that was ordered.
 - The gauge never stops the line for a pocket that holds just what was ordered into it.
 
@@ -264,8 +265,7 @@ The gauge only sees a total, so someone else's page can still be mailed if:
 - The gatherer keeps closing late, so that each letter's first sheet runs on into the letter ahead.
   Only the first envelope is thick, and it doesn't stop the line if a jam puts it in doubt after it
   has taken the sheet, if the gauge gives no reading of it, or if it has also lost a sheet or missed
-  its leaflet. **The letters behind it then measure right, and go out with each other's pages,** until
-  the line next stops or a letter's first sheet doesn't run on.
+  its leaflet. **The letters behind it then measure right, and go out with each other's pages.**
 - An envelope loses one sheet and gains another in some other way that trips no sensor, as when two
   pockets trade a sheet.
 - Paper slips in after the gauge.
@@ -306,11 +306,12 @@ sheets back or close late, but it has none of the faults above that the gauge wo
 also fails, at random.
 
 test/hosts.sh runs the demo and the C tests on a release. They jam each step of a job at each sensor
-and each pair of sensors, and each wait at each set of them. They skip a move, drop a loose sheet under the gauge and stick two sheets
-together at each point of a job, and have the gatherer keep sheets back or close late. They also run a
-job of a million letters, which took about three seconds and 260 MB with its simulator and its record.
-With an allowance of 6, they mail 20,000 letters of up to 14 pages on paper that's 2% thick or thin,
-with no reprint.
+and each pair of sensors, and each wait at each set of them. They skip a move, drop a loose sheet under
+the gauge and stick two sheets together at each point of a job, and have the gatherer keep sheets back
+or close late. They jam the open gate at each letter, and check at each step that a log in a file is up
+to date. They also run a job of a million letters, which took about three seconds and 260 MB with its
+simulator and its record. With an allowance of 6, they mail 20,000 letters of up to 14 pages on paper
+that's 2% thick or thin, with no reprint.
 
 They cut the power at each step of a job, and again soon after, and fill the disk at each part. The
 records are real files, but `fsync` is simulated, so no test shows how a real disk behaves or how long

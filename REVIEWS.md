@@ -56,6 +56,7 @@ allowance of 6, with ten letters of one page unless they say otherwise.
 
 ### Bugs
 I found none in the library itself, and two small ones in what the controller tells the operator.
+Both have since been fixed.
 
 **1. If the log is a file, the request to look for a letter isn't in it while the controller waits.**
 - Input: give `run_job` stdout as its log, as the demo does, and redirect that to a file. Kill the
@@ -110,7 +111,7 @@ that the simulator lacks. The cases below use the sample machine, an allowance o
 and letters of two pages, unless they say otherwise.
 
 ### Bugs
-I found none in the library itself, and one in the controller.
+I found none in the library itself, and one in the controller. It has since been fixed.
 
 **1. A jam that comes while the controller waits for the disk doesn't keep the gate shut.**
 - Input: ten letters. During the `fsync` just before letter 1 is mailed, trip the sensor at station 7,
