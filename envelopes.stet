@@ -719,6 +719,12 @@ export fn Job.jam(edit self, station: Int) {
   for at in 0..@pockets.size {
     invariant is_kept(:awaited, @ledger, old @ledger)
 
+    // This keeps the proof quick.
+    invariant every id, was in old @ledger.entries {
+      @ledger.entries.get(id) is some(now)
+        and (now == was or (was.stage is :on_line and is_reordered(was, now)))
+    }
+
     if not @layout.is_in_reach(station, at) { continue }
     @pockets[at].is_doubtful = true
     if @pockets[at].bundle is some(bundle) { @ledger.spoil(bundle.piece) }
