@@ -335,4 +335,5 @@ A call aborts the process if one of those fails or memory runs out, unless it's 
 | record.stet | What the parts of a record hold. saved/ has their types, so that old records keep opening |
 | rules.stet | The terms that the claims are stated in |
 | snapshot.stet | A ledger as its record has it |
-| hosts/c/ | The controller and its disk, a simulated machine, the demo and the C tests |
+| hosts/c/ | The controller and its disk, a simulated machine and the demo |
+| hosts/c/tests/ | The C tests |

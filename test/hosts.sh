@@ -13,33 +13,28 @@ awk '
   END { exit is_wrong }
 ' dist/c/envelopes.h
 
+# Builds a program on the simulated machine. Any further arguments go to the compiler.
 build() {
-  name=$1
-  shift
-  cc -O2 -Wall -Wextra -Werror "$@" -iquote dist/c "hosts/c/$name.c" hosts/c/controller.c hosts/c/disk.c \
-    hosts/c/simulator.c hosts/c/simulated_disk.c dist/c/libenvelopes.a -pthread -o "dist/$name"
+  source=$1 program=$2
+  shift 2
+  cc -O2 -Wall -Wextra -Werror "$@" -iquote dist/c -iquote hosts/c "$source" hosts/c/controller.c \
+    hosts/c/disk.c hosts/c/simulator.c hosts/c/simulated_disk.c dist/c/libenvelopes.a -pthread -o "$program"
 }
 
-build demo
+build hosts/c/demo.c dist/demo
 dist/demo > dist/demo.log
 grep -q '^restart: ' dist/demo.log
 grep -q '^look in the tray for letter' dist/demo.log
 grep '^closed: 12 mailed, 0 withdrawn' dist/demo.log
 
-build test
-dist/test
+run_test() {
+  name=$1
+  shift
+  build "hosts/c/tests/${name}_test.c" "dist/${name}_test" "$@"
+  "dist/${name}_test"
+}
 
-build restart_test
-dist/restart_test
+for source in hosts/c/tests/*_test.c; do run_test "$(basename "$source" _test.c)"; done
 
-build allowance_test -DALLOWANCE=6
-dist/allowance_test
-
-build gatherer_test -DALLOWANCE=6
-dist/gatherer_test
-
-build gate_test -DALLOWANCE=6
-dist/gate_test
-
-build log_test -DALLOWANCE=6
-dist/log_test
+# These have to pass on paper with no allowance too.
+for name in job restart; do run_test $name -DALLOWANCE=0; done

@@ -13,8 +13,9 @@ const envelopes_Layout machine_layout = {
   .leaflet_feeder = LEAFLET_FEEDER, .gauge = GAUGE, .sealer = SEALER, .gate = GATE, .jam_reach = 1,
 };
 
+// test/hosts.sh runs some of the tests again with an allowance of 0.
 #ifndef ALLOWANCE
-#define ALLOWANCE 0
+#define ALLOWANCE 6
 #endif
 
 const envelopes_Paper machine_paper = {

@@ -1,5 +1,4 @@
-// Tests the controller with jams that come at the gate, or while it waits. It's built with an
-// allowance of 6.
+// Tests the controller with jams that come at the gate, or while it waits.
 #include <string.h>
 #include "controller.h"
 #include "expect.h"

@@ -1,5 +1,4 @@
-// Tests what the operator can read in the controller's log, when that's a file. It's built with an
-// allowance of 6.
+// Tests what the operator can read in the controller's log, when that's a file.
 #include <string.h>
 #include <unistd.h>
 #include "controller.h"

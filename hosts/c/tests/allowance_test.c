@@ -1,4 +1,4 @@
-// Tests the controller on paper that runs thick or thin. It's built with an allowance of 6.
+// Tests the controller on paper that runs thick or thin.
 #include <string.h>
 #include "controller.h"
 #include "expect.h"

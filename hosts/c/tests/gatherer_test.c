@@ -1,4 +1,4 @@
-// Tests the controller with a gatherer that closes late. It's built with an allowance of 6.
+// Tests the controller with a gatherer that closes late.
 #include <string.h>
 #include "controller.h"
 #include "expect.h"
