@@ -30,7 +30,7 @@ grep '^closed: 12 mailed, 0 withdrawn' dist/demo.log
 run_test() {
   name=$1
   shift
-  build "hosts/c/tests/${name}_test.c" "dist/${name}_test" "$@"
+  build "hosts/c/tests/${name}_test.c" "dist/${name}_test" hosts/c/tests/support.c "$@"
   "dist/${name}_test"
 }
 

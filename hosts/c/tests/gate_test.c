@@ -1,73 +1,51 @@
 // Tests the controller with jams that come at the gate, or while it waits.
-#include <string.h>
-#include "controller.h"
-#include "expect.h"
-#include "simulator.h"
+#include "support.h"
 
-enum { JOB = 7, COUNT = 10 };
-
-static char said[1 << 16];
-
-static envelopes_LetterSlice begin(void) {
-  envelopes_LetterSlice letters = simulator_begin(COUNT, 1, 0);
-  simulator_make_alike(2, false);
-  simulator_make_gauge_exact();
-  return letters;
-}
-
-// Runs a job, and checks that all its letters are mailed. The simulator opens each envelope.
-static Totals mail_all(envelopes_LetterSlice letters, bool has_log) {
-  said[0] = 0;
-  FILE *log = has_log ? fmemopen(said, sizeof said, "w") : NULL;
-  Totals totals;
-  EXPECT(run_job(JOB, letters, log, &totals) && (!has_log || fclose(log) == 0));
-  EXPECT(simulator_end() == COUNT && totals.mailed == COUNT);
-  return totals;
-}
+enum { COUNT = 10 };
 
 // The first three waits are for the empty record, its name and its first part.
 static void a_jam_during_the_wait_for_the_disk_keeps_the_gate_shut(bool has_log) {
-  envelopes_LetterSlice letters = begin();
+  envelopes_LetterSlice letters = begin_plain_job(COUNT);
   simulator_plan_jam(WAITING_FOR_DISK, 4, 1 << 7);
-  Totals totals = mail_all(letters, has_log);
+  Totals totals = mail_all(letters, has_log ? test_log : NULL);
   EXPECT(totals.stops == 1 && totals.reprints == 2 && simulator_tally().gate_openings == COUNT);
   EXPECT(simulator_tally().sought == 0);
-  EXPECT(!has_log || (strstr(said, "mail letter 1, printing 2\n") && strstr(said, "mail letter 2, printing 2\n")));
+  EXPECT(!has_log || (has_said("mail letter 1, printing 2\n") && has_said("mail letter 2, printing 2\n")));
 }
 
 static void a_jam_at_the_open_gate_sends_the_operator_to_the_tray(bool has_log, bool pushes) {
-  envelopes_LetterSlice letters = begin();
+  envelopes_LetterSlice letters = begin_plain_job(COUNT);
   simulator_plan_jam(MAILING, 1, 1 << 7);
   if (pushes) simulator_plan_push();
-  Totals totals = mail_all(letters, has_log);
+  Totals totals = mail_all(letters, has_log ? test_log : NULL);
   EXPECT(totals.stops == 1 && totals.reprints == 2);
   EXPECT(simulator_tally().sought == (1 << 1 | 1 << 2) && simulator_tally().taken == (1u << 1 | pushes << 2));
-  EXPECT(!has_log || strstr(said, "jam at station 7\n"
-                                  "  letter 2 at station 6 is doubtful\n"
-                                  "  letter 1 at station 7 is doubtful\n"
-                                  "take letter 2 out of the tray, if it's there\n"
-                                  "take letter 1 out of the tray, if it's there\n"
-                                  "reprint letter 2\n"
-                                  "reprint letter 1\n") == said);
+  EXPECT(!has_log || has_said_first("jam at station 7\n"
+                                    "  letter 2 at station 6 is doubtful\n"
+                                    "  letter 1 at station 7 is doubtful\n"
+                                    "take letter 2 out of the tray, if it's there\n"
+                                    "take letter 1 out of the tray, if it's there\n"
+                                    "reprint letter 2\n"
+                                    "reprint letter 1\n"));
 }
 
 static void a_jam_far_from_the_open_gate_does_not(bool has_log) {
-  envelopes_LetterSlice letters = begin();
+  envelopes_LetterSlice letters = begin_plain_job(COUNT);
   simulator_plan_jam(MAILING, 1, 1 << 2);
-  Totals totals = mail_all(letters, has_log);
+  Totals totals = mail_all(letters, has_log ? test_log : NULL);
   EXPECT(totals.stops == 1 && totals.reprints == 3 && simulator_tally().sought == 0);
-  EXPECT(!has_log || (strstr(said, "mail letter 1, printing 1\n") && !strstr(said, "tray")));
+  EXPECT(!has_log || (has_said("mail letter 1, printing 1\n") && !has_said("tray")));
 }
 
 // Tries each letter with each set of sensors, whether or not its envelope sticks in the gate.
 static void no_jam_leaves_a_disturbed_envelope_in_the_tray(bool pushes, bool sticks) {
   for (int letter = 1; letter <= COUNT; letter++) {
     for (unsigned stations = 1; stations < 1 << 8; stations++) {
-      envelopes_LetterSlice letters = begin();
+      envelopes_LetterSlice letters = begin_plain_job(COUNT);
       simulator_plan_jam(MAILING, letter, stations);
       if (pushes) simulator_plan_push();
       if (sticks) simulator_plan_miss(letter);
-      mail_all(letters, false);
+      mail_all(letters, NULL);
       bool reaches_gate = stations >= 1 << 6;
       EXPECT((simulator_tally().sought >> letter & 1) == reaches_gate);
     }
@@ -78,12 +56,12 @@ static void no_jam_leaves_a_disturbed_envelope_in_the_tray(bool pushes, bool sti
 static void the_power_may_fail_at_any_step_of_a_job_with_such_a_jam(void) {
   bool has_failed = true;
   for (int64_t step = 1; has_failed; step++) {
-    envelopes_LetterSlice letters = begin();
+    envelopes_LetterSlice letters = begin_plain_job(COUNT);
     simulator_plan_jam(MAILING, 1, 1 << 7);
     simulator_plan_push();
     Totals totals;
     has_failed = simulator_fail_power(step, step % LOSS_KINDS, JOB, NULL, &totals);
-    mail_all(letters, false);
+    mail_all(letters, NULL);
   }
 }
 
@@ -91,19 +69,19 @@ static void the_power_may_fail_at_any_step_of_a_job_with_such_a_jam(void) {
 static void a_jam_as_the_close_is_stored_is_cleared_even_if_the_power_fails(void) {
   bool has_failed = true;
   for (int64_t step = 1; has_failed; step++) {
-    envelopes_LetterSlice letters = begin();
+    envelopes_LetterSlice letters = begin_plain_job(COUNT);
     simulator_plan_jam(WAITING_FOR_DISK, 3 + COUNT + 1, 1 << 5);
     Totals totals;
     has_failed = simulator_fail_power(step, KEEPS_ALL, JOB, NULL, &totals);
     EXPECT(has_failed || (totals.stops == 1 && simulator_tally().moves == COUNT + 7));
-    mail_all(letters, false);
+    mail_all(letters, NULL);
   }
 }
 
 // The operator is called for a stop at the gauge, an envelope that the tray's sensor doesn't see, a
 // letter that can't be read, and a restart.
 static Tally run_troubled_job(int64_t steps_of_power, Step wait, int nth, unsigned stations) {
-  envelopes_LetterSlice letters = begin();
+  envelopes_LetterSlice letters = begin_plain_job(COUNT);
   simulator_keep_back(1);
   simulator_plan_miss(2);
   simulator_smudge(9, 8);
@@ -111,7 +89,7 @@ static Tally run_troubled_job(int64_t steps_of_power, Step wait, int nth, unsign
   simulator_plan_jam(wait, nth, stations);
   Totals totals;
   EXPECT(simulator_fail_power(steps_of_power, KEEPS_ALL, JOB, NULL, &totals));
-  mail_all(letters, true);
+  mail_all(letters, test_log);
   return simulator_tally();
 }
 
@@ -121,7 +99,7 @@ static void a_jam_during_any_wait_is_cleared_before_the_next_step(void) {
   // The restart comes when it will send the operator to the tray too.
   int64_t steps = 0;
   Tally usual;
-  do usual = run_troubled_job(++steps, WAITING_FOR_DISK, 0, 0); while (!strstr(said, "look in the tray"));
+  do usual = run_troubled_job(++steps, WAITING_FOR_DISK, 0, 0); while (!has_said("look in the tray"));
   EXPECT(usual.clearings == 2 && usual.questions == 1 && usual.gate_openings == COUNT + 1);
 
   for (Step wait = WAITING_FOR_DISK; wait <= WAITING_FOR_OPERATOR; wait++) {

@@ -1,16 +1,11 @@
 // Tests the library through its C header, and the controller on the simulated machine.
 #include <inttypes.h>
-#include <stdlib.h>
-#include <string.h>
-#include "controller.h"
-#include "expect.h"
-#include "machine.h"
-#include "simulator.h"
+#include "support.h"
 
 static const envelopes_Letter one_page = {.id = 41, .pages = 1, .has_leaflet = false};
 
-static envelopes_JobOrBadListOrBadMachine begin(const envelopes_Letter *letters, size_t count) {
-  return envelopes_Job_new(7, (envelopes_LetterSlice){letters, count}, &machine_layout, &machine_paper);
+static envelopes_JobOrBadListOrBadMachine new_job(const envelopes_Letter *letters, size_t count) {
+  return envelopes_Job_new(JOB, (envelopes_LetterSlice){letters, count}, &machine_layout, &machine_paper);
 }
 
 static envelopes_SheetOrder read_sheet(envelopes_Job *job, envelopes_Piece piece, uint16_t page, uint16_t pages) {
@@ -31,15 +26,15 @@ static envelopes_Orders bring_to(envelopes_Job *job, uint32_t *moves, int statio
 }
 
 static void a_bad_list_is_refused(void) {
-  envelopes_JobOrBadListOrBadMachine made = begin((envelopes_Letter[]){one_page, one_page}, 2);
+  envelopes_JobOrBadListOrBadMachine made = new_job((envelopes_Letter[]){one_page, one_page}, 2);
   EXPECT(made.kind == envelopes_JobOrBadListOrBadMachine_failed);
   EXPECT(made.failed.kind == envelopes_BadListOrBadMachine_BadList);
   EXPECT(made.failed.BadList.kind == envelopes_BadList_listed_twice && made.failed.BadList.listed_twice == 41);
 }
 
 static void a_sealed_envelope_in_a_jam_is_replaced(void) {
-  envelopes_Job job = begin(&one_page, 1).ok;
-  envelopes_Piece first = {.job = 7, .letter = 41, .printing = 1};
+  envelopes_Job job = new_job(&one_page, 1).ok;
+  envelopes_Piece first = {.job = JOB, .letter = 41, .printing = 1};
   uint32_t moves = 0;
   EXPECT(read_sheet(&job, first, 1, 1).kind == envelopes_SheetOrder_gather);
   EXPECT(bring_to(&job, &moves, machine_layout.sealer).seal);
@@ -75,10 +70,10 @@ static void a_sealed_envelope_in_a_jam_is_replaced(void) {
 
 // A sensor can report any number at all, and none may end the process.
 static void wild_readings_are_answered(void) {
-  envelopes_Job job = begin(&one_page, 1).ok;
+  envelopes_Job job = new_job(&one_page, 1).ok;
   const int64_t printings[] = {INT64_MIN, -1, 0, INT64_MAX};
   for (int i = 0; i < 4; i++) {
-    envelopes_Piece piece = {.job = 7, .letter = 41, .printing = printings[i]};
+    envelopes_Piece piece = {.job = JOB, .letter = 41, .printing = printings[i]};
     envelopes_SheetOrder order = read_sheet(&job, piece, UINT16_MAX, 0);
     EXPECT(order.kind == envelopes_SheetOrder_divert && order.divert == envelopes_Reason_unknown);
   }
@@ -90,15 +85,10 @@ static void wild_readings_are_answered(void) {
   envelopes_drop_Job(&job);
 }
 
-// The simulator checks each envelope. This checks the job's account against the tray.
 static Totals simulate(size_t count, uint64_t seed, unsigned odds, int patience) {
-  envelopes_LetterSlice letters = simulator_begin(count, seed, odds);
+  envelopes_LetterSlice letters = begin_job(count, seed, odds);
   simulator_set_patience(patience);
-  Totals totals;
-  EXPECT(run_job(7, letters, NULL, &totals));
-  EXPECT(simulator_end() == totals.mailed);
-  EXPECT(totals.mailed + totals.withdrawn == (int64_t)count);
-  return totals;
+  return finish_job(letters, NULL);
 }
 
 static void a_faultless_job_reprints_nothing(void) {
@@ -112,56 +102,40 @@ static void faulty_jobs_all_close(void) {
 }
 
 // Runs a job of ten letters, in which letter 4 is unreadable for some printings.
-static Totals simulate_smudge(int64_t printings, int patience, FILE *log) {
-  envelopes_LetterSlice letters = simulator_begin(10, 1, 0);
+static Totals simulate_smudge(int64_t printings, int patience, bool has_log) {
+  envelopes_LetterSlice letters = begin_job(10, 1, 0);
   simulator_smudge(4, printings);
   simulator_set_patience(patience);
-  Totals totals;
-  EXPECT(run_job(7, letters, log, &totals));
-  EXPECT(simulator_end() == totals.mailed);
-  return totals;
+  return finish_job(letters, has_log ? test_log : NULL);
 }
 
-static void the_operator_chooses_after_each_eight_printings(FILE *log) {
-  Totals totals = simulate_smudge(INT64_MAX, 0, log);
+static void the_operator_chooses_after_each_eight_printings(bool has_log) {
+  Totals totals = simulate_smudge(INT64_MAX, 0, has_log);
   EXPECT(simulator_tally().questions == 1 && totals.mailed == 9 && totals.withdrawn == 1 && totals.reprints == 7);
-  totals = simulate_smudge(INT64_MAX, 1, log);
+  totals = simulate_smudge(INT64_MAX, 1, has_log);
   EXPECT(simulator_tally().questions == 2 && totals.mailed == 9 && totals.withdrawn == 1 && totals.reprints == 15);
-  totals = simulate_smudge(INT64_MAX, 2, log);
+  totals = simulate_smudge(INT64_MAX, 2, has_log);
   EXPECT(simulator_tally().questions == 3 && totals.mailed == 9 && totals.withdrawn == 1 && totals.reprints == 23);
 
-  totals = simulate_smudge(9, 1, log);
+  totals = simulate_smudge(9, 1, has_log);
   EXPECT(simulator_tally().questions == 1 && totals.mailed == 10 && totals.withdrawn == 0 && totals.reprints == 9);
-  totals = simulate_smudge(7, 0, log);
+  totals = simulate_smudge(7, 0, has_log);
   EXPECT(simulator_tally().questions == 0 && totals.mailed == 10 && totals.withdrawn == 0 && totals.reprints == 7);
 }
 
-static void the_operator_is_asked_with_or_without_a_log(void) {
-  the_operator_chooses_after_each_eight_printings(NULL);
-  FILE *log = tmpfile();
-  EXPECT(log);
-  the_operator_chooses_after_each_eight_printings(log);
-  fclose(log);
-}
-
 static void an_empty_leaflet_feeder_waits_for_the_operator(void) {
-  envelopes_LetterSlice letters = simulator_begin(10, 1, 0);
+  envelopes_LetterSlice letters = begin_job(10, 1, 0);
   simulator_make_alike(2, true);
   simulator_run_out_of_leaflets();
   simulator_set_patience(1);
-  Totals totals;
-  EXPECT(run_job(7, letters, NULL, &totals));
-  EXPECT(totals.withdrawn == 0);
-  EXPECT(simulator_end() == 10 && totals.mailed == 10);
+  mail_all(letters, NULL);
 }
 
 // The simulator aborts if an envelope is sealed or mailed with a sheet that the jam traded.
 static void survives_jam(Step step, int nth, unsigned stations) {
-  envelopes_LetterSlice letters = simulator_begin(10, 1, 0);
+  envelopes_LetterSlice letters = begin_job(10, 1, 0);
   simulator_plan_jam(step, nth, stations);
-  Totals totals;
-  EXPECT(run_job(7, letters, NULL, &totals));
-  EXPECT(simulator_end() == 10 && totals.mailed == 10 && totals.reprints >= 2);
+  EXPECT(mail_all(letters, NULL).reprints >= 2);
 }
 
 static void a_jam_lets_no_stray_page_out(void) {
@@ -173,12 +147,11 @@ static void a_jam_lets_no_stray_page_out(void) {
 
 // Runs a job in which one letter is unreadable, so that it takes every kind of step.
 static Totals simulate_jam(Step step, int nth, unsigned stations) {
-  envelopes_LetterSlice letters = simulator_begin(12, 1, 0);
+  envelopes_LetterSlice letters = begin_job(12, 1, 0);
   simulator_smudge(4, INT64_MAX);
   simulator_plan_jam(step, nth, stations);
-  Totals totals;
-  EXPECT(run_job(7, letters, NULL, &totals));
-  EXPECT(simulator_end() == 11 && totals.mailed == 11 && totals.withdrawn == 1);
+  Totals totals = finish_job(letters, NULL);
+  EXPECT(totals.withdrawn == 1);
   return totals;
 }
 
@@ -206,52 +179,44 @@ static void a_jam_at_any_step_costs_only_what_it_disturbed(void) {
 
 // Only letter 1 reads short. Each of the next three has a page of the one before it.
 static void a_sheet_that_is_kept_back_stops_the_line(void) {
-  envelopes_LetterSlice letters = simulator_begin(10, 1, 0);
+  envelopes_LetterSlice letters = begin_job(10, 1, 0);
   simulator_make_alike(2, false);
   simulator_keep_back(0xf);
-  char text[4096] = "";
-  FILE *log = fmemopen(text, sizeof text, "w");
-  Totals totals;
-  EXPECT(log && run_job(7, letters, log, &totals) && fclose(log) == 0);
-  EXPECT(simulator_end() == 10 && totals.mailed == 10 && totals.stops == 1 && totals.reprints == 4);
-  EXPECT(strstr(text, "stop at the gauge: look for a loose sheet, and empty the gatherer\n"
-                      "  letter 4 at station 1 is doubtful\n"
-                      "  letter 3 at station 2 is doubtful\n"
-                      "  letter 2 at station 3 is doubtful\n"
-                      "  letter 1 at station 4 is doubtful\n") == text);
+  Totals totals = mail_all(letters, test_log);
+  EXPECT(totals.stops == 1 && totals.reprints == 4);
+  EXPECT(has_said_first("stop at the gauge: look for a loose sheet, and empty the gatherer\n"
+                        "  letter 4 at station 1 is doubtful\n"
+                        "  letter 3 at station 2 is doubtful\n"
+                        "  letter 2 at station 3 is doubtful\n"
+                        "  letter 1 at station 4 is doubtful\n"));
 }
 
 // Tries each way of keeping sheets back in a job's first twelve releases. Some go on through a stop,
 // and would pass a page on unnoticed if the operator hadn't emptied the gatherer.
 static void no_sheet_that_is_kept_back_goes_out(void) {
   for (unsigned releases = 1; releases < 1 << 12; releases++) {
-    envelopes_LetterSlice letters = simulator_begin(12, releases, 0);
+    envelopes_LetterSlice letters = begin_job(12, releases, 0);
     simulator_keep_back(releases);
-    Totals totals;
-    EXPECT(run_job(7, letters, NULL, &totals));
-    EXPECT(simulator_end() == 12 && totals.mailed == 12 && totals.stops > 0);
+    EXPECT(mail_all(letters, NULL).stops > 0);
   }
 }
 
 // Ten letters take 17 moves, and the first only gives the count that the rest have to follow.
 static void a_skipped_move_stops_the_line(void) {
   for (uint32_t move = 2; move <= 17; move++) {
-    envelopes_LetterSlice letters = simulator_begin(10, 1, 0);
+    envelopes_LetterSlice letters = begin_job(10, 1, 0);
     simulator_plan_skip(move);
-    Totals totals;
-    EXPECT(run_job(7, letters, NULL, &totals));
-    EXPECT(simulator_end() == 10 && totals.mailed == 10 && simulator_tally().clearings == 1);
+    mail_all(letters, NULL);
+    EXPECT(simulator_tally().clearings == 1);
   }
 }
 
 // Moves 4 to 13 bring a letter to the gauge, and the rest bring an empty pocket.
 static void a_loose_sheet_in_any_pocket_stops_the_line(void) {
   for (uint32_t move = 1; move <= 17; move++) {
-    envelopes_LetterSlice letters = simulator_begin(10, 1, 0);
+    envelopes_LetterSlice letters = begin_job(10, 1, 0);
     simulator_plan_loose_sheet(move);
-    Totals totals;
-    EXPECT(run_job(7, letters, NULL, &totals));
-    EXPECT(simulator_end() == 10 && totals.mailed == 10);
+    mail_all(letters, NULL);
     EXPECT(simulator_tally().clearings == 1);
   }
 }
@@ -259,12 +224,10 @@ static void a_loose_sheet_in_any_pocket_stops_the_line(void) {
 // The pair may be one letter's pages, or the last of one and the first of the next.
 static void a_double_feed_goes_to_the_reject_bin(void) {
   for (size_t sheet = 1; sheet < 20; sheet++) {
-    envelopes_LetterSlice letters = simulator_begin(10, 1, 0);
+    envelopes_LetterSlice letters = begin_job(10, 1, 0);
     simulator_make_alike(2, false);
     simulator_plan_double_feed(sheet);
-    Totals totals;
-    EXPECT(run_job(7, letters, NULL, &totals));
-    EXPECT(simulator_end() == 10 && totals.mailed == 10 && totals.stops == 0);
+    EXPECT(mail_all(letters, NULL).stops == 0);
     EXPECT(simulator_tally().rejected_pairs == 1);
   }
 }
@@ -281,7 +244,8 @@ int main(void) {
   wild_readings_are_answered();
   a_faultless_job_reprints_nothing();
   faulty_jobs_all_close();
-  the_operator_is_asked_with_or_without_a_log();
+  the_operator_chooses_after_each_eight_printings(false);
+  the_operator_chooses_after_each_eight_printings(true);
   an_empty_leaflet_feeder_waits_for_the_operator();
   a_jam_lets_no_stray_page_out();
   a_jam_at_any_step_costs_only_what_it_disturbed();

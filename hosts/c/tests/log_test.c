@@ -1,34 +1,9 @@
 // Tests what the operator can read in the controller's log, when that's a file.
-#include <string.h>
-#include <unistd.h>
-#include "controller.h"
-#include "expect.h"
-#include "simulator.h"
+#include "support.h"
 
-enum { JOB = 7, COUNT = 10 };
-
-static FILE *log_file;
-
-static void begin_log(void) {
-  if (log_file) fclose(log_file);
-  log_file = tmpfile();
-  EXPECT(log_file);
-}
-
-// Reads the file as another program would, without whatever is still in the stream's buffer.
-static bool is_in_file(const char *text) {
-  static char contents[1 << 16];
-  ssize_t size = pread(fileno(log_file), contents, sizeof contents - 1, 0);
-  EXPECT(size >= 0);
-  contents[size] = 0;
-  return strstr(contents, text);
-}
-
-static envelopes_LetterSlice begin(void) {
-  begin_log();
-  envelopes_LetterSlice letters = simulator_begin(COUNT, 1, 0);
-  simulator_make_alike(2, false);
-  simulator_make_gauge_exact();
+static envelopes_LetterSlice begin_with_file(void) {
+  envelopes_LetterSlice letters = begin_plain_job(10);
+  begin_log_in_file();
   return letters;
 }
 
@@ -37,7 +12,7 @@ static struct { Request request; const char *text; int checks; } due;
 
 static void check_due(Request request) {
   if (request != due.request) return;
-  EXPECT(is_in_file(due.text));
+  EXPECT(has_said(due.text));
   due.checks++;
 }
 
@@ -46,27 +21,18 @@ static void expect_in_file_at(Request request, const char *text, envelopes_Lette
   due.text = text;
   due.checks = 0;
   simulator_watch_operator(check_due);
-  Totals totals;
-  EXPECT(run_job(JOB, letters, log_file, &totals) && simulator_end() == COUNT && due.checks == 1);
+  mail_all(letters, test_log);
+  EXPECT(due.checks == 1);
 }
 
-// The controller is stopped at the first step after the gate has mailed letter 1.
 static void the_request_to_look_for_a_letter_is_there_during_the_wait(void) {
-  envelopes_LetterSlice letters;
-  for (int64_t step = 1;; step++) {
-    letters = begin();
-    Totals totals;
-    EXPECT(simulator_fail_power(step, KEEPS_ALL, JOB, NULL, &totals));
-    if (simulator_tally().gate_openings == 1) break;
-    simulator_abandon();
-  }
-
+  envelopes_LetterSlice letters = fail_power_after_first_mailing(begin_with_file);
   expect_in_file_at(TO_LOOK_IN_TRAY,
                     "look in the tray for letter 1, and among the envelopes that were taken from the tray\n", letters);
 }
 
 static void the_doubtful_letters_are_there_while_a_jam_is_cleared(void) {
-  envelopes_LetterSlice letters = begin();
+  envelopes_LetterSlice letters = begin_with_file();
   simulator_plan_jam(MAILING, 1, 1 << 7);
   expect_in_file_at(TO_CLEAR_LINE,
                     "  letter 2 at station 6 is doubtful\n  letter 1 at station 7 is doubtful\n", letters);
@@ -74,12 +40,12 @@ static void the_doubtful_letters_are_there_while_a_jam_is_cleared(void) {
 
 static void no_line_is_held_back_in_any_job(void) {
   for (unsigned seed = 0; seed < 200; seed++) {
-    begin_log();
+    begin_log_in_file();
     envelopes_LetterSlice letters = simulator_begin(seed % 20, seed, 5 + seed % 23);
-    simulator_watch_log(log_file);
+    simulator_watch_log(test_log);
     Totals totals;
-    if (simulator_fail_power(1 + seed, seed % LOSS_KINDS, JOB, log_file, &totals)) {
-      EXPECT(run_job(JOB, letters, log_file, &totals));
+    if (simulator_fail_power(1 + seed, seed % LOSS_KINDS, JOB, test_log, &totals)) {
+      EXPECT(run_job(JOB, letters, test_log, &totals));
     }
     EXPECT(simulator_end() == totals.mailed);
   }
@@ -87,30 +53,30 @@ static void no_line_is_held_back_in_any_job(void) {
 
 static void nor_is_the_reason_for_giving_up(void) {
   Totals totals;
-  envelopes_LetterSlice letters = begin();
+  envelopes_LetterSlice letters = begin_with_file();
   simulated_disk_plan_error(2);
-  EXPECT(!run_job(JOB, letters, log_file, &totals) && is_in_file("can't be stored"));
+  EXPECT(!run_job(JOB, letters, test_log, &totals) && has_said("can't be stored"));
   simulator_abandon();
 
-  letters = begin();
+  letters = begin_with_file();
   simulator_make_alike(15, false);
-  EXPECT(!run_job(JOB, letters, log_file, &totals) && is_in_file("too long for the allowance"));
+  EXPECT(!run_job(JOB, letters, test_log, &totals) && has_said("too long for the allowance"));
   simulator_abandon();
 }
 
 // Nothing follows the storing of the close, so a job that ran to its end is as good as one killed there.
 static void a_closed_job_names_its_withdrawn_letter(void) {
-  envelopes_LetterSlice letters = begin();
+  envelopes_LetterSlice letters = begin_with_file();
   simulator_smudge(4, INT64_MAX);
   Totals totals;
-  EXPECT(run_job(JOB, letters, log_file, &totals) && totals.reprints == 7);
+  EXPECT(run_job(JOB, letters, test_log, &totals) && totals.reprints == 7);
   int64_t steps = simulator_tally().steps;
 
   simulator_restart();
-  begin_log();
-  EXPECT(run_job(JOB, letters, log_file, &totals) && totals.mailed == 9 && totals.withdrawn == 1);
+  begin_log_in_file();
+  EXPECT(run_job(JOB, letters, test_log, &totals) && totals.mailed == 9 && totals.withdrawn == 1);
   const char *line = "letter 4 stays withdrawn\n";
-  EXPECT(is_in_file(line) && ftell(log_file) == (long)strlen(line));
+  EXPECT(has_said_only(line) && ftell(test_log) == (long)strlen(line));
   EXPECT(simulator_tally().steps == steps && simulator_end() == 9);
 }
 

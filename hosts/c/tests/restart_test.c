@@ -1,44 +1,16 @@
 // Tests the controller's record, and how it carries a job on from one.
 #include <inttypes.h>
 #include <limits.h>
-#include <string.h>
 #include <sys/stat.h>
 #include <time.h>
 #include <unistd.h>
-#include "controller.h"
 #include "disk.h"
-#include "expect.h"
-#include "machine.h"
-#include "simulated_disk.h"
-#include "simulator.h"
-
-enum { JOB = 7 };
-
-// What the controller has said since the log was begun.
-static char said[1 << 16];
-static FILE *log_file;
-
-static void begin_log(void) {
-  if (log_file) fclose(log_file);
-  said[0] = 0;
-  log_file = fmemopen(said, sizeof said, "w");
-  EXPECT(log_file);
-}
-
-static envelopes_LetterSlice begin(size_t count, uint64_t seed, unsigned odds) {
-  begin_log();
-  return simulator_begin(count, seed, odds);
-}
+#include "support.h"
 
 static envelopes_LetterSlice begin_ten_of_one_page(void) {
-  envelopes_LetterSlice letters = begin(10, 1, 0);
+  envelopes_LetterSlice letters = begin_job(10, 1, 0);
   simulator_make_alike(1, false);
   return letters;
-}
-
-static bool has_said(const char *text) {
-  EXPECT(fflush(log_file) == 0);
-  return strstr(said, text);
 }
 
 static envelopes_Job stored_job(void) {
@@ -52,8 +24,7 @@ static envelopes_Job stored_job(void) {
 }
 
 static void the_close_is_stored(void) {
-  Totals totals;
-  EXPECT(run_job(JOB, begin_ten_of_one_page(), NULL, &totals) && simulator_end() == 10);
+  mail_all(begin_ten_of_one_page(), NULL);
   envelopes_Job job = stored_job();
   EXPECT(envelopes_Job_is_closed(&job));
   envelopes_drop_Job(&job);
@@ -64,26 +35,17 @@ static void a_full_disk_keeps_the_gate_shut(void) {
   envelopes_LetterSlice letters = begin_ten_of_one_page();
   simulated_disk_plan_full(3, 0);
   Totals totals;
-  EXPECT(!run_job(JOB, letters, log_file, &totals) && has_said("the record of job 7 can't be stored"));
+  EXPECT(!run_job(JOB, letters, test_log, &totals) && has_said("the record of job 7 can't be stored"));
   EXPECT(simulator_tally().gate_openings == 2);
 
   simulator_restart();
-  EXPECT(run_job(JOB, letters, log_file, &totals) && totals.mailed == 10 && simulator_end() == 10);
+  mail_all(letters, test_log);
   EXPECT(has_said("look in the tray for letter 2, and among the envelopes that were taken from the tray\n"));
 }
 
-// The power fails at the first step after the gate has mailed letter 1.
 static void the_operator_is_sent_to_the_envelopes_that_were_taken_away_too(void) {
-  envelopes_LetterSlice letters;
-  Totals totals;
-  for (int64_t step = 1;; step++) {
-    letters = begin_ten_of_one_page();
-    EXPECT(simulator_fail_power(step, KEEPS_ALL, JOB, NULL, &totals));
-    if (simulator_tally().gate_openings == 1) break;
-    simulator_abandon();
-  }
-
-  EXPECT(run_job(JOB, letters, log_file, &totals) && totals.mailed == 10 && simulator_end() == 10);
+  envelopes_LetterSlice letters = fail_power_after_first_mailing(begin_ten_of_one_page);
+  mail_all(letters, test_log);
   EXPECT(has_said("look in the tray for letter 1, and among the envelopes that were taken from the tray\n"));
 }
 
@@ -97,12 +59,11 @@ static void nothing_follows_a_part_that_was_not_stored(void) {
       if (fault == 0) simulated_disk_plan_error(part);
       else simulated_disk_plan_full(part - 1, fault == 1 ? 0 : 30);
       Totals totals;
-      EXPECT(!run_job(JOB, letters, log_file, &totals) && has_said("can't be stored"));
+      EXPECT(!run_job(JOB, letters, test_log, &totals) && has_said("can't be stored"));
       EXPECT(has_said("withdraw letter 4") == (part == 19));
 
       simulator_restart();
-      EXPECT(run_job(JOB, letters, log_file, &totals));
-      EXPECT(totals.mailed == 9 && totals.withdrawn == 1 && simulator_end() == 9);
+      EXPECT(finish_job(letters, test_log).withdrawn == 1);
     }
   }
 }
@@ -115,7 +76,7 @@ static void expect_refusal(envelopes_LetterSlice letters, const char *why) {
   int64_t steps = simulator_tally().steps;
   begin_log();
   Totals totals;
-  EXPECT(!run_job(JOB, letters, log_file, &totals) && has_said(why) && simulator_tally().steps == steps);
+  EXPECT(!run_job(JOB, letters, test_log, &totals) && has_said(why) && simulator_tally().steps == steps);
   EXPECT(disk_read(JOB, &after, &size_after) && size_after == size && memcmp(before, after, size) == 0);
   free(before);
   free(after);
@@ -228,14 +189,14 @@ static void a_record_that_cannot_be_read_is_not_taken_for_none(void) {
     envelopes_LetterSlice letters = begin_ten_of_one_page();
     EXPECT((fault == 0 ? mkdir(path, 0700) : fault == 1 ? symlink(path, path) : rmdir(machine_record_folder())) == 0);
     Totals totals;
-    EXPECT(!run_job(JOB, letters, log_file, &totals) && has_said("can't be read") && simulator_tally().steps == 0);
+    EXPECT(!run_job(JOB, letters, test_log, &totals) && has_said("can't be read") && simulator_tally().steps == 0);
     EXPECT((fault == 2 ? mkdir(machine_record_folder(), 0700) : fault == 1 ? unlink(path) : rmdir(path)) == 0);
     simulator_abandon();
   }
 }
 
 static envelopes_LetterSlice begin_troubled_job(void) {
-  envelopes_LetterSlice letters = begin(12, 1, 0);
+  envelopes_LetterSlice letters = begin_job(12, 1, 0);
   simulator_plan_jam(SEALING, 3, 1 << 3);
   simulator_smudge(9, 1);
   simulator_plan_miss(2);
@@ -251,8 +212,7 @@ static void the_troubled_job_has_each_trouble(void) {
   }
   EXPECT(lengths & 1 << 1 && lengths & 1 << 5 && leaflets > 0 && leaflets < 12);
 
-  Totals totals;
-  EXPECT(run_job(JOB, letters, log_file, &totals) && simulator_end() == 12);
+  mail_all(letters, test_log);
   EXPECT(has_said("is doubtful") && has_said("unreadable mark") && has_said("never reached the tray"));
 }
 
@@ -286,10 +246,10 @@ static void no_restart_gets_past_the_operator(void) {
       simulator_smudge(4, INT64_MAX);
       simulator_set_patience(1);
       Totals totals;
-      has_failed = simulator_fail_power(step, loss, JOB, log_file, &totals);
+      has_failed = simulator_fail_power(step, loss, JOB, test_log, &totals);
       bool was_told = has_said("withdraw letter 4");
       int64_t questions = simulator_tally().questions;
-      if (has_failed) EXPECT(run_job(JOB, letters, log_file, &totals));
+      if (has_failed) EXPECT(run_job(JOB, letters, test_log, &totals));
       EXPECT(has_said("withdraw letter 4") || has_said("letter 4 stays withdrawn"));
       EXPECT(!was_told || simulator_tally().questions == questions);
       EXPECT(totals.mailed == 9 && totals.withdrawn == 1 && simulator_end() == 9);
@@ -301,7 +261,7 @@ static void no_restart_gets_past_the_operator(void) {
 static void no_restart_gets_past_a_second_question(void) {
   bool has_failed = true;
   for (int64_t step = 1; has_failed; step++) {
-    envelopes_LetterSlice letters = begin(2, 1, 0);
+    envelopes_LetterSlice letters = begin_job(2, 1, 0);
     simulator_make_alike(1, true);
     simulator_run_out_of_leaflets();
     simulator_set_patience(1);
@@ -315,7 +275,7 @@ static void no_restart_gets_past_a_second_question(void) {
 
 static void faulty_jobs_close_however_often_the_power_fails(void) {
   for (unsigned seed = 0; seed < 1000; seed++) {
-    envelopes_LetterSlice letters = begin(seed % 30, seed, 8 + seed % 37);
+    envelopes_LetterSlice letters = begin_job(seed % 30, seed, 8 + seed % 37);
     simulator_set_patience(seed % 3);
     Totals totals;
     // The power lasts a little longer each time.
@@ -349,12 +309,12 @@ static void the_log_of_any_restart_names_each_withdrawn_letter(void) {
   for (unsigned seed = 0; seed < 6; seed++) {
     bool has_failed = true;
     for (int64_t step = 1; has_failed; step++) {
-      envelopes_LetterSlice letters = begin(5, seed, 6);
+      envelopes_LetterSlice letters = begin_job(5, seed, 6);
       simulator_smudge(4, INT64_MAX);
       Totals totals;
       has_failed = simulator_fail_power(step, KEEPS_ALL, JOB, NULL, &totals);
       if (!has_failed) simulator_restart();
-      EXPECT(run_job(JOB, letters, log_file, &totals) && expect_withdrawals_named(letters) == totals.withdrawn);
+      EXPECT(run_job(JOB, letters, test_log, &totals) && expect_withdrawals_named(letters) == totals.withdrawn);
       EXPECT(simulator_end() == totals.mailed);
       if (totals.withdrawn > most_withdrawn) most_withdrawn = totals.withdrawn;
     }
@@ -363,10 +323,9 @@ static void the_log_of_any_restart_names_each_withdrawn_letter(void) {
 }
 
 static void a_million_letters_are_restored(void) {
-  envelopes_LetterSlice letters = begin(1000000, 1, 0);
+  envelopes_LetterSlice letters = begin_job(1000000, 1, 0);
   simulator_make_alike(1, false);
-  Totals totals;
-  EXPECT(run_job(JOB, letters, NULL, &totals) && totals.stops == 0 && simulator_end() == 1000000);
+  EXPECT(mail_all(letters, NULL).stops == 0);
 
   uint8_t *data;
   size_t size;
