@@ -27,14 +27,25 @@ grep -q '^restart: ' dist/demo.log
 grep -q '^look in the tray for letter' dist/demo.log
 grep '^closed: 12 mailed, 0 withdrawn' dist/demo.log
 
+# Builds and runs the test program at a path, in a folder. Any further arguments go to the compiler.
 run_test() {
-  name=$1
-  shift
-  build "hosts/c/tests/${name}_test.c" "dist/${name}_test" hosts/c/tests/support.c "$@"
-  "dist/${name}_test"
+  test=$1 folder=$2
+  shift 2
+  mkdir -p "$folder"
+  build "$test" "$folder/$(basename "$test" .c)" hosts/c/tests/support.c "$@"
+  "$folder/$(basename "$test" .c)"
 }
 
-for source in hosts/c/tests/*_test.c; do run_test "$(basename "$source" _test.c)"; done
+for test in hosts/c/tests/*_test.c; do run_test "$test" dist/tests; done &
+with_allowance=$!
 
-# These have to pass on paper with no allowance too.
-for name in job restart; do run_test $name -DALLOWANCE=0; done
+# The tests that don't depend on the allowance also have to pass without one.
+for name in gatherer header jam job restart; do
+  run_test "hosts/c/tests/${name}_test.c" dist/tests_without_allowance -DALLOWANCE=0
+done &
+without_allowance=$!
+
+status=0
+wait $with_allowance || status=1
+wait $without_allowance || status=1
+exit $status

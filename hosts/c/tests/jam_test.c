@@ -1,7 +1,63 @@
-// Tests the controller with jams that come at the gate, or while it waits.
+// Tests the controller with jams, at any step or wait, and with a move that skips a station.
 #include "support.h"
 
 enum { COUNT = 10 };
+
+// The simulator aborts if an envelope is sealed or mailed with a sheet that the jam traded.
+static void survives_jam(Step step, int nth, unsigned stations) {
+  envelopes_LetterSlice letters = begin_job(10, 1, 0);
+  simulator_plan_jam(step, nth, stations);
+  EXPECT(mail_all(letters, NULL).reprints >= 2);
+}
+
+static void a_jam_lets_no_stray_page_out(void) {
+  survives_jam(GATHERING, 8, 1 << 0);
+  survives_jam(MOVING, 7, 1 << 6);
+  survives_jam(MEASURING, 7, 1 << 0 | 1 << 4);
+  survives_jam(MOVING, 6, 1 << 5);
+}
+
+// Runs a job in which one letter is unreadable, so that it takes every kind of step.
+static Totals simulate_jam(Step step, int nth, unsigned stations) {
+  envelopes_LetterSlice letters = begin_job(12, 1, 0);
+  simulator_smudge(4, INT64_MAX);
+  simulator_plan_jam(step, nth, stations);
+  Totals totals = finish_job(letters, NULL);
+  EXPECT(totals.withdrawn == 1);
+  return totals;
+}
+
+// Tries each step of a job with each sensor, and each pair of them.
+static void a_jam_at_any_step_costs_only_what_it_disturbed(void) {
+  int64_t usual_reprints = simulate_jam(MOVING, 1, 0).reprints;
+  for (Step step = 0; step < STEP_KINDS; step++) {
+    for (int first = 0; first <= machine_layout.gate; first++) {
+      for (int second = first; second <= machine_layout.gate; second++) {
+        // Nobody can say where the paper was when a move jammed, so that costs the whole line.
+        int within_reach = (first == second ? 1 : 2) * (2 * machine_layout.jam_reach + 1);
+        int disturbed = step == MOVING ? machine_layout.gate + 1 : within_reach;
+
+        int nth = 0;
+        Totals totals;
+        do {
+          totals = simulate_jam(step, ++nth, 1 << first | 1 << second);
+          EXPECT(totals.reprints <= usual_reprints + disturbed);
+        } while (totals.stops > 0);
+        EXPECT(nth > 1);
+      }
+    }
+  }
+}
+
+// Ten letters take 17 moves, and the first only gives the count that the rest have to follow.
+static void a_skipped_move_stops_the_line(void) {
+  for (uint32_t move = 2; move <= 17; move++) {
+    envelopes_LetterSlice letters = begin_job(10, 1, 0);
+    simulator_plan_skip(move);
+    mail_all(letters, NULL);
+    EXPECT(simulator_tally().clearings == 1);
+  }
+}
 
 // The first three waits are for the empty record, its name and its first part.
 static void a_jam_during_the_wait_for_the_disk_keeps_the_gate_shut(bool has_log) {
@@ -112,6 +168,9 @@ static void a_jam_during_any_wait_is_cleared_before_the_next_step(void) {
 }
 
 int main(void) {
+  a_jam_lets_no_stray_page_out();
+  a_jam_at_any_step_costs_only_what_it_disturbed();
+  a_skipped_move_stops_the_line();
   for (int has_log = 0; has_log <= 1; has_log++) {
     a_jam_during_the_wait_for_the_disk_keeps_the_gate_shut(has_log);
     a_jam_at_the_open_gate_sends_the_operator_to_the_tray(has_log, false);
