@@ -81,7 +81,7 @@ static struct {
   bool is_envelope_unseen;
   // Whether its last step was to open the gate, and whether a jam has reached the gate since that began.
   bool is_mailing, has_gate_jammed;
-  int64_t missing_opening;
+  int64_t misfeeding_release, missing_opening, unseen_opening;
   void (*watch_operator)(Request request);
   FILE *log;
   // The power fails when this comes down to 0.
@@ -164,7 +164,11 @@ void simulator_plan_loose_sheet(uint32_t move) { sim.loose_sheet_move = move; }
 
 void simulator_plan_double_feed(size_t sheet) { sim.sticky_sheet = sheet; }
 
+void simulator_plan_misfeed(int64_t nth) { sim.misfeeding_release = nth; }
+
 void simulator_plan_miss(int64_t nth) { sim.missing_opening = nth; }
+
+void simulator_plan_unseen(int64_t nth) { sim.unseen_opening = nth; }
 
 void simulator_watch_operator(void (*watch)(Request request)) { sim.watch_operator = watch; }
 
@@ -262,6 +266,7 @@ void machine_print(envelopes_Piece piece, uint16_t pages) {
   require(!fate->is_withdrawn, "a letter was printed after it was withdrawn");
   fate->printings = piece.printing;
   fate->may_skip_printing = false;
+  sim.tally.printings++;
 
   if (sim.printed + pages > sim.capacity) {
     sim.capacity = 2 * (sim.printed + pages);
@@ -277,12 +282,17 @@ void machine_print(envelopes_Piece piece, uint16_t pages) {
 bool machine_scan(envelopes_SheetOrNone *code, uint32_t *thickness) {
   begin_step();
   require(!sim.tripped, "a sheet was read before a jam was dealt with");
+  if (sim.misfeeding_release && sim.tally.releases == sim.misfeeding_release) {
+    sim.misfeeding_release = 0;
+    return false;
+  }
   if (sim.fed == sim.printed) return false;
   bool is_planned = sim.fed + 1 == sim.sticky_sheet;
   sim.held = sim.fed + 1 < sim.printed && (is_planned || goes_wrong()) ? 2 : 1;
   code->value = sim.feeder[sim.fed];
   envelopes_Piece piece = code->value.piece;
-  bool is_smudged = piece.letter == sim.smudge.letter && piece.printing <= sim.smudge.printings;
+  bool is_smudged = (sim.smudge.letter == EVERY_LETTER || piece.letter == sim.smudge.letter) &&
+                    piece.printing <= sim.smudge.printings;
   code->is_some = !goes_wrong() && !is_smudged;
   *thickness = sim.held * machine_paper.flat_sheet - 10 + (is_planned ? 10 : below(21));
   return true;
@@ -384,6 +394,7 @@ uint32_t machine_move(void) {
 
 void machine_release(void) {
   begin_step();
+  sim.tally.releases++;
   Pocket *gatherer = &sim.stations[0], *pocket = &sim.stations[1];
   *pocket = *gatherer;
   empty(gatherer);
@@ -473,7 +484,7 @@ bool machine_mail(void) {
   end_step(MAILING);
   if (sim.has_gate_jammed && (sim.planned_jam.pushes || (sim.odds && below(2)))) drop_in_tray(&sim.stations[GATE - 1]);
   if (!is_stuck) drop_in_tray(&sim.stations[GATE]);
-  sim.is_envelope_unseen = is_stuck || goes_wrong();
+  sim.is_envelope_unseen = is_stuck || sim.tally.gate_openings == sim.unseen_opening || goes_wrong();
   return !sim.is_envelope_unseen;
 }
 

@@ -47,7 +47,9 @@ void simulator_close_late(int nth);
 // `releases` has a bit for each, and the lowest is for the first.
 void simulator_keep_back(unsigned releases);
 
-// Makes one letter unreadable in its first so many printings.
+enum { EVERY_LETTER = 0 };
+
+// Makes one letter, or every letter, unreadable in its first so many printings.
 void simulator_smudge(uint64_t letter, int64_t printings);
 
 // Empties the leaflet feeder. The operator fills it when first asked whether to withdraw a letter.
@@ -78,8 +80,14 @@ void simulator_plan_loose_sheet(uint32_t move);
 // Sticks one sheet, counting from 1, to the next. They read as exactly two.
 void simulator_plan_double_feed(size_t sheet);
 
+// Has the reader find no sheet, just once, after the gatherer's `nth` release, counting from 1.
+void simulator_plan_misfeed(int64_t nth);
+
 // Has the envelope stick in the gate the `nth` time that it's opened, counting from 1.
 void simulator_plan_miss(int64_t nth);
+
+// Has the tray's sensor overlook the envelope the `nth` time that the gate is opened, counting from 1.
+void simulator_plan_unseen(int64_t nth);
 
 // What the controller can wait for the operator to do.
 typedef enum { TO_CLEAR_LINE, TO_EMPTY_GATHERER, TO_LOOK_IN_TRAY, TO_TAKE_FROM_TRAY, TO_CHOOSE } Request;
@@ -105,7 +113,7 @@ void simulator_restart(void);
 typedef struct {
   // How many things the machine, the printer and the operator have been told to do.
   int64_t steps;
-  int64_t moves, gate_openings, jams;
+  int64_t printings, releases, moves, gate_openings, jams;
   // How often the operator was asked whether to withdraw a letter.
   int64_t questions;
   // How often the operator cleared the line.

@@ -69,6 +69,22 @@ static void a_jam_during_the_wait_for_the_disk_keeps_the_gate_shut(bool has_log)
   EXPECT(!has_log || (has_said("mail letter 1, printing 2\n") && has_said("mail letter 2, printing 2\n")));
 }
 
+static void expect_only_clearing(Request request) { EXPECT(request == TO_CLEAR_LINE); }
+
+// Letter 1 is at the gate while letter 3 is sealed.
+static void a_jam_at_the_shut_gate_sends_nobody_to_the_tray(void) {
+  envelopes_LetterSlice letters = begin_plain_job(COUNT);
+  simulator_plan_jam(SEALING, 3, 1 << 7);
+  simulator_watch_operator(expect_only_clearing);
+  EXPECT(mail_all(letters, test_log).stops == 1);
+  EXPECT(has_said_first("jam at station 7\n"
+                        "  letter 2 at station 6 is doubtful\n"
+                        "  letter 1 at station 7 is doubtful\n"
+                        "letter 1 never reached the tray\n"
+                        "reprint letter 2\n"
+                        "reprint letter 1\n"));
+}
+
 static void a_jam_at_the_open_gate_sends_the_operator_to_the_tray(bool has_log, bool pushes) {
   envelopes_LetterSlice letters = begin_plain_job(COUNT);
   simulator_plan_jam(MAILING, 1, 1 << 7);
@@ -91,6 +107,17 @@ static void a_jam_far_from_the_open_gate_does_not(bool has_log) {
   Totals totals = mail_all(letters, has_log ? test_log : NULL);
   EXPECT(totals.stops == 1 && totals.reprints == 3 && simulator_tally().sought == 0);
   EXPECT(!has_log || (has_said("mail letter 1, printing 1\n") && !has_said("tray")));
+}
+
+static void a_jam_while_the_operator_looks_has_the_letter_taken_out_though_it_was_found(void) {
+  envelopes_LetterSlice letters = begin_plain_job(COUNT);
+  simulator_plan_unseen(1);
+  simulator_plan_jam(WAITING_FOR_OPERATOR, 1, 1 << 7);
+  Totals totals = mail_all(letters, test_log);
+  EXPECT(totals.reprints == 2 && totals.stops == 1);
+  EXPECT(simulator_tally().sought == (1 << 1 | 1 << 2) && simulator_tally().taken == 1 << 1);
+  EXPECT(has_said("take letter 2 out of the tray, if it's there\ntake letter 1 out of the tray, if it's there\n"));
+  EXPECT(!has_said("mail letter 1, printing 1\n") && !has_said("never reached the tray"));
 }
 
 // Tries each letter with each set of sensors, whether or not its envelope sticks in the gate.
@@ -177,6 +204,8 @@ int main(void) {
     a_jam_at_the_open_gate_sends_the_operator_to_the_tray(has_log, true);
     a_jam_far_from_the_open_gate_does_not(has_log);
   }
+  a_jam_at_the_shut_gate_sends_nobody_to_the_tray();
+  a_jam_while_the_operator_looks_has_the_letter_taken_out_though_it_was_found();
   for (int pushes = 0; pushes <= 1; pushes++) {
     no_jam_leaves_a_disturbed_envelope_in_the_tray(pushes, false);
     no_jam_leaves_a_disturbed_envelope_in_the_tray(pushes, true);

@@ -1,5 +1,6 @@
 // Tests whole jobs, and what the controller does about letters that keep failing.
 #include <inttypes.h>
+#include <unistd.h>
 #include "support.h"
 
 static Totals simulate(size_t count, uint64_t seed, unsigned odds, int patience) {
@@ -16,6 +17,38 @@ static void a_faultless_job_reprints_nothing(void) {
 
 static void faulty_jobs_all_close(void) {
   for (unsigned seed = 0; seed < 2000; seed++) simulate(seed % 50, seed, 5 + seed % 37, seed % 3);
+}
+
+static void a_bad_list_is_refused_in_silence(envelopes_Letter last, bool has_log) {
+  envelopes_Letter letters[10];
+  memcpy(letters, begin_plain_job(10).data, sizeof letters);
+  letters[9] = last;
+  expect_failure_with_stderr_in_log((envelopes_LetterSlice){letters, 10}, has_log);
+  EXPECT(has_said_only("") && simulator_tally().steps == 0 && access(record_path(), F_OK) != 0);
+  simulator_abandon();
+}
+
+static void a_reader_that_once_finds_no_sheet_has_the_rest_reprinted(void) {
+  envelopes_LetterSlice letters = begin_plain_job(10);
+  simulator_plan_misfeed(5);
+  Totals totals = mail_all(letters, test_log);
+  EXPECT(totals.reprints == 5 && totals.stops == 0);
+  EXPECT(has_said_first("reprint letter 6\nreprint letter 7\nreprint letter 8\nreprint letter 9\nreprint letter 10\n"));
+  EXPECT(times_said("divert a sheet: earlier printing\n") == 10 && times_said("divert") == 10);
+}
+
+// The simulator aborts if the operator is asked about a letter that hasn't had just eight printings.
+static void expect_eighty_printings(Request request) {
+  EXPECT(request == TO_CHOOSE && simulator_tally().printings == 80);
+}
+
+static void a_list_that_cannot_be_read_is_printed_eight_times_before_any_question(void) {
+  envelopes_LetterSlice letters = begin_plain_job(10);
+  simulator_smudge(EVERY_LETTER, INT64_MAX);
+  simulator_watch_operator(expect_eighty_printings);
+  Totals totals = finish_job(letters, NULL);
+  EXPECT(totals.mailed == 0 && totals.withdrawn == 10);
+  EXPECT(simulator_tally().questions == 10 && simulator_tally().printings == 80);
 }
 
 // Runs a job of ten letters, in which letter 4 is unreadable for some printings.
@@ -57,8 +90,13 @@ static void a_million_letters_go_out(void) {
 int main(void) {
   a_faultless_job_reprints_nothing();
   faulty_jobs_all_close();
-  the_operator_chooses_after_each_eight_printings(false);
-  the_operator_chooses_after_each_eight_printings(true);
+  for (int has_log = 0; has_log <= 1; has_log++) {
+    a_bad_list_is_refused_in_silence((envelopes_Letter){.id = 1, .pages = 2}, has_log);
+    a_bad_list_is_refused_in_silence((envelopes_Letter){.id = 10, .pages = 0}, has_log);
+    the_operator_chooses_after_each_eight_printings(has_log);
+  }
+  a_reader_that_once_finds_no_sheet_has_the_rest_reprinted();
+  a_list_that_cannot_be_read_is_printed_eight_times_before_any_question();
   an_empty_leaflet_feeder_waits_for_the_operator();
   a_million_letters_go_out();
   return 0;

@@ -64,6 +64,20 @@ static void nor_is_the_reason_for_giving_up(void) {
   simulator_abandon();
 }
 
+static void the_reason_goes_to_stderr_if_there_is_no_log(void) {
+  envelopes_LetterSlice letters = begin_plain_job(10);
+  simulated_disk_plan_error(2);
+  expect_failure_with_stderr_in_log(letters, false);
+  EXPECT(has_said_first("the record of job 7 can't be stored: "));
+  simulator_abandon();
+
+  letters = begin_plain_job(10);
+  simulator_make_alike(15, false);
+  expect_failure_with_stderr_in_log(letters, false);
+  EXPECT(has_said_only("job 7 has a letter that's too long for the allowance\n"));
+  simulator_abandon();
+}
+
 // Nothing follows the storing of the close, so a job that ran to its end is as good as one killed there.
 static void a_closed_job_names_its_withdrawn_letter(void) {
   envelopes_LetterSlice letters = begin_with_file();
@@ -85,6 +99,7 @@ int main(void) {
   the_doubtful_letters_are_there_while_a_jam_is_cleared();
   no_line_is_held_back_in_any_job();
   nor_is_the_reason_for_giving_up();
+  the_reason_goes_to_stderr_if_there_is_no_log();
   a_closed_job_names_its_withdrawn_letter();
   return 0;
 }

@@ -1,6 +1,5 @@
 // Tests the controller's record, and how it carries a job on from one.
 #include <inttypes.h>
-#include <limits.h>
 #include <sys/stat.h>
 #include <time.h>
 #include <unistd.h>
@@ -68,18 +67,33 @@ static void nothing_follows_a_part_that_was_not_stored(void) {
   }
 }
 
-// The controller has to say why, do nothing, and leave the record as it was.
-static void expect_refusal(envelopes_LetterSlice letters, const char *why) {
+// Runs the controller with a new log. It has to do nothing, and leave the record as it was.
+static bool run_idly(envelopes_LetterSlice letters, Totals *totals) {
   uint8_t *before, *after;
   size_t size, size_after;
   EXPECT(disk_read(JOB, &before, &size));
   int64_t steps = simulator_tally().steps;
   begin_log();
-  Totals totals;
-  EXPECT(!run_job(JOB, letters, test_log, &totals) && has_said(why) && simulator_tally().steps == steps);
+  bool is_closed = run_job(JOB, letters, test_log, totals);
+  EXPECT(simulator_tally().steps == steps);
   EXPECT(disk_read(JOB, &after, &size_after) && size_after == size && memcmp(before, after, size) == 0);
   free(before);
   free(after);
+  return is_closed;
+}
+
+static void expect_refusal(envelopes_LetterSlice letters, const char *why) {
+  Totals totals;
+  EXPECT(!run_idly(letters, &totals) && has_said(why));
+}
+
+static void nothing_says_that_a_job_was_already_closed(void) {
+  envelopes_LetterSlice letters = begin_plain_job(10);
+  Totals totals, again;
+  EXPECT(run_job(JOB, letters, test_log, &totals) && totals.mailed == 10);
+  simulator_restart();
+  EXPECT(run_idly(letters, &again) && again.mailed == 10 && has_said_only(""));
+  EXPECT(simulator_end() == 10);
 }
 
 static void a_closed_job_only_gives_its_counts(void) {
@@ -183,8 +197,7 @@ static void a_record_of_something_else_is_left_alone(void) {
 // Permissions wouldn't stop every user, so the record is a folder, a link to itself, or in a folder
 // that has gone.
 static void a_record_that_cannot_be_read_is_not_taken_for_none(void) {
-  char path[PATH_MAX];
-  snprintf(path, sizeof path, "%s/7.record", machine_record_folder());
+  const char *path = record_path();
   for (int fault = 0; fault < 3; fault++) {
     envelopes_LetterSlice letters = begin_ten_of_one_page();
     EXPECT((fault == 0 ? mkdir(path, 0700) : fault == 1 ? symlink(path, path) : rmdir(machine_record_folder())) == 0);
@@ -322,6 +335,37 @@ static void the_log_of_any_restart_names_each_withdrawn_letter(void) {
   EXPECT(most_withdrawn > 1);
 }
 
+// Letter 2 was being mailed, and the letters on each side of it had been withdrawn.
+static void a_restart_names_and_asks_for_letters_in_the_order_of_the_list(void) {
+  envelopes_LetterSlice letters = begin_job(3, 1, 0);
+  simulator_make_alike(1, false);
+  envelopes_Job job = envelopes_Job_new(JOB, letters, &machine_layout, &machine_paper).ok;
+  envelopes_Sheet sheet = {.piece = {.job = JOB, .letter = 2, .printing = 1}, .page = 1, .pages = 1};
+  envelopes_Job_read_sheet(&job, (envelopes_SheetOrNone){.is_some = true, .value = sheet}, machine_paper.flat_sheet);
+  for (uint32_t move = 1; move <= machine_layout.gate; move++) {
+    envelopes_Job_advance(&job, move);
+    if (move == machine_layout.gauge) {
+      envelopes_Job_measure(&job, machine_paper.empty_envelope + machine_paper.folded_sheet);
+    }
+  }
+  envelopes_Job_withdraw(&job, 1);
+  envelopes_Job_withdraw(&job, 3);
+  envelopes_U8List part = envelopes_Job_next_part(&job);
+  put_on_disk(&part, 1);
+  envelopes_drop_U8List(&part);
+  envelopes_drop_Job(&job);
+
+  simulator_restart();
+  Totals totals;
+  EXPECT(run_job(JOB, letters, test_log, &totals));
+  EXPECT(has_said_first("restart: clear the line, and empty the gatherer\n"
+                        "letter 1 stays withdrawn\n"
+                        "look in the tray for letter 2, and among the envelopes that were taken from the tray\n"
+                        "letter 2 never reached the tray\n"
+                        "letter 3 stays withdrawn\n"));
+  simulator_abandon();
+}
+
 static void a_million_letters_are_restored(void) {
   envelopes_LetterSlice letters = begin_job(1000000, 1, 0);
   simulator_make_alike(1, false);
@@ -348,6 +392,7 @@ int main(void) {
   a_full_disk_keeps_the_gate_shut();
   the_operator_is_sent_to_the_envelopes_that_were_taken_away_too();
   nothing_follows_a_part_that_was_not_stored();
+  nothing_says_that_a_job_was_already_closed();
   a_closed_job_only_gives_its_counts();
   a_damaged_record_is_left_alone();
   a_record_of_something_else_is_left_alone();
@@ -358,6 +403,7 @@ int main(void) {
   no_restart_gets_past_a_second_question();
   faulty_jobs_close_however_often_the_power_fails();
   the_log_of_any_restart_names_each_withdrawn_letter();
+  a_restart_names_and_asks_for_letters_in_the_order_of_the_list();
   a_million_letters_are_restored();
   return 0;
 }

@@ -1,5 +1,6 @@
 #include "support.h"
 
+#include <limits.h>
 #include <unistd.h>
 
 void expect(bool is_true, const char *condition, const char *file, int line) {
@@ -44,6 +45,18 @@ bool has_said_first(const char *text) { return strncmp(said(), text, strlen(text
 
 bool has_said_only(const char *text) { return strcmp(said(), text) == 0; }
 
+int times_said(const char *text) {
+  int times = 0;
+  for (const char *rest = said(); (rest = strstr(rest, text)); rest++) times++;
+  return times;
+}
+
+const char *record_path(void) {
+  static char path[PATH_MAX];
+  snprintf(path, sizeof path, "%s/%d.record", machine_record_folder(), JOB);
+  return path;
+}
+
 envelopes_LetterSlice begin_job(size_t count, uint64_t seed, unsigned odds) {
   begin_log();
   return simulator_begin(count, seed, odds);
@@ -68,6 +81,16 @@ Totals mail_all(envelopes_LetterSlice letters, FILE *log) {
   Totals totals = finish_job(letters, log);
   EXPECT(totals.withdrawn == 0);
   return totals;
+}
+
+void expect_failure_with_stderr_in_log(envelopes_LetterSlice letters, bool has_log) {
+  begin_log_in_file();
+  int real_stderr = dup(STDERR_FILENO);
+  EXPECT(real_stderr >= 0 && dup2(fileno(test_log), STDERR_FILENO) >= 0);
+  Totals totals;
+  bool is_closed = run_job(JOB, letters, has_log ? test_log : NULL, &totals);
+  EXPECT(dup2(real_stderr, STDERR_FILENO) >= 0 && close(real_stderr) == 0);
+  EXPECT(!is_closed);
 }
 
 envelopes_LetterSlice fail_power_after_first_mailing(envelopes_LetterSlice (*begin)(void)) {

@@ -30,6 +30,10 @@ const char *said(void);
 bool has_said(const char *text);
 bool has_said_first(const char *text);
 bool has_said_only(const char *text);
+int times_said(const char *text);
+
+// Where the controller keeps the job's record.
+const char *record_path(void);
 
 // Begins a log and a simulation, as simulator_begin describes.
 envelopes_LetterSlice begin_job(size_t count, uint64_t seed, unsigned odds);
@@ -43,6 +47,9 @@ Totals finish_job(envelopes_LetterSlice letters, FILE *log);
 
 // The same, for a job whose letters all have to be mailed.
 Totals mail_all(envelopes_LetterSlice letters, FILE *log);
+
+// Runs a job that has to fail, and copies what it writes to stderr into a new log in a file.
+void expect_failure_with_stderr_in_log(envelopes_LetterSlice letters, bool has_log);
 
 // Begins a job, and has the power fail at the first step after the gate has mailed a letter.
 envelopes_LetterSlice fail_power_after_first_mailing(envelopes_LetterSlice (*begin)(void));
