@@ -17,8 +17,6 @@ typedef struct {
   envelopes_Job job;
   FILE *log;
   Totals totals;
-  // The gate has been opened for an envelope that isn't yet settled.
-  bool is_mailing;
 } Run;
 
 static const char *const reasons[] = {
@@ -81,25 +79,24 @@ static bool is_in_doubt(const Run *run, int64_t station) {
   return is_listed;
 }
 
-static void recover(Run *run) {
+static void name_doubtful(const Run *run) {
   envelopes_DoubtfulList doubtful = envelopes_Job_doubtful(&run->job);
   for (size_t i = 0; i < doubtful.size; i++) {
     say(run->log, "  letter %" PRIu64 " at station %" PRId64 " is doubtful\n",
         doubtful.data[i].piece.letter, doubtful.data[i].station);
   }
-
-  // A jam at the open gate may have pushed any of them through it. The list has the one being mailed.
-  if (run->is_mailing && is_in_doubt(run, machine_layout.gate)) {
-    for (size_t i = 0; i < doubtful.size; i++) {
-      say(run->log, "take letter %" PRIu64 " out of the tray, if it's there\n", doubtful.data[i].piece.letter);
-    }
-    operator_take_from_tray(&doubtful);
-  }
   envelopes_drop_DoubtfulList(&doubtful);
+}
 
+static void clear_line(Run *run) {
   operator_clear_line();
   envelopes_Job_resume(&run->job);
   run->totals.stops++;
+}
+
+static void recover(Run *run) {
+  name_doubtful(run);
+  clear_line(run);
 }
 
 // This comes between each step or wait and the machine's next step. A jam that's reported any later
@@ -138,44 +135,57 @@ static void feed(Run *run) {
   envelopes_Job_end_of_feed(&run->job);
 }
 
-static void settle(Run *run, envelopes_Piece piece, bool is_in_tray) {
-  if (is_in_tray) {
-    insist(envelopes_Job_confirm_mailed(&run->job, &piece));
-  } else {
-    say(run->log, "letter %" PRIu64 " never reached the tray\n", piece.letter);
-    insist(envelopes_Job_report_not_mailed(&run->job, &piece));
+// A jam at the open gate may have pushed any doubtful envelope through it, including the one being mailed.
+static void take_doubtful_from_tray(const Run *run) {
+  envelopes_DoubtfulList doubtful = envelopes_Job_doubtful(&run->job);
+  for (size_t i = 0; i < doubtful.size; i++) {
+    say(run->log, "take letter %" PRIu64 " out of the tray, if it's there\n", doubtful.data[i].piece.letter);
   }
+  operator_take_from_tray(&doubtful);
+  envelopes_drop_DoubtfulList(&doubtful);
 }
 
-// Opens the gate, and returns whether the envelope was seen in the tray. Every jam is cleared before
-// it's settled, since any sensor may be the one that reaches the gate.
-static bool open_gate(Run *run, envelopes_Piece piece) {
-  run->is_mailing = true;
-  bool is_seen = machine_mail();
-  clear_jams(run);
-  if (!is_seen && !is_in_doubt(run, machine_layout.gate)) {
-    is_seen = operator_finds_in_tray(piece);
-    clear_jams(run);
+// This takes the place of clear_jams from when the gate is opened until its envelope is settled.
+// Returns whether any jam reached the gate. If so, the operator has taken that envelope out of the tray.
+static bool clear_jams_at_open_gate(Run *run) {
+  bool has_reached_gate = false;
+  while (report_jam(run)) {
+    name_doubtful(run);
+    has_reached_gate |= is_in_doubt(run, machine_layout.gate);
+    if (has_reached_gate) take_doubtful_from_tray(run);
+    clear_line(run);
   }
-  run->is_mailing = false;
-  return is_seen;
+  return has_reached_gate;
+}
+
+// What became of an envelope that the library said to mail. Only one that's in the tray counts as mailed.
+typedef enum { IN_TRAY, NEVER_REACHED_TRAY, TAKEN_OUT } Outcome;
+
+// Opens the gate, unless a jam has already disturbed the envelope. Once a jam has reached the open
+// gate, it doesn't matter what the tray's sensor or the operator saw.
+static Outcome send_through_gate(Run *run, envelopes_Piece piece) {
+  if (is_in_doubt(run, machine_layout.gate)) return NEVER_REACHED_TRAY;
+
+  bool is_seen = machine_mail();
+  if (clear_jams_at_open_gate(run)) return TAKEN_OUT;
+  if (is_seen) return IN_TRAY;
+
+  bool is_found = operator_finds_in_tray(piece);
+  if (clear_jams_at_open_gate(run)) return TAKEN_OUT;
+  return is_found ? IN_TRAY : NEVER_REACHED_TRAY;
+}
+
+static void settle(Run *run, envelopes_Piece piece, Outcome outcome) {
+  if (outcome == NEVER_REACHED_TRAY) say(run->log, "letter %" PRIu64 " never reached the tray\n", piece.letter);
+  insist(outcome == IN_TRAY ? envelopes_Job_confirm_mailed(&run->job, &piece)
+                            : envelopes_Job_report_not_mailed(&run->job, &piece));
 }
 
 static bool mail(Run *run, envelopes_Piece piece) {
   if (!store(run)) return false;
-  if (is_in_doubt(run, machine_layout.gate)) {
-    settle(run, piece, false);
-    return true;
-  }
-
-  bool is_seen = open_gate(run, piece);
-  if (is_in_doubt(run, machine_layout.gate)) {
-    // The operator has taken it out, if it got there.
-    insist(envelopes_Job_report_not_mailed(&run->job, &piece));
-  } else {
-    if (is_seen) say(run->log, "mail letter %" PRIu64 ", printing %" PRId64 "\n", piece.letter, piece.printing);
-    settle(run, piece, is_seen);
-  }
+  Outcome outcome = send_through_gate(run, piece);
+  if (outcome == IN_TRAY) say(run->log, "mail letter %" PRIu64 ", printing %" PRId64 "\n", piece.letter, piece.printing);
+  settle(run, piece, outcome);
   return true;
 }
 
@@ -289,7 +299,7 @@ static void go_through_list(Run *run, envelopes_LetterSlice letters) {
     // It may have gone out long ago, since a confirmation isn't stored until the next part.
     say(run->log, "look in the tray for letter %" PRIu64 ", and among the envelopes that were taken from the tray\n",
         piece.letter);
-    settle(run, piece, operator_finds_in_tray(piece));
+    settle(run, piece, operator_finds_in_tray(piece) ? IN_TRAY : NEVER_REACHED_TRAY);
   }
 }
 
