@@ -16,6 +16,8 @@ typedef struct {
   uint64_t id;
   envelopes_Job job;
   FILE *log;
+  // Where to say why the job can't go on. It's the log, or stderr if there's none.
+  FILE *errors;
   Totals totals;
 } Run;
 
@@ -49,9 +51,9 @@ __attribute__((format(printf, 2, 3))) static void say(FILE *log, const char *for
   fflush(log);
 }
 
-// Says why the job can't go on, even if there's no log, and returns false.
+// Says what's wrong with the job's record, and returns false.
 static bool give_up(const Run *run, const char *what, const char *why) {
-  say(run->log ? run->log : stderr, "the record of job %" PRIu64 " %s: %s\n", run->id, what, why);
+  say(run->errors, "the record of job %" PRIu64 " %s: %s\n", run->id, what, why);
   return false;
 }
 
@@ -105,13 +107,12 @@ static void clear_jams(Run *run) {
   while (report_jam(run)) recover(run);
 }
 
-// Makes all that has happened safe, and clears any jam that came meanwhile. If it can't be made safe,
-// the machine mustn't take another step, so each function that calls this returns false too.
+// Makes all that has happened safe. That's a wait, so the caller has to clear any jam afterward. If it
+// can't be made safe, the machine mustn't take another step, so each caller returns false too.
 static bool store(Run *run) {
   envelopes_U8List part = envelopes_Job_next_part(&run->job);
   bool is_safe = disk_add(run->id, part.data, part.size) || give_up(run, "can't be stored", strerror(errno));
   envelopes_drop_U8List(&part);
-  if (is_safe) clear_jams(run);
   return is_safe;
 }
 
@@ -183,6 +184,7 @@ static void settle(Run *run, envelopes_Piece piece, Outcome outcome) {
 
 static bool mail(Run *run, envelopes_Piece piece) {
   if (!store(run)) return false;
+  clear_jams(run);
   Outcome outcome = send_through_gate(run, piece);
   if (outcome == IN_TRAY) say(run->log, "mail letter %" PRIu64 ", printing %" PRId64 "\n", piece.letter, piece.printing);
   settle(run, piece, outcome);
@@ -227,22 +229,27 @@ static bool move_track(Run *run) {
   return true;
 }
 
-static bool print_reprints(Run *run) {
-  envelopes_PieceList orders = envelopes_Job_take_reprints(&run->job);
+// The letter has to be on the list.
+static envelopes_Entry entry_of(const Run *run, uint64_t letter) {
+  return envelopes_Job_look_up(&run->job, letter).value;
+}
+
+static bool reprint_or_withdraw(Run *run, const envelopes_PieceList *orders) {
   // Every question comes before the orders are stored. Otherwise a restart would take a printing
   // that nobody had agreed to as lost, and go on to the next without asking.
-  for (size_t i = 0; i < orders.size; i++) {
-    envelopes_Piece piece = orders.data[i];
+  for (size_t i = 0; i < orders->size; i++) {
+    envelopes_Piece piece = orders->data[i];
     int64_t failed = piece.printing - 1;
     if (failed % PRINTINGS_PER_TRY == 0 && operator_withdraws(piece.letter, failed)) {
       insist(envelopes_Job_withdraw(&run->job, piece.letter));
     }
   }
 
-  bool is_safe = orders.size == 0 || store(run);
-  for (size_t i = 0; is_safe && i < orders.size; i++) {
-    envelopes_Piece piece = orders.data[i];
-    envelopes_Entry entry = envelopes_Job_look_up(&run->job, piece.letter).value;
+  if (!store(run)) return false;
+  clear_jams(run);
+  for (size_t i = 0; i < orders->size; i++) {
+    envelopes_Piece piece = orders->data[i];
+    envelopes_Entry entry = entry_of(run, piece.letter);
     if (entry.stage == envelopes_Stage_withdrawn) {
       say(run->log, "withdraw letter %" PRIu64 ", to be mailed by hand\n", piece.letter);
     } else {
@@ -251,6 +258,12 @@ static bool print_reprints(Run *run) {
       run->totals.reprints++;
     }
   }
+  return true;
+}
+
+static bool print_reprints(Run *run) {
+  envelopes_PieceList orders = envelopes_Job_take_reprints(&run->job);
+  bool is_safe = orders.size == 0 || reprint_or_withdraw(run, &orders);
   envelopes_drop_PieceList(&orders);
   return is_safe;
 }
@@ -272,7 +285,9 @@ static bool run_to_close(Run *run) {
     feed(run);
     if (!move_track(run) || !print_reprints(run)) return false;
   }
-  return store(run);
+  if (!store(run)) return false;
+  clear_jams(run);
+  return true;
 }
 
 static bool keep(const Run *run, size_t size) {
@@ -281,6 +296,7 @@ static bool keep(const Run *run, size_t size) {
 
 static bool begin_afresh(Run *run, envelopes_LetterSlice letters) {
   if (!keep(run, 0) || !store(run)) return false;
+  clear_jams(run);
   for (size_t i = 0; i < letters.size; i++) {
     envelopes_Letter letter = letters.data[i];
     machine_print((envelopes_Piece){.job = run->id, .letter = letter.id, .printing = 1}, letter.pages);
@@ -288,27 +304,40 @@ static bool begin_afresh(Run *run, envelopes_LetterSlice letters) {
   return run_to_close(run);
 }
 
-// The operator may have missed word of a withdrawal, so that's given again. Each letter that the gate
-// was told to mail is settled.
-static void go_through_list(Run *run, envelopes_LetterSlice letters) {
-  for (size_t i = 0; i < letters.size; i++) {
-    envelopes_Entry entry = envelopes_Job_look_up(&run->job, letters.data[i].id).value;
-    envelopes_Piece piece = {.job = run->id, .letter = entry.letter.id, .printing = entry.printing};
-    if (entry.stage == envelopes_Stage_withdrawn) say(run->log, "letter %" PRIu64 " stays withdrawn\n", piece.letter);
-    if (entry.stage != envelopes_Stage_sent) continue;
-    // It may have gone out long ago, since a confirmation isn't stored until the next part.
-    say(run->log, "look in the tray for letter %" PRIu64 ", and among the envelopes that were taken from the tray\n",
-        piece.letter);
-    settle(run, piece, operator_finds_in_tray(piece) ? IN_TRAY : NEVER_REACHED_TRAY);
-  }
+// The operator may have missed word of a withdrawal, so it's given again after any restart.
+static void name_if_withdrawn(const Run *run, envelopes_Entry entry) {
+  if (entry.stage == envelopes_Stage_withdrawn) say(run->log, "letter %" PRIu64 " stays withdrawn\n", entry.letter.id);
 }
 
-static void recover_from_restart(Run *run, envelopes_LetterSlice letters) {
+// A letter that the gate was told to mail may have gone out long ago, since a confirmation isn't
+// stored until the next part.
+static void settle_if_sent(Run *run, envelopes_Entry entry) {
+  if (entry.stage != envelopes_Stage_sent) return;
+  envelopes_Piece piece = {.job = run->id, .letter = entry.letter.id, .printing = entry.printing};
+  say(run->log, "look in the tray for letter %" PRIu64 ", and among the envelopes that were taken from the tray\n",
+      piece.letter);
+  settle(run, piece, operator_finds_in_tray(piece) ? IN_TRAY : NEVER_REACHED_TRAY);
+}
+
+static bool restart_open_job(Run *run, envelopes_LetterSlice letters) {
   say(run->log, "restart: clear the line, and empty the gatherer\n");
   operator_empty_gatherer();
   recover(run);
-  go_through_list(run, letters);
+  for (size_t i = 0; i < letters.size; i++) {
+    envelopes_Entry entry = entry_of(run, letters.data[i].id);
+    name_if_withdrawn(run, entry);
+    settle_if_sent(run, entry);
+  }
   clear_jams(run);
+  return run_to_close(run);
+}
+
+static bool restart_closed_job(Run *run, envelopes_LetterSlice letters) {
+  for (size_t i = 0; i < letters.size; i++) name_if_withdrawn(run, entry_of(run, letters.data[i].id));
+  // Closing it again only gives its counts.
+  bool is_closed = try_to_close(run);
+  clear_jams(run);
+  return is_closed;
 }
 
 static bool carry_on(Run *run, envelopes_LetterSlice letters, size_t size_to_keep) {
@@ -318,28 +347,20 @@ static bool carry_on(Run *run, envelopes_LetterSlice letters, size_t size_to_kee
 
   // What was read may not be safe yet, if only the last controller stopped and not the power.
   if (!keep(run, size_to_keep)) return false;
-  if (envelopes_Job_is_closed(&run->job)) {
-    go_through_list(run, letters);
-    // Closing it again only gives its counts.
-    bool is_closed = try_to_close(run);
-    clear_jams(run);
-    return is_closed;
-  }
-  recover_from_restart(run, letters);
-  return run_to_close(run);
+  return envelopes_Job_is_closed(&run->job) ? restart_closed_job(run, letters) : restart_open_job(run, letters);
 }
 
-// A machine that runs other lists may refuse this one, so that's said even if there's no log.
+// Returns false. A machine that runs other lists may refuse this one for its allowance, so that's said.
 static bool refuse(const Run *run, envelopes_BadListOrBadMachine why) {
   if (why.kind == envelopes_BadListOrBadMachine_BadMachine &&
       why.BadMachine == envelopes_BadMachine_allowance_too_wide) {
-    say(run->log ? run->log : stderr, "job %" PRIu64 " has a letter that's too long for the allowance\n", run->id);
+    say(run->errors, "job %" PRIu64 " has a letter that's too long for the allowance\n", run->id);
   }
   return false;
 }
 
 bool run_job(uint64_t id, envelopes_LetterSlice letters, FILE *log, Totals *totals) {
-  Run run = {.id = id, .log = log};
+  Run run = {.id = id, .log = log, .errors = log ? log : stderr};
   uint8_t *record;
   size_t size;
   if (!disk_read(id, &record, &size)) return give_up(&run, "can't be read", strerror(errno));
