@@ -7,7 +7,10 @@
 #include <sys/stat.h>
 #include "machine.h"
 
-enum { LEAFLET_FEEDER = 2, GAUGE = 4, SEALER = 5, GATE = 7, MAX_PAGES = 5, POCKET_SIZE = 64 };
+enum { LEAFLET_FEEDER = 2, GAUGE = 4, SEALER = 5, GATE = 7, POCKET_SIZE = 64 };
+
+// A test may ask for longer letters than simulator_begin makes up.
+enum { MOST_RANDOM_PAGES = 5 };
 
 const envelopes_Layout machine_layout = {
   .leaflet_feeder = LEAFLET_FEEDER, .gauge = GAUGE, .sealer = SEALER, .gate = GATE, .jam_reach = 1,
@@ -45,34 +48,63 @@ typedef struct {
 } Fate;
 
 static struct {
-  uint64_t random;
-  unsigned odds;
+  // Both of these go by a letter's id.
   envelopes_Letter *letters;
-  size_t letter_count;
-  struct { uint64_t letter; int64_t printings; } smudge;
-  bool is_out_of_leaflets;
-  int drift;
-  bool is_gauge_exact;
-  int patience;
   Fate *fates;
-  // How many envelopes are in the tray, and how many of those a jam may have disturbed.
-  int64_t tray_size, disturbed;
-  Tally tally;
+  size_t count;
+} list;
+
+// The paper in the machine, and what its sensors have seen.
+static struct {
   envelopes_Sheet *feeder;
-  size_t fed, printed, capacity, sticky_sheet;
+  size_t fed, printed, capacity;
   // How many sheets the reader is holding, which is 2 if they're stuck together.
   int held;
   Pocket stations[GATE + 1];
-  uint32_t moves, skipping_move, loose_sheet_move;
+  bool is_gatherer_open;
+  uint32_t moves;
+  // A bit for each station whose jam the controller hasn't yet been given, and for each whose jam it
+  // has been given, but hasn't had cleared.
+  unsigned tripped, uncleared;
+  // How many envelopes are in the tray, and how many of those a jam may have disturbed.
+  int64_t tray_size, disturbed;
+} machine;
+
+// The faults that come at random.
+static struct {
+  uint64_t state;
+  unsigned odds;
+} chance;
+
+// The faults that a test has asked for. simulator.h describes each.
+static struct {
+  int drift;
+  bool is_gauge_exact, is_out_of_leaflets;
+  struct { uint64_t letter; int64_t printings; } smudge;
+  struct { Step step; int steps_left; unsigned stations; bool pushes; } jam;
   // A bit for each release to come, which is set if the gatherer will keep back a sheet.
   unsigned keeps_back;
   // The gatherer closes late until this comes down to 0.
   int emptyings_until_mended;
-  bool is_gatherer_open;
-  struct { Step step; int steps_left; unsigned stations; bool pushes; } planned_jam;
-  // A bit for each station whose jam the controller hasn't yet been given, and for each whose jam it
-  // has been given, but hasn't had cleared.
-  unsigned tripped, uncleared;
+  size_t sticky_sheet;
+  uint32_t skipping_move, loose_sheet_move;
+  int64_t misfeeding_release, missing_opening, unseen_opening;
+} plan;
+
+static struct {
+  int patience;
+  void (*watch)(Request request);
+} operator;
+
+static struct {
+  // It fails when this comes down to 0.
+  int64_t steps_left;
+  jmp_buf failure;
+} power;
+
+static Tally tally;
+
+static struct {
   // It mustn't take another step until the operator has dealt with each of these.
   bool is_stopped, needs_gatherer_emptied, needs_clearing;
   // From a restart until the machine's next step.
@@ -81,13 +113,10 @@ static struct {
   bool is_envelope_unseen;
   // Whether its last step was to open the gate, and whether a jam has reached the gate since that began.
   bool is_mailing, has_gate_jammed;
-  int64_t misfeeding_release, missing_opening, unseen_opening;
-  void (*watch_operator)(Request request);
   FILE *log;
-  // The power fails when this comes down to 0.
-  int64_t steps_of_power;
-  jmp_buf power_failure;
-} sim;
+} checks;
+
+#define RESET(state) memset(&(state), 0, sizeof(state))
 
 static void require(bool is_true, const char *what) {
   if (is_true) return;
@@ -96,149 +125,156 @@ static void require(bool is_true, const char *what) {
 }
 
 static unsigned below(unsigned limit) {
-  sim.random = sim.random * 6364136223846793005u + 1442695040888963407u;
-  return (unsigned)(sim.random >> 33) % limit;
+  chance.state = chance.state * 6364136223846793005u + 1442695040888963407u;
+  return (unsigned)(chance.state >> 33) % limit;
 }
 
-static bool goes_wrong(void) { return sim.odds && below(sim.odds) == 0; }
+static bool goes_wrong(void) { return chance.odds && below(chance.odds) == 0; }
 
 static void wait_for_disk(void);
 
 envelopes_LetterSlice simulator_begin(size_t letter_count, uint64_t seed, unsigned odds) {
-  memset(&sim, 0, sizeof sim);
+  RESET(list);
+  RESET(machine);
+  RESET(chance);
+  RESET(plan);
+  RESET(operator);
+  RESET(power);
+  RESET(tally);
+  RESET(checks);
   simulated_disk_erase();
   simulated_disk_before_sync(wait_for_disk);
-  sim.random = seed;
-  sim.odds = odds;
-  sim.letter_count = letter_count;
-  sim.letters = calloc(letter_count + 1, sizeof *sim.letters);
-  sim.fates = calloc(letter_count + 1, sizeof *sim.fates);
-  require(sim.letters && sim.fates, "out of memory");
+  chance.state = seed;
+  chance.odds = odds;
+  list.count = letter_count;
+  list.letters = calloc(letter_count + 1, sizeof *list.letters);
+  list.fates = calloc(letter_count + 1, sizeof *list.fates);
+  require(list.letters && list.fates, "out of memory");
   for (size_t id = 1; id <= letter_count; id++) {
-    sim.letters[id].id = id;
-    sim.letters[id].pages = 1 + below(MAX_PAGES);
-    sim.letters[id].has_leaflet = below(3) == 0;
+    list.letters[id].id = id;
+    list.letters[id].pages = 1 + below(MOST_RANDOM_PAGES);
+    list.letters[id].has_leaflet = below(3) == 0;
   }
-  return (envelopes_LetterSlice){sim.letters + 1, letter_count};
+  return (envelopes_LetterSlice){list.letters + 1, letter_count};
 }
 
 void simulator_make_alike(uint16_t pages, bool has_leaflet) {
-  for (size_t id = 1; id <= sim.letter_count; id++) {
-    sim.letters[id].pages = pages;
-    sim.letters[id].has_leaflet = has_leaflet;
+  for (size_t id = 1; id <= list.count; id++) {
+    list.letters[id].pages = pages;
+    list.letters[id].has_leaflet = has_leaflet;
   }
 }
 
 void simulator_vary_lengths(uint16_t most_pages) {
-  for (size_t id = 1; id <= sim.letter_count; id++) sim.letters[id].pages = 1 + (id - 1) % most_pages;
+  for (size_t id = 1; id <= list.count; id++) list.letters[id].pages = 1 + (id - 1) % most_pages;
 }
 
-void simulator_set_drift(int drift) { sim.drift = drift; }
+void simulator_set_drift(int drift) { plan.drift = drift; }
 
-void simulator_make_gauge_exact(void) { sim.is_gauge_exact = true; }
+void simulator_make_gauge_exact(void) { plan.is_gauge_exact = true; }
 
-void simulator_close_late(int nth) { sim.emptyings_until_mended = nth; }
+void simulator_close_late(int nth) { plan.emptyings_until_mended = nth; }
 
-void simulator_keep_back(unsigned releases) { sim.keeps_back = releases; }
+void simulator_keep_back(unsigned releases) { plan.keeps_back = releases; }
 
 void simulator_smudge(uint64_t letter, int64_t printings) {
-  sim.smudge.letter = letter;
-  sim.smudge.printings = printings;
+  plan.smudge.letter = letter;
+  plan.smudge.printings = printings;
 }
 
-void simulator_run_out_of_leaflets(void) { sim.is_out_of_leaflets = true; }
+void simulator_run_out_of_leaflets(void) { plan.is_out_of_leaflets = true; }
 
-void simulator_set_patience(int tries) { sim.patience = tries; }
+void simulator_set_patience(int tries) { operator.patience = tries; }
 
 void simulator_plan_jam(Step step, int nth, unsigned stations) {
-  sim.planned_jam.step = step;
-  sim.planned_jam.steps_left = nth;
-  sim.planned_jam.stations = stations;
+  plan.jam.step = step;
+  plan.jam.steps_left = nth;
+  plan.jam.stations = stations;
 }
 
-void simulator_plan_push(void) { sim.planned_jam.pushes = true; }
+void simulator_plan_push(void) { plan.jam.pushes = true; }
 
-void simulator_plan_skip(uint32_t move) { sim.skipping_move = move; }
+void simulator_plan_skip(uint32_t move) { plan.skipping_move = move; }
 
-void simulator_plan_loose_sheet(uint32_t move) { sim.loose_sheet_move = move; }
+void simulator_plan_loose_sheet(uint32_t move) { plan.loose_sheet_move = move; }
 
-void simulator_plan_double_feed(size_t sheet) { sim.sticky_sheet = sheet; }
+void simulator_plan_double_feed(size_t sheet) { plan.sticky_sheet = sheet; }
 
-void simulator_plan_misfeed(int64_t nth) { sim.misfeeding_release = nth; }
+void simulator_plan_misfeed(int64_t nth) { plan.misfeeding_release = nth; }
 
-void simulator_plan_miss(int64_t nth) { sim.missing_opening = nth; }
+void simulator_plan_miss(int64_t nth) { plan.missing_opening = nth; }
 
-void simulator_plan_unseen(int64_t nth) { sim.unseen_opening = nth; }
+void simulator_plan_unseen(int64_t nth) { plan.unseen_opening = nth; }
 
-void simulator_watch_operator(void (*watch)(Request request)) { sim.watch_operator = watch; }
+void simulator_watch_operator(void (*watch)(Request request)) { operator.watch = watch; }
 
-void simulator_watch_log(FILE *log) { sim.log = log; }
+void simulator_watch_log(FILE *log) { checks.log = log; }
 
 static void check_log(void) {
-  if (!sim.log) return;
+  if (!checks.log) return;
   struct stat status;
-  require(fstat(fileno(sim.log), &status) == 0 && status.st_size == ftell(sim.log),
+  require(fstat(fileno(checks.log), &status) == 0 && status.st_size == ftell(checks.log),
           "a line isn't in the log's file yet");
 }
 
 static void take_from_tray(uint64_t letter) {
-  Fate *fate = &sim.fates[letter];
-  sim.tray_size--;
-  sim.disturbed -= fate->is_disturbed;
+  Fate *fate = &list.fates[letter];
+  machine.tray_size--;
+  machine.disturbed -= fate->is_disturbed;
   fate->in_tray = 0;
   fate->is_disturbed = false;
 }
 
 static void use_power(void) {
-  if (sim.steps_of_power > 0 && --sim.steps_of_power == 0) longjmp(sim.power_failure, 1);
+  if (power.steps_left > 0 && --power.steps_left == 0) longjmp(power.failure, 1);
 }
 
 bool simulator_fail_power(int64_t step, Loss loss, uint64_t id, FILE *log, Totals *totals) {
-  if (setjmp(sim.power_failure)) {
+  if (setjmp(power.failure)) {
     simulated_disk_lose_power(loss);
     simulator_restart();
     return true;
   }
 
-  sim.steps_of_power = step;
-  require(run_job(id, (envelopes_LetterSlice){sim.letters + 1, sim.letter_count}, log, totals), "the job didn't run");
-  sim.steps_of_power = 0;
+  power.steps_left = step;
+  require(run_job(id, (envelopes_LetterSlice){list.letters + 1, list.count}, log, totals), "the job didn't run");
+  power.steps_left = 0;
   return false;
 }
 
 void simulator_restart(void) {
   simulated_disk_mend();
-  sim.moves = below(2) ? 0 : UINT32_MAX - below(8);
-  sim.is_restarting = true;
-  sim.tripped |= sim.uncleared;
-  for (size_t id = 1; id <= sim.letter_count; id++) {
-    sim.fates[id].may_skip_printing = sim.fates[id].may_be_asked_again = true;
-    if (sim.fates[id].is_disturbed) take_from_tray(id);
+  machine.moves = below(2) ? 0 : UINT32_MAX - below(8);
+  checks.is_restarting = true;
+  machine.tripped |= machine.uncleared;
+  for (size_t id = 1; id <= list.count; id++) {
+    list.fates[id].may_skip_printing = list.fates[id].may_be_asked_again = true;
+    if (list.fates[id].is_disturbed) take_from_tray(id);
   }
 
   // A job that has printed nothing may begin afresh.
-  if (sim.printed == 0) return;
-  sim.needs_gatherer_emptied = sim.needs_clearing = true;
-  for (int at = 0; at <= GATE; at++) sim.stations[at].is_in_doubt = true;
+  if (machine.printed == 0) return;
+  checks.needs_gatherer_emptied = checks.needs_clearing = true;
+  for (int at = 0; at <= GATE; at++) machine.stations[at].is_in_doubt = true;
 }
 
-Tally simulator_tally(void) { return sim.tally; }
+Tally simulator_tally(void) { return tally; }
 
 void simulator_abandon(void) {
   check_log();
-  free(sim.letters);
-  free(sim.fates);
-  free(sim.feeder);
+  free(list.letters);
+  free(list.fates);
+  free(machine.feeder);
 }
 
 int64_t simulator_end(void) {
-  require(!sim.is_stopped, "the job ended with the machine stopped");
-  require(!sim.disturbed, "the job ended with an envelope in the tray that a jam may have disturbed");
-  for (size_t id = 1; id <= sim.letter_count; id++) {
-    require(sim.fates[id].in_tray || sim.fates[id].is_withdrawn, "a letter was given up, and nobody chose that");
+  require(!checks.is_stopped, "the job ended with the machine stopped");
+  require(!machine.disturbed, "the job ended with an envelope in the tray that a jam may have disturbed");
+  for (size_t id = 1; id <= list.count; id++) {
+    require(list.fates[id].in_tray || list.fates[id].is_withdrawn, "a letter was given up, and nobody chose that");
   }
   simulator_abandon();
-  return sim.tray_size;
+  return machine.tray_size;
 }
 
 // This comes before each thing that the machine, the printer or the operator does.
@@ -246,7 +282,7 @@ static void begin_step(void) {
   require(!simulated_disk_has_failed(), "the job went on after the disk had failed");
   check_log();
   use_power();
-  sim.tally.steps++;
+  tally.steps++;
 }
 
 static int printings_allowed(const Fate *fate) { return 8 * (fate->tries + 1); }
@@ -258,43 +294,43 @@ static bool has_had(const Fate *fate, int64_t printings) {
 
 void machine_print(envelopes_Piece piece, uint16_t pages) {
   begin_step();
-  require(!sim.tripped, "a letter was printed before a jam was dealt with");
-  require(!sim.disturbed, "a letter was printed while the tray had a disturbed envelope");
-  Fate *fate = &sim.fates[piece.letter];
+  require(!machine.tripped, "a letter was printed before a jam was dealt with");
+  require(!machine.disturbed, "a letter was printed while the tray had a disturbed envelope");
+  Fate *fate = &list.fates[piece.letter];
   require(has_had(fate, piece.printing - 1), "a printing was repeated or skipped");
   require(piece.printing <= printings_allowed(fate), "a letter was tried again, and nobody chose that");
   require(!fate->is_withdrawn, "a letter was printed after it was withdrawn");
   fate->printings = piece.printing;
   fate->may_skip_printing = false;
-  sim.tally.printings++;
+  tally.printings++;
 
-  if (sim.printed + pages > sim.capacity) {
-    sim.capacity = 2 * (sim.printed + pages);
-    sim.feeder = realloc(sim.feeder, sim.capacity * sizeof *sim.feeder);
-    require(sim.feeder, "out of memory");
+  if (machine.printed + pages > machine.capacity) {
+    machine.capacity = 2 * (machine.printed + pages);
+    machine.feeder = realloc(machine.feeder, machine.capacity * sizeof *machine.feeder);
+    require(machine.feeder, "out of memory");
   }
   for (int page = 1; page <= pages; page++) {
     use_power();
-    sim.feeder[sim.printed++] = (envelopes_Sheet){.piece = piece, .page = page, .pages = pages};
+    machine.feeder[machine.printed++] = (envelopes_Sheet){.piece = piece, .page = page, .pages = pages};
   }
 }
 
 bool machine_scan(envelopes_SheetOrNone *code, uint32_t *thickness) {
   begin_step();
-  require(!sim.tripped, "a sheet was read before a jam was dealt with");
-  if (sim.misfeeding_release && sim.tally.releases == sim.misfeeding_release) {
-    sim.misfeeding_release = 0;
+  require(!machine.tripped, "a sheet was read before a jam was dealt with");
+  if (plan.misfeeding_release && tally.releases == plan.misfeeding_release) {
+    plan.misfeeding_release = 0;
     return false;
   }
-  if (sim.fed == sim.printed) return false;
-  bool is_planned = sim.fed + 1 == sim.sticky_sheet;
-  sim.held = sim.fed + 1 < sim.printed && (is_planned || goes_wrong()) ? 2 : 1;
-  code->value = sim.feeder[sim.fed];
+  if (machine.fed == machine.printed) return false;
+  bool is_planned = machine.fed + 1 == plan.sticky_sheet;
+  machine.held = machine.fed + 1 < machine.printed && (is_planned || goes_wrong()) ? 2 : 1;
+  code->value = machine.feeder[machine.fed];
   envelopes_Piece piece = code->value.piece;
-  bool is_smudged = (sim.smudge.letter == EVERY_LETTER || piece.letter == sim.smudge.letter) &&
-                    piece.printing <= sim.smudge.printings;
+  bool is_smudged = (plan.smudge.letter == EVERY_LETTER || piece.letter == plan.smudge.letter) &&
+                    piece.printing <= plan.smudge.printings;
   code->is_some = !goes_wrong() && !is_smudged;
-  *thickness = sim.held * machine_paper.flat_sheet - 10 + (is_planned ? 10 : below(21));
+  *thickness = machine.held * machine_paper.flat_sheet - 10 + (is_planned ? 10 : below(21));
   return true;
 }
 
@@ -310,16 +346,16 @@ static void empty(Pocket *pocket) {
 
 // A jam trades a sheet with a neighboring station, which leaves both pockets as thick as they were.
 static void jam(int station) {
-  sim.tally.jams++;
-  sim.tripped |= 1u << station;
-  sim.is_stopped = true;
-  sim.has_gate_jammed |= GATE - station <= machine_layout.jam_reach;
+  tally.jams++;
+  machine.tripped |= 1u << station;
+  checks.is_stopped = true;
+  checks.has_gate_jammed |= GATE - station <= machine_layout.jam_reach;
   for (int at = 0; at <= GATE; at++) {
-    if (abs(at - station) <= machine_layout.jam_reach) sim.stations[at].is_in_doubt = true;
+    if (abs(at - station) <= machine_layout.jam_reach) machine.stations[at].is_in_doubt = true;
   }
 
-  Pocket *here = &sim.stations[station], *next = station < GATE ? here + 1 : here - 1;
-  if (here->size && next->size && !sim.planned_jam.pushes) {
+  Pocket *here = &machine.stations[station], *next = station < GATE ? here + 1 : here - 1;
+  if (here->size && next->size && !plan.jam.pushes) {
     envelopes_Sheet traded = here->sheets[0];
     here->sheets[0] = next->sheets[0];
     next->sheets[0] = traded;
@@ -327,8 +363,8 @@ static void jam(int station) {
 }
 
 static void stop_whole_line(void) {
-  sim.is_stopped = true;
-  for (int at = 0; at <= GATE; at++) sim.stations[at].is_in_doubt = true;
+  checks.is_stopped = true;
+  for (int at = 0; at <= GATE; at++) machine.stations[at].is_in_doubt = true;
 }
 
 static void risk_jam(Step step) {
@@ -337,18 +373,18 @@ static void risk_jam(Step step) {
     do jam(below(GATE + 1)); while (below(4) == 0);
   }
 
-  if (step != sim.planned_jam.step || --sim.planned_jam.steps_left != 0) return;
+  if (step != plan.jam.step || --plan.jam.steps_left != 0) return;
   for (int station = 0; station <= GATE; station++) {
-    if (sim.planned_jam.stations >> station & 1) jam(station);
+    if (plan.jam.stations >> station & 1) jam(station);
   }
 }
 
 static void end_step(Step step) {
-  require(!sim.is_stopped && !sim.needs_clearing, "the machine was driven on before the operator had cleared it");
-  require(!sim.needs_gatherer_emptied, "the machine was driven on before the operator had emptied the gatherer");
-  require(!sim.disturbed, "the machine was driven on while the tray had a disturbed envelope");
-  sim.is_restarting = sim.is_envelope_unseen = sim.has_gate_jammed = false;
-  sim.is_mailing = step == MAILING;
+  require(!checks.is_stopped && !checks.needs_clearing, "the machine was driven on before the operator had cleared it");
+  require(!checks.needs_gatherer_emptied, "the machine was driven on before the operator had emptied the gatherer");
+  require(!machine.disturbed, "the machine was driven on while the tray had a disturbed envelope");
+  checks.is_restarting = checks.is_envelope_unseen = checks.has_gate_jammed = false;
+  checks.is_mailing = step == MAILING;
   risk_jam(step);
 }
 
@@ -360,54 +396,54 @@ static void wait_for_disk(void) {
 
 void machine_gather_sheet(void) {
   begin_step();
-  require(sim.held == 1, "a double feed entered the gatherer");
-  require(!sim.stations[1].is_in_doubt, "a sheet could have run on into a pocket that's in doubt");
-  sim.stations[0].piece = sim.feeder[sim.fed].piece;
-  put(&sim.stations[sim.is_gatherer_open ? 1 : 0], sim.feeder[sim.fed++]);
-  sim.is_gatherer_open = false;
-  sim.stations[0].sheets_gathered++;
+  require(machine.held == 1, "a double feed entered the gatherer");
+  require(!machine.stations[1].is_in_doubt, "a sheet could have run on into a pocket that's in doubt");
+  machine.stations[0].piece = machine.feeder[machine.fed].piece;
+  put(&machine.stations[machine.is_gatherer_open ? 1 : 0], machine.feeder[machine.fed++]);
+  machine.is_gatherer_open = false;
+  machine.stations[0].sheets_gathered++;
   end_step(GATHERING);
 }
 
 void machine_divert_sheet(void) {
   begin_step();
-  sim.fed += sim.held;
-  sim.tally.rejected_pairs += sim.held == 2;
+  machine.fed += machine.held;
+  tally.rejected_pairs += machine.held == 2;
   end_step(DIVERTING);
 }
 
 uint32_t machine_move(void) {
   begin_step();
-  sim.is_gatherer_open = false;
-  sim.tally.moves++;
-  int distance = sim.skipping_move && sim.moves + 1 == sim.skipping_move ? 2 : 1;
+  machine.is_gatherer_open = false;
+  tally.moves++;
+  int distance = plan.skipping_move && machine.moves + 1 == plan.skipping_move ? 2 : 1;
   for (int i = 0; i < distance; i++) {
-    memmove(&sim.stations[2], &sim.stations[1], (GATE - 1) * sizeof(Pocket));
-    empty(&sim.stations[1]);
-    sim.moves++;
+    memmove(&machine.stations[2], &machine.stations[1], (GATE - 1) * sizeof(Pocket));
+    empty(&machine.stations[1]);
+    machine.moves++;
   }
-  if (sim.loose_sheet_move && sim.moves == sim.loose_sheet_move) put(&sim.stations[GAUGE], (envelopes_Sheet){0});
+  if (plan.loose_sheet_move && machine.moves == plan.loose_sheet_move) put(&machine.stations[GAUGE], (envelopes_Sheet){0});
   end_step(MOVING);
-  if (distance > 1 || sim.tripped) stop_whole_line();
-  return sim.moves;
+  if (distance > 1 || machine.tripped) stop_whole_line();
+  return machine.moves;
 }
 
 void machine_release(void) {
   begin_step();
-  sim.tally.releases++;
-  Pocket *gatherer = &sim.stations[0], *pocket = &sim.stations[1];
+  tally.releases++;
+  Pocket *gatherer = &machine.stations[0], *pocket = &machine.stations[1];
   *pocket = *gatherer;
   empty(gatherer);
-  if (sim.keeps_back & 1 && pocket->size) put(gatherer, pocket->sheets[--pocket->size]);
-  sim.keeps_back >>= 1;
-  sim.is_gatherer_open = sim.emptyings_until_mended > 0;
+  if (plan.keeps_back & 1 && pocket->size) put(gatherer, pocket->sheets[--pocket->size]);
+  plan.keeps_back >>= 1;
+  machine.is_gatherer_open = plan.emptyings_until_mended > 0;
   end_step(RELEASING);
 }
 
 void machine_add_leaflet(void) {
   begin_step();
-  sim.stations[LEAFLET_FEEDER].leaflets += !goes_wrong() && !sim.is_out_of_leaflets;
-  sim.stations[LEAFLET_FEEDER].leaflets_ordered++;
+  machine.stations[LEAFLET_FEEDER].leaflets += !goes_wrong() && !plan.is_out_of_leaflets;
+  machine.stations[LEAFLET_FEEDER].leaflets_ordered++;
   end_step(ADDING_LEAFLET);
 }
 
@@ -419,22 +455,22 @@ static uint32_t envelope_with(int sheets, int leaflets) {
 static bool calls_for_stop(const Pocket *pocket, uint32_t reading) {
   uint32_t due = envelope_with(pocket->sheets_gathered, pocket->leaflets_ordered);
   if (pocket->sheets_gathered == 0) return reading > due + machine_paper.tolerance;
-  uint32_t margin = machine_paper.tolerance + (pocket->sheets_gathered + 1) * machine_paper.allowance;
-  uint32_t thinnest_with_one_more = due + machine_paper.folded_sheet - margin;
+  uint32_t margin = machine_paper.tolerance + pocket->sheets_gathered * machine_paper.allowance;
+  uint32_t thinnest_with_one_more = due - margin + machine_paper.folded_sheet - machine_paper.allowance;
   return 2 * llabs((long long)reading - due) >= machine_paper.folded_sheet || reading >= thinnest_with_one_more;
 }
 
 uint32_t machine_read_gauge(void) {
   begin_step();
-  const Pocket *pocket = &sim.stations[GAUGE];
+  const Pocket *pocket = &machine.stations[GAUGE];
   // A jam during this step is only reported after the reading.
   bool is_judged = !pocket->is_in_doubt;
   end_step(MEASURING);
-  int error = sim.is_gauge_exact ? 0 : (int)below(81) - 40;
-  uint32_t reading = envelope_with(pocket->size, pocket->leaflets) + pocket->size * sim.drift + error;
+  int error = plan.is_gauge_exact ? 0 : (int)below(81) - 40;
+  uint32_t reading = envelope_with(pocket->size, pocket->leaflets) + pocket->size * plan.drift + error;
   if (is_judged && calls_for_stop(pocket, reading)) {
     stop_whole_line();
-    sim.needs_gatherer_emptied = true;
+    checks.needs_gatherer_emptied = true;
   }
   return reading;
 }
@@ -443,7 +479,7 @@ static void inspect(const Pocket *pocket) {
   require(!pocket->is_in_doubt, "an envelope is in doubt");
   require(pocket->size > 0, "an envelope is empty");
   envelopes_Piece piece = pocket->sheets[0].piece;
-  envelopes_Letter letter = sim.letters[piece.letter];
+  envelopes_Letter letter = list.letters[piece.letter];
   require(pocket->size == letter.pages, "an envelope has the wrong number of sheets");
   require(pocket->leaflets == letter.has_leaflet, "an envelope has the wrong number of leaflets");
   for (int i = 0; i < pocket->size; i++) {
@@ -451,26 +487,26 @@ static void inspect(const Pocket *pocket) {
     require(sheet.piece.letter == piece.letter && sheet.piece.printing == piece.printing && sheet.page == i + 1,
             "an envelope has a stray sheet");
   }
-  require(!sim.fates[piece.letter].in_tray, "a letter is going out twice");
-  require(!sim.fates[piece.letter].is_withdrawn, "a letter is going out after it was withdrawn");
-  require(piece.printing == sim.fates[piece.letter].printings, "an earlier printing is going out");
+  require(!list.fates[piece.letter].in_tray, "a letter is going out twice");
+  require(!list.fates[piece.letter].is_withdrawn, "a letter is going out after it was withdrawn");
+  require(piece.printing == list.fates[piece.letter].printings, "an earlier printing is going out");
 }
 
 void machine_seal(void) {
   begin_step();
-  inspect(&sim.stations[SEALER]);
-  sim.stations[SEALER].is_sealed = true;
+  inspect(&machine.stations[SEALER]);
+  machine.stations[SEALER].is_sealed = true;
   end_step(SEALING);
 }
 
 static void drop_in_tray(Pocket *pocket) {
   if (!pocket->sheets_gathered) return;
-  Fate *fate = &sim.fates[pocket->piece.letter];
+  Fate *fate = &list.fates[pocket->piece.letter];
   require(!fate->in_tray, "a letter is in the tray twice");
   fate->in_tray = pocket->piece.printing;
   fate->is_disturbed = pocket->is_in_doubt;
-  sim.tray_size++;
-  sim.disturbed += fate->is_disturbed;
+  machine.tray_size++;
+  machine.disturbed += fate->is_disturbed;
   empty(pocket);
 }
 
@@ -478,85 +514,85 @@ static void drop_in_tray(Pocket *pocket) {
 // and may push the next one in after it.
 bool machine_mail(void) {
   begin_step();
-  inspect(&sim.stations[GATE]);
-  require(sim.stations[GATE].is_sealed, "an open envelope is going out");
-  bool is_stuck = ++sim.tally.gate_openings == sim.missing_opening || goes_wrong();
+  inspect(&machine.stations[GATE]);
+  require(machine.stations[GATE].is_sealed, "an open envelope is going out");
+  bool is_stuck = ++tally.gate_openings == plan.missing_opening || goes_wrong();
   end_step(MAILING);
-  if (sim.has_gate_jammed && (sim.planned_jam.pushes || (sim.odds && below(2)))) drop_in_tray(&sim.stations[GATE - 1]);
-  if (!is_stuck) drop_in_tray(&sim.stations[GATE]);
-  sim.is_envelope_unseen = is_stuck || sim.tally.gate_openings == sim.unseen_opening || goes_wrong();
-  return !sim.is_envelope_unseen;
+  if (checks.has_gate_jammed && (plan.jam.pushes || (chance.odds && below(2)))) drop_in_tray(&machine.stations[GATE - 1]);
+  if (!is_stuck) drop_in_tray(&machine.stations[GATE]);
+  checks.is_envelope_unseen = is_stuck || tally.gate_openings == plan.unseen_opening || goes_wrong();
+  return !checks.is_envelope_unseen;
 }
 
 bool machine_is_jammed(int64_t *station) {
-  if (!sim.tripped) return false;
-  *station = __builtin_ctz(sim.tripped);
-  sim.tripped &= ~(1u << *station);
-  sim.uncleared |= 1u << *station;
+  if (!machine.tripped) return false;
+  *station = __builtin_ctz(machine.tripped);
+  machine.tripped &= ~(1u << *station);
+  machine.uncleared |= 1u << *station;
   return true;
 }
 
 // This comes before each thing that the operator does.
 static void wait_for_operator(Request request) {
   begin_step();
-  if (sim.watch_operator) sim.watch_operator(request);
+  if (operator.watch) operator.watch(request);
   risk_jam(WAITING_FOR_OPERATOR);
 }
 
 // This operator frees the track, and leaves the doubtful envelopes for the gate to divert.
 void operator_clear_line(void) {
   wait_for_operator(TO_CLEAR_LINE);
-  sim.is_stopped = sim.tripped != 0;
-  sim.uncleared = 0;
-  sim.needs_clearing = false;
-  sim.tally.clearings++;
+  checks.is_stopped = machine.tripped != 0;
+  machine.uncleared = 0;
+  checks.needs_clearing = false;
+  tally.clearings++;
 }
 
 void operator_empty_gatherer(void) {
   wait_for_operator(TO_EMPTY_GATHERER);
-  require(sim.needs_gatherer_emptied || sim.is_restarting, "the gatherer was emptied for no reason");
-  sim.needs_gatherer_emptied = false;
-  sim.stations[0].size = 0;
-  if (sim.emptyings_until_mended > 0) sim.emptyings_until_mended--;
+  require(checks.needs_gatherer_emptied || checks.is_restarting, "the gatherer was emptied for no reason");
+  checks.needs_gatherer_emptied = false;
+  machine.stations[0].size = 0;
+  if (plan.emptyings_until_mended > 0) plan.emptyings_until_mended--;
 }
 
 bool operator_finds_in_tray(envelopes_Piece piece) {
   wait_for_operator(TO_LOOK_IN_TRAY);
-  require(sim.is_envelope_unseen || sim.is_restarting, "the operator was sent to the tray late, or for no reason");
+  require(checks.is_envelope_unseen || checks.is_restarting, "the operator was sent to the tray late, or for no reason");
   // A jam shakes an envelope that's stuck into the tray.
-  if (!sim.is_restarting && sim.has_gate_jammed) drop_in_tray(&sim.stations[GATE]);
-  empty(&sim.stations[GATE]);
-  return sim.fates[piece.letter].in_tray == piece.printing;
+  if (!checks.is_restarting && checks.has_gate_jammed) drop_in_tray(&machine.stations[GATE]);
+  empty(&machine.stations[GATE]);
+  return list.fates[piece.letter].in_tray == piece.printing;
 }
 
 void operator_take_from_tray(const envelopes_DoubtfulList *letters) {
-  require(sim.is_mailing && sim.has_gate_jammed, "letters were taken out of the tray for no reason");
+  require(checks.is_mailing && checks.has_gate_jammed, "letters were taken out of the tray for no reason");
   wait_for_operator(TO_TAKE_FROM_TRAY);
-  empty(&sim.stations[GATE]);
+  empty(&machine.stations[GATE]);
   for (size_t i = 0; i < letters->size; i++) {
     envelopes_Piece piece = letters->data[i].piece;
     uint64_t bit = UINT64_C(1) << piece.letter % 64;
-    sim.tally.sought |= bit;
+    tally.sought |= bit;
     // The operator goes by the name in the window, and can't see which printing it is.
-    if (!sim.fates[piece.letter].in_tray) continue;
-    sim.tally.taken |= bit;
+    if (!list.fates[piece.letter].in_tray) continue;
+    tally.taken |= bit;
     take_from_tray(piece.letter);
   }
 }
 
 bool operator_withdraws(uint64_t letter, int64_t printings) {
   wait_for_operator(TO_CHOOSE);
-  Fate *fate = &sim.fates[letter];
+  Fate *fate = &list.fates[letter];
   int64_t last_question = printings_allowed(fate) - (fate->is_withdrawn ? 0 : 8);
   bool is_new = printings == printings_allowed(fate) && !fate->is_withdrawn;
   bool is_repeat = printings == last_question && fate->may_be_asked_again;
   require((is_new || is_repeat) && !fate->in_tray, "the operator was asked for no reason");
   require(has_had(fate, printings), "the operator was given the wrong number of printings");
   fate->may_be_asked_again = false;
-  sim.tally.questions++;
-  sim.is_out_of_leaflets = false;
+  tally.questions++;
+  plan.is_out_of_leaflets = false;
   if (is_repeat) return fate->is_withdrawn;
-  fate->is_withdrawn = fate->tries == sim.patience;
+  fate->is_withdrawn = fate->tries == operator.patience;
   if (!fate->is_withdrawn) fate->tries++;
   return fate->is_withdrawn;
 }
