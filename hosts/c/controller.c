@@ -186,7 +186,9 @@ static bool mail(Run *run, envelopes_Piece piece) {
   if (!store(run)) return false;
   clear_jams(run);
   Outcome outcome = send_through_gate(run, piece);
-  if (outcome == IN_TRAY) say(run->log, "mail letter %" PRIu64 ", printing %" PRId64 "\n", piece.letter, piece.printing);
+  if (outcome == IN_TRAY) {
+    say(run->log, "mail letter %" PRIu64 ", printing %" PRId64 "\n", piece.letter, piece.printing);
+  }
   settle(run, piece, outcome);
   return true;
 }
