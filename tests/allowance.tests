@@ -1,25 +1,14 @@
 // Paper that runs a little thick or thin, on the same machine as hosts/c/simulator.c.
 
-import ../envelopes { GaugeOrder, Job }
+import ../envelopes { GaugeOrder }
 import ../ledger { Letter }
 import ../machine { Paper }
-import ./runs { Outcome, Run, layout }
-import ./samples { job_id, piece }
-
-const paper = Paper { ..samples.paper, allowance: 6 }
-
-// Its id is its number of pages.
-fn letter_of(pages: u16, has_leaflet: Bool = false) -> Letter {
-  Letter { id: pages, pages, has_leaflet }
-}
-
-fn run_of(letters: [Letter], lot: Paper = paper) -> Run {
-  Run { id: job_id, job: Job.new(job_id, letters, layout, lot) }
-}
+import ./runs { Outcome, Run }
+import ./samples { controller_layout, controller_paper, job_id, job_of, letter_of, piece }
 
 // Runs a letter in a job of its own, and checks that it's reprinted unless it's mailed.
-fn outcome_of(letter: Letter, reading: u32, lot: Paper = paper) -> Outcome {
-  var run = run_of([letter], lot)
+fn outcome_of(letter: Letter, reading: u32, lot: Paper = controller_paper) -> Outcome {
+  var run = Run.new([letter], lot)
   outcome = run.pass_through(piece(letter.id), reading)
   expect run.state_of(letter.id) == if outcome is :mailed { (1, :mailed) } else { (2, :to_reprint) }
   outcome
@@ -44,7 +33,7 @@ test "a letter of two pages stops the line at half a sheet over" {
 }
 
 test "a long letter stops the line sooner, where it could have one more thin sheet" {
-  lot = Paper { ..paper, allowance: 7 }
+  lot = Paper { ..controller_paper, allowance: 7 }
   expect outcome_of(letter_of(12), 3944, lot) == :mailed
   expect outcome_of(letter_of(12), each(3945, 3948), lot) == :diverted
   expect outcome_of(letter_of(12), 3949, lot) == :stopped
@@ -57,12 +46,13 @@ test "a leaflet gets no allowance" {
 
 test "a pocket that should be empty gets no allowance" {
   (reading, order) = each<(u32, GaugeOrder)>((260, :carry_on), (261, :stop))
-  var run = run_of([letter_of(12)])
-  expect run.job.measure(reading) == order
+  var job = job_of([letter_of(12)], lot: controller_paper)
+  expect job.measure(reading) == order
 }
 
 test "a sheet at the reader gets no allowance" {
-  expect paper.is_one_sheet(each(51, 149)) and not paper.is_one_sheet(each(50, 150))
+  expect controller_paper.is_one_sheet(each(51, 149))
+    and not controller_paper.is_one_sheet(each(50, 150))
 }
 
 test "a lot that's thick or thin costs no reprint, unless there's no allowance for it" {
@@ -70,7 +60,7 @@ test "a lot that's thick or thin costs no reprint, unless there's no allowance f
     each<(u32, u32, List<u64>)>((306, 6, []), (294, 6, []), (306, 0, [11, 12]))
 
   letters = List.filled_by(12, at => letter_of(u16(at + 1)))
-  var run = run_of(letters, Paper { ..paper, allowance })
+  var run = Run.new(letters, Paper { ..controller_paper, allowance })
   for letter in letters {
     outcome = run.pass_through(piece(letter.id), 200 + sheet * letter.pages)
     expect outcome == if reprinted.has(letter.id) { :diverted } else { :mailed }
@@ -82,12 +72,12 @@ test "a lot that's thick or thin costs no reprint, unless there's no allowance f
 
 test "a restored job has its allowance, and paper with another is other paper" {
   letters = [letter_of(12)]
-  var run = run_of(letters)
+  var run = Run.new(letters, controller_paper)
   run.store()
   run.restart()
-  expect run.job.mismatch(job_id, letters, layout, paper) is none
-  other = Paper { ..paper, allowance: each(5, 0) }
-  expect run.job.mismatch(job_id, letters, layout, other) == :other_paper
+  expect run.job.mismatch(job_id, letters, controller_layout, controller_paper) is none
+  other = Paper { ..controller_paper, allowance: each(5, 0) }
+  expect run.job.mismatch(job_id, letters, controller_layout, other) == :other_paper
   run.empty_the_line()
   expect run.pass_through(piece(12), 3932) == :mailed
 }
@@ -102,22 +92,26 @@ test "the longest letter that's accepted still has its sheets counted" {
 test "a job is refused if a stray sheet could pass in any of its letters" {
   long = letter_of(each(15, 40, u16.max_value()))
   letters: List<Letter> = each([long], [letter_of(1), long, letter_of(2)])
-  expect run_of(letters) fails :allowance_too_wide
-  _ = run_of(letters, Paper { ..paper, allowance: 0 })
+  expect job_of(letters, lot: controller_paper) fails :allowance_too_wide
+  _ = job_of(letters, lot: Paper { ..controller_paper, allowance: 0 })
 }
 
 // With an allowance of 60, one thick sheet and two thin ones can both read 620.
 test "the stray sheet's own allowance counts toward the limit" {
-  expect run_of([letter_of(1)], Paper { ..paper, allowance: 60 }) fails :allowance_too_wide
-  widest = Paper { ..paper, allowance: 59 }
+  expect job_of([letter_of(1)], lot: Paper {
+    ..controller_paper,
+    allowance: 60,
+  }) fails :allowance_too_wide
+
+  widest = Paper { ..controller_paper, allowance: 59 }
   expect outcome_of(letter_of(1), 200 + 2 * 241 - 60, widest) == :stopped
 }
 
 test "a job with leaflets is refused if one too many or too few could pass" {
   letters: List<Letter> = each([letter_of(12, true)], [letter_of(12), letter_of(1, true)])
-  expect run_of(letters, Paper { ..paper, leaflet: 264 }) fails :allowance_too_wide
-  _ = run_of(letters, Paper { ..paper, leaflet: 265 })
-  _ = run_of([letter_of(12)], Paper { ..paper, leaflet: 0 })
+  expect job_of(letters, lot: Paper { ..controller_paper, leaflet: 264 }) fails :allowance_too_wide
+  _ = job_of(letters, lot: Paper { ..controller_paper, leaflet: 265 })
+  _ = job_of([letter_of(12)], lot: Paper { ..controller_paper, leaflet: 0 })
 }
 
 // Whether any reading of these contents passes for the letter.
@@ -134,7 +128,7 @@ fn could_pass(lot: Paper, letter: Letter, sheets: Int, leaflets: Int) -> Bool {
 test "README.md gives the longest letter in which no sheet can stand in for a leaflet" {
   (allowance, most) = each<(u32, u16)>((1, 13), (2, 6), (3, 3), (4, 2), (6, 1), (7, 1), (10, 0))
 
-  lot = Paper { ..paper, allowance }
+  lot = Paper { ..controller_paper, allowance }
   for pages in 1..=(most + 1) {
     letter = letter_of(pages, true)
     hides_missed_leaflet = [1, 2, 3].any(more => could_pass(lot, letter, more + pages, 0))
@@ -146,5 +140,5 @@ test "README.md gives the longest letter in which no sheet can stand in for a le
 }
 
 test "an empty list is accepted with any allowance" {
-  _ = run_of([], Paper { ..paper, allowance: u32.max_value() })
+  _ = job_of([], lot: Paper { ..controller_paper, allowance: u32.max_value() })
 }

@@ -1,6 +1,8 @@
 import ../envelopes { Job }
 import ../ledger { Piece, Reconciliation }
-import ./samples { bring_to, feed, gate_orders, layout, letters, move, new_job, paper, piece }
+import ./samples {
+  bring_to, feed, gate_orders, job_of, letters, move, piece, short_layout, small_job,
+}
 
 fn mail(edit job: Job, letter: u64) {
   _ = bring_to(edit job, letter, 7)
@@ -8,7 +10,7 @@ fn mail(edit job: Job, letter: u64) {
 }
 
 test "a job closes when its last letter is mailed or withdrawn, and not before" {
-  var job = new_job()
+  var job = small_job()
   expect job.close() fails :letters_outstanding(3)
   mail(edit job, 1)
   job.withdraw(2)
@@ -22,12 +24,12 @@ test "a job closes when its last letter is mailed or withdrawn, and not before" 
 }
 
 test "an empty list closes at once" {
-  var job = Job.new(7, [], layout, paper)
+  var job = job_of([], short_layout)
   expect job.close() == Reconciliation { mailed: 0, withdrawn: 0, outstanding: [] }
 }
 
 test "a job doesn't close with a withdrawn letter still in the machine" {
-  var job = new_job()
+  var job = small_job()
   expect feed(edit job, 3, 1) == :gather
   for letter in 1..=3 { job.withdraw(u64(letter)) }
   expect job.close() fails :line_not_clear
@@ -36,7 +38,7 @@ test "a job doesn't close with a withdrawn letter still in the machine" {
 }
 
 test "a reconciliation says where each outstanding letter is" {
-  var job = new_job()
+  var job = small_job()
   mail(edit job, 2)
   _ = bring_to(edit job, 3, 1)
   account = job.reconcile()
@@ -46,7 +48,7 @@ test "a reconciliation says where each outstanding letter is" {
 }
 
 test "outstanding letters keep the list's order, whatever has happened to them" {
-  var job = Job.new(7, [letters[2], letters[0], letters[1]], layout, paper)
+  var job = job_of([letters[2], letters[0], letters[1]], short_layout)
   _ = bring_to(edit job, 2, 6)
   job.reprint(3)
   expect job.reconcile().outstanding.map(entry => (entry.letter.id, entry.stage))
@@ -54,7 +56,7 @@ test "outstanding letters keep the list's order, whatever has happened to them" 
 }
 
 test "the end of the feed reprints letters that were never seen or never finished" {
-  var job = new_job()
+  var job = small_job()
   _ = bring_to(edit job, 2, 1)
   expect feed(edit job, 3, 1) == :gather
   job.end_of_feed()
@@ -62,14 +64,14 @@ test "the end of the feed reprints letters that were never seen or never finishe
 }
 
 test "the end of the feed leaves a complete letter in the gatherer alone" {
-  var job = new_job()
+  var job = small_job()
   expect feed(edit job, 1, 1) == :gather
   job.end_of_feed()
   expect job.take_reprints() == [piece(2, 2), piece(3, 2)]
 }
 
 test "only a letter that the gate sent can be confirmed, and that's final" {
-  var job = new_job()
+  var job = small_job()
   expect job.confirm_mailed(piece(1)) fails :wrong_stage(:awaited)
   expect job.confirm_mailed(piece(9)) fails :unknown_letter
   _ = bring_to(edit job, 1, 6)
@@ -81,7 +83,7 @@ test "only a letter that the gate sent can be confirmed, and that's final" {
 }
 
 test "an envelope that missed the tray is reprinted, and late reports of it are refused" {
-  var job = new_job()
+  var job = small_job()
   _ = bring_to(edit job, 1, 6)
   job.report_not_mailed(piece(1))
   expect job.take_reprints() == [piece(1, 2)]

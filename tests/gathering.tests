@@ -3,21 +3,21 @@ import ../ledger { Piece }
 import ../machine { Layout, Paper }
 import ../pocket { Sheet }
 import ../reasons { Reason }
-import ./samples { feed, layout, letters, new_job, paper, piece, sheet }
+import ./samples { feed, letters, paper, piece, sheet, short_layout, small_job }
 
 test "a job needs a sound list and a sound machine" {
-  expect Job.new(7, letters + letters, layout, paper) fails :listed_twice(1)
-  expect Job.new(7, letters, Layout { ..layout, gate: 0 }, paper) fails :stations_out_of_order
+  expect Job.new(7, letters + letters, short_layout, paper) fails :listed_twice(1)
+  expect Job.new(7, letters, Layout { ..short_layout, gate: 0 }, paper) fails :stations_out_of_order
 }
 
 test "a job needs a thickness for leaflets only if one of its letters has one" {
   no_leaflets = Paper { ..paper, leaflet: 0 }
-  expect Job.new(7, letters, layout, no_leaflets) fails :tolerance_too_wide
-  expect Job.new(7, letters[..1], layout, no_leaflets) succeeds
+  expect Job.new(7, letters, short_layout, no_leaflets) fails :tolerance_too_wide
+  expect Job.new(7, letters[..1], short_layout, no_leaflets) succeeds
 }
 
 test "a letter's pages are gathered, and then the next sheet waits" {
-  var job = new_job()
+  var job = small_job()
   for page in 1..=3 { expect feed(edit job, 3, u16(page)) == :gather }
   expect feed(edit job, 1, 1) == :wait
   expect job.look_up(3)?.stage == :on_line and job.look_up(1)?.stage == :awaited
@@ -37,7 +37,7 @@ test "a stray sheet is diverted, and the letter around it carries on" {
     (sheet(2, 1), :duplicate),
   )
 
-  var job = new_job()
+  var job = small_job()
   expect feed(edit job, 2, 1) == :gather
   expect job.read_sheet(stray, 100) == :divert(reason)
   expect feed(edit job, 2, 2) == :gather
@@ -45,7 +45,7 @@ test "a stray sheet is diverted, and the letter around it carries on" {
 }
 
 test "an unreadable page in the middle of a letter leads to a reprint" {
-  var job = new_job()
+  var job = small_job()
   expect feed(edit job, 3, 1) == :gather
   expect job.read_sheet(none, 100) == :divert(:unreadable)
   expect feed(edit job, 3, 3) == :divert(:missing_pages)
@@ -53,27 +53,27 @@ test "an unreadable page in the middle of a letter leads to a reprint" {
 }
 
 test "a letter without its first page is reprinted once" {
-  var job = new_job()
+  var job = small_job()
   expect feed(edit job, 3, 2) == :divert(:missing_pages)
   expect feed(edit job, 3, 3) == :divert(:superseded)
   expect job.take_reprints() == [piece(3, 2)]
 }
 
 test "a letter without its last page is reprinted when the next one begins" {
-  var job = new_job()
+  var job = small_job()
   expect feed(edit job, 2, 1) == :gather
   expect feed(edit job, 3, 1) == :wait
   expect job.take_reprints() == [piece(2, 2)]
 }
 
 test "two sheets that are stuck together are diverted" {
-  var job = new_job()
+  var job = small_job()
   expect job.read_sheet(sheet(1, 1), 200) == :divert(:wrong_thickness)
   expect job.take_reprints() == [piece(1, 2)]
 }
 
 test "only the latest printing is gathered, and only once its order has been taken" {
-  var job = new_job()
+  var job = small_job()
   job.reprint(2)
   expect feed(edit job, 2, 1) == :divert(:superseded)
   expect feed(edit job, 2, 1, 2) == :divert(:unknown)
@@ -84,7 +84,7 @@ test "only the latest printing is gathered, and only once its order has been tak
 }
 
 test "a withdrawn letter's sheets are diverted" {
-  var job = new_job()
+  var job = small_job()
   job.withdraw(1)
   expect feed(edit job, 1, 1) == :divert(:withdrawn)
 }

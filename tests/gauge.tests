@@ -1,30 +1,14 @@
 // Short and thick readings at the gauge, on the same machine as hosts/c/simulator.c.
 
 import ../envelopes { Doubtful, GaugeOrder, Job, Orders, whole_line }
-import ../ledger { Letter }
-import ../machine { Layout, Paper }
+import ../machine { Paper }
 import ../pocket { Sheet }
-import ./samples { job_id, move, paper, piece }
-
-const layout = Layout { leaflet_feeder: 2, gauge: 4, sealer: 5, gate: 7, jam_reach: 1 }
-
-// The letters are all alike, and their ids count from 1.
-fn job_of(count: Int, pages: u16, has_leaflet: Bool) -> Job {
-  letters = List.filled_by(count, at => Letter { id: u64(at + 1), pages, has_leaflet })
-  Job.new(job_id, letters, layout, paper)
-}
-
-fn gather_two_pages(edit job: Job, letter: u64) {
-  for page in 1..=2 {
-    sheet = Sheet { piece: piece(letter), page: u16(page), pages: 2 }
-    expect job.read_sheet(sheet, paper.flat_sheet) == :gather
-  }
-}
+import ./samples { alike, gather, job_of, move, paper, piece }
 
 // Releases a letter of two pages, and moves it to a station.
 fn job_with_letter_at(station: Int, has_leaflet: Bool) -> Job {
-  var job = job_of(1, 2, has_leaflet)
-  gather_two_pages(edit job, 1)
+  var job = job_of(alike(1, 2, has_leaflet))
+  gather(edit job, piece(1))
   _ = move(edit job, station)
   job
 }
@@ -34,9 +18,9 @@ fn sends_nothing(orders: [Orders]) -> Bool {
 }
 
 test "a letter that's out by a sheet stops the letters behind it, which may have traded pages" {
-  var job = job_of(10, 2, false)
+  var job = job_of(alike(10, 2))
   for letter in 1..=4 {
-    gather_two_pages(edit job, u64(letter))
+    gather(edit job, piece(u64(letter)))
     expect move(edit job)[0].release
   }
 
@@ -69,10 +53,10 @@ test "a letter passes, is reprinted alone or stops the line, by how far out it r
     (0, :stop, [2, 1]),
   )
 
-  var job = job_of(2, 2, false)
-  gather_two_pages(edit job, 1)
+  var job = job_of(alike(2, 2))
+  gather(edit job, piece(1))
   _ = move(edit job, 4)
-  gather_two_pages(edit job, 2)
+  gather(edit job, piece(2))
   expect job.measure(reading) == order
   expect job.take_reprints() == reprinted.map(letter => piece(letter, 2))
 
@@ -89,9 +73,8 @@ test "a pocket that's already in doubt isn't judged" {
 
 test "a missed leaflet stops the line only if it's as thick as half a sheet" {
   (leaflet, order) = each<(u32, GaugeOrder)>((450, :stop), (150, :stop), (149, :carry_on))
-  letters = [Letter { id: 1, pages: 2, has_leaflet: true }]
-  var job = Job.new(job_id, letters, layout, Paper { ..paper, leaflet })
-  gather_two_pages(edit job, 1)
+  var job = job_of(alike(1, 2, true), lot: Paper { ..paper, leaflet })
+  gather(edit job, piece(1))
   _ = move(edit job, 4)
   expect job.measure(800) == order and job.take_reprints() == [piece(1, 2)]
 }
@@ -104,7 +87,7 @@ test "a short or thick reading stops the line whatever the pocket read before" {
 }
 
 test "an unfinished letter is judged by the sheets that were gathered" {
-  var job = job_of(1, 3, true)
+  var job = job_of(alike(1, 3, true))
   first = Sheet { piece: piece(1), page: 1, pages: 3 }
   expect job.read_sheet(first, 100) == :gather
   expect job.read_sheet(Sheet { ..first, page: 3 }, 100) == :divert(:missing_pages)
@@ -140,13 +123,13 @@ fn expect_wait(edit job: Job, moves: Int) {
 
 test "sheets wait while the pocket at station 1 is in doubt, since the gauge won't judge it" {
   (station, moves) = each((whole_line, 2), (0, 2), (1, 2), (2, 1), (3, 0))
-  var job = job_of(10, 2, false)
+  var job = job_of(alike(10, 2))
   job.jam(station)
   expect_wait(edit job, moves)
 }
 
 test "they wait for two moves after a restart, or a stop at the gauge" {
-  var job = job_of(10, 2, false)
+  var job = job_of(alike(10, 2))
   if each(true, false) {
     job = Job.restore(job.next_part()).job
   } else {
@@ -157,7 +140,7 @@ test "they wait for two moves after a restart, or a stop at the gauge" {
 }
 
 test "a letter that's partly gathered waits for station 1 too, and then carries on" {
-  var job = job_of(10, 2, false)
+  var job = job_of(alike(10, 2))
   first = Sheet { piece: piece(1), page: 1, pages: 2 }
   expect job.read_sheet(first, 100) == :gather
   job.jam(2)

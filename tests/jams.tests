@@ -1,11 +1,13 @@
 import ../envelopes { Diversion, Doubtful, GateOrder, Job, Orders, whole_line }
-import ./samples { bring_to, diverted, feed, gate_orders, idle, move, new_job, piece, thickness_of }
+import ./samples {
+  bring_to, diverted, feed, gate_orders, idle, move, piece, small_job, thickness_of,
+}
 
 const loose_paper: GateOrder = :divert(Diversion { piece: none, reason: :jam })
 
 // Letter 1 is sealed at station 5, letter 2 is open at station 2, and letter 3 is being gathered.
 fn busy_job() -> Job {
-  var job = new_job()
+  var job = small_job()
   _ = bring_to(edit job, 1, 3)
   _ = bring_to(edit job, 2, 2)
   _ = feed(edit job, 3, 1)
@@ -58,7 +60,7 @@ test "a jam that's reported twice orders one reprint" {
 }
 
 test "sheets wait until a jam is cleared" {
-  var job = new_job()
+  var job = small_job()
   job.jam(5)
   expect feed(edit job, 1, 1) == :wait
   job.resume()
@@ -66,7 +68,7 @@ test "sheets wait until a jam is cleared" {
 }
 
 test "a jam beside an empty gatherer has it emptied before the next letter" {
-  var job = new_job()
+  var job = small_job()
   job.jam(1)
   job.resume()
   expect feed(edit job, 1, 1) == :wait
@@ -76,7 +78,7 @@ test "a jam beside an empty gatherer has it emptied before the next letter" {
 }
 
 test "an envelope that may have reached the tray isn't reprinted until someone has looked" {
-  var job = new_job()
+  var job = small_job()
   _ = bring_to(edit job, 1, 6)
   job.jam(6)
   expect job.doubtful() == [Doubtful { station: 6, piece: piece(1), condition: :maybe_in_tray }]
@@ -98,7 +100,7 @@ test "a skipped or repeated move puts the whole line in doubt" {
 }
 
 test "the count of moves may start anywhere, and wraps around" {
-  var job = new_job()
+  var job = small_job()
   for count in [u32.max_value(), 0, 1] { expect job.advance(count) == idle }
 }
 

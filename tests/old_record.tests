@@ -3,9 +3,8 @@
 import codec
 import ../envelopes { Job }
 import ../ledger { Letter }
-import ../machine { Paper }
-import ./runs { Run, layout }
-import ./samples { job_id, paper, piece }
+import ./runs { Run }
+import ./samples { controller_layout, controller_paper, job_id, paper, piece }
 
 const letters: List<Letter> = [
   Letter { id: 1, pages: 1, has_leaflet: false },
@@ -30,8 +29,8 @@ fn old_run() -> Run {
 
 test "an old record restores, and its job carries on and can be restarted again" {
   var run = old_run()
-  expect run.job.mismatch(job_id, letters, layout, paper) is none
-  expect run.job.mismatch(job_id, letters, layout, Paper { ..paper, allowance: 6 }) == :other_paper
+  expect run.job.mismatch(job_id, letters, controller_layout, paper) is none
+  expect run.job.mismatch(job_id, letters, controller_layout, controller_paper) == :other_paper
   expect run.state_of(1) == (1, :mailed) and run.state_of(2) == (1, :awaited)
   run.empty_the_line()
   expect run.pass_through(piece(2), 3861) == :diverted
@@ -48,5 +47,5 @@ test "an old record restores, and its job carries on and can be restarted again"
   run.store()
   run.restart()
   expect run.job.is_closed() and run.job.reconcile() == account and account.mailed == 2
-  expect run.job.mismatch(job_id, letters, layout, paper) is none
+  expect run.job.mismatch(job_id, letters, controller_layout, paper) is none
 }

@@ -63,7 +63,7 @@ fn Room.new(
   seed: u64,
   count: Int,
   odds: Int,
-  layout: Layout = samples.layout,
+  layout: Layout = samples.short_layout,
   paper: Paper = samples.paper,
 ) -> Room {
   var rng = random.new(seed), letters = List<Letter>()

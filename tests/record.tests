@@ -5,8 +5,8 @@ import ../ledger { Entry }
 import ../machine { Layout, Paper }
 import ../record { FirstPart, Part }
 import ../snapshot { Changes }
-import ./runs { Run, layout, one_page_letters, up_to_third_letter }
-import ./samples { paper }
+import ./runs { Run, up_to_third_letter }
+import ./samples { alike, controller_layout, paper }
 
 test "a record that's cut short gives the job of its whole parts, and can be added to" {
   run = up_to_third_letter()
@@ -50,7 +50,7 @@ test "a record with a part that's missing, repeated or another job's is refused 
 }
 
 test "a part in which nothing happened can't be repeated or left out either" {
-  var run = Run.new()
+  var run = Run.new(alike(10))
   for _ in 0..3 { run.store() }
   expect Job.restore(run.record() + run.parts[2]) fails :damaged
   expect Job.restore(run.parts[0] + run.parts[2]) fails :damaged
@@ -58,7 +58,7 @@ test "a part in which nothing happened can't be repeated or left out either" {
 
 test "a later part is as small for a long list, even with all its reprints waiting" {
   sizes = [300, 30_000].map(count => {
-    var run = Run.new(count: count)
+    var run = Run.new(alike(count))
     run.job.end_of_feed()
     run.store()
     run.job.withdraw(1)
@@ -77,18 +77,18 @@ fn forge(bodies: [List<u8>]) -> List<u8> {
 
 fn first_part(entry: Entry, is_closed: Bool = false) -> FirstPart {
   changes = Changes { entries: [entry], kept_reprints: 0, new_reprints: [] }
-  FirstPart { job: 7, layout, paper, progress: Part { changes, is_closed } }
+  FirstPart { job: 7, layout: controller_layout, paper, progress: Part { changes, is_closed } }
 }
 
 test "a forged record that no job could have written is refused as damaged" {
-  entry = Entry { letter: one_page_letters(1)[0], printing: 1, stage: :on_line }
+  entry = Entry { letter: alike(1)[0], printing: 1, stage: :on_line }
   sound = first_part(entry)
   expect Job.restore(forge([bytes.encode(sound)])).job.look_up(1)?.printing == 2
 
   forged = each(
     first_part(entry, is_closed: true),
     first_part(Entry { ..entry, printing: Int.max_value() }),
-    FirstPart { ..sound, layout: Layout { ..layout, gate: 0 } },
+    FirstPart { ..sound, layout: Layout { ..controller_layout, gate: 0 } },
     FirstPart { ..sound, paper: Paper { ..paper, tolerance: 150 } },
     FirstPart { ..sound, paper: Paper { ..paper, allowance: 60 } },
   )
@@ -107,6 +107,6 @@ test "no bytes crash a restore, even under checksums that are right" (at: u16, j
 }
 
 test "no values crash a restore" (progress: Part, later: List<Part>) {
-  first = bytes.encode(FirstPart { job: 7, layout, paper, progress })
+  first = bytes.encode(FirstPart { job: 7, layout: controller_layout, paper, progress })
   _ = Job.restore(forge([first] + later.map(part => bytes.encode(part)))) catch _ { return }
 }

@@ -1,8 +1,8 @@
-import ../envelopes { Diversion, Job, whole_line }
+import ../envelopes { Diversion, whole_line }
 import ../ledger { Letter, Reconciliation }
 import ../machine { Layout, Paper }
-import ./runs { Run, layout, up_to_third_letter }
-import ./samples { idle, paper, piece }
+import ./runs { Run, up_to_third_letter }
+import ./samples { alike, controller_layout, idle, move, paper, piece }
 
 fn restarted_at_third_letter() -> Run {
   var run = up_to_third_letter()
@@ -23,21 +23,21 @@ test "a restart stops the line, and empties all of it at the gate" {
   expect run.feed(10) == :wait
   run.job.resume()
   expect run.feed(10) == :wait
-  for move in 0..7 {
-    orders = run.move()
-    expect run.job.last_move == u32(move) and not orders.stop and orders.release == (move == 0)
+  for count in 0..7 {
+    orders = run.job.advance(u32(count))
+    expect run.job.last_move == u32(count) and not orders.stop and orders.release == (count == 0)
     expect orders.gate == :divert(Diversion { piece: none, reason: :jam })
     expect not run.job.is_line_clear()
   }
 
-  expect run.move() == idle and run.job.is_line_clear()
+  expect move(edit run.job) == [idle] and run.job.is_line_clear()
   expect run.feed(4) == :divert(:superseded) and run.feed(1) == :divert(:duplicate)
   expect run.feed(10) == :gather
 }
 
 test "a restored job stops again if the track moves before it's resumed" {
   var run = restarted_at_third_letter()
-  expect run.move().stop
+  expect move(edit run.job)[0].stop
 }
 
 test "a letter that the gate was told to mail waits for the caller, through any restarts" {
@@ -68,7 +68,7 @@ test "a letter that the gate was told to mail waits for the caller, through any 
 }
 
 test "a restart keeps withdrawals, and reprints whether or not they were handed over" {
-  var run = Run.new()
+  var run = Run.new(alike(10))
   if each(false, true) { run.store() }
   run.job.withdraw(5)
   run.job.reprint(6)
@@ -82,7 +82,7 @@ test "a restart keeps withdrawals, and reprints whether or not they were handed 
 
   expect run.job.take_reprints() == [piece(7, 2), piece(2, 2)] and run.job.take_reprints() == []
   run.job.resume()
-  for _ in 0..2 { _ = run.move() }
+  _ = move(edit run.job, 2)
   expect run.feed(5) == :divert(:withdrawn)
   for letter in [2, 6, 7] { expect run.feed(u64(letter)) == :divert(:superseded) }
   if each(true, false) {
@@ -94,10 +94,10 @@ test "a restart keeps withdrawals, and reprints whether or not they were handed 
 }
 
 test "the letters on the line are reprinted in the list's order, after the waiting orders" {
-  var run = Run { id: 7, job: Job.new(7, runs.one_page_letters(5).reversed(), layout, paper) }
+  var run = Run.new(alike(5).reversed())
   for letter in [3, 5, 4] {
     expect run.feed(u64(letter)) == :gather
-    _ = run.move()
+    _ = move(edit run.job)
   }
 
   for letter in [1, 2] {
@@ -126,7 +126,7 @@ test "a closed job comes back closed, with a clear line and the same account" {
 }
 
 test "a job whose close wasn't stored has to empty the line again, even with no letters" {
-  var run = Run.new(count: 0)
+  var run = Run.new([])
   run.store()
   _ = run.job.close()
   run.restart()
@@ -136,19 +136,21 @@ test "a job whose close wasn't stored has to empty the line again, even with no 
 
 test "a restored job says what differs from the way that it was begun" {
   job = restarted_at_third_letter().job
-  letters = runs.one_page_letters(10)
-  expect job.mismatch(7, letters, layout, paper) is none
-  expect job.mismatch(8, letters, layout, paper) == :other_id
-  expect job.mismatch(7, letters, Layout { ..layout, jam_reach: 2 }, paper) == :other_stations
-  expect job.mismatch(7, letters, layout, Paper { ..paper, leaflet: 451 }) == :other_paper
+  letters = alike(10)
+  expect job.mismatch(7, letters, controller_layout, paper) is none
+  expect job.mismatch(8, letters, controller_layout, paper) == :other_id
+  expect job.mismatch(7, letters, Layout { ..controller_layout, jam_reach: 2 }, paper)
+    == :other_stations
+  expect job.mismatch(7, letters, controller_layout, Paper { ..paper, leaflet: 451 })
+    == :other_paper
 
   other: List<Letter> = each(
-    runs.one_page_letters(9),
-    runs.one_page_letters(11),
+    alike(9),
+    alike(11),
     letters.reversed(),
     letters.map(letter => Letter { ..letter, pages: if letter.id == 4 { 2 } else { 1 } }),
     letters.map(letter => Letter { ..letter, has_leaflet: letter.id == 10 }),
   )
 
-  expect job.mismatch(7, other, layout, paper) == :other_list
+  expect job.mismatch(7, other, controller_layout, paper) == :other_list
 }

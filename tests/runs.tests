@@ -1,30 +1,25 @@
-// A job that keeps its record, for the tests of restarts. It has ten letters of one page, and runs
-// on the sample controller's machine.
+// A job on the controller's machine, with its record and its mail tray.
 
-import ../envelopes { Diversion, Job, Orders, SheetOrder }
+import ../envelopes { Diversion, Job, SheetOrder }
 import ../ledger { Letter, Piece, Stage }
-import ../machine { Layout }
+import ../machine { Paper }
 import ../pocket { Sheet }
-import ./samples { job_id, paper }
-
-pub const layout = Layout { leaflet_feeder: 2, gauge: 4, sealer: 5, gate: 7, jam_reach: 1 }
-
-pub fn one_page_letters(count: Int) -> List<Letter> {
-  List.filled_by(count, at => Letter { id: u64(at + 1), pages: 1, has_leaflet: false })
-}
+import ./samples { alike, controller_layout, gather, job_id, job_of, move, paper }
 
 pub data Run {
   id: u64,
   job: Job,
   parts: List<List<u8>> = [],
-  next_move: u32 = 1,
   // The letters that went through the gate.
   tray: List<u64> = [],
 }
 
-pub fn Run.new(id: u64 = job_id, count: Int = 10) -> Run {
-  Run { id, job: Job.new(id, one_page_letters(count), layout, paper) }
+pub fn Run.new(list: [Letter], lot: Paper = paper, id: u64 = job_id) -> Run {
+  Run { id, job: job_of(list, lot: lot, id: id) }
 }
+
+// What the gauge should read for a letter of one page.
+const one_page_reading = paper.empty_envelope + paper.folded_sheet
 
 pub fn Run.store(edit self) { @parts.push(@job.next_part()) }
 
@@ -34,23 +29,12 @@ pub fn Run.restart(edit self) {
   restored = Job.restore(@record())
   expect restored.size_to_keep == @record().size
   @job = restored.job
-  @next_move = 0
 }
 
+// Reports the sheet of a letter that has one page.
 pub fn Run.feed(edit self, letter: u64, printing: Int = 1) -> SheetOrder {
   sheet = Sheet { piece: Piece { job: @id, letter, printing }, page: 1, pages: 1 }
   @job.read_sheet(sheet, paper.flat_sheet)
-}
-
-// Moves the track, and leaves any order for the gate to the caller.
-pub fn Run.move(edit self) -> Orders {
-  orders = @job.advance(@next_move)
-  @next_move += 1
-  orders
-}
-
-pub fn Run.measure(edit self) {
-  expect @job.measure(paper.empty_envelope + paper.folded_sheet) == :carry_on
 }
 
 pub fn Run.mail(edit self, piece: Piece) {
@@ -64,16 +48,16 @@ pub fn Run.state_of(self, letter: u64) -> (Int, Stage) {
   (entry.printing, entry.stage)
 }
 
-// Releases a letter at each move, until the ninth tells the gate to mail letter 3. Then it stores
-// the record, which is the first case of the ticket.
+// Begins ten letters of one page, and releases one at each move, until the ninth tells the gate to
+// mail letter 3. Then it stores the record.
 pub fn up_to_third_letter(id: u64 = job_id) -> Run {
-  var run = Run.new(id)
+  var run = Run.new(alike(10), id: id)
   run.store()
   for letter in 1..=9 {
     expect run.feed(u64(letter)) == :gather
-    orders = run.move()
+    orders = move(edit run.job)[0]
     expect orders.release
-    if letter >= layout.gauge { run.measure() }
+    if letter >= controller_layout.gauge { expect run.job.measure(one_page_reading) == :carry_on }
     if orders.gate is :mail(piece) {
       if piece.letter == 3 { run.store() } else { run.mail(piece) }
     }
@@ -85,7 +69,7 @@ pub fn up_to_third_letter(id: u64 = job_id) -> Run {
 // Resumes a restored job, and moves the track until nothing is in doubt.
 pub fn Run.empty_the_line(edit self) {
   @job.resume()
-  for _ in 0..=layout.gate { _ = @move() }
+  _ = move(edit @job, controller_layout.gate + 1)
 }
 
 pub type Outcome = mailed | diverted | stopped
@@ -93,38 +77,22 @@ pub type Outcome = mailed | diverted | stopped
 // Takes a letter through an empty machine, with this reading at the gauge. If it's diverted, that
 // has to be for its thickness.
 pub fn Run.pass_through(edit self, piece: Piece, reading: u32) -> Outcome {
-  pages = @job.look_up(piece.letter)?.letter.pages else panic("it's on the list")
-  for page in 1..=pages {
-    expect @job.read_sheet(Sheet { piece, page, pages }, paper.flat_sheet) == :gather
-  }
-
-  for _ in 0..layout.gauge { _ = @move() }
+  gather(edit @job, piece)
+  _ = move(edit @job, controller_layout.gauge)
   if @job.measure(reading) is :stop { return :stopped }
-  is_sealed = @move().seal
-  for _ in (layout.sealer + 1)..layout.gate { _ = @move() }
-  gate = @move().gate
+  orders = move(edit @job, controller_layout.gate - controller_layout.gauge)
+  is_sealed = orders[0].seal
+  gate = orders[orders.size - 1].gate
   expect gate
     == if is_sealed { :mail(piece) } else { :divert(Diversion { piece, reason: :wrong_thickness }) }
   if is_sealed { @mail(piece) }
-  expect not @move().stop
+  expect not move(edit @job)[0].stop
   if is_sealed { :mailed } else { :diverted }
 }
 
-// Resumes a restored job, and mails the letters that are ordered, one at a time.
+// Resumes a restored job whose letters have one page, and mails those that are left, one at a time.
 pub fn Run.mail_the_rest(edit self) {
-  @job.resume()
+  @empty_the_line()
   @job.end_of_feed()
-  for _ in 0..=layout.gate { _ = @move() }
-  for piece in @job.take_reprints() {
-    expect @feed(piece.letter, piece.printing) == :gather
-    for station in 1..layout.gate {
-      _ = @move()
-      if station == layout.gauge { @measure() }
-    }
-
-    expect @move().gate == :mail(piece)
-    @mail(piece)
-  }
-
-  _ = @move()
+  for piece in @job.take_reprints() { expect @pass_through(piece, one_page_reading) == :mailed }
 }

@@ -1,4 +1,4 @@
-// A small job that the tests share. Letter n has n pages, and only letter 2 has a leaflet.
+// The machines, lists and jobs that the tests share, and the calls that drive a job.
 
 import ../envelopes { GateOrder, Diversion, Job, Orders, SheetOrder }
 import ../ledger { Letter, Piece }
@@ -8,8 +8,19 @@ import ../reasons { Reason }
 
 pub const job_id: u64 = 7
 
-pub const layout = Layout { leaflet_feeder: 2, gauge: 3, sealer: 4, gate: 6, jam_reach: 1 }
+// A shorter track than the controller's, for the tests that list the orders of each move.
+pub const short_layout = Layout { leaflet_feeder: 2, gauge: 3, sealer: 4, gate: 6, jam_reach: 1 }
 
+// The stations of the controller's sample machine, in hosts/c/simulator.c.
+pub const controller_layout = Layout {
+  leaflet_feeder: 2,
+  gauge: 4,
+  sealer: 5,
+  gate: 7,
+  jam_reach: 1,
+}
+
+// It has no allowance.
 pub const paper = Paper {
   flat_sheet: 100,
   folded_sheet: 300,
@@ -18,13 +29,31 @@ pub const paper = Paper {
   tolerance: 60,
 }
 
-pub const letters: List<Letter> = [
-  Letter { id: 1, pages: 1, has_leaflet: false },
-  Letter { id: 2, pages: 2, has_leaflet: true },
-  Letter { id: 3, pages: 3, has_leaflet: false },
-]
+pub const controller_paper = Paper { ..paper, allowance: 6 }
 
-pub fn new_job() -> Job { Job.new(job_id, letters, layout, paper) }
+pub fn job_of(
+  list: [Letter],
+  layout: Layout = controller_layout,
+  lot: Paper = paper,
+  id: u64 = job_id,
+) -> Job {
+  Job.new(id, list, layout, lot)
+}
+
+// Makes letters with the same contents, whose ids count from 1.
+pub fn alike(count: Int, pages: u16 = 1, has_leaflet: Bool = false) -> List<Letter> {
+  List.filled_by(count, at => Letter { id: u64(at + 1), pages, has_leaflet })
+}
+
+// Its id is its number of pages.
+pub fn letter_of(pages: u16, has_leaflet: Bool = false) -> Letter {
+  Letter { id: pages, pages, has_leaflet }
+}
+
+pub const letters: List<Letter> = [letter_of(1), letter_of(2, true), letter_of(3)]
+
+// `sheet`, `feed`, `thickness_of` and `bring_to` are for this job.
+pub fn small_job() -> Job { job_of(letters, short_layout) }
 
 pub fn piece(letter: u64, printing: Int = 1) -> Piece { Piece { job: job_id, letter, printing } }
 
@@ -48,12 +77,21 @@ pub fn bring_to(edit job: Job, letter: u64, station: Int, printing: Int = 1) -> 
   var orders = List<Orders>()
   for reached in 1..=station {
     orders.append(move(edit job))
-    if reached == layout.gauge { expect job.measure(thickness_of(letter)) == :carry_on }
+    if reached == short_layout.gauge { expect job.measure(thickness_of(letter)) == :carry_on }
   }
 
   orders
 }
 
+// Feeds all of a letter, which has to be gathered.
+pub fn gather(edit job: Job, printing: Piece) {
+  pages = job.look_up(printing.letter)?.letter.pages else panic("it's on the list")
+  for page in 1..=pages {
+    expect job.read_sheet(Sheet { piece: printing, page, pages }, paper.flat_sheet) == :gather
+  }
+}
+
+// Moves the track, with the count that the job expects next.
 pub fn move(edit job: Job, times: Int = 1) -> List<Orders> {
   var orders = List<Orders>()
   for _ in 0..times { orders.push(job.advance((job.last_move else 0) +% 1)) }
