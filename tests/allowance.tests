@@ -1,54 +1,10 @@
-// Paper that runs a little thick or thin, on the same machine as hosts/c/simulator.c.
+// Jobs on paper that runs a little thick or thin, and the limits on their allowance. gauge.tests
+// has the single readings.
 
-import ../envelopes { GaugeOrder }
 import ../ledger { Letter }
 import ../machine { Paper }
-import ./runs { Outcome, Run }
+import ./runs { Run }
 import ./samples { controller_layout, controller_paper, job_id, job_of, letter_of, piece }
-
-// Runs a letter in a job of its own, and checks that it's reprinted unless it's mailed.
-fn outcome_of(letter: Letter, reading: u32, lot: Paper = controller_paper) -> Outcome {
-  var run = Run.new([letter], lot)
-  outcome = run.pass_through(piece(letter.id), reading)
-  expect run.state_of(letter.id) == if outcome is :mailed { (1, :mailed) } else { (2, :to_reprint) }
-  outcome
-}
-
-test "a letter of one page gets one allowance" {
-  expect outcome_of(letter_of(1), each(434, 566)) == :mailed
-  expect outcome_of(letter_of(1), each(433, 567)) == :diverted
-}
-
-test "a letter of twelve pages gets twelve, and still stops the line at half a sheet short" {
-  expect outcome_of(letter_of(12), each(3668, 3932)) == :mailed
-  expect outcome_of(letter_of(12), each(3651, 3667, 3933)) == :diverted
-  expect outcome_of(letter_of(12), 3650) == :stopped
-}
-
-test "a letter of two pages stops the line at half a sheet over" {
-  expect outcome_of(letter_of(2), 872) == :mailed
-  expect outcome_of(letter_of(2), each(873, 949)) == :diverted
-  expect outcome_of(letter_of(2), each(950, 1100, u32.max_value())) == :stopped
-  expect outcome_of(letter_of(2, true), 1700) == :stopped
-}
-
-test "a long letter stops the line sooner, where it could have one more thin sheet" {
-  lot = Paper { ..controller_paper, allowance: 7 }
-  expect outcome_of(letter_of(12), 3944, lot) == :mailed
-  expect outcome_of(letter_of(12), each(3945, 3948), lot) == :diverted
-  expect outcome_of(letter_of(12), 3949, lot) == :stopped
-}
-
-test "a leaflet gets no allowance" {
-  expect outcome_of(letter_of(1, true), each(884, 1016)) == :mailed
-  expect outcome_of(letter_of(1, true), each(883, 1017)) == :diverted
-}
-
-test "a pocket that should be empty gets no allowance" {
-  (reading, order) = each<(u32, GaugeOrder)>((260, :carry_on), (261, :stop))
-  var job = job_of([letter_of(12)], lot: controller_paper)
-  expect job.measure(reading) == order
-}
 
 test "a sheet at the reader gets no allowance" {
   expect controller_paper.is_one_sheet(each(51, 149))
@@ -82,13 +38,6 @@ test "a restored job has its allowance, and paper with another is other paper" {
   expect run.pass_through(piece(12), 3932) == :mailed
 }
 
-test "the longest letter that's accepted still has its sheets counted" {
-  longest = letter_of(14)
-  expect outcome_of(longest, each(200 + 14 * 294 - 60, 200 + 14 * 306 + 60)) == :mailed
-  expect outcome_of(longest, 200 + 15 * 294 - 60) == :stopped
-  expect outcome_of(longest, 200 + 13 * 306 + 60) == :stopped
-}
-
 test "a job is refused if a stray sheet could pass in any of its letters" {
   long = letter_of(each(15, 40, u16.max_value()))
   letters: List<Letter> = each([long], [letter_of(1), long, letter_of(2)])
@@ -103,8 +52,7 @@ test "the stray sheet's own allowance counts toward the limit" {
     allowance: 60,
   }) fails :allowance_too_wide
 
-  widest = Paper { ..controller_paper, allowance: 59 }
-  expect outcome_of(letter_of(1), 200 + 2 * 241 - 60, widest) == :stopped
+  _ = job_of([letter_of(1)], lot: Paper { ..controller_paper, allowance: 59 })
 }
 
 test "a job with leaflets is refused if one too many or too few could pass" {

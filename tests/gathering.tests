@@ -1,9 +1,11 @@
-import ../envelopes { Job }
+import ../envelopes { Job, whole_line }
 import ../ledger { Piece }
 import ../machine { Layout, Paper }
 import ../pocket { Sheet }
 import ../reasons { Reason }
-import ./samples { feed, letters, paper, piece, sheet, short_layout, small_job }
+import ./samples {
+  alike, feed, job_of, letters, move, paper, piece, sheet, short_layout, small_job,
+}
 
 test "a job needs a sound list and a sound machine" {
   expect Job.new(7, letters + letters, short_layout, paper) fails :listed_twice(1)
@@ -87,4 +89,45 @@ test "a withdrawn letter's sheets are diverted" {
   var job = small_job()
   job.withdraw(1)
   expect feed(edit job, 1, 1) == :divert(:withdrawn)
+}
+
+// The first page of letter 1 has to wait for this many moves. So does any other sheet.
+fn expect_wait(edit job: Job, moves: Int) {
+  first = Sheet { piece: piece(1), page: 1, pages: 2 }
+  job.resume()
+  for _ in 0..moves {
+    expect job.read_sheet(first, 100) == :wait and job.read_sheet(none, 100) == :wait
+    _ = move(edit job)
+  }
+
+  expect job.read_sheet(first, 100) == :gather
+}
+
+test "sheets wait while the pocket at station 1 is in doubt, since the gauge won't judge it" {
+  (station, moves) = each((whole_line, 2), (0, 2), (1, 2), (2, 1), (3, 0))
+  var job = job_of(alike(10, 2))
+  job.jam(station)
+  expect_wait(edit job, moves)
+}
+
+test "they wait for two moves after a restart, or a stop at the gauge" {
+  var job = job_of(alike(10, 2))
+  if each(true, false) {
+    job = Job.restore(job.next_part()).job
+  } else {
+    expect job.measure(500) == :stop
+  }
+
+  expect_wait(edit job, 2)
+}
+
+test "a letter that's partly gathered waits for station 1 too, and then carries on" {
+  var job = job_of(alike(10, 2))
+  first = Sheet { piece: piece(1), page: 1, pages: 2 }
+  expect job.read_sheet(first, 100) == :gather
+  job.jam(2)
+  job.resume()
+  expect job.read_sheet(Sheet { ..first, page: 2 }, 100) == :wait
+  expect not move(edit job)[0].release
+  expect job.read_sheet(Sheet { ..first, page: 2 }, 100) == :gather and job.take_reprints() == []
 }

@@ -1,9 +1,13 @@
-// Short and thick readings at the gauge, on the same machine as hosts/c/simulator.c.
+// Which readings at the gauge pass, cost a reprint or stop the line, with and without an allowance.
 
-import ../envelopes { Doubtful, GaugeOrder, Job, Orders, whole_line }
+import ../envelopes { Doubtful, GaugeOrder, Job, Orders }
+import ../ledger { Letter }
 import ../machine { Paper }
 import ../pocket { Sheet }
-import ./samples { alike, gather, job_of, move, paper, piece }
+import ./runs { Outcome, Run }
+import ./samples {
+  alike, busy_job, controller_paper, gather, job_of, letter_of, move, paper, piece,
+}
 
 // Releases a letter of two pages, and moves it to a station.
 fn job_with_letter_at(station: Int, has_leaflet: Bool) -> Job {
@@ -109,43 +113,68 @@ test "a withdrawn or superseded letter is judged with a leaflet just if one was 
   expect job.look_up(1)?.stage == if is_withdrawn { :withdrawn } else { :awaited }
 }
 
-// The first page of letter 1 has to wait for this many moves. So does any other sheet.
-fn expect_wait(edit job: Job, moves: Int) {
-  first = Sheet { piece: piece(1), page: 1, pages: 2 }
+test "paper in a pocket that should be empty puts the whole line in doubt" {
+  var job = busy_job()
+  expect job.measure(0) == :carry_on and job.doubtful() == []
+  expect job.measure(500) == :stop and job.doubtful().size == 3
+
+  // Loose paper is to be expected there now.
   job.resume()
-  for _ in 0..moves {
-    expect job.read_sheet(first, 100) == :wait and job.read_sheet(none, 100) == :wait
-    _ = move(edit job)
-  }
-
-  expect job.read_sheet(first, 100) == :gather
+  expect job.measure(500) == :carry_on
 }
 
-test "sheets wait while the pocket at station 1 is in doubt, since the gauge won't judge it" {
-  (station, moves) = each((whole_line, 2), (0, 2), (1, 2), (2, 1), (3, 0))
-  var job = job_of(alike(10, 2))
-  job.jam(station)
-  expect_wait(edit job, moves)
+// Runs a letter in a job of its own, and checks that it's reprinted unless it's mailed.
+fn outcome_of(letter: Letter, reading: u32, lot: Paper = controller_paper) -> Outcome {
+  var run = Run.new([letter], lot)
+  outcome = run.pass_through(piece(letter.id), reading)
+  expect run.state_of(letter.id) == if outcome is :mailed { (1, :mailed) } else { (2, :to_reprint) }
+  outcome
 }
 
-test "they wait for two moves after a restart, or a stop at the gauge" {
-  var job = job_of(alike(10, 2))
-  if each(true, false) {
-    job = Job.restore(job.next_part()).job
-  } else {
-    expect job.measure(500) == :stop
-  }
-
-  expect_wait(edit job, 2)
+test "a letter of one page gets one allowance" {
+  expect outcome_of(letter_of(1), each(434, 566)) == :mailed
+  expect outcome_of(letter_of(1), each(433, 567)) == :diverted
 }
 
-test "a letter that's partly gathered waits for station 1 too, and then carries on" {
-  var job = job_of(alike(10, 2))
-  first = Sheet { piece: piece(1), page: 1, pages: 2 }
-  expect job.read_sheet(first, 100) == :gather
-  job.jam(2)
-  job.resume()
-  expect job.read_sheet(Sheet { ..first, page: 2 }, 100) == :wait
-  expect not move(edit job)[0].release
-  expect job.read_sheet(Sheet { ..first, page: 2 }, 100) == :gather and job.take_reprints() == []
+test "a letter of twelve pages gets twelve, and still stops the line at half a sheet short" {
+  expect outcome_of(letter_of(12), each(3668, 3932)) == :mailed
+  expect outcome_of(letter_of(12), each(3651, 3667, 3933)) == :diverted
+  expect outcome_of(letter_of(12), 3650) == :stopped
+}
+
+test "a letter of two pages stops the line at half a sheet over" {
+  expect outcome_of(letter_of(2), 872) == :mailed
+  expect outcome_of(letter_of(2), each(873, 949)) == :diverted
+  expect outcome_of(letter_of(2), each(950, 1100, u32.max_value())) == :stopped
+  expect outcome_of(letter_of(2, true), 1700) == :stopped
+}
+
+test "a long letter stops the line sooner, where it could have one more thin sheet" {
+  lot = Paper { ..controller_paper, allowance: 7 }
+  expect outcome_of(letter_of(12), 3944, lot) == :mailed
+  expect outcome_of(letter_of(12), each(3945, 3948), lot) == :diverted
+  expect outcome_of(letter_of(12), 3949, lot) == :stopped
+}
+
+test "a leaflet gets no allowance" {
+  expect outcome_of(letter_of(1, true), each(884, 1016)) == :mailed
+  expect outcome_of(letter_of(1, true), each(883, 1017)) == :diverted
+}
+
+test "a pocket that should be empty gets no allowance" {
+  (reading, order) = each<(u32, GaugeOrder)>((260, :carry_on), (261, :stop))
+  var job = job_of([letter_of(12)], lot: controller_paper)
+  expect job.measure(reading) == order
+}
+
+test "the longest letter that's accepted still has its sheets counted" {
+  longest = letter_of(14)
+  expect outcome_of(longest, each(200 + 14 * 294 - 60, 200 + 14 * 306 + 60)) == :mailed
+  expect outcome_of(longest, 200 + 15 * 294 - 60) == :stopped
+  expect outcome_of(longest, 200 + 13 * 306 + 60) == :stopped
+}
+
+test "the widest allowance that's accepted still stops the line for a thin sheet too many" {
+  widest = Paper { ..controller_paper, allowance: 59 }
+  expect outcome_of(letter_of(1), 200 + 2 * 241 - 60, widest) == :stopped
 }

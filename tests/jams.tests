@@ -1,18 +1,9 @@
-import ../envelopes { Diversion, Doubtful, GateOrder, Job, Orders, whole_line }
+import ../envelopes { Diversion, Doubtful, GateOrder, Orders, whole_line }
 import ./samples {
-  bring_to, diverted, feed, gate_orders, idle, move, piece, small_job, thickness_of,
+  bring_to, busy_job, diverted, feed, gate_orders, idle, move, piece, small_job, thickness_of,
 }
 
 const loose_paper: GateOrder = :divert(Diversion { piece: none, reason: :jam })
-
-// Letter 1 is sealed at station 5, letter 2 is open at station 2, and letter 3 is being gathered.
-fn busy_job() -> Job {
-  var job = small_job()
-  _ = bring_to(edit job, 1, 3)
-  _ = bring_to(edit job, 2, 2)
-  _ = feed(edit job, 3, 1)
-  job
-}
 
 test "a jam spoils what's within its reach, and nothing else" {
   var job = busy_job()
@@ -134,14 +125,4 @@ test "a move that's lost while a jam is cleared puts the whole line in doubt" {
   job.jam(0)
   job.resume()
   expect job.advance(7) == Orders { ..idle, gate: diverted(1, :jam), stop: true }
-}
-
-test "paper in a pocket that should be empty puts the whole line in doubt" {
-  var job = busy_job()
-  expect job.measure(0) == :carry_on and job.doubtful() == []
-  expect job.measure(500) == :stop and job.doubtful().size == 3
-
-  // Loose paper is to be expected there now.
-  job.resume()
-  expect job.measure(500) == :carry_on
 }

@@ -83,6 +83,16 @@ pub fn bring_to(edit job: Job, letter: u64, station: Int, printing: Int = 1) -> 
   orders
 }
 
+// The small job, with letter 1 sealed at station 5, letter 2 open at station 2, and letter 3 being
+// gathered.
+pub fn busy_job() -> Job {
+  var job = small_job()
+  _ = bring_to(edit job, 1, 3)
+  _ = bring_to(edit job, 2, 2)
+  _ = feed(edit job, 3, 1)
+  job
+}
+
 // Feeds all of a letter, which has to be gathered.
 pub fn gather(edit job: Job, printing: Piece) {
   pages = job.look_up(printing.letter)?.letter.pages else panic("it's on the list")
