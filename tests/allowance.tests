@@ -47,11 +47,8 @@ test "a job is refused if a stray sheet could pass in any of its letters" {
 
 // With an allowance of 60, one thick sheet and two thin ones can both read 620.
 test "the stray sheet's own allowance counts toward the limit" {
-  expect job_of([letter_of(1)], lot: Paper {
-    ..controller_paper,
-    allowance: 60,
-  }) fails :allowance_too_wide
-
+  too_wide = Paper { ..controller_paper, allowance: 60 }
+  expect job_of([letter_of(1)], lot: too_wide) fails :allowance_too_wide
   _ = job_of([letter_of(1)], lot: Paper { ..controller_paper, allowance: 59 })
 }
 

@@ -4,12 +4,24 @@ import ../machine { Layout, Paper }
 import ../pocket { Sheet }
 import ../reasons { Reason }
 import ./samples {
-  alike, feed, job_of, letters, move, paper, piece, sheet, short_layout, small_job,
+  alike, controller_layout, controller_paper, feed, job_of, letter_of, letters, move, paper, piece,
+  sheet, short_layout, small_job,
 }
 
 test "a job needs a sound list and a sound machine" {
   expect Job.new(7, letters + letters, short_layout, paper) fails :listed_twice(1)
   expect Job.new(7, letters, Layout { ..short_layout, gate: 0 }, paper) fails :stations_out_of_order
+}
+
+test "a job is refused for its stations, then its tolerance, its allowance and its list" {
+  repeated = alike(1, 2) + alike(1, 2)
+  list = repeated + [letter_of(15)]
+  wide = Paper { ..controller_paper, tolerance: 150 }
+  expect job_of(list, Layout { ..controller_layout, gate: 5 }, wide) fails :stations_out_of_order
+  expect job_of(list, lot: wide) fails :tolerance_too_wide
+  expect job_of(list, lot: controller_paper) fails :allowance_too_wide
+  expect job_of(repeated, lot: controller_paper) fails :listed_twice(1)
+  expect job_of([], lot: wide) fails :tolerance_too_wide
 }
 
 test "a job needs a thickness for leaflets only if one of its letters has one" {

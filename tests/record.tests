@@ -6,7 +6,7 @@ import ../machine { Layout, Paper }
 import ../record { FirstPart, Part }
 import ../snapshot { Changes }
 import ./runs { Run, up_to_third_letter }
-import ./samples { alike, controller_layout, paper }
+import ./samples { alike, controller_layout, controller_paper, paper }
 
 test "a record that's cut short gives the job of its whole parts, and can be added to" {
   run = up_to_third_letter()
@@ -54,6 +54,18 @@ test "a part in which nothing happened can't be repeated or left out either" {
   for _ in 0..3 { run.store() }
   expect Job.restore(run.record() + run.parts[2]) fails :damaged
   expect Job.restore(run.parts[0] + run.parts[2]) fails :damaged
+}
+
+test "a record with a hole is damaged, unless that leaves it shorter than its first part" {
+  var run = Run.new(alike(1000, 2), controller_paper)
+  run.store()
+  run.job.withdraw(1)
+  run.store()
+  stored = run.record()
+  expect Job.restore(stored).job.look_up(1)?.stage == :withdrawn
+  expect Job.restore(concat([stored[..4096], stored[8192..]])) fails :never_begun
+  expect Job.restore(concat([stored[..4096], stored[4097..]])) fails :damaged
+  expect Job.restore(stored + List.filled(60, u8(0))) fails :damaged
 }
 
 test "a later part is as small for a long list, even with all its reprints waiting" {
