@@ -104,9 +104,6 @@ pub type Job {
   claim @layout.is_in_order() and @pockets.size == @layout.gate + 1
   claim @paper.can_detect(@paper.folded_sheet)
   claim every _, entry in @ledger.entries {
-    if entry.letter.has_leaflet { @paper.can_detect(@paper.leaflet) }
-  }
-  claim every _, entry in @ledger.entries {
     is_countable(@paper, entry.letter.pages, entry.letter.has_leaflet)
   }
   claim every method { @layout == old @layout and @paper == old @paper }
@@ -247,12 +244,7 @@ export fn Job.new(id: u64, letters: [Letter], layout: Layout, paper: Paper) -> J
     }
   }
 
-  uses_leaflets = letters.any(letter => letter.has_leaflet)
-  machine.check(layout, paper, uses_leaflets)
-  if not letters.all(letter => paper.can_count(letter.pages, uses_leaflets)) {
-    fail BadMachine.allowance_too_wide
-  }
-
+  machine.check(layout, paper, letters)
   pockets = List.filled(Int(layout.gate) + 1, Pocket {})
   Job { layout, paper, ledger: Ledger.new(id, letters), pockets }
 }
@@ -997,12 +989,8 @@ fn Job.from_saved(take saved: Saved, link: u64) -> Job? {
 
   Saved { job, layout, paper, snapshot, is_closed } = take saved
   var ledger = try Ledger.from_snapshot(job, snapshot)
-  uses_leaflets = ledger.entries.any((_, entry) => entry.letter.has_leaflet)
-  machine.check(layout, paper, uses_leaflets) catch _ { return none }
-  if not ledger.entries.all((_, entry) => paper.can_count(entry.letter.pages, uses_leaflets)) {
-    return none
-  }
-
+  letters = ledger.entries.map((_, entry) => entry.letter)
+  machine.check(layout, paper, letters) catch _ { return none }
   if is_closed and ledger.entries.any((_, entry) => entry.stage is not :mailed | :withdrawn) {
     return none
   }

@@ -51,19 +51,27 @@ pub fn Layout.is_in_reach(self, jam: Int, station: Int) -> Bool {
   not 0 <= jam <= @gate or jam - @jam_reach <= station <= jam + @jam_reach
 }
 
-// Fails unless this machine could tell a good envelope from a bad one.
-pub fn check(layout: Layout, paper: Paper, uses_leaflets: Bool) fails BadMachine {
-  claim succeeds == is_usable(layout, paper, uses_leaflets)
+// Fails unless this machine could tell a good envelope from a bad one, for each of these letters.
+pub fn check(layout: Layout, paper: Paper, letters: [Letter]) fails BadMachine {
+  spec has_leaflets = letters.any(letter => letter.has_leaflet)
+
+  claim succeeds
+    == (is_usable(layout, paper, has_leaflets)
+      and every letter in letters { is_countable(paper, letter.pages, has_leaflets) })
   claim if succeeds {
     layout.is_in_order() and paper.can_detect(paper.folded_sheet)
   }
 
-  claim if succeeds and uses_leaflets { paper.can_detect(paper.leaflet) }
+  claim if succeeds and has_leaflets { paper.can_detect(paper.leaflet) }
 
+  uses_leaflets = letters.any(letter => letter.has_leaflet)
   if not layout.is_in_order() { fail :stations_out_of_order }
   if paper.flat_sheet == 0 or paper.folded_sheet == 0 { fail :no_sheet_thickness }
   if not paper.can_detect(paper.folded_sheet) { fail :tolerance_too_wide }
   if uses_leaflets and not paper.can_detect(paper.leaflet) { fail :tolerance_too_wide }
+  if not letters.all(letter => paper.can_count(letter.pages, uses_leaflets)) {
+    fail :allowance_too_wide
+  }
 }
 
 pub fn Paper.can_detect(self, thickness: u32) -> Bool { 2 * Int(@tolerance) < thickness }

@@ -8,27 +8,29 @@ const paper = Paper {
   tolerance: 60,
 }
 
+const with_leaflet: List<Letter> = [Letter { id: 1, pages: 1, has_leaflet: true }]
+
 test "the stations have to be in order" {
-  check(layout, paper, true)
+  check(layout, paper, with_leaflet)
   bad = each(
     Layout { ..layout, leaflet_feeder: 0 },
     Layout { ..layout, leaflet_feeder: 3 },
     Layout { ..layout, gauge: 4 },
     Layout { ..layout, gate: 4 },
   )
-  expect check(bad, paper, true) fails :stations_out_of_order
+  expect check(bad, paper, with_leaflet) fails :stations_out_of_order
 }
 
 test "the gauge has to be able to notice one sheet or one leaflet" {
-  check(layout, Paper { ..paper, tolerance: 149 }, true)
-  expect check(layout, Paper { ..paper, tolerance: 150 }, true) fails :tolerance_too_wide
-  expect check(layout, Paper { ..paper, leaflet: 120 }, true) fails :tolerance_too_wide
-  expect check(layout, Paper { ..paper, flat_sheet: 0 }, true) fails :no_sheet_thickness
-  expect check(layout, Paper { ..paper, folded_sheet: 0 }, true) fails :no_sheet_thickness
+  check(layout, Paper { ..paper, tolerance: 149 }, with_leaflet)
+  expect check(layout, Paper { ..paper, tolerance: 150 }, with_leaflet) fails :tolerance_too_wide
+  expect check(layout, Paper { ..paper, leaflet: 120 }, with_leaflet) fails :tolerance_too_wide
+  expect check(layout, Paper { ..paper, flat_sheet: 0 }, with_leaflet) fails :no_sheet_thickness
+  expect check(layout, Paper { ..paper, folded_sheet: 0 }, with_leaflet) fails :no_sheet_thickness
 }
 
 test "a job without leaflets needs no thickness for them" {
-  check(layout, Paper { ..paper, leaflet: 0 }, false)
+  check(layout, Paper { ..paper, leaflet: 0 }, [Letter { id: 1, pages: 1, has_leaflet: false }])
 }
 
 test "the reader tells one sheet from none and from two" {
