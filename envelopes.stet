@@ -13,11 +13,11 @@ import ./pocket { Pocket, Sheet }
 import ./reasons { Reason }
 import ./record { Saved }
 import ./rules {
-  carries_on, changes_only_line, line_changes_add_up, line_changes_keep_the_rest, could_read,
-  follows, has_all_leaflets, is_account_of, is_all_tracked, is_at, is_countable, is_current,
-  is_due_out, is_empty, is_good_list, is_kept, is_live, is_near, is_next, is_only_change,
-  is_reordered, is_right, is_settled, is_single, is_sound, is_usable, leaflets_ordered, reads_short,
-  reads_thick, was_gathered,
+  changes_only_line, could_read, follows, has_all_leaflets, is_account_of, is_all_tracked, is_at,
+  is_countable, is_current, is_due_out, is_empty, is_good_list, is_live, is_near, is_next,
+  is_only_change, is_reordered, is_right, is_settled, is_single, is_sound, is_usable,
+  keeps_paper_and_doubt, leaflets_ordered, line_changes_add_up, line_changes_keep_the_rest,
+  none_leave, none_reach, reads_short, reads_thick, was_gathered,
 }
 import ./snapshot { Snapshot }
 
@@ -109,7 +109,7 @@ pub type Job {
   claim every method { @layout == old @layout and @paper == old @paper }
   // Paper only moves when a sheet is gathered or the track moves.
   claim every pub method except [read_sheet, advance] {
-    every at, was in old @pockets { carries_on(was, @pockets[at]) }
+    every at, was in old @pockets { keeps_paper_and_doubt(was, @pockets[at]) }
   }
   // An envelope is only passed by the gauge, and only sealed at a move.
   claim every pub method except [measure, advance] {
@@ -141,7 +141,7 @@ pub type Job {
     }
   }
   // A letter only leaves the gatherer unfinished once it has been given up.
-  claim every at in 1..@pockets.size {
+  claim every at in first_station..@pockets.size {
     if is_live(@ledger, @pockets[at]) { is_sound(@ledger, @pockets[at]) }
   }
   // No letter depends on paper that's in doubt.
@@ -162,22 +162,22 @@ pub type Job {
   claim every method { follows(old @ledger, @ledger) }
   claim every method { @ledger.entries.keys() == (old @ledger).entries.keys() }
   // There's one way to become mailed, and one to become withdrawn.
-  claim every pub method except [confirm_mailed] { is_kept(:mailed, @ledger, old @ledger) }
-  claim every pub method except [withdraw] { is_kept(:withdrawn, @ledger, old @ledger) }
+  claim every pub method except [confirm_mailed] { none_reach(:mailed, old @ledger, @ledger) }
+  claim every pub method except [withdraw] { none_reach(:withdrawn, old @ledger, @ledger) }
   // Only the gate sends a letter, and only the caller's word about the tray settles it.
-  claim every pub method except [advance] { is_kept(:sent, @ledger, old @ledger) }
+  claim every pub method except [advance] { none_reach(:sent, old @ledger, @ledger) }
   claim every pub method except [confirm_mailed, report_not_mailed] {
-    is_kept(:sent, old @ledger, @ledger)
+    none_leave(:sent, old @ledger, @ledger)
   }
   // A letter is only expected again once the caller has been given the order to reprint it.
-  claim every pub method except [take_reprints] { is_kept(:awaited, @ledger, old @ledger) }
+  claim every pub method except [take_reprints] { none_reach(:awaited, old @ledger, @ledger) }
   // Until then the order stays as it is, however often the letter is spoiled or asked for.
   claim every pub method except [take_reprints, withdraw] {
-    is_kept(:to_reprint, old @ledger, @ledger)
+    none_leave(:to_reprint, old @ledger, @ledger)
   }
   // Nothing that happens on the track gives up on a letter that's still to be fed.
   claim every pub method except [read_sheet, reprint, withdraw, end_of_feed] {
-    is_kept(:awaited, old @ledger, @ledger)
+    none_leave(:awaited, old @ledger, @ledger)
   }
   // No letter is left waiting for paper that has gone.
   claim every pub method {
@@ -209,6 +209,9 @@ pub type Job {
   }
 
 const gatherer = 0
+
+// The gatherer's sheets are released into the pocket here, at station 1.
+const first_station = 1
 
 // Begins a job on an empty machine. Printing 1 of each letter is expected, in any order.
 export fn Job.new(id: u64, letters: [Letter], layout: Layout, paper: Paper) -> Job
@@ -254,13 +257,13 @@ export fn Job.read_sheet(edit self, code: Sheet?, thickness: u32) -> SheetOrder 
   spec held = (old @pockets)[gatherer].sheets()
   spec is_ready = not old @is_jammed
     and not is_due_out(old @ledger, (old @pockets)[gatherer])
-    and not (old @pockets)[gatherer + 1].is_doubtful
+    and not (old @pockets)[first_station].is_doubtful
 
   // The record of the gatherer has just the sheets that it was told to take.
   claim @pockets[gatherer].sheets()
     == if result is :gather and code is some(sheet) { held + [sheet] } else { held }
   claim @pockets[gatherer].is_doubtful == (old @pockets)[gatherer].is_doubtful
-  claim every at in 1..@pockets.size { identical(@pockets[at], (old @pockets)[at]) }
+  claim every at in first_station..@pockets.size { identical(@pockets[at], (old @pockets)[at]) }
 
   // Only the latest printing of a letter that's still wanted is gathered.
   claim if result is :gather {
@@ -271,7 +274,7 @@ export fn Job.read_sheet(edit self, code: Sheet?, thickness: u32) -> SheetOrder 
 
   // It may run on into the pocket at station 1. Neither place is one that the gauge would ignore.
   claim if result is :gather {
-    not @pockets[gatherer].is_doubtful and not @pockets[gatherer + 1].is_doubtful
+    not @pockets[gatherer].is_doubtful and not @pockets[first_station].is_doubtful
   }
 
   // Exactly the single sheets that the gatherer needs next are gathered.
@@ -286,7 +289,7 @@ export fn Job.read_sheet(edit self, code: Sheet?, thickness: u32) -> SheetOrder 
   // doubtful pocket away from it.
   claim if not is_ready { result is :wait and identical(self, old self) }
   claim if result is :wait {
-    @is_jammed or is_due_out(@ledger, @pockets[gatherer]) or @pockets[gatherer + 1].is_doubtful
+    @is_jammed or is_due_out(@ledger, @pockets[gatherer]) or @pockets[first_station].is_doubtful
   }
 
   // A sheet that's unreadable, foreign or stale is diverted alone.
@@ -304,14 +307,14 @@ export fn Job.read_sheet(edit self, code: Sheet?, thickness: u32) -> SheetOrder 
   }
 
   // It never costs a letter that has left the gatherer, even if it's a second copy.
-  claim every at in 1..@pockets.size {
+  claim every at in first_station..@pockets.size {
     if is_live(old @ledger, (old @pockets)[at]) { is_live(@ledger, @pockets[at]) }
   }
 
   if @is_jammed or @is_ready_to_release() { return :wait }
 
   // If the gatherer closed late, the sheet would fall where the gauge wouldn't notice it.
-  if @pockets[gatherer + 1].is_doubtful { return :wait }
+  if @pockets[first_station].is_doubtful { return :wait }
   sheet = code else return :divert(:unreadable)
   entry = reasons.entry_for(@ledger, sheet) catch reason { return :divert(reason) }
 
@@ -358,9 +361,12 @@ export fn Job.advance(edit self, move: u32) -> Orders {
   spec for_gate = old @pockets[@layout.gate - 1]
 
   // The record of each pocket moves with it.
-  claim every at in 2..@pockets.size { carries_on((old @pockets)[at - 1], @pockets[at]) }
-  claim carries_on((old @pockets)[gatherer], @pockets[if result.release { 1 } else { gatherer }])
-  claim @pockets[if result.release { gatherer } else { 1 }].bundle is none
+  claim every at in 2..@pockets.size { keeps_paper_and_doubt((old @pockets)[at - 1], @pockets[at]) }
+  claim keeps_paper_and_doubt(
+    (old @pockets)[gatherer],
+    @pockets[if result.release { first_station } else { gatherer }],
+  )
+  claim @pockets[if result.release { gatherer } else { first_station }].bundle is none
 
   // A move that's in step puts nothing in doubt, and only spoils a letter that missed the gauge.
   claim if not result.stop {
@@ -372,10 +378,10 @@ export fn Job.advance(edit self, move: u32) -> Orders {
   }
 
   claim if not result.stop and is_live(old @ledger, (old @pockets)[gatherer]) {
-    is_live(@ledger, @pockets[if result.release { 1 } else { gatherer }])
+    is_live(@ledger, @pockets[if result.release { first_station } else { gatherer }])
   }
 
-  claim result.stop or is_empty(@pockets[if result.release { gatherer } else { 1 }])
+  claim result.stop or is_empty(@pockets[if result.release { gatherer } else { first_station }])
 
   // The gatherer is released as soon as it has a whole letter, or paper that's no longer wanted.
   claim result.release == (not result.stop and is_due_out(old @ledger, (old @pockets)[gatherer]))
@@ -480,7 +486,7 @@ fn Job.shift(edit self, release: Bool) {
   }
 
   _ = @pockets.pop()
-  @pockets.insert(if release { gatherer } else { gatherer + 1 }, Pocket {})
+  @pockets.insert(if release { gatherer } else { first_station }, Pocket {})
 }
 
 fn Job.work_feeder(edit self) -> Bool {
@@ -511,7 +517,7 @@ fn Job.work_sealer(edit self) -> Bool {
   }
 
   claim is_sound(@ledger, @pockets[@layout.gate]) == is_sound(old @ledger, @pockets[@layout.gate])
-  claim changes_only_line(old @ledger, @ledger) and is_kept(:sent, @ledger, old @ledger)
+  claim changes_only_line(old @ledger, @ledger) and none_reach(:sent, old @ledger, @ledger)
   claim every at, was in old @pockets {
     if is_live(old @ledger, was) and (at != @layout.sealer or result) {
       is_live(@ledger, @pockets[at])
@@ -582,15 +588,14 @@ export fn Job.measure(edit self, thickness: u32) -> GaugeOrder {
       or at == @layout.gauge and @pockets[at].progress is not :sealed
   }
 
-  claim if (old @pockets)[@layout.gauge].progress is not :right_thickness
+  claim if gauged.progress is not :right_thickness
       and @pockets[@layout.gauge].progress is :right_thickness {
     @pockets[@layout.gauge].bundle is some(bundle)
       and is_right(@paper, @ledger.entries[bundle.piece.letter].letter, thickness)
   }
 
   // A sound envelope passes if its reading is right, and otherwise it's reprinted.
-  claim if (old @pockets)[@layout.gauge].bundle is some(bundle)
-      and is_sound(old @ledger, (old @pockets)[@layout.gauge]) {
+  claim if gauged.bundle is some(bundle) and is_sound(old @ledger, gauged) {
     if is_right(@paper, (old @ledger).entries[bundle.piece.letter].letter, thickness) {
       if has_all_leaflets(old @ledger, old @pockets, @layout.leaflet_feeder) {
         @pockets[@layout.gauge].progress is :right_thickness and identical(@ledger, old @ledger)
@@ -637,8 +642,7 @@ export fn Job.measure(edit self, thickness: u32) -> GaugeOrder {
 
   // Otherwise a reading only bears on the letter that's under the gauge, if that copy is wanted.
   claim if result is :carry_on {
-    if is_live(old @ledger, (old @pockets)[@layout.gauge])
-        and @pockets[@layout.gauge].bundle is some(bundle) {
+    if is_live(old @ledger, gauged) and @pockets[@layout.gauge].bundle is some(bundle) {
       is_only_change(old @ledger, @ledger, bundle.piece.letter)
     } else {
       identical(self, old self)
@@ -694,7 +698,7 @@ export fn Job.jam(edit self, station: Int) {
     }
   }
 
-  claim @is_jammed and is_kept(:awaited, @ledger, old @ledger)
+  claim @is_jammed and none_reach(:awaited, old @ledger, @ledger)
 
   // Each letter beyond its reach carries on.
   claim every at, was in old @pockets {
@@ -709,7 +713,7 @@ export fn Job.jam(edit self, station: Int) {
 
   @is_jammed = true
   for at in 0..@pockets.size {
-    invariant is_kept(:awaited, @ledger, old @ledger)
+    invariant none_reach(:awaited, old @ledger, @ledger)
 
     // This keeps the proof quick.
     invariant every id, was in old @ledger.entries {
@@ -966,7 +970,7 @@ export fn Job.restore(stored: [u8]) -> Restored fails BadRecord {
   claim (fails :never_begun) == (sound_size == 0)
   claim if succeeds { sound_size == result.size_to_keep }
   claim if succeeds {
-    result.job.carries_on_from(record.read(frames.split(stored).bodies))
+    result.job.is_restored_from(record.read(frames.split(stored).bodies))
   }
 
   claim if frames.split(stored) returns found and record.read(found.bodies) returns saved {
@@ -982,7 +986,7 @@ export fn Job.restore(stored: [u8]) -> Restored fails BadRecord {
 // anyone can work one out.
 fn Job.from_saved(take saved: Saved, link: u64) -> Job? {
   claim (result is not none) == is_possible(saved)
-  claim if result is some(restored) { restored.carries_on_from(saved) and restored.link == link }
+  claim if result is some(restored) { restored.is_restored_from(saved) and restored.link == link }
   claim if result is some(restored) {
     restored.ledger.changed is not none and identical(restored.ledger.saved, saved.snapshot)
   }
@@ -1014,7 +1018,7 @@ spec fn is_possible(saved: Saved) -> Bool {
 }
 
 // Whether a job is what a restart should make of the one that was saved.
-spec fn Job.carries_on_from(self, saved: Saved) -> Bool {
+spec fn Job.is_restored_from(self, saved: Saved) -> Bool {
   @ledger.job == saved.job
     and @layout == saved.layout
     and @paper == saved.paper

@@ -57,7 +57,7 @@ pub spec fn is_next(ledger: Ledger, gatherer: Pocket, sheet: Sheet) -> Bool {
 pub spec fn is_empty(pocket: Pocket) -> Bool { pocket.bundle is none and not pocket.is_doubtful }
 
 // Whether a pocket has the same sheets as before, and is still in doubt if it was.
-pub spec fn carries_on(was: Pocket, now: Pocket) -> Bool {
+pub spec fn keeps_paper_and_doubt(was: Pocket, now: Pocket) -> Bool {
   identical(now.bundle, was.bundle) and if was.is_doubtful { now.is_doubtful }
 }
 
@@ -102,10 +102,17 @@ pub spec fn is_reordered(was: Entry, now: Entry) -> Bool {
   now.letter == was.letter and now.printing == was.printing + 1 and now.stage is :to_reprint
 }
 
-// Whether each letter that's at `stage` in `a` has the same entry in `b`.
-pub spec fn is_kept(stage: Stage, a: Ledger, b: Ledger) -> Bool {
-  every id, entry in a.entries {
-    if entry.stage == stage { b.entries.get(id) == entry }
+// Whether each letter that was at `stage` is still there, with the same entry.
+pub spec fn none_leave(stage: Stage, before: Ledger, after: Ledger) -> Bool {
+  every id, was in before.entries {
+    if was.stage == stage { after.entries.get(id) == was }
+  }
+}
+
+// Whether each letter that's now at `stage` was already there, with the same entry.
+pub spec fn none_reach(stage: Stage, before: Ledger, after: Ledger) -> Bool {
+  every id, now in after.entries {
+    if now.stage == stage { before.entries.get(id) == now }
   }
 }
 
@@ -131,9 +138,9 @@ pub proof fn line_changes_keep_the_rest(before: Ledger, after: Ledger) {
   require changes_only_line(before, after)
 
   claim follows(before, after)
-  claim is_kept(:mailed, after, before) and is_kept(:withdrawn, after, before)
-  claim is_kept(:sent, before, after) and is_kept(:to_reprint, before, after)
-  claim is_kept(:awaited, before, after) and is_kept(:awaited, after, before)
+  claim none_reach(:mailed, before, after) and none_reach(:withdrawn, before, after)
+  claim none_leave(:sent, before, after) and none_leave(:to_reprint, before, after)
+  claim none_leave(:awaited, before, after) and none_reach(:awaited, before, after)
 }
 
 // Whether each letter that's thought to be on the line has its paper in one of the first `count`
