@@ -461,6 +461,12 @@ export fn Job.advance(edit self, move: u32) -> Orders {
     })
   }
 
+  // This keeps the proof quick.
+  prove keeps_paper_and_doubt(
+    (old @pockets)[gatherer],
+    @pockets[if release { first_station } else { gatherer }],
+  )
+
   add_leaflet = @work_feeder()
   prove every at in (@layout.leaflet_feeder + 1)..@pockets.size {
     @pockets[at].was_leaflet_ordered == (old @pockets)[at - 1].was_leaflet_ordered
