@@ -1,5 +1,6 @@
 // Runs whole jobs on a model of the machine that has real sheets in it, and many faults. The model
 // does only what it's told, and judges the library by the paper that ends up in each envelope.
+// `Room.leaves_out` says which faults it's spared, and why.
 
 import random
 import ../envelopes { Job, Orders, whole_line }
@@ -53,6 +54,41 @@ type Room {
   stored_job: Job? = none,
   // The power fails at one chance in this many, or never if it's 0.
   power_odds: Int = 0,
+}
+
+// The faults that the model sometimes leaves out.
+type Fault = jam | lost_move | lost_reading | stray_sheet | missed_leaflet(Envelope)
+
+// The gauge only sees a total, so some faults hide each other, and no program could then keep a
+// wrong page out of the mail. They're among README.md's limits, and this is the only place that
+// excuses them. The model has none of the other faults that are listed there, such as a trade of
+// sheets that trips no sensor, a second leaflet, or paper that's lost or gained after the gauge.
+// Nor does any test have a gatherer both keep sheets back and close late, which is such a trade.
+fn Room.leaves_out(self, fault: Fault) -> Bool {
+  match fault {
+    // A gatherer that keeps sheets back or closes late only makes its first envelope short or
+    // thick. Each of these could hide that one from the gauge.
+    :jam | :lost_move | :lost_reading | :stray_sheet => @keep_back_odds > 0 or @late_odds > 0
+    // So could a missed leaflet, if that envelope took a late sheet.
+    :missed_leaflet(envelope) if envelope.has_late_sheet => true
+    // An envelope without its leaflet reads as a good one if stray sheets make up the thickness.
+    :missed_leaflet(envelope) => @could_strays_pass_for_leaflet(envelope)
+  }
+}
+
+fn Room.could_strays_pass_for_leaflet(self, envelope: Envelope) -> Bool {
+  sheets = envelope.sheets.size
+  difference = envelope.strays * @paper.folded_sheet + sheets * @drift - @paper.leaflet
+  difference.abs() <= 2 * @paper.tolerance + (sheets - envelope.strays) * @paper.allowance
+}
+
+// An envelope may gain sheets after it has missed its leaflet. So that fault can only be left out
+// at the gauge, by putting the leaflet in after all.
+fn Room.undo_missed_leaflet_if_left_out(edit self) {
+  envelope = @stations[@layout.gauge]
+  if envelope.missed_leaflet and @leaves_out(:missed_leaflet(envelope)) {
+    @stations[@layout.gauge].leaflets += 1
+  }
 }
 
 type PowerFailure {}
@@ -121,12 +157,7 @@ fn each_room(seed: u64, count: Int, odds: Int) -> Room {
 
 fn Room.goes_wrong(edit self) -> Bool { @odds > 0 and @rng.below(@odds) == 0 }
 
-fn Room.is_gatherer_sound(self) -> Bool { @keep_back_odds == 0 and @late_odds == 0 }
-
-// For a fault that could hide a short or thick pocket from the gauge: a jam, a lost move or
-// reading, or a stray sheet. No program could then tell that the next letter has the wrong page
-// (README.md), so the model leaves these out if its gatherer keeps sheets back or closes late.
-fn Room.fools_gauge(edit self) -> Bool { @is_gatherer_sound() and @goes_wrong() }
+fn Room.suffers(edit self, fault: Fault) -> Bool { not @leaves_out(fault) and @goes_wrong() }
 
 fn Room.loses_power(edit self) -> Bool { @power_odds > 0 and @rng.below(@power_odds) == 0 }
 
@@ -147,7 +178,7 @@ fn Room.store(edit self) {
   @stored_job = @job
 }
 
-// Works out from the ticket what a restart should leave of each letter, and what it should order.
+// Works out from README.md what a restart should leave of each letter, and what it should order.
 fn expect_restored(take restored: Job, take stored: Job, letters: [Letter]) {
   for letter in letters {
     if stored.look_up(letter.id)?.stage == :on_line { stored.reprint(letter.id) }
@@ -225,20 +256,25 @@ fn Room.feed(edit self) {
   @feeder.remove_range(0, count)
 }
 
-// The report of a move may be lost.
+// The report of a move may be lost, and so may the gauge's reading.
 fn Room.move(edit self) {
   @reject_bin.extend(@stations.remove(@layout.gate).sheets)
   @stations.insert(1, Envelope {})
   @moves += 1
   @is_gatherer_open = false
-  if @fools_gauge() { return }
+  if @suffers(:lost_move) { return }
 
   orders = @job.advance(@moves)
   @print_reprints()
   @obey(orders)
   if orders.stop {
     @job.resume()
-  } else if @measure() {
+    return
+  }
+
+  if @suffers(:lost_reading) { return }
+  @undo_missed_leaflet_if_left_out()
+  if @job.measure(@read_gauge()) is :stop {
     // The operator empties the gatherer.
     @reject_bin.extend(replace(edit @stations[0].sheets, []))
     @job.resume()
@@ -289,24 +325,12 @@ fn Room.inspect(self, envelope: Envelope) -> Piece {
   piece
 }
 
-// The gauge is out by up to its tolerance, and may not report at all. Returns whether to stop.
-fn Room.measure(edit self) -> Bool {
-  if @fools_gauge() { return false }
-  if @hides_missed_leaflet(@stations[@layout.gauge]) { @stations[@layout.gauge].leaflets += 1 }
+// The gauge is out by up to its tolerance.
+fn Room.read_gauge(edit self) -> u32 {
   envelope = @stations[@layout.gauge]
   contents =
     envelope.sheets.size * (@paper.folded_sheet + @drift) + envelope.leaflets * @paper.leaflet
-  @job.measure(@reading(contents + @paper.empty_envelope, @paper.tolerance)) is :stop
-}
-
-// Whether stray sheets make up for a missed leaflet's thickness. No program could tell that from a
-// good envelope (README.md), so the model leaves it out, by putting the leaflet in after all.
-// It does the same if the missed leaflet could keep a late sheet from stopping the line.
-fn Room.hides_missed_leaflet(self, envelope: Envelope) -> Bool {
-  sheets = envelope.sheets.size
-  difference = envelope.strays * @paper.folded_sheet + sheets * @drift - @paper.leaflet
-  allowed = 2 * @paper.tolerance + (sheets - envelope.strays) * @paper.allowance
-  envelope.missed_leaflet and (difference.abs() <= allowed or envelope.has_late_sheet)
+  @reading(contents + @paper.empty_envelope, @paper.tolerance)
 }
 
 // Trades sheets between the pockets of some stations, which the gauge couldn't notice.
@@ -343,7 +367,7 @@ fn Room.meddle(edit self) {
       @withdrawn.add(letter)
     }
     2 => @feeder = replace(edit @reject_bin, []) + @feeder
-    else => if @is_gatherer_sound() and @reject_bin.pop() is some(sheet) {
+    else => if not @leaves_out(:stray_sheet) and @reject_bin.pop() is some(sheet) {
       station = @rng.below(@layout.gauge)
       @stations[station].sheets.push(sheet)
       @stations[station].strays += 1
@@ -354,7 +378,7 @@ fn Room.meddle(edit self) {
 fn Room.cycle(edit self) {
   for _ in 0..=@rng.below(3) { @feed() }
   @move()
-  if @fools_gauge() { @jam() }
+  if @suffers(:jam) { @jam() }
   if @goes_wrong() { @meddle() }
   @risk_power()
   if @feeder.is_empty() { @job.end_of_feed() }
