@@ -27,48 +27,51 @@ None.
     job carries on and can be restarted again.
 
 ## Other rules
+These are the rules that neither SPEC.md nor README.md gives. README.md explains the words.
+
+### Beginning a job
+- A job is refused for the first of these that applies. An empty list is accepted if the machine is.
+  1. Its stations aren't in order.
+  2. Its sheets have no thickness.
+  3. Its tolerance isn't under half of a folded sheet, or of a leaflet if the job has any.
+  4. Its allowance fails step 3 in README.md.
+  5. Its list repeats an id, or has a letter of no pages.
+
+### On the line
 - A letter's pages have to arrive in rising order. Letters may arrive in any order.
-- A sheet that's unreadable, foreign, stale or a duplicate is diverted alone, and the letter in the
-  gatherer carries on. That letter is reprinted once a later page or another letter shows a gap.
-- A sheet whose page count differs from the list's is diverted, and its letter stays outstanding.
-- Every sheet waits at the reader while the pocket at station 1 is in doubt, whatever put it in doubt.
-- A sheet is taken as single if it measures nearer to one sheet than to none or to two.
+- A sheet is diverted alone if it's unreadable, foreign, stale or a duplicate, or if its page count
+  differs from the list's. Its own letter stays as it was, and the letter in the gatherer carries on.
+  That one is reprinted once a later page or another letter shows a gap.
 - A spoiled letter in the gatherer goes down the track unsealed, without a leaflet, to be diverted.
-- A reading is right if it's out, either way, by no more than the letter's *margin*: the tolerance
-  plus one allowance for each page. The leaflet and the envelope get no allowance.
 - An envelope that the gauge didn't report on, or had any wrong reading of, is reprinted.
-- A pocket with gathered sheets should read as an empty envelope, plus those sheets, plus a leaflet
-  if one was ordered for it. Half a folded sheet or more under or over that counts as a jam of the
-  whole line, whatever the allowance. So does a reading as thick as it could be with one more sheet,
-  given the tolerance and the allowance. That goes for unfinished, superseded or withdrawn paper, and
-  for a missed or second leaflet that reads that far out. A pocket that's already in doubt isn't judged.
-- Paper in a pocket that should be empty, or any move before `resume`, counts as a jam of the whole line.
-- A jam that comes while the controller waits, for the disk or the operator, is dealt with before the
-  machine's next step. Once the job has closed, the operator clears it, and the track isn't moved.
-- An empty pocket or gatherer near a jam may hold loose paper, so it's emptied at the gate too.
+- The gauge stops the line for a pocket that isn't already in doubt, in just these cases:
+  - It should be empty, and reads thicker than an empty envelope plus the tolerance.
+  - It has gathered sheets, and reads half a folded sheet or more from what's due, whatever the
+    allowance, or as thick as it could with one more sheet, given the tolerance and the allowance.
+    What's due is an empty envelope, those sheets, and a leaflet if one was ordered for it. That goes for
+    unfinished, superseded or withdrawn paper too, and for a missed or second leaflet.
+- An empty pocket or gatherer that's in doubt may hold loose paper, so it's emptied at the gate too.
 - An envelope that the gate was told to mail is never reprinted by itself, even after a jam. Until
   the caller says whether it's in the tray, it can't be withdrawn or reprinted, and the job stays open.
-- A jam that reaches the gate counts as coming while it's mailing until that letter is settled, which
-  includes any wait for the operator. The controller then names that letter and each doubtful one,
-  even from an earlier jam, and waits for them to be taken out of the tray before the line is cleared.
-  It asks again at each further sensor. Then they're reprinted.
 - Asking for a reprint while the letter's last order is still untaken orders nothing more.
-- A list that repeats an id or has a letter of no pages is refused. An empty list is accepted.
-- A machine is refused unless its stations are in order, its sheets have a thickness, and its
-  tolerance is under half of a folded sheet, and under half of a leaflet if the job has any.
-- A job is also refused unless, for each letter, twice its margin plus one more allowance is under a
-  folded sheet, and twice its margin is under a leaflet if the job has any.
-- No job is refused because a stray sheet could hide a missed leaflet, or a second leaflet a lost page.
-- The first part of a record may be asked for at any time, and has all that has happened by then.
-- Every call for the next part gives one that has to be stored, even if nothing has happened.
+
+### The record
+- The first part may be asked for at any time, and has all that has happened by then. Every call for the
+  next part gives one that has to be stored, even if nothing has happened.
 - Bytes that can't be the start of a record, or of its next part, are damage, however few they are.
-- A list with the same letters in another order is another list.
-- Paper with another allowance is other paper.
-- The controller refuses a record that has another job's id, as it does one for another list.
+- A record is another job's if its id, list, stations or paper differ. The same letters in another order
+  are another list, and paper with another allowance is other paper.
+- After a restart, the letters that were on the line are reprinted in the list's order, after any orders
+  that were waiting. A reprint that was handed over is still expected, until `end_of_feed` orders another.
+
+### The controller
+- The gate counts as open until the letter that it mailed is settled, which includes any wait for the
+  operator. After a jam that reaches it, the controller names that letter and each doubtful one, even
+  from an earlier jam, and waits for them to be taken out of the tray before the line is cleared. It
+  asks again at each further sensor.
+- A jam after the job has closed is cleared by the operator, and the track isn't moved.
 - An operator's choice to withdraw a letter or try it again is asked for again if the power fails
   before it's stored.
-- Each line is in the controller's log as soon as it's said, even if the log is a file.
-- After a restart, the controller's log names each withdrawn letter again, in case word of it was lost.
-  That goes for a closed job too.
-- The tray may be emptied while a job runs. So when the controller asks for a letter after a restart,
-  it says to look among the envelopes that were taken from the tray too.
+- When it asks for a letter after a restart, its log says to look among the envelopes that were taken
+  from the tray too.
+- Each line is in its log as soon as it's said, even if the log is a file.
